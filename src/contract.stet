@@ -1,0 +1,155 @@
+// The contract's rate tables, and how they're read.
+import csv
+import time { Date }
+import ./sheet { Filled, Sheet, code_key, each_row, name_key, zone_key }
+import ./units { Fee, Money, Percent, Side, StatedWeight, Weight }
+
+pub type Divisor = Int where 1 <= it <= 1_000_000, "must be from 1 to 1,000,000"
+pub type Volume = Int where 0 <= it <= 1_000_000_000_000, "must be from 0 to 1,000,000,000,000"
+
+// A box whose volume is over `bulky_over` counts as weighing at least its volume / `divisor`.
+pub data VolumeRule { divisor: Divisor, bulky_over: Volume }
+
+data Bracket { up_to: Weight, price: Fee }
+data FuelPeriod { first_day: Date, last_day: Date, percent: Percent }
+
+pub type Service {
+  pub readonly volume_rule: VolumeRule?,
+  pub readonly discount: Percent,
+  pub readonly minimum: Fee,
+  brackets_by_zone: Map<Text, List<Bracket>> = Map(),  // Each list goes from light to heavy.
+  fuel_periods: List<FuelPeriod> = [],
+}
+
+// A surcharge is due if the shipment's record lists it, or the box is over one of its thresholds.
+pub data Surcharge {
+  name: Filled,
+  amount: Fee,
+  bears_fuel: Bool,
+  over_weight: StatedWeight?,
+  over_length: Side?,
+}
+
+Surcharge is csv.Csv { bears_fuel as "fuel" }
+
+pub type Contract {
+  pub readonly services: Map<Text, Service> = Map(),
+  pub readonly surcharges: Map<Text, Surcharge> = Map(),
+  zones_by_prefix: Map<Text, Text> = Map(),
+}
+
+// Returns the freight before any discount, or none if the table doesn't reach that zone or weight.
+pub fn Service.list_price(self, zone: Str, weight: Weight) -> Money? {
+  brackets = try @brackets_by_zone.get(zone)
+  bracket = try brackets.get(brackets.partition_point(bracket => bracket.up_to < weight))
+  max(Money(bracket.price), @minimum)
+}
+
+pub fn Service.fuel_percent(self, day: Date) -> Percent? {
+  @fuel_periods.last_where(period => period.first_day <= day <= period.last_day)?.percent
+}
+
+// The longest prefix in the zone chart decides.
+pub fn Contract.zone_of(self, postal_code: Str) -> Text? {
+  for size in reverse 1..=postal_code.size {
+    if @zones_by_prefix.get(postal_code.first_bytes(size)) is some(zone) { return zone }
+  }
+
+  none
+}
+
+pub data Tables { services: Sheet, rates: Sheet, zones: Sheet, fuel: Sheet, surcharges: Sheet }
+
+pub fn parse(tables: Tables) -> Contract {
+  var contract = Contract {}
+  contract.add_services(tables.services)
+  contract.add_rates(tables.rates)
+  contract.add_zones(tables.zones)
+  contract.add_fuel(tables.fuel)
+  contract.add_surcharges(tables.surcharges)
+  contract
+}
+
+data ServiceRow {
+  service: Filled,
+  discount: Percent,
+  minimum: Fee,
+  divisor: Divisor?,
+  bulky_over: Volume?,
+}
+
+ServiceRow is csv.Csv
+
+fn Contract.add_services(edit self, file: Sheet) {
+  each_row<ServiceRow>(file, [], (row, line) => {
+    name = name_key(row.service)
+    if @services.has(name) { fail file.invalid(line, "{name} is listed twice") }
+    if row.divisor is none and row.bulky_over is not none {
+      fail file.invalid(line, "bulky_over needs a divisor")
+    }
+
+    volume_rule =
+      row.divisor.map(divisor => { VolumeRule { divisor, bulky_over: row.bulky_over else 0 } })
+    @services[name] = Service { volume_rule, discount: row.discount, minimum: row.minimum }
+  })
+}
+
+data RateRow { service: Filled, zone: Filled, up_to: StatedWeight, price: Fee }
+RateRow is csv.Csv
+
+fn Contract.add_rates(edit self, file: Sheet) {
+  each_row<RateRow>(file, [], (row, line) => {
+    edit service = @services.get(name_key(row.service))
+      else fail file.invalid(line, "{row.service} isn't in the table of services")
+    edit brackets = service.brackets_by_zone.get_or_insert(zone_key(row.zone), [])
+    at = brackets.partition_point(bracket => bracket.up_to < row.up_to)
+    if brackets.get(at) is some(next) and next.up_to == row.up_to {
+      fail file.invalid(line, "this service, zone and weight already have a price")
+    }
+
+    brackets.insert(at, Bracket { up_to: row.up_to, price: row.price })
+  })
+}
+
+data ZoneRow { prefix: Filled, zone: Filled }
+ZoneRow is csv.Csv
+
+fn Contract.add_zones(edit self, file: Sheet) {
+  each_row<ZoneRow>(file, [], (row, line) => {
+    prefix = code_key(row.prefix)
+    if @zones_by_prefix.has(prefix) { fail file.invalid(line, "{prefix} is listed twice") }
+    @zones_by_prefix[prefix] = zone_key(row.zone)
+  })
+}
+
+data FuelRow { service: Filled, first_day: Date, last_day: Date, percent: Percent }
+FuelRow is csv.Csv
+
+fn Contract.add_fuel(edit self, file: Sheet) {
+  each_row<FuelRow>(file, [], (row, line) => {
+    edit service = @services.get(name_key(row.service))
+      else fail file.invalid(line, "{row.service} isn't in the table of services")
+    period = FuelPeriod { first_day: row.first_day, last_day: row.last_day, percent: row.percent }
+    if period.last_day < period.first_day {
+      fail file.invalid(line, "last_day is before first_day")
+    }
+
+    if service.fuel_periods.any(other => overlap(period, other)) {
+      fail file.invalid(line, "these days overlap an earlier row's")
+    }
+
+    service.fuel_periods.push(period)
+  })
+}
+
+fn overlap(a: FuelPeriod, b: FuelPeriod) -> Bool {
+  a.first_day <= b.last_day and b.first_day <= a.last_day
+}
+
+fn Contract.add_surcharges(edit self, file: Sheet) {
+  each_row<Surcharge>(file, [], (row, line) => {
+    name = name_key(row.name)
+    if @surcharges.has(name) { fail file.invalid(line, "{name} is listed twice") }
+    @surcharges[name] = row
+  })
+}

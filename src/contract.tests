@@ -1,0 +1,69 @@
+import ./samples { day, sample_contract, sample_tables }
+
+fn ground(contract: Contract) -> Service {
+  contract.services.get("ground") else panic("it's there")
+}
+
+test "a weight pays for the lightest bracket that holds it" {
+  service = ground(sample_contract())
+  expect service.list_price("5", 0.001) == 11.00
+  expect service.list_price("5", 5) == 16.00
+  expect service.list_price("5", 5.001) == 20.00
+  expect service.list_price("5", 70.001) is none
+  expect service.list_price("3", 1) is none
+}
+
+test "rates may come in any order, and none is below the minimum" {
+  var tables = sample_tables()
+  tables.rates.text.add("Ground,02,3,10.00\nground,2,0.5,7.00\n")
+  service = ground(parse(tables))
+  expect service.list_price("2", 2) == 10.00
+  expect service.list_price("2", 0.5) == 8.00
+}
+
+test "fuel goes by the day, and doesn't run on past the table" {
+  service = ground(sample_contract())
+  expect service.fuel_percent(day("08-31")) is none
+  expect service.fuel_percent(day("11-30")) == 10
+  expect service.fuel_percent(day("12-01")) == 12.5
+  expect service.fuel_percent(Date { year: 2027, month: 1, day: 1 }) is none
+}
+
+test "the longest prefix gives the zone" {
+  contract = sample_contract()
+  expect contract.zone_of("14850") == "2"
+  expect contract.zone_of("14901") == "5"
+  expect contract.zone_of("30301") is none
+  expect contract.zone_of("") is none
+}
+
+fn problem_after(change: fn(edit Tables)) -> Text {
+  var tables = sample_tables()
+  change(edit tables)
+  _ = parse(tables) catch e { return e.problem }
+  "none"
+}
+
+test "a contract that could be read in two ways is refused" {
+  expect problem_after((edit t) => t.services.text.add("Ground,0,0,,")) == "ground is listed twice"
+  expect problem_after((edit t) => t.zones.text.add("149,8")) == "149 is listed twice"
+  expect problem_after((edit t) => t.surcharges.text.add("Signature,1,no,,"))
+    == "signature is listed twice"
+  expect problem_after((edit t) => t.rates.text.add("ground,005,5.0,1"))
+    == "this service, zone and weight already have a price"
+  expect problem_after((edit t) => t.fuel.text.add("ground,2026-12-31,2027-01-06,9"))
+    == "these days overlap an earlier row's"
+}
+
+test "a contract that makes no sense is refused" {
+  expect problem_after((edit t) => t.services.text.add("air,0,0,,5"))
+    == "bulky_over needs a divisor"
+  expect problem_after((edit t) => t.services.text.add("air,0,0,0,"))
+    == "divisor: must be from 1 to 1,000,000"
+  expect problem_after((edit t) => t.services.text.add("air,101,0,,"))
+    == "discount: must be from 0 to 100"
+  expect problem_after((edit t) => t.rates.text.add("air,2,1,1"))
+    == "air isn't in the table of services"
+  expect problem_after((edit t) => t.fuel.text.add("ground,2027-01-06,2027-01-05,9"))
+    == "last_day is before first_day"
+}

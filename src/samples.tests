@@ -1,0 +1,27 @@
+// What the tests of several modules share. Their contract is the one in example/.
+import time { Date }
+import ./contract { Contract, Tables }
+import ./sheet { Sheet }
+
+const services: [u8] = embed "../example/contract/services.csv"
+const rates: [u8] = embed "../example/contract/rates.csv"
+const zones: [u8] = embed "../example/contract/zones.csv"
+const fuel: [u8] = embed "../example/contract/fuel.csv"
+const surcharges: [u8] = embed "../example/contract/surcharges.csv"
+
+pub fn sample_tables() -> Tables {
+  Tables {
+    services: Sheet { name: "services.csv", text: services.utf8_lossy() },
+    rates: Sheet { name: "rates.csv", text: rates.utf8_lossy() },
+    zones: Sheet { name: "zones.csv", text: zones.utf8_lossy() },
+    fuel: Sheet { name: "fuel.csv", text: fuel.utf8_lossy() },
+    surcharges: Sheet { name: "surcharges.csv", text: surcharges.utf8_lossy() },
+  }
+}
+
+pub fn sample_contract() -> Contract { contract.parse(sample_tables()) }
+
+// Takes a day of 2026, such as "10-05".
+pub fn day(month_and_day: Str) -> Date {
+  Date.read("2026-{month_and_day}") else panic("a test's dates are valid")
+}

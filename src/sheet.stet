@@ -1,0 +1,65 @@
+// Reads the user's CSV files, and settles the spelling of the names that tie them together.
+import csv
+
+// `name` is how messages refer to the file.
+pub data Sheet { name: Text, text: Text }
+
+// A mistake in a file. Any one stops the audit, since a skipped row might have been a credit.
+pub data InvalidInput { file: Text, line: Int, problem: Text }
+
+pub InvalidInput is Shown {
+  fn text(self) -> Text { "{@file}, line {@line}: {@problem}" }
+}
+
+pub fn Sheet.invalid(self, line: Int, take problem: Text) -> InvalidInput {
+  InvalidInput { file: @name, line, problem }
+}
+
+// Passes each row to `handle`, with its line number. A column has to be there even if its cells
+// may be empty, so that a misspelled heading can't hide money. `optional` lists the exceptions.
+pub fn each_row<T: csv.Csv + Owned>(
+  sheet: Sheet,
+  optional: [Str],
+  handle: fn(T, Int) fails InvalidInput,
+) {
+  options = csv.RecordOptions { allow_missing: optional, trim_cells: true }
+  {
+    var reader = csv.named_reader(sheet.text, ',')
+    reader.rename_columns(name => name_key(name))
+    for column in csv.column_names<T>() {
+      if not reader.names.has(column) and not optional.has(column) {
+        fail sheet.invalid(1, "there's no column named {column}")
+      }
+    }
+
+    while reader.next() {
+      if reader.row.all(cell => cell.is_blank()) { continue }
+      handle(reader.decode<T>(options), reader.line)
+    }
+  } catch failure {
+    fail match failure {
+      csv.ParseError(e) => sheet.invalid(e.line, "{e.kind.message()}")
+      csv.RecordError(e) => sheet.invalid(e.line, "{e.column}: {e.message}")
+      InvalidInput(e) => e
+    }
+  }
+}
+
+// A cell that has to be filled in.
+pub type Filled = Text where not it.is_blank(), "can't be blank"
+
+// For columns, services and surcharges.
+pub fn name_key(name: Str) -> Text { name.trim().lower_ascii() }
+
+// For tracking numbers and postal codes, which are often printed in groups.
+pub fn code_key(code: Str) -> Text { code.replace(" ", "").upper_ascii() }
+
+// A bill may say 005 for the zone that the contract calls 5.
+pub fn zone_key(zone: Str) -> Text {
+  if zone.parse_digits(10) is some(number) { "{number}" } else { code_key(zone) }
+}
+
+// Splits a cell such as "residential; signature".
+pub fn list_items(cell: Str) -> List<Text> {
+  cell.split(';').filter(item => not item.is_blank()).map(item => name_key(item))
+}

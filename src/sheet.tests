@@ -1,0 +1,32 @@
+data Row { name: Filled, count: Int, note: Text? }
+Row is csv.Csv
+
+fn rows_of(text: Str) -> List<(Text, Int)> {
+  var found = List<(Text, Int)>()
+  each_row<Row>(Sheet { name: "x.csv", text }, ["note"], (row, line) => {
+    found.push(("{row.name} {row.count}", line))
+  })
+
+  found
+}
+
+fn problem_in(text: Str) -> Text {
+  _ = rows_of(text) catch e { return "{e}" }
+  "none"
+}
+
+test "a spreadsheet's export is read, with each row's line" {
+  expect rows_of("\u{feff}Count, Name ,other\r\n1, a ,x\r\n,,\r\n\r\n2,\"b,c\",\r\n")
+    == [("a 1", 2), ("b,c 2", 5)]
+}
+
+test "a mistake is reported with its file and line" {
+  expect problem_in("") == "x.csv, line 1: there's no column named name"
+  expect problem_in("name,cuont\n") == "x.csv, line 1: there's no column named count"
+  expect problem_in("name,count\na,1\n ,2\n") == "x.csv, line 3: name: can't be blank"
+  expect problem_in("name,count\n\"a,1\n") == "x.csv, line 2: a quote isn't closed"
+}
+
+expect code_key("1z 999 aa1") == "1Z999AA1"
+expect zone_key("005") == "5" and zone_key("ak") == "AK"
+expect list_items("Residential; signature;") == ["residential", "signature"]

@@ -1,0 +1,25 @@
+// The quantities that the files hold. Their ranges are checked as a file is read, and are far
+// beyond any parcel's, so that they only keep the arithmetic exact.
+
+pub type Money = Decimal(2)
+pub type Amount = Money where -10_000_000 <= it <= 10_000_000, "must be within 10,000,000 of 0"
+pub type Fee = Money where 0 <= it <= 10_000_000, "must be from 0 to 10,000,000"
+
+pub type Weight = Decimal(3)
+pub type StatedWeight = Weight where 0 < it <= 1_000_000, "must be above 0, and at most 1,000,000"
+
+pub type Length = Decimal(2)
+pub type Side = Length where 0 < it <= 10_000, "must be above 0, and at most 10,000"
+
+pub type Percentage = Decimal(3)
+pub type Percent = Percentage where 0 <= it <= 100, "must be from 0 to 100"
+
+// Rounds to the nearest cent, and half a cent away from zero.
+pub fn percent_of(amount: Money, percent: Percent) -> Money {
+  amount.mul_div(percent.units, 100_000, :half_up) else panic("a share is no more than the whole")
+}
+
+expect percent_of(10.00, 16.25) == 1.63
+expect percent_of(-10.00, 16.25) == -1.63
+expect percent_of(10.00, 16.249) == 1.62
+expect percent_of(7.77, 100) == 7.77
