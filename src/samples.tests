@@ -2,6 +2,7 @@
 import time { Date }
 import ./contract { Contract, Tables }
 import ./sheet { Sheet }
+import ./shipments { Shipment }
 
 const services: [u8] = embed "../example/contract/services.csv"
 const rates: [u8] = embed "../example/contract/rates.csv"
@@ -24,4 +25,9 @@ pub fn sample_contract() -> Contract { contract.parse(sample_tables()) }
 // Takes a day of 2026, such as "10-05".
 pub fn day(month_and_day: Str) -> Date {
   Date.read("2026-{month_and_day}") else panic("a test's dates are valid")
+}
+
+// Its price is 16.00 of freight, less a discount of 4.00, plus 1.20 of fuel: 13.20.
+pub fn sample_shipment(tracking: Str = "A1", sent: Str = "10-05") -> Shipment {
+  Shipment { tracking, sent: day(sent), service: "ground", postal_code: "60601", weight: 4 }
 }

@@ -1,0 +1,59 @@
+import ./samples { day, sample_contract, sample_shipment }
+
+fn quote_after(change: fn(edit Shipment)) -> Quote {
+  var shipment = sample_shipment()
+  change(edit shipment)
+  quote(sample_contract(), shipment)
+}
+
+test "the discount comes off the freight, and fuel is charged on what's left" {
+  expect quote(sample_contract(), sample_shipment()).price
+    == Price { freight: 16.00, discount: -4.00, fuel: 1.20 }
+  expect quote(sample_contract(), sample_shipment(sent: "12-01")).price.fuel == 1.50
+}
+
+test "a discount stops at the minimum charge" {
+  small = Shipment { ..sample_shipment(), zone: "2", weight: 1 }
+  expect quote(sample_contract(), small).price
+    == Price { freight: 9.00, discount: -1.00, fuel: 0.80 }
+}
+
+test "a surcharge isn't discounted, and bears fuel only if the contract says so" {
+  expect quote_after((edit s) => { s.surcharges = ["signature", "residential", "signature"] }).price
+    == Price { freight: 16.00, discount: -4.00, surcharges: 10.00, fuel: 1.60 }
+}
+
+test "a bulky box is priced by its volume" {
+  at_the_limit = quote_after((edit s) => { s.sides = Sides { length: 12, width: 12, height: 12 } })
+  expect at_the_limit.weight == 4
+
+  bulky = quote_after((edit s) => { s.sides = Sides { length: 12, width: 12, height: 12.01 } })
+  expect bulky.weight == 12.443 and bulky.price.freight == 32.00
+}
+
+test "a bulky box that's heavier still is priced by the scale" {
+  box = Sides { length: 13.9, width: 10, height: 20 }
+  rule = VolumeRule { divisor: 139, bulky_over: 0 }
+  expect billable_weight(19, box, rule) == 20
+  expect billable_weight(21, box, rule) == 21
+  expect billable_weight(19, box, none) == 19
+}
+
+test "a heavy or long box owes its surcharge once, listed or not" {
+  long = Sides { length: 1, width: 48.01, height: 1 }
+  expect quote_after((edit s) => { s.weight = 50 }).surcharge_names.is_empty()
+  expect quote_after((edit s) => { s.weight = 50.001 }).price.surcharges == 20.00
+  expect quote_after((edit s) => { s.sides = Sides { ..long, width: 48 } }).price.surcharges == 0
+  expect quote_after((edit s) => { s.sides = long }).price.surcharges == 20.00
+
+  both = Shipment { ..sample_shipment(), weight: 60, sides: long, surcharges: ["handling"] }
+  expect quote(sample_contract(), both).price.surcharges == 20.00
+}
+
+test "what the contract doesn't cover isn't guessed" {
+  expect quote_after((edit s) => { s.service = "air" }) fails :unknown_service("air")
+  expect quote_after((edit s) => { s.surcharges = ["gift"] }) fails :unknown_surcharge("gift")
+  expect quote_after((edit s) => { s.postal_code = "30301" }) fails :no_zone("30301")
+  expect quote_after((edit s) => { s.weight = 71 }) fails :no_rate("5", 71)
+  expect quote_after((edit s) => { s.sent = day("08-31") }) fails :no_fuel_rate(_)
+}
