@@ -1,8 +1,10 @@
 // What the tests of several modules share. Their contract is the one in example/.
 import time { Date }
+import ./bills { Line, Source }
 import ./contract { Contract, Tables }
 import ./sheet { Sheet }
 import ./shipments { Shipment }
+import ./units { Money }
 
 const services: [u8] = embed "../example/contract/services.csv"
 const rates: [u8] = embed "../example/contract/rates.csv"
@@ -30,4 +32,23 @@ pub fn day(month_and_day: Str) -> Date {
 // Its price is 16.00 of freight, less a discount of 4.00, plus 1.20 of fuel: 13.20.
 pub fn sample_shipment(tracking: Str = "A1", sent: Str = "10-05") -> Shipment {
   Shipment { tracking, sent: day(sent), service: "ground", postal_code: "60601", weight: 4 }
+}
+
+// The right charge for `sample_shipment`. Its invoice is named for its date.
+pub fn sample_charge(date: Str = "10-09", shipped: Str = "10-05") -> Line {
+  Line {
+    ..sample_adjustment(date),
+    kind: :charge,
+    shipped: day(shipped),
+    weight: 4,
+    zone: "5",
+    freight: 16.00,
+    discount: -4.00,
+    fuel: 1.20,
+  }
+}
+
+pub fn sample_adjustment(date: Str = "10-16", credit: Money = 0) -> Line {
+  source = Source { file: "bill.csv", line: 2, invoice: date }
+  Line { source, date: day(date), kind: :adjustment, tracking: "A1", credit }
 }

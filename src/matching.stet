@@ -1,0 +1,99 @@
+// Gathers each billed line under its shipment, though a tracking number may have had several.
+import time { Date }
+import ./bills { Line, Source }
+import ./shipments { Shipment }
+
+// The carrier may date a parcel from its pickup, this many days after the shipper's record.
+const max_pickup_days = 7
+
+pub type Parcel {
+  pub readonly shipment: Shipment,
+  pub readonly lines: List<Line> = [],  // Oldest first.
+  // The lines that gave no ship date, when an earlier or later shipment had this number too.
+  pub readonly assumed: List<Source> = [],
+  // A credit that isn't among `lines`, but may have been meant for this parcel.
+  pub readonly doubtful_credit: Source? = none,
+}
+  // No line is ever under a shipment that was sent after it, or has another number.
+  claim every line in @lines { may_be_for(line, @shipment) }
+
+spec fn may_be_for(line: Line, shipment: Shipment) -> Bool {
+  line.tracking == shipment.tracking and shipment.sent <= line.date
+}
+
+// `strays` are the lines that fit no shipment.
+pub data Gathered { parcels: List<Parcel>, strays: List<Line> }
+
+pub fn gather(shipments: [Shipment], lines: [Line]) -> Gathered {
+  var lines_by_number = lines.group_by(line => line.tracking)
+  var gathered = Gathered { parcels: [], strays: [] }
+  for tracking, uses in shipments.group_by(shipment => shipment.tracking) {
+    found = gather_number(tracking, uses, lines_by_number.swap_remove(tracking) else [])
+    gathered.parcels.append(found.parcels)
+    gathered.strays.append(found.strays)
+  }
+
+  for _, unknown in lines_by_number { gathered.strays.extend(unknown) }
+  gathered
+}
+
+fn gather_number(tracking: Str, uses: [Shipment], take lines: List<Line>) -> Gathered {
+  proved require every shipment in uses { shipment.tracking == tracking }
+  proved require every line in lines { line.tracking == tracking }
+
+  lines.sort_by(line => (line.date, line.kind == :adjustment))
+  var parcels = uses.map(shipment => Parcel { shipment }), strays = List<Line>()
+  var newest_charged: Date? = none
+  for line in lines {
+    if line.kind == :charge and line.shipped is some(day) {
+      newest_charged = max(day, newest_charged else day)
+    }
+
+    // An adjustment corrects something that has been billed, so one with no ship date isn't for a
+    // parcel that has only just taken over the number.
+    owner = find_owner(uses, line.shipped else newest_charged, line.date)
+    if owner is some(at) {
+      parcels[at].lines.push(line)
+      if line.shipped is none and uses.count(shipment => shipment.sent <= line.date) > 1 {
+        parcels[at].assumed.push(line.source)
+      }
+    } else {
+      strays.push(line)
+    }
+
+    if line.gives_back() and (owner is none or line.shipped is none) {
+      for at, shipment in uses {
+        if owner != at and shipment.sent <= line.date { parcels[at].doubtful_credit = line.source }
+      }
+    }
+  }
+
+  Gathered { parcels, strays }
+}
+
+// Goes by the carrier's ship date alone where there is one, so that a charge and a later credit
+// that give the same date always meet.
+fn find_owner(uses: [Shipment], shipped: Date?, billed: Date) -> Int? {
+  day = shipped else return last_sent_by(uses, billed)
+  if day > billed { return none }
+  at = try last_sent_by(uses, day)
+  if time.days_between(uses[at].sent, day) <= max_pickup_days { at } else { none }
+}
+
+fn last_sent_by(uses: [Shipment], day: Date) -> Int? {
+  claim (result is none) == uses.all(shipment => shipment.sent > day)
+  claim if result is some(at) {
+    0 <= at < uses.size
+      and uses[at].sent <= day
+      and every other in uses { other.sent <= uses[at].sent or other.sent > day }
+  }
+
+  var latest: Int? = none
+  for at, shipment in uses {
+    if shipment.sent > day { continue }
+    if latest is some(best) and uses[best].sent >= shipment.sent { continue }
+    latest = at
+  }
+
+  latest
+}
