@@ -10,7 +10,7 @@ pub type Parcel {
   pub readonly shipment: Shipment,
   pub readonly lines: List<Line> = [],  // Oldest first.
   // The lines that gave no ship date, when an earlier or later shipment had this number too.
-  pub readonly assumed: List<Source> = [],
+  pub readonly assumed: List<Line> = [],
   // A credit that isn't among `lines`, but may have been meant for this parcel.
   pub readonly doubtful_credit: Source? = none,
 }
@@ -43,7 +43,7 @@ fn gather_number(tracking: Str, uses: [Shipment], take lines: List<Line>) -> Gat
 
   lines.sort_by(line => (line.date, line.kind == :adjustment))
   var parcels = uses.map(shipment => Parcel { shipment }), strays = List<Line>()
-  var newest_charged: Date? = none
+  var newest_charged: Date? = none, credits = List<(Line, Int?)>()
   for line in lines {
     if line.kind == :charge and line.shipped is some(day) {
       newest_charged = max(day, newest_charged else day)
@@ -55,20 +55,32 @@ fn gather_number(tracking: Str, uses: [Shipment], take lines: List<Line>) -> Gat
     if owner is some(at) {
       parcels[at].lines.push(line)
       if line.shipped is none and uses.count(shipment => shipment.sent <= line.date) > 1 {
-        parcels[at].assumed.push(line.source)
+        parcels[at].assumed.push(line)
       }
     } else {
       strays.push(line)
     }
 
-    if line.gives_back() and (owner is none or line.shipped is none) {
-      for at, shipment in uses {
-        if owner != at and shipment.sent <= line.date { parcels[at].doubtful_credit = line.source }
+    if line.gives_back() { credits.push((line, owner)) }
+  }
+
+  for (credit, owner) in credits {
+    for at in 0..parcels.size {
+      if owner != at and parcels[at].may_be_meant_by(credit, has_owner: owner is not none) {
+        parcels[at].doubtful_credit = credit.source
       }
     }
   }
 
   Gathered { parcels, strays }
+}
+
+// Takes a credit under the same number that wasn't given to this parcel. Even one that's surely
+// another parcel's may refund a line that was wrongly assumed to be this one's.
+fn Parcel.may_be_meant_by(self, credit: Line, has_owner: Bool) -> Bool {
+  if credit.date < @shipment.sent { return false }
+  if not has_owner or credit.shipped is none { return true }
+  @assumed.first() is some(oldest) and oldest.date <= credit.date
 }
 
 // Goes by the carrier's ship date alone where there is one, so that a charge and a later credit

@@ -27,7 +27,7 @@ test "an adjustment with no ship date goes to the newest parcel that has been ch
   adjustments = ["11-20", "11-17", "10-16"].map(date => sample_adjustment(date))
   gathered = gather_reused(adjustments + both_charges())
   expect places(gathered) == ["10-09 10-16 11-17", "11-20 11-20", ""]
-  expect gathered.parcels[0].assumed.map(source => source.invoice) == ["11-17"]
+  expect invoices(gathered.parcels[0].assumed) == "11-17"
 }
 
 test "before any charge, an adjustment goes to the last shipment that had been sent" {
@@ -56,6 +56,15 @@ test "a credit that isn't surely one parcel's puts the others in doubt" {
 
   misdated = gather_reused([Line { ..sample_adjustment("10-30", -1), shipped: day("10-30") }])
   expect misdated.parcels.map(parcel => parcel.doubtful_credit is not none) == [true, false]
+}
+
+test "a credit for the earlier parcel may refund a line that was assumed to be the later one's" {
+  fee = Line { ..sample_adjustment("11-27"), freight: 5 }
+  date = each("11-26", "11-27", "12-04")
+  refund = Line { ..sample_adjustment(date, -5), shipped: day("10-05") }
+  gathered = gather_reused(both_charges() + [refund, fee])
+  expect gathered.parcels[0].doubtful_credit is none
+  expect (gathered.parcels[1].doubtful_credit is not none) == (date != "11-26")
 }
 
 type Number = a | b
@@ -104,13 +113,21 @@ test "every line is where a plain model puts it" (
   for parcel in gathered.parcels {
     n = time.days_between(nth_day(0), parcel.shipment.sent)
     var ids = List<Int>(), is_in_doubt = false
+    var assumed_days = List<Day>(), other_credit_days = List<Day>()
     for id, line in drawn {
       if line.number.name != parcel.shipment.tracking { continue }
       if owners[id] == n {
         ids.push(id)
-      } else if line.is_credit and line.date >= n and (line.shipped is none or owners[id] is none) {
-        is_in_doubt = true
+        uses_so_far = sent.count(use => use.0 == line.number and use.1 <= line.date)
+        if line.shipped is none and uses_so_far > 1 { assumed_days.push(line.date) }
+      } else if line.is_credit and line.date >= n {
+        other_credit_days.push(line.date)
+        if line.shipped is none or owners[id] is none { is_in_doubt = true }
       }
+    }
+
+    if other_credit_days.any(credited => assumed_days.any(assumed => assumed <= credited)) {
+      is_in_doubt = true
     }
 
     expect parcel.lines.map(line => line.source.line).sorted() == ids
