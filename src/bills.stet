@@ -35,6 +35,17 @@ pub fn Line.itemized(self) -> Price {
 
 pub fn Line.total(self) -> Money { @itemized().total() + @credit }
 
+pub spec fn billed_cents(lines: [Line]) -> Int {
+  itemized_cents(lines) + lines.sum(line => line.credit.units)
+}
+
+pub spec fn itemized_cents(lines: [Line]) -> Int {
+  lines.sum(line => {
+    surcharges = line.surcharges.sum(surcharge => surcharge.amount.units)
+    line.freight.units + line.discount.units + surcharges + line.fuel.units
+  })
+}
+
 // A line may give one thing back and charge more for another, so its total doesn't tell.
 pub fn Line.gives_back(self) -> Bool {
   @freight + @discount < 0

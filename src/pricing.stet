@@ -4,10 +4,45 @@ import ./contract { Contract, Service, Surcharge, VolumeRule }
 import ./shipments { Shipment, Sides }
 import ./units { Fee, Money, Percent, Weight, percent_of }
 
-// The parts of a price, or of the difference between two. A discount is negative, as on a bill.
-pub data Price { freight: Money = 0, discount: Money = 0, surcharges: Money = 0, fuel: Money = 0 }
+// The parts of a price, or of the difference between two. As on a bill, a discount or a lump-sum
+// credit is negative.
+pub data Price {
+  freight: Money = 0,
+  discount: Money = 0,
+  surcharges: Money = 0,
+  fuel: Money = 0,
+  credit: Money = 0,
+}
 
-pub fn Price.total(self) -> Money { @freight + @discount + @surcharges + @fuel }
+pub fn Price.total(self) -> Money { @freight + @discount + @surcharges + @fuel + @credit }
+
+pub fn Price.plus(self, other: Price) -> Price {
+  Price {
+    freight: @freight + other.freight,
+    discount: @discount + other.discount,
+    surcharges: @surcharges + other.surcharges,
+    fuel: @fuel + other.fuel,
+    credit: @credit + other.credit,
+  }
+}
+
+pub fn Price.minus(self, other: Price) -> Price {
+  Price {
+    freight: @freight - other.freight,
+    discount: @discount - other.discount,
+    surcharges: @surcharges - other.surcharges,
+    fuel: @fuel - other.fuel,
+    credit: @credit - other.credit,
+  }
+}
+
+pub spec fn cents(price: Price) -> Int {
+  price.freight.units
+    + price.discount.units
+    + price.surcharges.units
+    + price.fuel.units
+    + price.credit.units
+}
 
 // What turns a list price into a full price, for one service on one day.
 pub data Terms { discount: Percent, minimum: Fee, fuel: Percent }
@@ -69,6 +104,7 @@ fn is_due(name: Str, surcharge: Surcharge, shipment: Shipment) -> Bool {
 
 // The contract's price for a shipment, with the inputs that gave it.
 pub data Quote {
+  service: Text,
   weight: Weight,
   zone: Text,
   surcharge_names: List<Text>,
@@ -107,5 +143,5 @@ pub fn quote(contract: Contract, shipment: Shipment) -> Quote {
 
   terms = Terms { discount: service.discount, minimum: service.minimum, fuel }
   price = terms.price(freight, surcharges)
-  Quote { weight, zone, surcharge_names, surcharges, terms, price }
+  Quote { service: shipment.service, weight, zone, surcharge_names, surcharges, terms, price }
 }

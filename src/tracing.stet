@@ -1,0 +1,142 @@
+// Explains the gap between a parcel's expected price and its bill. It starts from the contract's
+// price, swaps in the carrier's inputs one at a time, and records what each swap costs.
+import ./bills { Line, billed_cents, itemized_cents }
+import ./contract { Contract, Service }
+import ./pricing { Price, Quote, Surcharges, cents }
+import ./units { Money, Weight }
+
+// The input that differed.
+pub type Cause =
+  | weight(expected: Weight, billed: Weight)
+  | zone(expected: Text, billed: Text)
+  | rate(expected: Money, billed: Money)
+  | discount(expected: Money, billed: Money)
+  | surcharge(name: Text, expected: Money, billed: Money)
+  | fuel(expected: Money, billed: Money)
+  | credit(invoice: Text)
+
+// `effect` is what the cause added to each part of the price.
+pub data Difference { cause: Cause, effect: Price }
+
+pub spec fn explained_cents(differences: [Difference]) -> Int {
+  differences.sum(difference => cents(difference.effect))
+}
+
+// Takes one parcel's lines, oldest first.
+pub fn explain(contract: Contract, quote: Quote, lines: [Line]) -> List<Difference> {
+  // The differences add up to the billed cents minus the expected cents.
+  claim explained_cents(result) == billed_cents(lines) - cents(quote.price)
+
+  reprice(contract, quote, lines) + lump_sums(lines)
+}
+
+fn lump_sums(lines: [Line]) -> List<Difference> {
+  claim explained_cents(result) == billed_cents(lines) - itemized_cents(lines)
+
+  lines.filter(line => line.credit != 0).map(line => {
+    Difference { cause: :credit(line.source.invoice), effect: Price { credit: line.credit } }
+  })
+}
+
+// The way from one price to another.
+type Trail { price: Price, differences: List<Difference> = [] }
+
+fn Trail.step(edit self, take cause: Cause, next: Price) {
+  claim @price == next
+  claim explained_cents(@differences) - cents(@price)
+    == explained_cents(old @differences) - cents(old @price)
+
+  if next != @price {
+    @differences.push(Difference { cause, effect: next.minus(@price) })
+  }
+
+  @price = next
+}
+
+fn reprice(contract: Contract, quote: Quote, lines: [Line]) -> List<Difference> {
+  claim explained_cents(result) == itemized_cents(lines) - cents(quote.price)
+
+  service = contract.services.get(quote.service) else panic("the quote is from this contract")
+  (terms, billed) = (quote.terms, net_itemized(lines))
+  (weight, zone) = rated_by(service, quote, lines, billed.freight)
+  var trail = Trail { price: quote.price }
+
+  // If the carrier's weight or zone is off the table, its own freight says what that cost.
+  by_weight = service.list_price(quote.zone, weight) else billed.freight
+  by_zone = service.list_price(zone, weight) else billed.freight
+  trail.step(:weight(quote.weight, weight), terms.price(by_weight, quote.surcharges))
+  trail.step(:zone(quote.zone, zone), terms.price(by_zone, quote.surcharges))
+  trail.step(:rate(by_zone, billed.freight), terms.price(billed.freight, quote.surcharges))
+  trail.step(
+    :discount(terms.discount_on(billed.freight), billed.discount),
+    terms.with_fuel(billed.freight, billed.discount, quote.surcharges),
+  )
+
+  // The contract can't say if a surcharge that it doesn't list bears fuel, so the bill decides.
+  fees = compare_surcharges(contract, quote, lines)
+  var widest = quote.surcharges
+  for fee in fees {
+    widest.add(fee.billed - fee.expected, fee.bears_fuel else true)
+  }
+
+  unlisted_bears_fuel = terms.with_fuel(billed.freight, billed.discount, widest).fuel == billed.fuel
+
+  var surcharges = quote.surcharges
+  for fee in fees {
+    invariant explained_cents(trail.differences) == cents(trail.price) - cents(quote.price)
+
+    surcharges.add(fee.billed - fee.expected, fee.bears_fuel else unlisted_bears_fuel)
+    trail.step(
+      :surcharge(fee.name, fee.expected, fee.billed),
+      terms.with_fuel(billed.freight, billed.discount, surcharges),
+    )
+  }
+
+  trail.step(:fuel(trail.price.fuel, billed.fuel), billed)
+  trail.differences
+}
+
+fn net_itemized(lines: [Line]) -> Price {
+  claim cents(result) == itemized_cents(lines)
+
+  var net = Price {}
+  for line in lines { net = net.plus(line.itemized()) }
+  net
+}
+
+// Returns the weight and zone that the freight was billed by. Those are the last that the carrier
+// stated, unless the freight shows that it has refunded one of them, or never charged for it.
+fn rated_by(service: Service, quote: Quote, lines: [Line], freight: Money) -> (Weight, Text) {
+  stated_weight = lines.last_where(line => line.weight is not none)?.weight else quote.weight
+  stated_zone = lines.last_where(line => line.zone is not none)?.zone else quote.zone
+  if freight == quote.price.freight { return (quote.weight, quote.zone) }
+  for zone in [stated_zone, quote.zone] {
+    for weight in [stated_weight, quote.weight] {
+      if service.list_price(zone, weight) == freight { return (weight, zone) }
+    }
+  }
+
+  (stated_weight, stated_zone)
+}
+
+data ComparedFee { name: Text, expected: Money, billed: Money, bears_fuel: Bool? }
+
+// Lists each surcharge that's due or was billed.
+fn compare_surcharges(contract: Contract, quote: Quote, lines: [Line]) -> List<ComparedFee> {
+  var billed_by_name = Map<Text, Money>()
+  for name in quote.surcharge_names { billed_by_name[name] = 0 }
+  for line in lines {
+    for fee in line.surcharges { billed_by_name.get_or_insert(fee.name, 0) += fee.amount }
+  }
+
+  billed_by_name.map((name, billed) => {
+    listed = contract.surcharges.get(name)
+    expected: Money = if listed is some(fee) and quote.surcharge_names.has(name) {
+      fee.amount
+    } else {
+      0
+    }
+
+    ComparedFee { name, expected, billed, bears_fuel: listed?.bears_fuel }
+  })
+}

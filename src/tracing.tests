@@ -1,0 +1,86 @@
+import ./bills { BilledSurcharge }
+import ./samples { sample_adjustment, sample_charge, sample_contract, sample_shipment }
+import ./shipments { Shipment }
+
+fn explained(lines: [Line], surcharges: List<Text> = []) -> List<(Cause, Price)> {
+  terms = sample_contract()
+  quote = pricing.quote(terms, Shipment { ..sample_shipment(), surcharges })
+  explain(terms, quote, lines).map(difference => (difference.cause, difference.effect))
+}
+
+// The sample parcel has a discount of 25%, and fuel at 10%.
+fn flowing_from(freight: Money) -> Price {
+  discount = -freight.div(4, :half_up)
+  Price { freight, discount, fuel: (freight + discount).div(10, :half_up) }
+}
+
+fn with_freight(line: Line, freight: Money) -> Line {
+  price = flowing_from(freight)
+  Line { ..line, freight, discount: price.discount, fuel: price.fuel }
+}
+
+fn charge_at(weight: Weight, zone: Str, freight: Money) -> Line {
+  with_freight(Line { ..sample_charge(), weight, zone }, freight)
+}
+
+fn charge_with(name: Str, amount: Money, fuel: Money) -> Line {
+  Line { ..sample_charge(), surcharges: [BilledSurcharge { name, amount }], fuel }
+}
+
+test "a right price has nothing to explain, whatever weight and zone are printed" {
+  expect explained([charge_at(each(4, 5, 15), each("2", "5"), 16)]).is_empty()
+  expect explained([charge_at(8, "2", 16)]).is_empty()
+}
+
+test "a wrong weight flows through the discount and the fuel" {
+  expect explained([charge_at(8, "5", 20)])
+    == [(:weight(4, 8), Price { freight: 4.00, discount: -1.00, fuel: 0.30 })]
+}
+
+test "weight is priced in the right zone, and zone takes the rest" {
+  expect explained([charge_at(8, "8", 28)])
+    == [(:weight(4, 8), flowing_from(4)), (:zone("5", "8"), flowing_from(8))]
+}
+
+test "a weight or a zone that's off the table is still the cause" {
+  expect explained([charge_at(90, "5", 116)]) == [(:weight(4, 90), flowing_from(100))]
+  expect explained([charge_at(4, "7", 20)]) == [(:zone("5", "7"), flowing_from(4))]
+}
+
+test "a later reweighing replaces the first weight" {
+  reweighed = with_freight(Line { ..sample_adjustment(), weight: 15 }, 16)
+  expect explained([sample_charge(), reweighed]) == [(:weight(4, 15), flowing_from(16))]
+}
+
+test "a refunded zone isn't blamed, though the refund doesn't name it" {
+  refund = with_freight(sample_adjustment(), -12)
+  expect explained([charge_at(15, "8", 44), refund]) == [(:weight(4, 15), flowing_from(16))]
+}
+
+test "a rate, a discount or fuel may be wrong by itself" {
+  expect explained([charge_at(4, "5", 18)]) == [(:rate(16, 18), flowing_from(2))]
+  expect explained([Line { ..sample_charge(), discount: 0, fuel: 1.60 }])
+    == [(:discount(-4, 0), Price { discount: 4.00, fuel: 0.40 })]
+  expect explained([Line { ..sample_charge(), fuel: 1.50 }])
+    == [(:fuel(1.20, 1.50), Price { fuel: 0.30 })]
+}
+
+test "a surcharge may be undue, too high or left off" {
+  expect explained([charge_with("residential", 4, 1.60)])
+    == [(:surcharge("residential", 0, 4), Price { surcharges: 4.00, fuel: 0.40 })]
+  expect explained([charge_with("signature", 7, 1.20)], ["signature"])
+    == [(:surcharge("signature", 6, 7), Price { surcharges: 1.00 })]
+  expect explained([sample_charge()], ["residential"])
+    == [(:surcharge("residential", 4, 0), Price { surcharges: -4.00, fuel: -0.40 })]
+}
+
+test "a surcharge that the contract doesn't list takes the fuel that was charged on it" {
+  fuel: Money = each(0.00, 1.80)
+  expect explained([charge_with("address", 18, 1.20 + fuel)])
+    == [(:surcharge("address", 0, 18), Price { surcharges: 18.00, fuel })]
+}
+
+test "a lump-sum credit stands beside what it refunds" {
+  expect explained([charge_at(8, "5", 20), sample_adjustment("10-16", -3.30)])
+    == [(:weight(4, 8), flowing_from(4)), (:credit("10-16"), Price { credit: -3.30 })]
+}
