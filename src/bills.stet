@@ -33,7 +33,9 @@ pub fn Line.itemized(self) -> Price {
   Price { freight: @freight, discount: @discount, surcharges, fuel: @fuel }
 }
 
-pub fn Line.total(self) -> Money { @itemized().total() + @credit }
+pub fn Line.amounts(self) -> Price { Price { ..@itemized(), credit: @credit } }
+
+pub fn Line.total(self) -> Money { @amounts().total() }
 
 pub spec fn billed_cents(lines: [Line]) -> Int {
   itemized_cents(lines) + lines.sum(line => line.credit.units)

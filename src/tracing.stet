@@ -13,6 +13,7 @@ pub type Cause =
   | discount(expected: Money, billed: Money)
   | surcharge(name: Text, expected: Money, billed: Money)
   | fuel(expected: Money, billed: Money)
+  | duplicate(invoice: Text)
   | credit(invoice: Text)
 
 // `effect` is what the cause added to each part of the price.
@@ -27,8 +28,46 @@ pub fn explain(contract: Contract, quote: Quote, lines: [Line]) -> List<Differen
   // The differences add up to the billed cents minus the expected cents.
   claim explained_cents(result) == billed_cents(lines) - cents(quote.price)
 
-  reprice(contract, quote, lines) + lump_sums(lines)
+  (singles, duplicates) = split_duplicates(without_reversed(lines))
+  reprice(contract, quote, singles) + duplicates + lump_sums(singles)
 }
+
+// Leaves out each line that the carrier took back in full, with the line that took it back.
+fn without_reversed(lines: [Line]) -> List<Line> {
+  claim billed_cents(result) == billed_cents(lines)
+
+  var standing = List<Line>()
+  for done, line in lines {
+    invariant billed_cents(standing) == billed_cents(lines[..done])
+
+    opposite = Price {}.minus(line.amounts())
+    if standing.find_last_where(earlier => earlier.amounts() == opposite) is some(at) {
+      _ = standing.remove(at)
+    } else {
+      standing.push(line)
+    }
+  }
+
+  standing
+}
+
+// A first billing may take several lines, so only a second charge for freight is a duplicate.
+fn split_duplicates(lines: [Line]) -> (List<Line>, List<Difference>) {
+  claim billed_cents(result.0) + explained_cents(result.1) == billed_cents(lines)
+
+  var singles = List<Line>(), duplicates = List<Difference>()
+  for line in lines {
+    if charges_freight(line) and singles.any(earlier => charges_freight(earlier)) {
+      duplicates.push(Difference { cause: :duplicate(line.source.invoice), effect: line.amounts() })
+    } else {
+      singles.push(line)
+    }
+  }
+
+  (singles, duplicates)
+}
+
+fn charges_freight(line: Line) -> Bool { line.kind == :charge and line.freight > 0 }
 
 fn lump_sums(lines: [Line]) -> List<Difference> {
   claim explained_cents(result) == billed_cents(lines) - itemized_cents(lines)

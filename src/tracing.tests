@@ -84,3 +84,20 @@ test "a lump-sum credit stands beside what it refunds" {
   expect explained([charge_at(8, "5", 20), sample_adjustment("10-16", -3.30)])
     == [(:weight(4, 8), flowing_from(4)), (:credit("10-16"), Price { credit: -3.30 })]
 }
+
+test "a second charge for the freight is a duplicate, until it's reversed" {
+  twice = [sample_charge("10-09"), sample_charge("10-16")]
+  expect explained(twice) == [(:duplicate("10-16"), flowing_from(16))]
+  expect explained(twice + [with_freight(sample_adjustment("10-23"), -16)]).is_empty()
+}
+
+test "a charge that's reversed and billed again is judged by the new bill" {
+  (reversal, again) = (with_freight(sample_adjustment(), -44), charge_at(8, "5", 20))
+  later = if each(true, false) { [reversal, again] } else { [again, reversal] }
+  expect explained([charge_at(15, "8", 44)] + later) == [(:weight(4, 8), flowing_from(4))]
+}
+
+test "a charge may have its fuel on a line of its own" {
+  fuel = Line { ..sample_charge(), freight: 0, discount: 0 }
+  expect explained([fuel, Line { ..sample_charge(), fuel: 0 }]).is_empty()
+}
