@@ -1,0 +1,116 @@
+// Decides what to do about each parcel.
+import ./bills { Line, Source, billed_cents }
+import ./contract { Contract }
+import ./matching { Parcel }
+import ./pricing { Quote, Unpriced, cents }
+import ./shipments { Shipment }
+import ./tracing { Difference, explained_cents }
+import ./units { Money }
+
+// `open` is what's left of the difference after the parcel's credits and undercharges.
+pub data Finding { difference: Difference, open: Money }
+
+pub type Comparison {
+  pub readonly billed: Money,
+  pub readonly expected: Money,
+  pub readonly findings: List<Finding>,
+}
+  // The explained differences add up to the billed cents minus the expected cents.
+  claim difference_cents(@findings) == @billed.units - @expected.units
+  // If the carrier refunds what's open, it has been paid the contract's price, and no less.
+  claim open_cents(@findings) == max(@billed.units - @expected.units, 0)
+  // No cause is blamed for more than it cost.
+  claim every finding in @findings { is_within_cost(finding) }
+
+spec fn difference_cents(findings: [Finding]) -> Int {
+  findings.sum(finding => cents(finding.difference.effect))
+}
+
+spec fn open_cents(findings: [Finding]) -> Int { findings.sum(finding => finding.open.units) }
+
+spec fn is_within_cost(finding: Finding) -> Bool {
+  0 <= finding.open.units <= max(cents(finding.difference.effect), 0)
+}
+
+pub fn Comparison.open(self) -> Money { @findings.sum(finding => finding.open) }
+
+fn compare(contract: Contract, quote: Quote, lines: [Line]) -> Comparison {
+  claim result.billed.units == billed_cents(lines) and result.expected.units == cents(quote.price)
+
+  var billed: Money = 0
+  for line in lines { billed += line.total() }
+  findings = settle(tracing.explain(contract, quote, lines))
+  Comparison { billed, expected: quote.price.total(), findings }
+}
+
+// Shares the net overcharge among its causes. One that a credit matches to the cent comes last,
+// since it's the likeliest to have been refunded.
+fn settle(take differences: List<Difference>) -> List<Finding> {
+  claim difference_cents(result) == explained_cents(old differences)
+  claim open_cents(result) == max(explained_cents(old differences), 0)
+  claim every finding in result { is_within_cost(finding) }
+
+  costs = differences.map(difference => difference.effect.total())
+  differences.sort_by(difference => {
+    cost = difference.effect.total()
+    (cost < 0, costs.has(-cost))
+  })
+
+  var findings = List<Finding>(), left = max(costs.sum(), 0)
+  for done, difference in differences {
+    invariant open_cents(findings) + left.units == max(explained_cents(differences), 0)
+    invariant 0 <= left.units <= max(explained_cents(differences), 0)
+    invariant left == 0 or open_cents(findings) >= explained_cents(differences[..done])
+
+    open = min(left, max(difference.effect.total(), 0))
+    left -= open
+    findings.push(Finding { difference, open })
+  }
+
+  findings
+}
+
+pub type Verdict =
+  | disputed(Comparison)
+  | held(Comparison, credit: Source)  // It's overcharged, unless that credit was meant for it.
+  | undercharged(Comparison)
+  | settled
+  | unpriced(Unpriced)
+  | charge_missing  // There are adjustments, but not the charge that they adjust.
+  | unbilled
+
+fn judge(contract: Contract, parcel: Parcel) -> Verdict {
+  // A dispute counts all of the parcel's credits, and is never made while one is in doubt.
+  claim if result is :disputed(comparison) {
+    open_cents(comparison.findings) == billed_cents(parcel.lines) - comparison.expected.units
+      and open_cents(comparison.findings) > 0
+      and parcel.doubtful_credit is none
+  }
+
+  if parcel.lines.is_empty() { return :unbilled }
+  if not parcel.lines.any(line => line.kind == :charge) { return :charge_missing }
+  quote = pricing.quote(contract, parcel.shipment) catch reason { return :unpriced(reason) }
+  comparison = compare(contract, quote, parcel.lines)
+  if comparison.billed == comparison.expected { return :settled }
+  if comparison.billed < comparison.expected { return :undercharged(comparison) }
+  if parcel.doubtful_credit is some(credit) { return :held(comparison, credit) }
+  :disputed(comparison)
+}
+
+pub data Case { parcel: Parcel, verdict: Verdict }
+
+// `cases` has one for each shipment, and `strays` are the lines that fit none. Both go by date.
+pub data Audit { cases: List<Case>, strays: List<Line> }
+
+pub fn run(contract: Contract, shipments: [Shipment], lines: [Line]) -> Audit {
+  var gathered = matching.gather(shipments, lines)
+  gathered.parcels.sort_by(parcel => (parcel.shipment.sent, parcel.shipment.tracking[..]))
+  gathered.strays.sort_by(line => (line.date, line.source.file[..], line.source.line))
+
+  var cases = List<Case>()
+  for parcel in take gathered.parcels {
+    cases.push(Case { verdict: judge(contract, parcel), parcel })
+  }
+
+  Audit { cases, strays: gathered.strays }
+}

@@ -1,0 +1,110 @@
+import ./bills { BilledSurcharge }
+import ./samples { day, sample_adjustment, sample_charge, sample_contract, sample_shipment }
+
+fn verdict_on(lines: [Line]) -> Verdict {
+  run(sample_contract(), [sample_shipment()], lines).cases[0].verdict
+}
+
+// It's 3.30 too much for the weight, and 4.40 for the surcharge.
+fn overcharge(date: Str = "10-09", shipped: Str = "10-05") -> Line {
+  surcharges: List<BilledSurcharge> = [BilledSurcharge { name: "residential", amount: 4 }]
+  Line {
+    ..sample_charge(date, shipped),
+    weight: 8,
+    freight: 20,
+    discount: -5,
+    surcharges,
+    fuel: 1.90,
+  }
+}
+
+// Lists each difference's cost, and how much of it is disputed.
+fn disputed_after(credit: Money) -> List<(Money, Money)> {
+  :disputed(comparison) =
+    verdict_on([overcharge(), sample_adjustment(credit: credit)]) else return []
+  comparison.findings.map(finding => (finding.difference.effect.total(), finding.open))
+}
+
+test "only what hasn't been credited is disputed" {
+  expect disputed_after(0) == [(3.30, 3.30), (4.40, 4.40)]
+  expect disputed_after(-1) == [(3.30, 3.30), (4.40, 3.40), (-1, 0)]
+  expect disputed_after(-7.69) == [(3.30, 0.01), (4.40, 0), (-7.69, 0)]
+  expect verdict_on([overcharge(), sample_adjustment(credit: -7.70)]) is :settled
+  expect verdict_on([overcharge(), sample_adjustment(credit: -7.71)]) is :undercharged(_)
+}
+
+test "a credit goes to the cause that it matches" {
+  expect disputed_after(-3.30) == [(4.40, 4.40), (3.30, 0), (-3.30, 0)]
+  expect disputed_after(-4.40) == [(3.30, 3.30), (4.40, 0), (-4.40, 0)]
+}
+
+test "a parcel isn't judged without its charge and its price" {
+  expect verdict_on([]) is :unbilled
+  expect verdict_on([Line { ..sample_adjustment(), freight: 50 }]) is :charge_missing
+
+  abroad = Shipment { ..sample_shipment(), postal_code: "K1A" }
+  expect run(sample_contract(), [abroad], [overcharge()]).cases[0].verdict
+    is :unpriced(:no_zone("K1A"))
+}
+
+fn audit_reused(lines: [Line]) -> Audit {
+  run(sample_contract(), [sample_shipment(sent: "11-16"), sample_shipment()], lines)
+}
+
+test "an overcharge is held back if a credit under its reused number may be for it" {
+  lines = [overcharge(), sample_charge("11-20", "11-16"), sample_adjustment("11-27", -7.70)]
+  cases = audit_reused(lines).cases
+  expect cases[0].verdict is :held(_, credit) and credit.invoice == "11-27"
+  expect cases[1].verdict is :undercharged(_)
+}
+
+table Use | shipped: Str | charged: Str {
+  first   | "10-05"      | "10-09"
+  second  | "11-16"      | "11-20"
+}
+
+type Delay = Int where 0 <= it <= 60
+type Excess = Money where 0 < it <= 50
+type Refund = unpaid | lump_sum | reversal
+
+// An undue adjustment. The carrier knows whose it is, but its lines may not say.
+data Mistake {
+  use: Use,
+  excess: Excess,
+  refund: Refund,
+  delays: (Delay, Delay),
+  gives_ship_date: (Bool, Bool),
+}
+
+fn lines_for(mistake: Mistake) -> List<Line> {
+  shipped = day(mistake.use.shipped)
+  var fee = Line { ..sample_adjustment(mistake.use.charged), freight: mistake.excess }
+  fee.date = fee.date.plus_days(mistake.delays.0) else panic("it's soon after")
+  if mistake.gives_ship_date.0 { fee.shipped = shipped }
+
+  var refund = sample_adjustment()
+  refund.date = fee.date.plus_days(mistake.delays.1) else panic("it's soon after")
+  if mistake.gives_ship_date.1 { refund.shipped = shipped }
+  match mistake.refund {
+    :unpaid => [fee]
+    :lump_sum => [Line { ..refund, credit: -fee.freight }, fee]
+    :reversal => [Line { ..refund, freight: -fee.freight }, fee]
+  }
+}
+
+test "the carrier is never asked for what it has refunded, however it labels its lines" (
+  drawn: [Mistake?; 4],
+) {
+  mistakes = drawn.filter_map(mistake => mistake)
+  lines = mistakes.flat_map(mistake => lines_for(mistake))
+    + Use.all.map(use => sample_charge(use.charged, use.shipped))
+  var disputed: Money = 0
+  for case in audit_reused(lines).cases {
+    if case.verdict is :disputed(comparison) { disputed += comparison.open() }
+  }
+
+  owed = mistakes.filter(mistake => mistake.refund == :unpaid).sum(mistake => Money(mistake.excess))
+  is_clear = mistakes.all(mistake => mistake.gives_ship_date == (true, true))
+    or mistakes.all(mistake => mistake.refund == :unpaid)
+  expect if is_clear { disputed == owed } else { disputed <= owed }
+}
