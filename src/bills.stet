@@ -56,6 +56,11 @@ pub fn Line.gives_back(self) -> Bool {
     or @surcharges.any(surcharge => surcharge.amount < 0)
 }
 
+// Names each invoice once.
+pub fn invoice_list(lines: [Line]) -> Text {
+  Set.of(lines.map(line => line.source.invoice)).keys().join("; ")
+}
+
 type BilledWeight = Weight where 0 <= it <= 1_000_000, "must be from 0 to 1,000,000"
 
 data Row {

@@ -1,5 +1,6 @@
 // What the tests of several modules share. Their contract is the one in example/.
 import time { Date }
+import ./audit { Audit }
 import ./bills { Line, Source }
 import ./contract { Contract, Tables }
 import ./sheet { Sheet }
@@ -11,6 +12,9 @@ const rates: [u8] = embed "../example/contract/rates.csv"
 const zones: [u8] = embed "../example/contract/zones.csv"
 const fuel: [u8] = embed "../example/contract/fuel.csv"
 const surcharges: [u8] = embed "../example/contract/surcharges.csv"
+const records: [u8] = embed "../example/shipments.csv"
+const week41: [u8] = embed "../example/bills/week41.csv"
+const week47: [u8] = embed "../example/bills/week47.csv"
 
 pub fn sample_tables() -> Tables {
   Tables {
@@ -23,6 +27,16 @@ pub fn sample_tables() -> Tables {
 }
 
 pub fn sample_contract() -> Contract { contract.parse(sample_tables()) }
+
+pub fn sample_audit() -> Audit {
+  sent = shipments.parse(Sheet { name: "shipments.csv", text: records.utf8_lossy() })
+  lines = bills.parse([
+    Sheet { name: "bills/week41.csv", text: week41.utf8_lossy() },
+    Sheet { name: "bills/week47.csv", text: week47.utf8_lossy() },
+  ])
+
+  audit.run(sample_contract(), sent, lines)
+}
 
 // Takes a day of 2026, such as "10-05".
 pub fn day(month_and_day: Str) -> Date {

@@ -3,7 +3,7 @@
 import ./bills { Line, billed_cents, itemized_cents }
 import ./contract { Contract, Service }
 import ./pricing { Price, Quote, Surcharges, cents }
-import ./units { Money, Weight }
+import ./units { Money, Weight, weight_text }
 
 // The input that differed.
 pub type Cause =
@@ -15,6 +15,20 @@ pub type Cause =
   | fuel(expected: Money, billed: Money)
   | duplicate(invoice: Text)
   | credit(invoice: Text)
+
+// Returns the input's name, what it should have been, and what was billed.
+pub fn Cause.describe(self) -> (Text, Text, Text) {
+  match self {
+    :weight(expected, billed) => ("weight", weight_text(expected), weight_text(billed))
+    :zone(expected, billed) => ("zone", expected, billed)
+    :rate(expected, billed) => ("rate", "{expected}", "{billed}")
+    :discount(expected, billed) => ("discount", "{expected}", "{billed}")
+    :surcharge(name, expected, billed) => ("surcharge: {name}", "{expected}", "{billed}")
+    :fuel(expected, billed) => ("fuel", "{expected}", "{billed}")
+    :duplicate(invoice) => ("duplicate on {invoice}", "", "")
+    :credit(invoice) => ("credit on {invoice}", "", "")
+  }
+}
 
 // `effect` is what the cause added to each part of the price.
 pub data Difference { cause: Cause, effect: Price }

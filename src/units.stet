@@ -14,6 +14,8 @@ pub type Side = Length where 0 < it <= 10_000, "must be above 0, and at most 10,
 pub type Percentage = Decimal(3)
 pub type Percent = Percentage where 0 <= it <= 100, "must be from 0 to 100"
 
+pub fn weight_text(weight: Weight) -> Text { weight.text().without_trailing_zeros() }
+
 // Rounds to the nearest cent, and half a cent away from zero.
 pub fn percent_of(amount: Money, percent: Percent) -> Money {
   amount.mul_div(percent.units, 100_000, :half_up) else panic("a share is no more than the whole")
@@ -23,3 +25,4 @@ expect percent_of(10.00, 16.25) == 1.63
 expect percent_of(-10.00, 16.25) == -1.63
 expect percent_of(10.00, 16.249) == 1.62
 expect percent_of(7.77, 100) == 7.77
+expect weight_text(10) == "10" and weight_text(2.5) == "2.5"

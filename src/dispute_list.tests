@@ -1,0 +1,39 @@
+import ./bills { Line }
+import ./samples {
+  sample_adjustment, sample_audit, sample_charge, sample_contract, sample_shipment,
+}
+import ./shipments { Shipment }
+
+test "the list has the disputed parcels, and none that's credited or held back" {
+  expect csv.rows(render(sample_audit()), ',').map(cells => cells.join(",")) == [
+    "tracking,sent,reference,invoices,parcel_billed,parcel_expected,cause,expected,billed,freight,discount,surcharges,fuel,credit,difference,disputed,assumed",
+    "1Z001,2026-10-05,order 501,W41; W47,26.40,13.20,weight,4,15,16.00,-4.00,0.00,1.20,0.00,13.20,13.20,",
+    "1Z003,2026-10-06,order 503,W41; W47,16.50,13.20,zone,2,5,4.00,-1.00,0.00,0.30,0.00,3.30,3.30,",
+    "1Z003,2026-10-06,order 503,W41; W47,16.50,13.20,surcharge: residential,0.00,4.00,0.00,0.00,4.00,0.40,0.00,4.40,0.00,",
+    "1Z003,2026-10-06,order 503,W41; W47,16.50,13.20,credit on W47,,,0.00,0.00,0.00,0.00,-4.40,-4.40,0.00,",
+  ]
+}
+
+fn first_cell(column: Str, shipments: [Shipment], lines: [Line]) -> Text? {
+  rows = csv.rows(render(audit.run(sample_contract(), shipments, lines)), ',')
+  rows[1][try rows[0].find_where(name => name == column)]
+}
+
+test "a spreadsheet won't round a tracking number or run a reference" {
+  tracking = "9400100000000000000001"
+  shipment = Shipment { ..sample_shipment(tracking), reference: "=1+1" }
+  charge = Line { ..sample_charge(), tracking, fuel: 2 }
+  expect first_cell("tracking", [shipment], [charge]) == "'{tracking}"
+  expect first_cell("reference", [shipment], [charge]) == "'=1+1"
+}
+
+test "a row names the invoices whose lines were only assumed to be this parcel's" {
+  shipments = [sample_shipment(sent: "09-01"), sample_shipment()]
+  fee = Line {
+    ..sample_adjustment(),
+    source: bills.Source { file: "", line: 2, invoice: "W42" },
+    fuel: 1,
+  }
+
+  expect first_cell("assumed", shipments, [sample_charge(), fee]) == "W42"
+}
