@@ -1,5 +1,5 @@
 // Decides what to do about each parcel.
-import ./bills { Line, Source, billed_cents }
+import ./bills { Line, Source, billed_cents, net_total }
 import ./contract { Contract }
 import ./matching { Parcel }
 import ./pricing { Quote, Unpriced, cents }
@@ -37,10 +37,8 @@ pub fn Comparison.open(self) -> Money { @findings.sum(finding => finding.open) }
 fn compare(contract: Contract, quote: Quote, lines: [Line]) -> Comparison {
   claim result.billed.units == billed_cents(lines) and result.expected.units == cents(quote.price)
 
-  var billed: Money = 0
-  for line in lines { billed += line.total() }
   findings = settle(tracing.explain(contract, quote, lines))
-  Comparison { billed, expected: quote.price.total(), findings }
+  Comparison { billed: net_total(lines), expected: quote.price.total(), findings }
 }
 
 // Shares the net overcharge among its causes. One that a credit matches to the cent comes last,

@@ -11,6 +11,10 @@ pub type Kind = charge | adjustment
 pub data BilledSurcharge { name: Text, amount: Money }
 pub data Source { file: Text, line: Int, invoice: Text }
 
+pub Source is Shown {
+  fn text(self) -> Text { "{@file}:{@line}" }
+}
+
 // Every amount adds to what's owed, so a discount or a credit is negative.
 pub data Line {
   source: Source,
@@ -36,6 +40,14 @@ pub fn Line.itemized(self) -> Price {
 pub fn Line.amounts(self) -> Price { Price { ..@itemized(), credit: @credit } }
 
 pub fn Line.total(self) -> Money { @amounts().total() }
+
+pub fn net_total(lines: [Line]) -> Money {
+  claim result.units == billed_cents(lines)
+
+  var total: Money = 0
+  for line in lines { total += line.total() }
+  total
+}
 
 pub spec fn billed_cents(lines: [Line]) -> Int {
   itemized_cents(lines) + lines.sum(line => line.credit.units)

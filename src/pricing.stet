@@ -2,7 +2,7 @@
 import time { Date }
 import ./contract { Contract, Service, Surcharge, VolumeRule }
 import ./shipments { Shipment, Sides }
-import ./units { Fee, Money, Percent, Weight, percent_of }
+import ./units { Fee, Money, Percent, Weight, percent_of, weight_text }
 
 // The parts of a price, or of the difference between two. As on a bill, a discount or a lump-sum
 // credit is negative.
@@ -119,6 +119,17 @@ pub type Unpriced =
   | no_zone(postal_code: Text)
   | no_rate(zone: Text, weight: Weight)
   | no_fuel_rate(Date)
+
+pub fn Unpriced.describe(self) -> Text {
+  match self {
+    :unknown_service(name) => "the contract has no service named \"{name}\""
+    :unknown_surcharge(name) => "the contract has no surcharge named \"{name}\""
+    :no_zone(postal_code) => "the zone chart doesn't cover the postal code \"{postal_code}\""
+    :no_rate(zone, weight) =>
+      "the contract has no rate for weight {weight_text(weight)} in zone {zone}"
+    :no_fuel_rate(day) => "the contract has no fuel percentage for {day}"
+  }
+}
 
 pub fn quote(contract: Contract, shipment: Shipment) -> Quote {
   service =

@@ -1,0 +1,110 @@
+// Tells the user where every billed cent went, and lists what the audit couldn't decide.
+import unicode
+import ./audit { Audit, Case, Verdict }
+import ./bills { Line, net_total }
+import ./units { Money }
+
+table Group      | label: Str {
+  disputed       | "Disputed"
+  held           | "Held back"
+  undercharged   | "Undercharged"
+  settled        | "Right, or credited"
+  unpriced       | "Not priced"
+  charge_missing | "Charge missing"
+  unbilled       | "Not billed"
+}
+
+table group_of(verdict: Verdict) -> Group {
+  :disputed(_)     => :disputed
+  :held(_, _)      => :held
+  :undercharged(_) => :undercharged
+  :settled         => :settled
+  :unpriced(_)     => :unpriced
+  :charge_missing  => :charge_missing
+  :unbilled        => :unbilled
+}
+
+// Billed minus expected, if the parcel was compared and they differ.
+fn excess(verdict: Verdict) -> Money? {
+  match verdict {
+    :disputed(found) | :held(found, _) | :undercharged(found) => found.billed - found.expected
+    :settled | :unpriced(_) | :charge_missing | :unbilled => none
+  }
+}
+
+fn money_text(amount: Money) -> Text { amount.text().with_commas() }
+
+fn totals(audit: Audit) -> Text {
+  var rows: List<List<Text>> = [["", "parcels", "billed", "over contract"]]
+  var all_billed = net_total(audit.strays)
+  for group in Group.all {
+    var count = 0, billed: Money = 0, over: Money? = none
+    for case in audit.cases {
+      if group_of(case.verdict) != group { continue }
+      count += 1
+      billed += net_total(case.parcel.lines)
+      if excess(case.verdict) is some(amount) { over = (over else 0) + amount }
+    }
+
+    if count == 0 and group != :disputed { continue }
+    over_text = over.map(amount => money_text(amount)) else ""
+    rows.push([group.label, count.with_commas(), money_text(billed), over_text])
+    all_billed += billed
+  }
+
+  if not audit.strays.is_empty() {
+    rows.push(["No shipment", "", money_text(net_total(audit.strays))])
+  }
+
+  rows.push(["Total", audit.cases.size.with_commas(), money_text(all_billed)])
+  unicode.format_table(rows, [:left, :right, :right, :right])
+}
+
+fn parcel_name(case: Case) -> Text {
+  "{case.parcel.shipment.tracking} sent {case.parcel.shipment.sent}"
+}
+
+fn undecided_reason(case: Case) -> Text? {
+  match case.verdict {
+    :held(found, credit) =>
+      "{money_text(found.open())} is held back, since the credit at {credit} may be for it"
+    :unpriced(reason) => reason.describe()
+    :charge_missing => "the bills have adjustments for it, but not its charge"
+    :disputed(_) | :undercharged(_) | :settled | :unbilled => none
+  }
+}
+
+fn line_row(line: Line, take name: Text) -> List<Text> {
+  ["", "{line.source}", name, money_text(line.total())]
+}
+
+fn stray_row(line: Line) -> List<Text> {
+  line_row(line, if line.tracking.is_empty() { "no number" } else { line.tracking })
+}
+
+fn section(heading: Str, rows: [List<Text>]) -> Text {
+  if rows.is_empty() { return "" }
+  "\n{heading}:\n{unicode.format_table(rows, [:left, :left, :left, :right])}"
+}
+
+pub fn render(audit: Audit) -> Text {
+  var undecided = List<List<Text>>(), assumed = List<List<Text>>()
+  for case in audit.cases {
+    if undecided_reason(case) is some(reason) { undecided.push(["", parcel_name(case), reason]) }
+    for line in case.parcel.assumed { assumed.push(line_row(line, parcel_name(case))) }
+  }
+
+  credits = audit.strays.filter(line => line.gives_back()).map(line => stray_row(line))
+  others = audit.strays.filter(line => not line.gives_back()).map(line => stray_row(line))
+  totals(audit)
+    + section("Parcels to check by hand", undecided)
+    + section(
+      "Lines with a reused number and no ship date, and whose they're assumed to be",
+      assumed,
+    )
+    + section(
+      "Credits that fit no shipment. Check that none refunds something in the list",
+      credits,
+    )
+    + section("Other lines that fit no shipment", others)
+}

@@ -1,0 +1,57 @@
+import ./samples {
+  sample_adjustment, sample_audit, sample_charge, sample_contract, sample_shipment,
+}
+
+fn summary_of(lines: [Line]) -> Text {
+  render(audit.run(sample_contract(), [sample_shipment()], lines))
+}
+
+test "every parcel and every billed cent is in one row, and what's undecided is listed" {
+  expect render(sample_audit()) == """
+                        parcels  billed  over contract
+    Disputed                  2   42.90          16.50
+    Held back                 1   19.20           6.00
+    Undercharged              1    7.20          -6.00
+    Right, or credited        3   60.50
+    Not priced                1   11.55
+    Not billed                1    0.00
+    No shipment                   12.00
+    Total                     9  153.35
+
+    Parcels to check by hand:
+      1Z005 sent 2026-10-07  6.00 is held back, since the credit at bills/week47.csv:8 may be for it
+      1Z006 sent 2026-11-17  the zone chart doesn't cover the postal code "30301"
+
+    Lines with a reused number and no ship date, and whose they're assumed to be:
+      bills/week47.csv:8  1Z005 sent 2026-11-16  -6.00
+
+    Other lines that fit no shipment:
+      bills/week47.csv:9  no number  12.00
+
+    """
+}
+
+test "a right bill says that nothing is disputed, and no more" {
+  expect summary_of([sample_charge()]) == """
+                        parcels  billed  over contract
+    Disputed                  0    0.00
+    Right, or credited        1   13.20
+    Total                     1   13.20
+
+    """
+}
+
+test "an adjustment without its charge is pointed out" {
+  expect summary_of([sample_adjustment(credit: -1)])
+    .ends_with("  A1 sent 2026-10-05  the bills have adjustments for it, but not its charge\n")
+}
+
+test "a credit that fits no shipment comes with a warning" {
+  credit = Line { ..sample_adjustment(credit: -1200), tracking: "B2" }
+  expect summary_of([sample_charge(), credit])
+    .ends_with("none refunds something in the list:\n  bill.csv:2  B2  -1,200.00\n")
+}
+
+test "a bill can't send codes to the terminal" {
+  expect not summary_of([Line { ..sample_charge(), tracking: "\u{1b}[2J" }]).contains("\u{1b}")
+}
