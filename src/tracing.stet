@@ -50,12 +50,12 @@ pub fn explain(contract: Contract, quote: Quote, lines: [Line]) -> List<Differen
 fn without_reversed(lines: [Line]) -> List<Line> {
   claim billed_cents(result) == billed_cents(lines)
 
+  is_rebilled = lines.count(line => charges_freight(line)) > 1
   var standing = List<Line>()
   for done, line in lines {
     invariant billed_cents(standing) == billed_cents(lines[..done])
 
-    opposite = Price {}.minus(line.amounts())
-    if standing.find_last_where(earlier => earlier.amounts() == opposite) is some(at) {
+    if standing.find_last_where(earlier => takes_back(line, earlier, is_rebilled)) is some(at) {
       _ = standing.remove(at)
     } else {
       standing.push(line)
@@ -63,6 +63,18 @@ fn without_reversed(lines: [Line]) -> List<Line> {
   }
 
   standing
+}
+
+// A charge that's billed again may be taken back in any form, such as a lump sum. Other lines have
+// to be about the same things, or a refund and a new fee of the same size would cancel out, and
+// leave the blame on what was refunded.
+fn takes_back(line: Line, earlier: Line, is_rebilled: Bool) -> Bool {
+  if line.total() != -earlier.total() { return false }
+  if is_rebilled and charges_freight(earlier) { return true }
+  line.amounts() == Price {}.minus(earlier.amounts())
+    and (line.weight is none or line.weight == earlier.weight)
+    and (line.zone is none or line.zone == earlier.zone)
+    and line.surcharges.all(fee => earlier.surcharges.any(other => other.name == fee.name))
 }
 
 // A first billing may take several lines, so only a second charge for freight is a duplicate.

@@ -97,6 +97,32 @@ test "a charge that's reversed and billed again is judged by the new bill" {
   expect explained([charge_at(15, "8", 44)] + later) == [(:weight(4, 8), flowing_from(4))]
 }
 
+test "a charge that's refunded as a lump sum and billed again is judged by the new bill" {
+  lines = [charge_at(15, "5", 32), sample_adjustment(credit: -26.40), charge_at(8, "5", 20)]
+  expect explained(lines) == [(:weight(4, 8), flowing_from(4))]
+}
+
+test "a refunded surcharge isn't blamed when a new one costs the same" {
+  refund = Line { ..charge_with("residential", -4, -0.40), kind: :adjustment }
+  fee = Line { ..charge_with("address", 4, 0.40), kind: :adjustment }
+  later = [refund, fee].map(line => Line { ..line, freight: 0, discount: 0 })
+  expect explained([charge_with("residential", 4, 1.60)] + later)
+    == [(:surcharge("address", 0, 4), Price { surcharges: 4.00, fuel: 0.40 })]
+}
+
+test "a refunded zone isn't blamed when a reweighing costs the same" {
+  refund = with_freight(Line { ..sample_adjustment(), zone: "5" }, -4)
+  reweighed = with_freight(Line { ..sample_adjustment(), weight: 8 }, 4)
+  expect explained([charge_at(4, "8", 20), refund, reweighed]) == [(:weight(4, 8), flowing_from(4))]
+}
+
+test "a reweighing that's taken back isn't blamed, whichever weight the refund gives" {
+  reweighed = with_freight(Line { ..sample_adjustment(), weight: 15 }, 12)
+  weight: Weight? = each(none, 8, 15)
+  refund = with_freight(Line { ..sample_adjustment(), weight }, -12)
+  expect explained([charge_at(8, "5", 20), reweighed, refund]) == [(:weight(4, 8), flowing_from(4))]
+}
+
 test "a charge may have its fuel on a line of its own" {
   fuel = Line { ..sample_charge(), freight: 0, discount: 0 }
   expect explained([fuel, Line { ..sample_charge(), fuel: 0 }]).is_empty()
