@@ -42,19 +42,20 @@ fn compare(contract: Contract, quote: Quote, lines: [Line]) -> Comparison {
 }
 
 // Shares the net overcharge among its causes. One that a credit matches to the cent comes last,
-// since it's the likeliest to have been refunded.
+// since it's the likeliest to have been refunded, and one that matches what's left comes first.
 fn settle(take differences: List<Difference>) -> List<Finding> {
   claim difference_cents(result) == explained_cents(old differences)
   claim open_cents(result) == max(explained_cents(old differences), 0)
   claim every finding in result { is_within_cost(finding) }
 
   costs = differences.map(difference => difference.effect.total())
+  net = costs.sum()
   differences.sort_by(difference => {
     cost = difference.effect.total()
-    (cost < 0, costs.has(-cost))
+    (cost < 0, costs.has(-cost), cost != net)
   })
 
-  var findings = List<Finding>(), left = max(costs.sum(), 0)
+  var findings = List<Finding>(), left = max(net, 0)
   for done, difference in differences {
     invariant open_cents(findings) + left.units == max(explained_cents(differences), 0)
     invariant 0 <= left.units <= max(explained_cents(differences), 0)

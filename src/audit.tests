@@ -38,6 +38,13 @@ test "a credit goes to the cause that it matches" {
   expect disputed_after(-4.40) == [(3.30, 3.30), (4.40, 0), (-4.40, 0)]
 }
 
+test "a credit that covers all causes but one leaves that one in dispute" {
+  wrong_fuel_too = Line { ..overcharge(), fuel: 2.40 }
+  expect verdict_on([wrong_fuel_too, sample_adjustment(credit: -7.70)]) is :disputed(comparison)
+    and comparison.findings[0].difference.cause is :fuel(_, _)
+    and comparison.findings.map(finding => finding.open) == [0.50, 0, 0, 0]
+}
+
 test "a parcel isn't judged without its charge and its price" {
   expect verdict_on([]) is :unbilled
   expect verdict_on([Line { ..sample_adjustment(), freight: 50 }]) is :charge_missing
