@@ -24,27 +24,76 @@ spec fn may_be_for(line: Line, shipment: Shipment) -> Bool {
 // `strays` are the lines that fit no shipment.
 pub data Gathered { parcels: List<Parcel>, strays: List<Line> }
 
+spec fn times_in(lines: [Line], wanted: Line) -> Int {
+  lines.sum(line => if line == wanted { 1 } else { 0 })
+}
+
+spec fn times_placed(parcels: [Parcel], strays: [Line], wanted: Line) -> Int {
+  parcels.sum(parcel => times_in(parcel.lines, wanted)) + times_in(strays, wanted)
+}
+
+spec fn times_waiting(groups: Map<Text, List<Line>>, wanted: Line) -> Int {
+  groups.entry_list().sum(group => times_in(group.value, wanted))
+}
+
 pub fn gather(shipments: [Shipment], lines: [Line]) -> Gathered {
+  // No line is lost or counted twice.
+  claim every line: Line {
+    times_placed(result.parcels, result.strays, line) == times_in(lines, line)
+  }
+
   var lines_by_number = lines.group_by(line => line.tracking)
+  prove every wanted: Line {
+    times_waiting(lines_by_number, wanted) == times_in(lines, wanted)
+  } by {
+    sum_by_groups(lines, line => line.tracking, lines_by_number, line => if line == wanted {
+      1
+    } else {
+      0
+    })
+  }
+
   var gathered = Gathered { parcels: [], strays: [] }
   for tracking, uses in shipments.group_by(shipment => shipment.tracking) {
+    invariant every line: Line {
+      times_placed(gathered.parcels, gathered.strays, line) + times_waiting(lines_by_number, line)
+        == times_in(lines, line)
+    }
+
     found = gather_number(tracking, uses, lines_by_number.swap_remove(tracking) else [])
     gathered.parcels.append(found.parcels)
     gathered.strays.append(found.strays)
   }
 
-  for _, unknown in lines_by_number { gathered.strays.extend(unknown) }
+  unknown = lines_by_number.entry_list()
+  for done, group in unknown {
+    invariant every line: Line {
+      times_placed(gathered.parcels, gathered.strays, line)
+          + unknown[done..].sum(left => times_in(left.value, line))
+        == times_in(lines, line)
+    }
+
+    gathered.strays.extend(group.value)
+  }
+
   gathered
 }
 
 fn gather_number(tracking: Str, uses: [Shipment], take lines: List<Line>) -> Gathered {
   proved require every shipment in uses { shipment.tracking == tracking }
   proved require every line in lines { line.tracking == tracking }
+  claim every line: Line {
+    times_placed(result.parcels, result.strays, line) == times_in(old lines, line)
+  }
 
   lines.sort_by(line => (line.date, line.kind == :adjustment))
   var parcels = uses.map(shipment => Parcel { shipment }), strays = List<Line>()
   var newest_charged: Date? = none, credits = List<(Line, Int?)>()
-  for line in lines {
+  for done, line in lines {
+    invariant every wanted: Line {
+      times_placed(parcels, strays, wanted) == times_in(lines[..done], wanted)
+    }
+
     if line.kind == :charge and line.shipped is some(day) {
       newest_charged = max(day, newest_charged else day)
     }
@@ -65,7 +114,11 @@ fn gather_number(tracking: Str, uses: [Shipment], take lines: List<Line>) -> Gat
   }
 
   for (credit, owner) in credits {
+    invariant every line: Line { times_placed(parcels, strays, line) == times_in(lines, line) }
+
     for at in 0..parcels.size {
+      invariant every line: Line { times_placed(parcels, strays, line) == times_in(lines, line) }
+
       if owner != at and parcels[at].may_be_meant_by(credit, has_owner: owner is not none) {
         parcels[at].doubtful_credit = credit.source
       }
