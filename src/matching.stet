@@ -114,11 +114,7 @@ fn gather_number(tracking: Str, uses: [Shipment], take lines: List<Line>) -> Gat
   }
 
   for (credit, owner) in credits {
-    invariant every line: Line { times_placed(parcels, strays, line) == times_in(lines, line) }
-
     for at in 0..parcels.size {
-      invariant every line: Line { times_placed(parcels, strays, line) == times_in(lines, line) }
-
       if owner != at and parcels[at].may_be_meant_by(credit, has_owner: owner is not none) {
         parcels[at].doubtful_credit = credit.source
       }

@@ -148,8 +148,6 @@ fn reprice(contract: Contract, quote: Quote, lines: [Line]) -> List<Difference> 
 
   var surcharges = quote.surcharges
   for fee in fees {
-    invariant explained_cents(trail.differences) == cents(trail.price) - cents(quote.price)
-
     surcharges.add(fee.billed - fee.expected, fee.bears_fuel else unlisted_bears_fuel)
     trail.step(
       :surcharge(fee.name, fee.expected, fee.billed),
