@@ -1,0 +1,148 @@
+#!/usr/bin/env python3
+"""Audits a year of weekly bills, made up by a carrier that makes known mistakes and credits some.
+
+The prices here are worked out from README.md's words. An argument sets the number of parcels.
+"""
+import csv
+import math
+import os
+import random
+import subprocess
+import sys
+from collections import defaultdict
+from datetime import date, timedelta
+from decimal import Decimal
+from fractions import Fraction
+
+PARCELS = int(sys.argv[1]) if len(sys.argv) > 1 else 100_000
+DAYS = 364
+NUMBERS = PARCELS // 4  # Each is used again after 13 weeks.
+START = date(2026, 1, 5)
+ZONES = range(2, 9)
+DISCOUNT, MINIMUM, DIVISOR, BULKY_OVER = Fraction("0.315"), 850, 139, 1728
+FEES = {"residential": (415, True), "signature": (635, False)}  # cents, and whether it bears fuel
+WEEKLY_FUEL = [12 + week % 9 / 4 for week in range(53)]
+
+
+def dollars(cents):
+    return f"{Decimal(cents) / 100:.2f}"
+
+
+def nearest(cents):
+    return math.floor(cents + Fraction(1, 2))
+
+
+def list_price(zone, pounds):
+    return 900 + 37 * zone + pounds * (41 + 13 * zone)
+
+
+def price(day, pounds, zone, fees):
+    """Returns the cents of freight, discount, fuel and then each of FEES."""
+    freight = list_price(zone, pounds)
+    net = max(freight - nearest(freight * DISCOUNT), MINIMUM)
+    fueled = net + sum(FEES[name][0] for name in fees if FEES[name][1])
+    fuel = nearest(fueled * Fraction(WEEKLY_FUEL[day // 7]) / 100)
+    return [freight, net - freight, fuel] + [FEES[name][0] * (name in fees) for name in FEES]
+
+
+def write(path, header, rows):
+    os.makedirs(os.path.dirname(path), exist_ok=True)
+    with open(path, "w", newline="") as file:
+        csv.writer(file).writerows([header.split(","), *rows])
+
+
+def on(day):
+    return START + timedelta(day)
+
+
+def write_contract():
+    write("contract/services.csv", "service,discount,minimum,divisor,bulky_over",
+          [["ground", float(DISCOUNT * 100), dollars(MINIMUM), DIVISOR, BULKY_OVER]])
+    write("contract/rates.csv", "service,zone,up_to,price",
+          [["ground", z, w, dollars(list_price(z, w))] for z in ZONES for w in range(1, 151)])
+    write("contract/zones.csv", "prefix,zone", [[f"{p:03}", ZONES[p % 7]] for p in range(1000)])
+    write("contract/fuel.csv", "service,first_day,last_day,percent",
+          [["ground", on(7 * w), on(7 * w + 6), p] for w, p in enumerate(WEEKLY_FUEL)])
+    write("contract/surcharges.csv", "name,amount,fuel,over_weight,over_length",
+          [[name, dollars(cents), "yes" if fuel else "no", "", ""]
+           for name, (cents, fuel) in FEES.items()])
+
+
+rng = random.Random(1)
+records, bills, owed = [], defaultdict(list), {}
+for n in range(PARCELS):
+    day, tracking = n * DAYS // PARCELS, f"1Z{n % NUMBERS:016}"
+    prefix, tenths = rng.randrange(1000), rng.randint(1, 400)
+    sides = [rng.randint(4, 24) for _ in range(3)]
+    fees = [name for name in FEES if rng.random() < 0.3]
+    records.append([tracking, on(day), "ground", f"{prefix:03}01", tenths / 10, *sides, ";".join(fees)])
+
+    volume = math.prod(sides)
+    by_volume = math.ceil(Fraction(volume, DIVISOR)) if volume > BULKY_OVER else 0
+    right = (max(math.ceil(Fraction(tenths, 10)), by_volume), ZONES[prefix % 7], fees)
+
+    def bill(weeks_later, kind, inputs, amounts, credit=0):
+        week = day // 7 + 1 + weeks_later
+        listed = ";".join(f"{name}={dollars(c)}" for name, c in zip(FEES, amounts[3:]) if c)
+        freight, discount, fuel = map(dollars, amounts[:3])
+        bills[week].append([f"W{week}", on(7 * week + 4), kind, tracking, on(day), *inputs[:2],
+                            freight, discount, listed, fuel, dollars(credit)])
+
+    pounds, zone, _ = right
+    cause, wrong = rng.choice([
+        ("weight", (pounds + rng.randint(1, 9), zone, fees)),
+        ("zone", (pounds, min(zone + 1, 8), fees)),
+        ("surcharge: residential", (pounds, zone, fees + ["residential"] * ("residential" not in fees))),
+        *[("", right)] * 5,
+    ])
+    fair, charged = price(day, *right), price(day, *wrong)
+    extra = [high - low for high, low in zip(charged, fair)]
+
+    # An adjustment or a credit may come after the number has gone to another parcel.
+    delay = rng.choice([0, rng.randint(1, 20)]) if any(extra) else 0
+    if delay:
+        bill(0, "charge", right, fair)
+        bill(delay, "adjustment", wrong, extra)
+    else:
+        bill(0, "charge", wrong, charged)
+
+    left = sum(extra)
+    refund = rng.choice(["none", "itemized", "lump sum", "half"]) if left else "none"
+    delay += rng.randint(0, 20)
+    if refund == "itemized":
+        bill(delay, "adjustment", right, [-cents for cents in extra])
+        left = 0
+    elif refund != "none":
+        credit = left if refund == "lump sum" else left // 2
+        bill(delay, "adjustment", ("", ""), [0] * 5, -credit)
+        left -= credit
+
+    if left:
+        owed[tracking, str(on(day))] = (cause, left)
+
+write_contract()
+rng.shuffle(records)
+write("./shipments.csv", "tracking,sent,service,postal_code,weight,length,width,height,surcharges", records)
+for week, lines in bills.items():
+    write(f"bills/{week}.csv",
+          "invoice,date,kind,tracking,shipped,weight,zone,freight,discount,surcharges,fuel,credit", lines)
+
+command = [os.environ["PROGRAM"], "--contract", "contract", "--shipments", "shipments.csv"]
+command += [f"bills/{name}" for name in sorted(os.listdir("bills"))]
+run = subprocess.run(command, capture_output=True, encoding="utf-8-sig", timeout=120)
+assert run.returncode == 0, run.stderr
+
+disputed, unexplained = {}, {}
+for row in csv.DictReader(run.stdout.splitlines()):
+    key = (row["tracking"], row["sent"])
+    parts = sum(Decimal(row[part]) for part in ["freight", "discount", "surcharges", "fuel", "credit"])
+    assert parts == Decimal(row["difference"]), row
+    unexplained.setdefault(key, Decimal(row["parcel_billed"]) - Decimal(row["parcel_expected"]))
+    unexplained[key] -= parts
+    if Decimal(row["disputed"]):
+        assert key not in disputed, row
+        disputed[key] = (row["cause"], Decimal(row["disputed"]) * 100)
+
+assert not any(unexplained.values())
+assert disputed == owed, sorted(disputed.items() ^ owed.items())[:10]
+print(f"{len(owed)} of {PARCELS} parcels are disputed, each for the right cause and amount")
