@@ -6,6 +6,12 @@ need the owner's eye:
 - **Whose is an adjustment that gives no ship date, when its number was reused?** It goes to the
   parcel that was last charged under that number, and is marked as assumed. If it's a credit, it may
   really be an earlier parcel's, so that parcel's overcharge is held back and not disputed.
+- **Whose is a credit with no tracking number, or an unknown one?** Nobody's. The summary asks the
+  user to check it, but no dispute is held back, since one such credit would hold back them all.
+- **Which cause does a lump-sum credit refund?** The bill doesn't say, so the amount left in dispute
+  is exact, but its cause is inferred. A cause that a credit matches to the cent counts as refunded,
+  and one that matches what's left stays open. Otherwise what's left goes to the causes in order:
+  weight, zone, rate, discount, surcharges, fuel and duplicates.
 - **Does an undercharge offset an overcharge?** Within one parcel it does. Between parcels it doesn't.
 - **Who gets the blame when weight and zone are both wrong?** Weight is priced first, in the right
   zone, and zone takes the rest.
@@ -17,3 +23,19 @@ need the owner's eye:
 4. No billed line is lost or counted twice: it's under one shipment, or I'm told that it fits none.
 5. A box is priced by the greater of its scale weight and, if it's bulky, its volume weight.
 6. A parcel that the contract can't price is reported, and never priced by a guess.
+
+## Other rules
+- An overcharge stays in the list, run after run, until a bill credits it.
+- A parcel whose total is right isn't disputed, even if its parts are wrong.
+- Two records can't share a tracking number and a day, and an invoice can't be in two files with the
+  same date. Either stops the audit.
+- Names ignore ASCII case. Tracking numbers and postal codes ignore spaces too, and zone 005 is zone 5.
+- A parcel that has adjustments but no charge isn't judged, and the summary lists it.
+- A second charge with freight is a duplicate, unless one of the two was refunded in full.
+- A line that's taken back in full is left out of the explanation, along with its refund.
+- A billed surcharge that the contract doesn't list is disputed in full.
+- A list price below the service's minimum counts as the minimum.
+- A line whose ship date is after its own date fits no shipment.
+- An amount in a file has to be within 10,000,000, a weight 1,000,000 and a side 10,000. They may
+  have 2, 3 and 2 decimal places.
+- In the list, a cell that a spreadsheet would round or run as a formula begins with '.
