@@ -24,9 +24,11 @@ spec fn may_be_for(line: Line, shipment: Shipment) -> Bool {
 // `strays` are the lines that fit no shipment.
 pub data Gathered { parcels: List<Parcel>, strays: List<Line> }
 
-spec fn times_in(lines: [Line], wanted: Line) -> Int {
-  lines.sum(line => if line == wanted { 1 } else { 0 })
+spec fn one_if(condition: Bool) -> Int {
+  if condition { 1 } else { 0 }
 }
+
+spec fn times_in(lines: [Line], wanted: Line) -> Int { lines.sum(line => one_if(line == wanted)) }
 
 spec fn times_placed(parcels: [Parcel], strays: [Line], wanted: Line) -> Int {
   parcels.sum(parcel => times_in(parcel.lines, wanted)) + times_in(strays, wanted)
@@ -46,11 +48,7 @@ pub fn gather(shipments: [Shipment], lines: [Line]) -> Gathered {
   prove every wanted: Line {
     times_waiting(lines_by_number, wanted) == times_in(lines, wanted)
   } by {
-    sum_by_groups(lines, line => line.tracking, lines_by_number, line => if line == wanted {
-      1
-    } else {
-      0
-    })
+    sum_by_groups(lines, line => line.tracking, lines_by_number, line => one_if(line == wanted))
   }
 
   var gathered = Gathered { parcels: [], strays: [] }
