@@ -65,6 +65,12 @@ test "an overcharge is held back if a credit under its reused number may be for 
   expect cases[1].verdict is :undercharged(_)
 }
 
+test "a refund of fuel alone holds an overcharge back too" {
+  refund = Line { ..sample_adjustment("11-27"), fuel: -0.30 }
+  lines = [Line { ..sample_charge(), fuel: 1.50 }, sample_charge("11-20", "11-16"), refund]
+  expect audit_reused(lines).cases[0].verdict is :held(_, credit) and credit.invoice == "11-27"
+}
+
 table Use | shipped: Str | charged: Str {
   first   | "10-05"      | "10-09"
   second  | "11-16"      | "11-20"
@@ -72,20 +78,31 @@ table Use | shipped: Str | charged: Str {
 
 type Delay = Int where 0 <= it <= 60
 type Excess = Money where 0 < it <= 50
+type Part = freight | discount | surcharge | fuel
 type Refund = unpaid | lump_sum | reversal
 
 // An undue adjustment. The carrier knows whose it is, but its lines may not say.
 data Mistake {
   use: Use,
+  part: Part,
   excess: Excess,
   refund: Refund,
   delays: (Delay, Delay),
   gives_ship_date: (Bool, Bool),
 }
 
+fn with_amount(line: Line, part: Part, amount: Money) -> Line {
+  match part {
+    :freight => Line { ..line, freight: amount }
+    :discount => Line { ..line, discount: amount }
+    :surcharge => Line { ..line, surcharges: [BilledSurcharge { name: "address", amount }] }
+    :fuel => Line { ..line, fuel: amount }
+  }
+}
+
 fn lines_for(mistake: Mistake) -> List<Line> {
   shipped = day(mistake.use.shipped)
-  var fee = Line { ..sample_adjustment(mistake.use.charged), freight: mistake.excess }
+  var fee = with_amount(sample_adjustment(mistake.use.charged), mistake.part, mistake.excess)
   fee.date = fee.date.plus_days(mistake.delays.0) else panic("it's soon after")
   if mistake.gives_ship_date.0 { fee.shipped = shipped }
 
@@ -94,8 +111,8 @@ fn lines_for(mistake: Mistake) -> List<Line> {
   if mistake.gives_ship_date.1 { refund.shipped = shipped }
   match mistake.refund {
     :unpaid => [fee]
-    :lump_sum => [Line { ..refund, credit: -fee.freight }, fee]
-    :reversal => [Line { ..refund, freight: -fee.freight }, fee]
+    :lump_sum => [Line { ..refund, credit: -fee.total() }, fee]
+    :reversal => [with_amount(refund, mistake.part, -fee.total()), fee]
   }
 }
 

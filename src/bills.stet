@@ -60,8 +60,20 @@ pub spec fn itemized_cents(lines: [Line]) -> Int {
   })
 }
 
+// A credit lowers some part of the price. Freight counts together with its discount, since an
+// added weight brings more discount with it.
+pub spec fn is_credit(line: Line) -> Bool {
+  [line.freight.units + line.discount.units, line.fuel.units, line.credit.units].any(n => n < 0)
+    or any surcharge in line.surcharges { surcharge.amount.units < 0 }
+}
+
 // A line may give one thing back and charge more for another, so its total doesn't tell.
 pub fn Line.gives_back(self) -> Bool {
+  claim result == is_credit(self)
+
+  // Whatever form it takes, a line that lowers the bill is never overlooked.
+  claim if billed_cents([self]) < 0 { result }
+
   @freight + @discount < 0
     or @fuel < 0
     or @credit < 0

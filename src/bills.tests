@@ -31,6 +31,12 @@ test "a line can give something back while it costs more" {
   expect not only_line("W1,2026-10-09,adjustment,A1,,,,4,-1,,0.30,").gives_back()
 }
 
+test "a cent off any one part of the price is a credit" {
+  amounts = each("-0.01,,,,", ",-0.01,,,", ",,a=1; b=-0.01,,", ",,,-0.01,", ",,,,-0.01")
+  expect only_line("W1,2026-10-09,adjustment,A1,,,,{amounts}").gives_back()
+  expect not only_line("W1,2026-10-09,adjustment,A1,,,,1,-1,a=0,0,0").gives_back()
+}
+
 test "a line that could be misread is refused" {
   expect problem_in("W1,2026-10-09,refund,A1,,,,,,,,") == "kind: must be charge or adjustment"
   expect problem_in("W1,2026-10-09,charge,A1,,,,,,,,") == "shipped: a charge needs its ship date"
