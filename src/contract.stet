@@ -17,8 +17,21 @@ pub type Service {
   pub readonly volume_rule: VolumeRule?,
   pub readonly discount: Percent,
   pub readonly minimum: Fee,
-  brackets_by_zone: Map<Text, List<Bracket>> = Map(),  // Each list goes from light to heavy.
+  brackets_by_zone: Map<Text, List<Bracket>> = Map(),
   fuel_periods: List<FuelPeriod> = [],
+}
+  // No weight has two prices, and no day has two fuel percentages.
+  claim every _, brackets in @brackets_by_zone { goes_light_to_heavy(brackets) }
+  claim every later, period in @fuel_periods {
+    every other in @fuel_periods[..later] {
+      period.last_day < other.first_day or other.last_day < period.first_day
+    }
+  }
+
+spec fn goes_light_to_heavy(brackets: [Bracket]) -> Bool {
+  every heavier in 0..brackets.size {
+    every lighter in 0..heavier { brackets[lighter].up_to < brackets[heavier].up_to }
+  }
 }
 
 // A surcharge is due if the shipment's record lists it, or the box is over one of its thresholds.
@@ -40,22 +53,68 @@ pub type Contract {
 
 // Returns the freight before any discount, or none if the table doesn't reach that zone or weight.
 pub fn Service.list_price(self, zone: Str, weight: Weight) -> Money? {
+  // It's the price of the lightest bracket that holds the weight, or the minimum if that's more.
+  claim if @brackets_by_zone.get(zone) is some(listed) {
+    (result is none) == listed.all(row => row.up_to < weight) and every row in listed {
+      if is_lightest_to_hold(row, listed, weight) {
+        result is some(price) and price.units == max(row.price.units, @minimum.units)
+      }
+    }
+  } else {
+    result is none
+  }
+
   brackets = try @brackets_by_zone.get(zone)
   bracket = try brackets.get(brackets.partition_point(bracket => bracket.up_to < weight))
   max(Money(bracket.price), @minimum)
 }
 
+spec fn is_lightest_to_hold(bracket: Bracket, brackets: [Bracket], weight: Weight) -> Bool {
+  weight <= bracket.up_to
+    and every other in brackets { other.up_to < weight or bracket.up_to <= other.up_to }
+}
+
 pub fn Service.fuel_percent(self, day: Date) -> Percent? {
+  claim (result is none) == @fuel_periods.all(row => day < row.first_day or row.last_day < day)
+  claim every row in @fuel_periods {
+    if row.first_day <= day and day <= row.last_day { result == row.percent }
+  }
+
   @fuel_periods.last_where(period => period.first_day <= day <= period.last_day)?.percent
 }
 
-// The longest prefix in the zone chart decides.
 pub fn Contract.zone_of(self, postal_code: Str) -> Text? {
+  // The longest prefix in the zone chart decides.
+  claim every prefix, listed in @zones_by_prefix {
+    if @is_longest_prefix(prefix, postal_code) { result == listed }
+  }
+
+  claim if result is some(found) {
+    any prefix, listed in @zones_by_prefix { postal_code.starts_with(prefix) and found == listed }
+  }
+
+  prove every prefix, _ in @zones_by_prefix {
+    if prefix.size > 0 and postal_code.starts_with(prefix) { postal_code.is_boundary(prefix.size) }
+  } by {
+    utf8_match(postal_code, prefix, 0)
+  }
+
   for size in reverse 1..=postal_code.size {
-    if @zones_by_prefix.get(postal_code.first_bytes(size)) is some(zone) { return zone }
+    invariant every prefix, _ in @zones_by_prefix {
+      if postal_code.starts_with(prefix) { prefix.size <= size }
+    }
+
+    start = postal_code.slice(0, size) else continue
+    if @zones_by_prefix.get(start) is some(zone) { return zone }
   }
 
   none
+}
+
+spec fn Contract.is_longest_prefix(self, prefix: Str, postal_code: Str) -> Bool {
+  prefix.size > 0 and postal_code.starts_with(prefix) and every other, _ in @zones_by_prefix {
+    if postal_code.starts_with(other) { other.size <= prefix.size }
+  }
 }
 
 pub data Tables { services: Sheet, rates: Sheet, zones: Sheet, fuel: Sheet, surcharges: Sheet }

@@ -29,12 +29,28 @@ test "fuel goes by the day, and doesn't run on past the table" {
   expect service.fuel_percent(Date { year: 2027, month: 1, day: 1 }) is none
 }
 
+test "each cell of a service's row reaches its terms" {
+  services = sample_contract().services
+  expect services.map((name, terms) => (name, terms.discount, terms.minimum, terms.volume_rule))
+    == [
+      ("ground", 25, 8.00, VolumeRule { divisor: 139, bulky_over: 1728 }),
+      ("express", 40, 15.00, VolumeRule { divisor: 139, bulky_over: 0 }),
+    ]
+}
+
 test "the longest prefix gives the zone" {
   contract = sample_contract()
   expect contract.zone_of("14850") == "2"
   expect contract.zone_of("14901") == "5"
   expect contract.zone_of("30301") is none
   expect contract.zone_of("") is none
+}
+
+test "a postal code needn't be ASCII" {
+  var tables = sample_tables()
+  tables.zones.text.add("Å,3\nÅ1,4\n")
+  expect ["ÅÅ", "Å12", "1Å", "Ä1"].map(code => parse(tables).zone_of(code) else "none")
+    == ["3", "4", "2", "none"]
 }
 
 fn problem_after(change: fn(edit Tables)) -> Text {
