@@ -2,7 +2,7 @@
 import time { Date }
 import ./contract { Contract, Service, Surcharge, VolumeRule }
 import ./shipments { Shipment, Sides }
-import ./units { Fee, Money, Percent, Weight, percent_of, weight_text }
+import ./units { Fee, Money, Percent, Weight, percent_of, share, weight_text }
 
 // The parts of a price, or of the difference between two. As on a bill, a discount or a lump-sum
 // credit is negative.
@@ -95,11 +95,70 @@ spec fn covers(thousandths: Int, box: Sides, rule: VolumeRule) -> Bool {
 }
 
 fn is_due(name: Str, surcharge: Surcharge, shipment: Shipment) -> Bool {
+  claim result == owes(shipment, name, surcharge)
+
   is_heavy = surcharge.over_weight is some(limit) and shipment.weight > limit
   is_long = surcharge.over_length is some(limit)
     and shipment.sides is some(box)
     and max(box.length, max(box.width, box.height)) > limit
   is_heavy or is_long or shipment.surcharges.any(listed => listed == name)
+}
+
+spec fn owes(shipment: Shipment, name: Str, surcharge: Surcharge) -> Bool {
+  if any ordered in shipment.surcharges { ordered == name } { return true }
+  if surcharge.over_weight is some(limit) and limit < shipment.weight { return true }
+  (some(limit), some(box)) = (surcharge.over_length, shipment.sides) else return false
+  limit < box.length or limit < box.width or limit < box.height
+}
+
+spec fn owed_cents(contract: Contract, shipment: Shipment, only_fuel_bearing: Bool) -> Int {
+  contract.surcharges.entry_list().sum(fee => {
+    counts = owes(shipment, fee.key, fee.value) and (fee.value.bears_fuel or not only_fuel_bearing)
+    if counts { fee.value.amount.units } else { 0 }
+  })
+}
+
+fn surcharges_due(contract: Contract, shipment: Shipment) -> (List<Text>, Surcharges) {
+  claim result.1.total.units == owed_cents(contract, shipment, only_fuel_bearing: false)
+  claim result.1.fuel_bearing.units == owed_cents(contract, shipment, only_fuel_bearing: true)
+  claim 0 <= result.1.fuel_bearing <= result.1.total
+
+  var names = List<Text>(), surcharges = Surcharges {}
+  for name, surcharge in contract.surcharges {
+    if is_due(name, surcharge, shipment) {
+      names.push(name)
+      surcharges.add(surcharge.amount, surcharge.bears_fuel)
+    }
+  }
+
+  (names, surcharges)
+}
+
+pub spec data ExactPrice { freight: Int, discount: Int, surcharges: Int, fuel: Int }
+
+// README.md's steps, in cents. It's none if the tables don't cover the shipment. The weight and
+// the three lookups have claims of their own.
+pub spec fn contract_price(contract: Contract, shipment: Shipment) -> ExactPrice? {
+  service = try contract.services.get(shipment.service)
+  zone = try (shipment.zone else contract.zone_of(shipment.postal_code))
+  weight = billable_weight(shipment.weight, shipment.sides, service.volume_rule)
+  freight = (try service.list_price(zone, weight)).units
+  fuel_percent = try service.fuel_percent(shipment.sent)
+  if any name in shipment.surcharges { not contract.surcharges.has(name) } { return none }
+
+  discounted = max(freight - share(freight, service.discount), service.minimum.units)
+  fuel_bearing = owed_cents(contract, shipment, only_fuel_bearing: true)
+  ExactPrice {
+    freight,
+    discount: discounted - freight,
+    surcharges: owed_cents(contract, shipment, only_fuel_bearing: false),
+    fuel: share(discounted + fuel_bearing, fuel_percent),
+  }
+}
+
+pub spec fn contract_cents(contract: Contract, shipment: Shipment) -> Int? {
+  price = try contract_price(contract, shipment)
+  price.freight + price.discount + price.surcharges + price.fuel
 }
 
 // The contract's price for a shipment, with the inputs that gave it.
@@ -132,6 +191,23 @@ pub fn Unpriced.describe(self) -> Text {
 }
 
 pub fn quote(contract: Contract, shipment: Shipment) -> Quote {
+  // What the tables cover is priced, and nothing else is.
+  claim fails == (contract_price(contract, shipment) is none)
+  claim if succeeds {
+    contract_price(contract, shipment) is some(exact)
+      and result.price.freight.units == exact.freight
+      and result.price.discount.units == exact.discount
+      and result.price.surcharges.units == exact.surcharges
+      and result.price.fuel.units == exact.fuel
+      and result.price.credit == 0
+  }
+
+  // Too low a price would make a false dispute. No discount or fee takes it below the minimum.
+  claim if succeeds {
+    contract.services.get(shipment.service) is some(chosen)
+      and cents(result.price) >= chosen.minimum.units
+  }
+
   service =
     contract.services.get(shipment.service) else fail Unpriced.unknown_service(shipment.service)
   zone = shipment.zone
@@ -144,14 +220,7 @@ pub fn quote(contract: Contract, shipment: Shipment) -> Quote {
     if not contract.surcharges.has(name) { fail Unpriced.unknown_surcharge(name) }
   }
 
-  var surcharge_names = List<Text>(), surcharges = Surcharges {}
-  for name, surcharge in contract.surcharges {
-    if is_due(name, surcharge, shipment) {
-      surcharge_names.push(name)
-      surcharges.add(surcharge.amount, surcharge.bears_fuel)
-    }
-  }
-
+  (surcharge_names, surcharges) = surcharges_due(contract, shipment)
   terms = Terms { discount: service.discount, minimum: service.minimum, fuel }
   price = terms.price(freight, surcharges)
   Quote { service: shipment.service, weight, zone, surcharge_names, surcharges, terms, price }

@@ -1,4 +1,5 @@
 import ./samples { day, sample_contract, sample_shipment }
+import ./units { Side }
 
 fn quote_after(change: fn(edit Shipment)) -> Quote {
   var shipment = sample_shipment()
@@ -48,6 +49,17 @@ test "a heavy or long box owes its surcharge once, listed or not" {
 
   both = Shipment { ..sample_shipment(), weight: 60, sides: long, surcharges: ["handling"] }
   expect quote(sample_contract(), both).price.surcharges == 20.00
+}
+
+test "any of a box's sides may be the one that's too long" {
+  (length, width, height): (Side, Side, Side) = each((48.01, 1, 1), (1, 48.01, 1), (1, 1, 48.01))
+  expect quote_after((edit s) => { s.sides = Sides { length, width, height } }).surcharge_names
+    == ["handling"]
+}
+
+test "a box's volume weight doesn't make it heavy" {
+  bulky = quote_after((edit s) => { s.sides = Sides { length: 20, width: 20, height: 20 } })
+  expect bulky.weight > 50 and bulky.surcharge_names.is_empty()
 }
 
 test "what the contract doesn't cover isn't guessed" {

@@ -16,8 +16,16 @@ pub type Percent = Percentage where 0 <= it <= 100, "must be from 0 to 100"
 
 pub fn weight_text(weight: Weight) -> Text { weight.text().without_trailing_zeros() }
 
+// To the nearest cent, with halves up.
+pub spec fn share(cents: Int, percent: Percent) -> Int {
+  opaque
+  (cents * percent.units + 50_000) / 100_000
+}
+
 // Rounds to the nearest cent, and half a cent away from zero.
 pub fn percent_of(amount: Money, percent: Percent) -> Money {
+  claim if amount >= 0 { result.units == share(amount.units, percent) and result >= 0 }
+
   amount.mul_div(percent.units, 100_000, :half_up) else panic("a share is no more than the whole")
 }
 
