@@ -30,6 +30,7 @@ need the owner's eye:
 - Two records can't share a tracking number and a day, and an invoice can't be in two files with the
   same date. Either stops the audit.
 - Names ignore ASCII case. Tracking numbers and postal codes ignore spaces too, and zone 005 is zone 5.
+- A parcel that the contract can't price is listed as such even if it hasn't been charged yet.
 - A parcel that has adjustments but no charge isn't judged, and the summary lists it.
 - A second charge with freight is a duplicate, unless one of the two was refunded in full.
 - A line that's taken back in full is left out of the explanation, along with its refund.

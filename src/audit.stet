@@ -86,9 +86,9 @@ fn judge(contract: Contract, parcel: Parcel) -> Verdict {
       and parcel.doubtful_credit is none
   }
 
+  quote = pricing.quote(contract, parcel.shipment) catch reason { return :unpriced(reason) }
   if parcel.lines.is_empty() { return :unbilled }
   if not parcel.lines.any(line => line.kind == :charge) { return :charge_missing }
-  quote = pricing.quote(contract, parcel.shipment) catch reason { return :unpriced(reason) }
   comparison = compare(contract, quote, parcel.lines)
   if comparison.billed == comparison.expected { return :settled }
   if comparison.billed < comparison.expected { return :undercharged(comparison) }

@@ -1,6 +1,7 @@
 import ./samples {
   sample_adjustment, sample_audit, sample_charge, sample_contract, sample_shipment,
 }
+import ./shipments { Shipment }
 
 fn summary_of(lines: [Line]) -> Text {
   render(audit.run(sample_contract(), [sample_shipment()], lines))
@@ -44,6 +45,24 @@ test "a right bill says that nothing is disputed, and no more" {
 test "an adjustment without its charge is pointed out" {
   expect summary_of([sample_adjustment(credit: -1)])
     .ends_with("  A1 sent 2026-10-05  the bills have adjustments for it, but not its charge\n")
+}
+
+fn reason_for(shipment: Shipment) -> Text {
+  (_, reason) = render(audit.run(sample_contract(), [shipment], []))
+    .cut_text("Parcels to check by hand:\n  A1 sent {shipment.sent}  ")
+  (reason else "not listed").trim_end()
+}
+
+test "a parcel that the contract can't price is listed with the reason, even before it's billed" {
+  parcel = sample_shipment()
+  expect reason_for(Shipment { ..parcel, service: "air" })
+    == `the contract has no service named "air"`
+  expect reason_for(Shipment { ..parcel, surcharges: ["gift"] })
+    == `the contract has no surcharge named "gift"`
+  expect reason_for(Shipment { ..parcel, weight: 70.5 })
+    == "the contract has no rate for weight 70.5 in zone 5"
+  expect reason_for(sample_shipment(sent: "08-31"))
+    == "the contract has no fuel percentage for 2026-08-31"
 }
 
 test "a credit that fits no shipment comes with a warning" {
