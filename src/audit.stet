@@ -2,7 +2,7 @@
 import ./bills { Line, Source, billed_cents, net_total }
 import ./contract { Contract }
 import ./matching { Parcel }
-import ./pricing { Quote, Unpriced, cents }
+import ./pricing { Quote, Unpriced, cents, contract_cents }
 import ./shipments { Shipment }
 import ./tracing { Difference, explained_cents }
 import ./units { Money }
@@ -78,7 +78,31 @@ pub type Verdict =
   | charge_missing  // There are adjustments, but not the charge that they adjust.
   | unbilled
 
+// Just one kind of verdict fits each parcel, so an overcharge can't get one that hides it.
+pub spec fn fits(verdict: Verdict, contract: Contract, parcel: Parcel) -> Bool {
+  expected = contract_cents(contract, parcel.shipment) else return verdict is :unpriced(_)
+  if parcel.lines.size == 0 { return verdict is :unbilled }
+  if every line in parcel.lines { line.kind == :adjustment } { return verdict is :charge_missing }
+
+  billed = billed_cents(parcel.lines)
+  match verdict {
+    :disputed(found) =>
+      billed > expected and compares(found, billed, expected) and parcel.doubtful_credit is none
+    :held(found, credit) =>
+      billed > expected and compares(found, billed, expected) and parcel.doubtful_credit == credit
+    :undercharged(found) => billed < expected and compares(found, billed, expected)
+    :settled => billed == expected
+    :unpriced(_) | :charge_missing | :unbilled => false
+  }
+}
+
+spec fn compares(comparison: Comparison, billed: Int, expected: Int) -> Bool {
+  comparison.billed.units == billed and comparison.expected.units == expected
+}
+
 fn judge(contract: Contract, parcel: Parcel) -> Verdict {
+  claim fits(result, contract, parcel)
+
   // A dispute counts all of the parcel's credits, and is never made while one is in doubt.
   claim if result is :disputed(comparison) {
     open_cents(comparison.findings) == billed_cents(parcel.lines) - comparison.expected.units

@@ -54,6 +54,11 @@ test "a parcel isn't judged without its charge and its price" {
     is :unpriced(:no_zone("K1A"))
 }
 
+test "a parcel is judged however many lines it has" {
+  fees = List.filled(200, Line { ..sample_adjustment(), fuel: 0.01 })
+  expect verdict_on([sample_charge()] + fees) is :disputed(comparison) and comparison.open() == 2.00
+}
+
 fn audit_reused(lines: [Line]) -> Audit {
   run(sample_contract(), [sample_shipment(sent: "11-16"), sample_shipment()], lines)
 }
