@@ -34,11 +34,24 @@ spec fn times_placed(parcels: [Parcel], strays: [Line], wanted: Line) -> Int {
   parcels.sum(parcel => times_in(parcel.lines, wanted)) + times_in(strays, wanted)
 }
 
+spec fn records_of(shipments: [Shipment], wanted: Shipment) -> Int {
+  shipments.count(shipment => shipment == wanted)
+}
+
+spec fn parcels_for(parcels: [Parcel], wanted: Shipment) -> Int {
+  parcels.count(parcel => parcel.shipment == wanted)
+}
+
 spec fn times_waiting(groups: Map<Text, List<Line>>, wanted: Line) -> Int {
   groups.entry_list().sum(group => times_in(group.value, wanted))
 }
 
 pub fn gather(shipments: [Shipment], lines: [Line]) -> Gathered {
+  // Each shipment has one parcel.
+  claim every shipment: Shipment {
+    parcels_for(result.parcels, shipment) == records_of(shipments, shipment)
+  }
+
   // No line is lost or counted twice.
   claim every line: Line {
     times_placed(result.parcels, result.strays, line) == times_in(lines, line)
@@ -52,13 +65,28 @@ pub fn gather(shipments: [Shipment], lines: [Line]) -> Gathered {
   }
 
   var gathered = Gathered { parcels: [], strays: [] }
-  for tracking, uses in shipments.group_by(shipment => shipment.tracking) {
+  uses_by_number = shipments.group_by(shipment => shipment.tracking)
+  for tracking, uses in uses_by_number {
+    invariant every shipment: Shipment {
+      parcels_for(gathered.parcels, shipment)
+        == if _rest.has(shipment.tracking) { 0 } else { records_of(shipments, shipment) }
+    }
+
     invariant every line: Line {
       times_placed(gathered.parcels, gathered.strays, line) + times_waiting(lines_by_number, line)
         == times_in(lines, line)
     }
 
     found = gather_number(tracking, uses, lines_by_number.swap_remove(tracking) else [])
+    prove every shipment: Shipment {
+      parcels_for(found.parcels, shipment) == records_of(uses, shipment)
+    }
+
+    prove every shipment: Shipment {
+      records_of(uses, shipment)
+        == if shipment.tracking == tracking { records_of(shipments, shipment) } else { 0 }
+    }
+
     gathered.parcels.append(found.parcels)
     gathered.strays.append(found.strays)
   }
@@ -80,6 +108,7 @@ pub fn gather(shipments: [Shipment], lines: [Line]) -> Gathered {
 fn gather_number(tracking: Str, uses: [Shipment], take lines: List<Line>) -> Gathered {
   proved require every shipment in uses { shipment.tracking == tracking }
   proved require every line in lines { line.tracking == tracking }
+  claim result.parcels.map(parcel => parcel.shipment) == uses
   claim every line: Line {
     times_placed(result.parcels, result.strays, line) == times_in(old lines, line)
   }
