@@ -21,6 +21,59 @@ spec fn may_be_for(line: Line, shipment: Shipment) -> Bool {
   line.tracking == shipment.tracking and shipment.sent <= line.date
 }
 
+// In these rules, `uses` and `lines` are all the shipments and billed lines with one number.
+spec fn belongs_to(line: Line, shipment: Shipment, uses: [Shipment], lines: [Line]) -> Bool {
+  ship_date = line.shipped else last_charged(lines, line.date)
+  day = ship_date else line.date
+  shipment.sent <= day
+    and day <= line.date
+    and (ship_date is none or time.days_between(shipment.sent, day) <= 7)
+    and every other in uses { other.sent <= shipment.sent or other.sent > day }
+}
+
+spec fn fits_none(line: Line, uses: [Shipment], lines: [Line]) -> Bool {
+  every shipment in uses { not belongs_to(line, shipment, uses, lines) }
+}
+
+// The latest ship date that had been charged by a day.
+spec fn last_charged(lines: [Line], day: Date) -> Date? {
+  claim every line in lines {
+    if charged_by(line, day) is some(shipped) { result is some(latest) and shipped <= latest }
+  }
+
+  claim result is none or any line in lines { charged_by(line, day) == result }
+
+  last = try lines.last()
+  earlier = last_charged(lines[..lines.size - 1], day)
+  shipped = charged_by(last, day) else return earlier
+  if earlier is some(other) and other > shipped { other } else { shipped }
+}
+
+spec fn charged_by(line: Line, day: Date) -> Date? {
+  if line.kind == :charge and line.date <= day { line.shipped } else { none }
+}
+
+spec fn uses_of(tracking: Str, shipments: [Shipment]) -> [Shipment] {
+  shipments.filter(shipment => shipment.tracking == tracking)
+}
+
+spec fn lines_of(tracking: Str, lines: [Line]) -> [Line] {
+  lines.filter(line => line.tracking == tracking)
+}
+
+spec fn has_its_own_lines(parcel: Parcel, uses: [Shipment], lines: [Line]) -> Bool {
+  every line in parcel.lines { belongs_to(line, parcel.shipment, uses, lines) }
+}
+
+pub spec fn is_gathered_from(parcel: Parcel, shipments: [Shipment], lines: [Line]) -> Bool {
+  tracking = parcel.shipment.tracking
+  has_its_own_lines(parcel, uses_of(tracking, shipments), lines_of(tracking, lines))
+}
+
+pub spec fn is_stray(line: Line, shipments: [Shipment], lines: [Line]) -> Bool {
+  fits_none(line, uses_of(line.tracking, shipments), lines_of(line.tracking, lines))
+}
+
 // `strays` are the lines that fit no shipment.
 pub data Gathered { parcels: List<Parcel>, strays: List<Line> }
 
@@ -57,6 +110,11 @@ pub fn gather(shipments: [Shipment], lines: [Line]) -> Gathered {
     times_placed(result.parcels, result.strays, line) == times_in(lines, line)
   }
 
+  // A line is under the shipment that it belongs to, and is a stray only if there's none.
+  claim every parcel in result.parcels { is_gathered_from(parcel, shipments, lines) }
+
+  claim every line in result.strays { is_stray(line, shipments, lines) }
+
   var lines_by_number = lines.group_by(line => line.tracking)
   prove every wanted: Line {
     times_waiting(lines_by_number, wanted) == times_in(lines, wanted)
@@ -67,6 +125,19 @@ pub fn gather(shipments: [Shipment], lines: [Line]) -> Gathered {
   var gathered = Gathered { parcels: [], strays: [] }
   uses_by_number = shipments.group_by(shipment => shipment.tracking)
   for tracking, uses in uses_by_number {
+    invariant every number, group in lines_by_number { identical(group, lines_of(number, lines)) }
+    invariant every line in lines {
+      lines_by_number.has(line.tracking) or not _rest.has(line.tracking)
+    }
+
+    invariant every number, _ in lines_by_number {
+      _rest.has(number) or not uses_by_number.has(number)
+    }
+
+    invariant every parcel in gathered.parcels { is_gathered_from(parcel, shipments, lines) }
+
+    invariant every line in gathered.strays { is_stray(line, shipments, lines) }
+
     invariant every shipment: Shipment {
       parcels_for(gathered.parcels, shipment)
         == if _rest.has(shipment.tracking) { 0 } else { records_of(shipments, shipment) }
@@ -77,7 +148,10 @@ pub fn gather(shipments: [Shipment], lines: [Line]) -> Gathered {
         == times_in(lines, line)
     }
 
-    found = gather_number(tracking, uses, lines_by_number.swap_remove(tracking) else [])
+    billed = lines_by_number.swap_remove(tracking) else []
+    prove identical(uses, uses_of(tracking, shipments))
+    prove identical(billed, lines_of(tracking, lines))
+    found = gather_number(tracking, uses, billed)
     prove every shipment: Shipment {
       parcels_for(found.parcels, shipment) == records_of(uses, shipment)
     }
@@ -93,6 +167,8 @@ pub fn gather(shipments: [Shipment], lines: [Line]) -> Gathered {
 
   unknown = lines_by_number.entry_list()
   for done, group in unknown {
+    invariant every line in gathered.strays { is_stray(line, shipments, lines) }
+
     invariant every line: Line {
       times_placed(gathered.parcels, gathered.strays, line)
           + unknown[done..].sum(left => times_in(left.value, line))
@@ -113,22 +189,26 @@ fn gather_number(tracking: Str, uses: [Shipment], take lines: List<Line>) -> Gat
     times_placed(result.parcels, result.strays, line) == times_in(old lines, line)
   }
 
-  lines.sort_by(line => (line.date, line.kind == :adjustment))
+  claim every parcel in result.parcels { has_its_own_lines(parcel, uses, old lines) }
+  claim every line in result.strays {
+    line.tracking == tracking and fits_none(line, uses, old lines)
+  }
+
+  lines.sort_by(line => (line.date, charged_day(line) is none))
+  owners = find_owners(uses, lines)
+  prove every day: Date { last_charged(lines, day) == last_charged(old lines, day) }
   var parcels = uses.map(shipment => Parcel { shipment }), strays = List<Line>()
-  var newest_charged: Date? = none, credits = List<(Line, Int?)>()
   for done, line in lines {
     invariant every wanted: Line {
       times_placed(parcels, strays, wanted) == times_in(lines[..done], wanted)
     }
 
-    if line.kind == :charge and line.shipped is some(day) {
-      newest_charged = max(day, newest_charged else day)
+    invariant every parcel in parcels { has_its_own_lines(parcel, uses, old lines) }
+    invariant every stray in strays {
+      stray.tracking == tracking and fits_none(stray, uses, old lines)
     }
 
-    // An adjustment corrects something that has been billed, so one with no ship date isn't for a
-    // parcel that has only just taken over the number.
-    owner = find_owner(uses, line.shipped else newest_charged, line.date)
-    if owner is some(at) {
+    if owners[done] is some(at) {
       parcels[at].lines.push(line)
       if line.shipped is none and uses.count(shipment => shipment.sent <= line.date) > 1 {
         parcels[at].assumed.push(line)
@@ -136,11 +216,11 @@ fn gather_number(tracking: Str, uses: [Shipment], take lines: List<Line>) -> Gat
     } else {
       strays.push(line)
     }
-
-    if line.gives_back() { credits.push((line, owner)) }
   }
 
-  for (credit, owner) in credits {
+  for position, credit in lines {
+    if not credit.gives_back() { continue }
+    owner = owners[position]
     for at in 0..parcels.size {
       if owner != at and parcels[at].may_be_meant_by(credit, has_owner: owner is not none) {
         parcels[at].doubtful_credit = credit.source
@@ -149,6 +229,54 @@ fn gather_number(tracking: Str, uses: [Shipment], take lines: List<Line>) -> Gat
   }
 
   Gathered { parcels, strays }
+}
+
+fn charged_day(line: Line) -> Date? {
+  if line.kind == :charge { line.shipped } else { none }
+}
+
+// Gives each line the position of its shipment in `uses`.
+fn find_owners(uses: [Shipment], lines: [Line]) -> List<Int?> {
+  proved require is_in_billing_order(lines)
+  claim result.size == lines.size
+  claim every at, line in lines { is_owner(result[at], line, uses, lines) }
+
+  var owners = List<Int?>(), newest_charged: Date? = none
+  for done, line in lines {
+    invariant owners.size == done
+    invariant every at in 0..done { is_owner(owners[at], lines[at], uses, lines) }
+    invariant every earlier in lines[..done] {
+      if charged_day(earlier) is some(day) { newest_charged is some(newest) and day <= newest }
+    }
+
+    invariant newest_charged is none
+      or any earlier in lines[..done] { charged_day(earlier) == newest_charged }
+
+    if charged_day(line) is some(day) { newest_charged = max(day, newest_charged else day) }
+    prove if line.shipped is none { newest_charged == last_charged(lines, line.date) }
+
+    // An adjustment corrects something that has been billed, so one with no ship date isn't for a
+    // parcel that has only just taken over the number.
+    owners.push(find_owner(uses, line.shipped else newest_charged, line.date))
+  }
+
+  owners
+}
+
+// Oldest first, and a day's charges before its adjustments.
+spec fn is_in_billing_order(lines: [Line]) -> Bool {
+  every later in 0..lines.size {
+    every earlier in 0..later {
+      lines[earlier].date < lines[later].date
+        or (lines[earlier].date == lines[later].date
+          and (charged_day(lines[earlier]) is not none or charged_day(lines[later]) is none))
+    }
+  }
+}
+
+spec fn is_owner(owner: Int?, line: Line, uses: [Shipment], lines: [Line]) -> Bool {
+  at = owner else return fits_none(line, uses, lines)
+  0 <= at < uses.size and belongs_to(line, uses[at], uses, lines)
 }
 
 // Takes a credit under the same number that wasn't given to this parcel. Even one that's surely
