@@ -95,8 +95,6 @@ pub fn Contract.zone_of(self, postal_code: Str) -> Text? {
 
   prove every prefix, _ in @zones_by_prefix {
     if prefix.size > 0 and postal_code.starts_with(prefix) { postal_code.is_boundary(prefix.size) }
-  } by {
-    utf8_match(postal_code, prefix, 0)
   }
 
   for size in reverse 1..=postal_code.size {

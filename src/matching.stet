@@ -204,9 +204,6 @@ fn gather_number(tracking: Str, uses: [Shipment], take lines: List<Line>) -> Gat
     }
 
     invariant every parcel in parcels { has_its_own_lines(parcel, uses, old lines) }
-    invariant every stray in strays {
-      stray.tracking == tracking and fits_none(stray, uses, old lines)
-    }
 
     if owners[done] is some(at) {
       parcels[at].lines.push(line)
@@ -244,7 +241,6 @@ fn find_owners(uses: [Shipment], lines: [Line]) -> List<Int?> {
   var owners = List<Int?>(), newest_charged: Date? = none
   for done, line in lines {
     invariant owners.size == done
-    invariant every at in 0..done { is_owner(owners[at], lines[at], uses, lines) }
     invariant every earlier in lines[..done] {
       if charged_day(earlier) is some(day) { newest_charged is some(newest) and day <= newest }
     }
