@@ -1,6 +1,6 @@
 // Gathers each billed line under its shipment, though a tracking number may have had several.
 import time { Date }
-import ./bills { Line, Source }
+import ./bills { Line, Source, is_credit }
 import ./shipments { Shipment }
 
 // The carrier may date a parcel from its pickup, this many days after the shipper's record.
@@ -62,12 +62,42 @@ spec fn lines_of(tracking: Str, lines: [Line]) -> [Line] {
 }
 
 spec fn has_its_own_lines(parcel: Parcel, uses: [Shipment], lines: [Line]) -> Bool {
-  every line in parcel.lines { belongs_to(line, parcel.shipment, uses, lines) }
+  parcel.assumed == parcel.lines.filter(line => is_assumed(line, uses))
+    and every line in parcel.lines { belongs_to(line, parcel.shipment, uses, lines) }
+}
+
+spec fn is_assumed(line: Line, uses: [Shipment]) -> Bool {
+  line.shipped is none and uses.count(shipment => shipment.sent <= line.date) >= 2
+}
+
+// A credit that went elsewhere may be this parcel's, or refund a line that's assumed to be.
+spec fn casts_doubt(credit: Line, parcel: Parcel, uses: [Shipment], lines: [Line]) -> Bool {
+  is_credit(credit)
+    and parcel.shipment.sent <= credit.date
+    and not parcel.lines.has(credit)
+    and (credit.shipped is none
+      or fits_none(credit, uses, lines)
+      or any line in parcel.lines { is_assumed(line, uses) and line.date <= credit.date })
+}
+
+spec fn has_right_doubts(parcel: Parcel, uses: [Shipment], lines: [Line]) -> Bool {
+  opaque
+  match parcel.doubtful_credit {
+    none => every line in lines { not casts_doubt(line, parcel, uses, lines) }
+    some(source) => any line in lines {
+      line.source == source and casts_doubt(line, parcel, uses, lines)
+    }
+  }
+}
+
+spec fn follows_rules(parcel: Parcel, uses: [Shipment], lines: [Line]) -> Bool {
+  opaque
+  has_its_own_lines(parcel, uses, lines) and has_right_doubts(parcel, uses, lines)
 }
 
 pub spec fn is_gathered_from(parcel: Parcel, shipments: [Shipment], lines: [Line]) -> Bool {
   tracking = parcel.shipment.tracking
-  has_its_own_lines(parcel, uses_of(tracking, shipments), lines_of(tracking, lines))
+  follows_rules(parcel, uses_of(tracking, shipments), lines_of(tracking, lines))
 }
 
 pub spec fn is_stray(line: Line, shipments: [Shipment], lines: [Line]) -> Bool {
@@ -110,7 +140,8 @@ pub fn gather(shipments: [Shipment], lines: [Line]) -> Gathered {
     times_placed(result.parcels, result.strays, line) == times_in(lines, line)
   }
 
-  // A line is under the shipment that it belongs to, and is a stray only if there's none.
+  // A line is under the shipment that it belongs to, and is a stray only if there's none. A parcel
+  // has a doubtful credit just when some credit casts doubt on it.
   claim every parcel in result.parcels { is_gathered_from(parcel, shipments, lines) }
 
   claim every line in result.strays { is_stray(line, shipments, lines) }
@@ -189,21 +220,80 @@ fn gather_number(tracking: Str, uses: [Shipment], take lines: List<Line>) -> Gat
     times_placed(result.parcels, result.strays, line) == times_in(old lines, line)
   }
 
-  claim every parcel in result.parcels { has_its_own_lines(parcel, uses, old lines) }
+  claim every parcel in result.parcels { follows_rules(parcel, uses, old lines) }
   claim every line in result.strays {
     line.tracking == tracking and fits_none(line, uses, old lines)
   }
 
   lines.sort_by(line => (line.date, charged_day(line) is none))
   owners = find_owners(uses, lines)
+  var gathered = place(uses, lines, owners)
+  spec placed = gathered.parcels
+  prove every at, parcel in placed { parcel.shipment == uses[at] }
+  prove every parcel in placed { has_its_own_lines(parcel, uses, lines) }
+  for at in 0..uses.size {
+    invariant gathered.parcels.size == placed.size
+    invariant every other, parcel in gathered.parcels {
+      identical(parcel, Parcel { ..placed[other], doubtful_credit: parcel.doubtful_credit })
+    }
+
+    invariant every other in 0..at { has_right_doubts(gathered.parcels[other], uses, lines) }
+    invariant every line: Line {
+      times_placed(gathered.parcels, gathered.strays, line) == times_in(old lines, line)
+    }
+
+    gathered.parcels[at].note_doubt(at, lines, owners, proof_only(uses))
+  }
+
+  prove every parcel in gathered.parcels { follows_rules(parcel, uses, lines) }
+  prove every parcel in gathered.parcels { follows_rules(parcel, uses, old lines) } by {
+    order_is_ignored(parcel, uses, lines, old lines)
+  }
+
   prove every day: Date { last_charged(lines, day) == last_charged(old lines, day) }
+  gathered
+}
+
+proof fn order_is_ignored(parcel: Parcel, uses: [Shipment], a: [Line], b: [Line]) {
+  require is_permutation(a, b), follows_rules(parcel, uses, a)
+  claim follows_rules(parcel, uses, b)
+
+  prove every day: Date { last_charged(a, day) == last_charged(b, day) }
+  prove every line in a { fits_none(line, uses, a) == fits_none(line, uses, b) }
+  prove every line in a {
+    casts_doubt(line, parcel, uses, a) == casts_doubt(line, parcel, uses, b)
+  }
+
+  prove has_right_doubts(parcel, uses, b)
+}
+
+fn place(uses: [Shipment], lines: [Line], owners: [Int?]) -> Gathered {
+  proved require owners.size == lines.size and is_in_billing_order(lines)
+  proved require every position, line in lines {
+    if owners[position] is some(at) { 0 <= at < uses.size and may_be_for(line, uses[at]) }
+  }
+
+  claim result.parcels.map(parcel => parcel.shipment) == uses
+  claim every line: Line {
+    times_placed(result.parcels, result.strays, line) == times_in(lines, line)
+  }
+
+  claim are_placed(result.parcels, result.strays, lines, owners, lines.size)
+  claim every parcel in result.parcels { lists_assumed(parcel, uses) }
+
   var parcels = uses.map(shipment => Parcel { shipment }), strays = List<Line>()
   for done, line in lines {
     invariant every wanted: Line {
       times_placed(parcels, strays, wanted) == times_in(lines[..done], wanted)
     }
 
-    invariant every parcel in parcels { has_its_own_lines(parcel, uses, old lines) }
+    invariant are_placed(parcels, strays, lines, owners, done)
+    invariant every parcel in parcels { lists_assumed(parcel, uses) }
+    invariant every parcel in parcels {
+      every earlier in parcel.assumed {
+        every later in lines[done..] { earlier.date <= later.date }
+      }
+    }
 
     if owners[done] is some(at) {
       parcels[at].lines.push(line)
@@ -215,17 +305,97 @@ fn gather_number(tracking: Str, uses: [Shipment], take lines: List<Line>) -> Gat
     }
   }
 
-  for position, credit in lines {
-    if not credit.gives_back() { continue }
-    owner = owners[position]
-    for at in 0..parcels.size {
-      if owner != at and parcels[at].may_be_meant_by(credit, has_owner: owner is not none) {
-        parcels[at].doubtful_credit = credit.source
-      }
+  Gathered { parcels, strays }
+}
+
+spec fn lists_assumed(parcel: Parcel, uses: [Shipment]) -> Bool {
+  parcel.assumed == parcel.lines.filter(line => is_assumed(line, uses))
+    and every line in parcel.assumed { parcel.assumed[0].date <= line.date }
+}
+
+spec fn owned_by(owner: Int?, lines: [Line], owners: [Int?], done: Int) -> [Line] {
+  claim every line in result {
+    any position in 0..done {
+      position < lines.size
+        and position < owners.size
+        and lines[position] == line
+        and owners[position] == owner
     }
   }
 
-  Gathered { parcels, strays }
+  claim every position in 0..done {
+    if done <= lines.size and done <= owners.size and owners[position] == owner {
+      result.has(lines[position])
+    }
+  }
+
+  if done <= 0 or done > lines.size or done > owners.size { return [] }
+  earlier = owned_by(owner, lines, owners, done - 1)
+  if owners[done - 1] == owner { earlier + [lines[done - 1]] } else { earlier }
+}
+
+spec fn are_placed(
+  parcels: [Parcel],
+  strays: [Line],
+  lines: [Line],
+  owners: [Int?],
+  done: Int,
+) -> Bool {
+  strays == owned_by(none, lines, owners, done)
+    and every at, parcel in parcels { parcel.lines == owned_by(at, lines, owners, done) }
+}
+
+// Notes the latest credit that went elsewhere, but may have been meant for this parcel, which is
+// the one at `at`.
+fn Parcel.note_doubt(
+  edit self,
+  at: Int,
+  lines: [Line],
+  owners: [Int?],
+  uses: ProofOnly<List<Shipment>>,
+) {
+  proved require owners.size == lines.size and lists_assumed(self, uses)
+  proved require every position, line in lines {
+    @lines.has(line) == (owners[position] == at)
+      and fits_none(line, uses, lines) == (owners[position] is none)
+  }
+
+  claim identical(self, Parcel { ..old self, doubtful_credit: @doubtful_credit })
+  claim has_right_doubts(self, uses, lines)
+
+  @doubtful_credit = none
+  for position, credit in lines {
+    invariant identical(self, Parcel { ..old self, doubtful_credit: @doubtful_credit })
+    invariant match @doubtful_credit {
+      none => every line in lines[..position] { not casts_doubt(line, self, uses, lines) }
+      some(source) => any line in lines {
+        line.source == source and casts_doubt(line, self, uses, lines)
+      }
+    }
+
+    owner = owners[position]
+    proof first_assumed_is_oldest(self, uses, credit.date)
+    if owner != at
+        and credit.gives_back()
+        and @may_be_meant_by(credit, has_owner: owner is not none) {
+      prove casts_doubt(credit, self, uses, lines)
+      @doubtful_credit = credit.source
+    } else {
+      prove not casts_doubt(credit, self, uses, lines)
+    }
+  }
+}
+
+proof fn first_assumed_is_oldest(parcel: Parcel, uses: [Shipment], day: Date) {
+  require lists_assumed(parcel, uses)
+  claim (parcel.assumed.first() is some(oldest) and oldest.date <= day)
+    == any line in parcel.lines { is_assumed(line, uses) and line.date <= day }
+
+  prove every line in parcel.lines {
+    if is_assumed(line, uses) { parcel.assumed.has(line) }
+  }
+
+  prove every line in parcel.assumed { is_assumed(line, uses) and parcel.lines.has(line) }
 }
 
 fn charged_day(line: Line) -> Date? {
@@ -237,6 +407,9 @@ fn find_owners(uses: [Shipment], lines: [Line]) -> List<Int?> {
   proved require is_in_billing_order(lines)
   claim result.size == lines.size
   claim every at, line in lines { is_owner(result[at], line, uses, lines) }
+  claim every at, line in lines {
+    result[at] == find_owner(uses, line.shipped else last_charged(lines, line.date), line.date)
+  }
 
   var owners = List<Int?>(), newest_charged: Date? = none
   for done, line in lines {
