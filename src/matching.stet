@@ -143,7 +143,6 @@ pub fn gather(shipments: [Shipment], lines: [Line]) -> Gathered {
   // A line is under the shipment that it belongs to, and is a stray only if there's none. A parcel
   // has a doubtful credit just when some credit casts doubt on it.
   claim every parcel in result.parcels { is_gathered_from(parcel, shipments, lines) }
-
   claim every line in result.strays { is_stray(line, shipments, lines) }
 
   var lines_by_number = lines.group_by(line => line.tracking)
@@ -166,9 +165,7 @@ pub fn gather(shipments: [Shipment], lines: [Line]) -> Gathered {
     }
 
     invariant every parcel in gathered.parcels { is_gathered_from(parcel, shipments, lines) }
-
     invariant every line in gathered.strays { is_stray(line, shipments, lines) }
-
     invariant every shipment: Shipment {
       parcels_for(gathered.parcels, shipment)
         == if _rest.has(shipment.tracking) { 0 } else { records_of(shipments, shipment) }
@@ -199,7 +196,6 @@ pub fn gather(shipments: [Shipment], lines: [Line]) -> Gathered {
   unknown = lines_by_number.entry_list()
   for done, group in unknown {
     invariant every line in gathered.strays { is_stray(line, shipments, lines) }
-
     invariant every line: Line {
       times_placed(gathered.parcels, gathered.strays, line)
           + unknown[done..].sum(left => times_in(left.value, line))
@@ -258,8 +254,6 @@ proof fn order_is_ignored(parcel: Parcel, uses: [Shipment], a: [Line], b: [Line]
   require is_permutation(a, b), follows_rules(parcel, uses, a)
   claim follows_rules(parcel, uses, b)
 
-  prove every day: Date { last_charged(a, day) == last_charged(b, day) }
-  prove every line in a { fits_none(line, uses, a) == fits_none(line, uses, b) }
   prove every line in a {
     casts_doubt(line, parcel, uses, a) == casts_doubt(line, parcel, uses, b)
   }
@@ -365,7 +359,6 @@ fn Parcel.note_doubt(
 
   @doubtful_credit = none
   for position, credit in lines {
-    invariant identical(self, Parcel { ..old self, doubtful_credit: @doubtful_credit })
     invariant match @doubtful_credit {
       none => every line in lines[..position] { not casts_doubt(line, self, uses, lines) }
       some(source) => any line in lines {
@@ -374,28 +367,12 @@ fn Parcel.note_doubt(
     }
 
     owner = owners[position]
-    proof first_assumed_is_oldest(self, uses, credit.date)
     if owner != at
         and credit.gives_back()
         and @may_be_meant_by(credit, has_owner: owner is not none) {
-      prove casts_doubt(credit, self, uses, lines)
       @doubtful_credit = credit.source
-    } else {
-      prove not casts_doubt(credit, self, uses, lines)
     }
   }
-}
-
-proof fn first_assumed_is_oldest(parcel: Parcel, uses: [Shipment], day: Date) {
-  require lists_assumed(parcel, uses)
-  claim (parcel.assumed.first() is some(oldest) and oldest.date <= day)
-    == any line in parcel.lines { is_assumed(line, uses) and line.date <= day }
-
-  prove every line in parcel.lines {
-    if is_assumed(line, uses) { parcel.assumed.has(line) }
-  }
-
-  prove every line in parcel.assumed { is_assumed(line, uses) and parcel.lines.has(line) }
 }
 
 fn charged_day(line: Line) -> Date? {
