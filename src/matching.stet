@@ -1,4 +1,6 @@
 // Gathers each billed line under its shipment, though a tracking number may have had several.
+part matching_rules, matching_proofs
+
 import time { Date }
 import ./bills { Line, Source, is_credit }
 import ./shipments { Shipment }
@@ -21,113 +23,8 @@ spec fn may_be_for(line: Line, shipment: Shipment) -> Bool {
   line.tracking == shipment.tracking and shipment.sent <= line.date
 }
 
-// In these rules, `uses` and `lines` are all the shipments and billed lines with one number.
-spec fn belongs_to(line: Line, shipment: Shipment, uses: [Shipment], lines: [Line]) -> Bool {
-  ship_date = line.shipped else last_charged(lines, line.date)
-  day = ship_date else line.date
-  shipment.sent <= day
-    and day <= line.date
-    and (ship_date is none or time.days_between(shipment.sent, day) <= 7)
-    and every other in uses { other.sent <= shipment.sent or other.sent > day }
-}
-
-spec fn fits_none(line: Line, uses: [Shipment], lines: [Line]) -> Bool {
-  every shipment in uses { not belongs_to(line, shipment, uses, lines) }
-}
-
-// The latest ship date that had been charged by a day.
-spec fn last_charged(lines: [Line], day: Date) -> Date? {
-  claim every line in lines {
-    if charged_by(line, day) is some(shipped) { result is some(latest) and shipped <= latest }
-  }
-
-  claim result is none or any line in lines { charged_by(line, day) == result }
-
-  last = try lines.last()
-  earlier = last_charged(lines[..lines.size - 1], day)
-  shipped = charged_by(last, day) else return earlier
-  if earlier is some(other) and other > shipped { other } else { shipped }
-}
-
-spec fn charged_by(line: Line, day: Date) -> Date? {
-  if line.kind == :charge and line.date <= day { line.shipped } else { none }
-}
-
-spec fn uses_of(tracking: Str, shipments: [Shipment]) -> [Shipment] {
-  shipments.filter(shipment => shipment.tracking == tracking)
-}
-
-spec fn lines_of(tracking: Str, lines: [Line]) -> [Line] {
-  lines.filter(line => line.tracking == tracking)
-}
-
-spec fn has_its_own_lines(parcel: Parcel, uses: [Shipment], lines: [Line]) -> Bool {
-  parcel.assumed == parcel.lines.filter(line => is_assumed(line, uses))
-    and every line in parcel.lines { belongs_to(line, parcel.shipment, uses, lines) }
-}
-
-spec fn is_assumed(line: Line, uses: [Shipment]) -> Bool {
-  line.shipped is none and uses.count(shipment => shipment.sent <= line.date) >= 2
-}
-
-// A credit that went elsewhere may be this parcel's, or refund a line that's assumed to be.
-spec fn casts_doubt(credit: Line, parcel: Parcel, uses: [Shipment], lines: [Line]) -> Bool {
-  is_credit(credit)
-    and parcel.shipment.sent <= credit.date
-    and not parcel.lines.has(credit)
-    and (credit.shipped is none
-      or fits_none(credit, uses, lines)
-      or any line in parcel.lines { is_assumed(line, uses) and line.date <= credit.date })
-}
-
-spec fn has_right_doubts(parcel: Parcel, uses: [Shipment], lines: [Line]) -> Bool {
-  opaque
-  match parcel.doubtful_credit {
-    none => every line in lines { not casts_doubt(line, parcel, uses, lines) }
-    some(source) => any line in lines {
-      line.source == source and casts_doubt(line, parcel, uses, lines)
-    }
-  }
-}
-
-spec fn follows_rules(parcel: Parcel, uses: [Shipment], lines: [Line]) -> Bool {
-  opaque
-  has_its_own_lines(parcel, uses, lines) and has_right_doubts(parcel, uses, lines)
-}
-
-pub spec fn is_gathered_from(parcel: Parcel, shipments: [Shipment], lines: [Line]) -> Bool {
-  tracking = parcel.shipment.tracking
-  follows_rules(parcel, uses_of(tracking, shipments), lines_of(tracking, lines))
-}
-
-pub spec fn is_stray(line: Line, shipments: [Shipment], lines: [Line]) -> Bool {
-  fits_none(line, uses_of(line.tracking, shipments), lines_of(line.tracking, lines))
-}
-
 // `strays` are the lines that fit no shipment.
 pub data Gathered { parcels: List<Parcel>, strays: List<Line> }
-
-spec fn one_if(condition: Bool) -> Int {
-  if condition { 1 } else { 0 }
-}
-
-spec fn times_in(lines: [Line], wanted: Line) -> Int { lines.sum(line => one_if(line == wanted)) }
-
-spec fn times_placed(parcels: [Parcel], strays: [Line], wanted: Line) -> Int {
-  parcels.sum(parcel => times_in(parcel.lines, wanted)) + times_in(strays, wanted)
-}
-
-spec fn records_of(shipments: [Shipment], wanted: Shipment) -> Int {
-  shipments.count(shipment => shipment == wanted)
-}
-
-spec fn parcels_for(parcels: [Parcel], wanted: Shipment) -> Int {
-  parcels.count(parcel => parcel.shipment == wanted)
-}
-
-spec fn times_waiting(groups: Map<Text, List<Line>>, wanted: Line) -> Int {
-  groups.entry_list().sum(group => times_in(group.value, wanted))
-}
 
 pub fn gather(shipments: [Shipment], lines: [Line]) -> Gathered {
   // Each shipment has one parcel.
@@ -250,17 +147,6 @@ fn gather_number(tracking: Str, uses: [Shipment], take lines: List<Line>) -> Gat
   gathered
 }
 
-proof fn order_is_ignored(parcel: Parcel, uses: [Shipment], a: [Line], b: [Line]) {
-  require is_permutation(a, b), follows_rules(parcel, uses, a)
-  claim follows_rules(parcel, uses, b)
-
-  prove every line in a {
-    casts_doubt(line, parcel, uses, a) == casts_doubt(line, parcel, uses, b)
-  }
-
-  prove has_right_doubts(parcel, uses, b)
-}
-
 fn place(uses: [Shipment], lines: [Line], owners: [Int?]) -> Gathered {
   proved require owners.size == lines.size and is_in_billing_order(lines)
   proved require every position, line in lines {
@@ -300,43 +186,6 @@ fn place(uses: [Shipment], lines: [Line], owners: [Int?]) -> Gathered {
   }
 
   Gathered { parcels, strays }
-}
-
-spec fn lists_assumed(parcel: Parcel, uses: [Shipment]) -> Bool {
-  parcel.assumed == parcel.lines.filter(line => is_assumed(line, uses))
-    and every line in parcel.assumed { parcel.assumed[0].date <= line.date }
-}
-
-spec fn owned_by(owner: Int?, lines: [Line], owners: [Int?], done: Int) -> [Line] {
-  claim every line in result {
-    any position in 0..done {
-      position < lines.size
-        and position < owners.size
-        and lines[position] == line
-        and owners[position] == owner
-    }
-  }
-
-  claim every position in 0..done {
-    if done <= lines.size and done <= owners.size and owners[position] == owner {
-      result.has(lines[position])
-    }
-  }
-
-  if done <= 0 or done > lines.size or done > owners.size { return [] }
-  earlier = owned_by(owner, lines, owners, done - 1)
-  if owners[done - 1] == owner { earlier + [lines[done - 1]] } else { earlier }
-}
-
-spec fn are_placed(
-  parcels: [Parcel],
-  strays: [Line],
-  lines: [Line],
-  owners: [Int?],
-  done: Int,
-) -> Bool {
-  strays == owned_by(none, lines, owners, done)
-    and every at, parcel in parcels { parcel.lines == owned_by(at, lines, owners, done) }
 }
 
 // Notes the latest credit that went elsewhere, but may have been meant for this parcel, which is
@@ -407,22 +256,6 @@ fn find_owners(uses: [Shipment], lines: [Line]) -> List<Int?> {
   }
 
   owners
-}
-
-// Oldest first, and a day's charges before its adjustments.
-spec fn is_in_billing_order(lines: [Line]) -> Bool {
-  every later in 0..lines.size {
-    every earlier in 0..later {
-      lines[earlier].date < lines[later].date
-        or (lines[earlier].date == lines[later].date
-          and (charged_day(lines[earlier]) is not none or charged_day(lines[later]) is none))
-    }
-  }
-}
-
-spec fn is_owner(owner: Int?, line: Line, uses: [Shipment], lines: [Line]) -> Bool {
-  at = owner else return fits_none(line, uses, lines)
-  0 <= at < uses.size and belongs_to(line, uses[at], uses, lines)
 }
 
 // Takes a credit under the same number that wasn't given to this parcel. Even one that's surely
