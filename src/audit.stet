@@ -80,6 +80,7 @@ pub type Verdict =
 
 // Just one kind of verdict fits each parcel, so an overcharge can't get one that hides it.
 pub spec fn fits(verdict: Verdict, contract: Contract, parcel: Parcel) -> Bool {
+  opaque
   expected = contract_cents(contract, parcel.shipment) else return verdict is :unpriced(_)
   if parcel.lines.size == 0 { return verdict is :unbilled }
   if every line in parcel.lines { line.kind == :adjustment } { return verdict is :charge_missing }
@@ -125,14 +126,74 @@ pub data Case { parcel: Parcel, verdict: Verdict }
 // `cases` has one for each shipment, and `strays` are the lines that fit none. Both go by date.
 pub data Audit { cases: List<Case>, strays: List<Line> }
 
+spec fn parcels_of(cases: [Case]) -> [Parcel] { cases.map(case => case.parcel) }
+
+// The refund was taken off this parcel's bill, or else gave a ship date and was taken off
+// another's.
+spec fn is_accounted_for(refund: Line, parcel: Parcel, cases: [Case]) -> Bool {
+  parcel.lines.has(refund)
+    or (refund.shipped is not none and any other in cases { other.parcel.lines.has(refund) })
+}
+
 pub fn run(contract: Contract, shipments: [Shipment], lines: [Line]) -> Audit {
+  // Each shipment has one case, and no line is lost or counted twice.
+  claim every shipment: Shipment {
+    matching.parcels_for(parcels_of(result.cases), shipment)
+      == matching.records_of(shipments, shipment)
+  }
+
+  claim every line: Line {
+    matching.times_placed(parcels_of(result.cases), result.strays, line)
+      == matching.times_in(lines, line)
+  }
+
+  // Each case has the lines, the doubts and the verdict that the rules give it.
+  claim every case in result.cases {
+    matching.is_gathered_from(case.parcel, shipments, lines)
+      and fits(case.verdict, contract, case.parcel)
+  }
+
+  claim every line in result.strays { matching.is_stray(line, shipments, lines) }
+
+  // No dispute is made while money that came back under its number is unaccounted for.
+  claim every case in result.cases {
+    every line in lines {
+      if case.verdict is :disputed(_)
+          and line.tracking == case.parcel.shipment.tracking
+          and line.date >= case.parcel.shipment.sent
+          and billed_cents([line]) < 0 {
+        is_accounted_for(line, case.parcel, result.cases)
+      }
+    }
+  }
+
   var gathered = matching.gather(shipments, lines)
   gathered.parcels.sort_by(parcel => (parcel.shipment.sent, parcel.shipment.tracking[..]))
   gathered.strays.sort_by(line => (line.date, line.source.file[..], line.source.line))
 
   var cases = List<Case>()
-  for parcel in take gathered.parcels {
+  spec parcels = gathered.parcels
+  spec strays = gathered.strays
+  for done, parcel in take gathered.parcels {
+    invariant parcels_of(cases) == parcels[..done]
+    invariant every case in cases { fits(case.verdict, contract, case.parcel) }
+
     cases.push(Case { verdict: judge(contract, parcel), parcel })
+  }
+
+  prove parcels_of(cases) == parcels
+  prove every case in cases { matching.is_gathered_from(case.parcel, shipments, lines) }
+  prove every case in cases {
+    every line in lines {
+      if case.verdict is :disputed(_)
+          and line.tracking == case.parcel.shipment.tracking
+          and line.date >= case.parcel.shipment.sent
+          and billed_cents([line]) < 0 {
+        is_accounted_for(line, case.parcel, cases)
+      }
+    }
+  } by {
+    matching.refunds_are_placed(case.parcel, parcels, strays, shipments, lines)
   }
 
   Audit { cases, strays: gathered.strays }

@@ -68,3 +68,53 @@ proof fn order_is_ignored(parcel: Parcel, uses: [Shipment], a: [Line], b: [Line]
 
   prove has_right_doubts(parcel, uses, b)
 }
+
+pub proof fn refunds_are_placed(
+  parcel: Parcel,
+  parcels: [Parcel],
+  strays: [Line],
+  shipments: [Shipment],
+  lines: [Line],
+) {
+  require is_gathered_from(parcel, shipments, lines)
+  require every line in strays { is_stray(line, shipments, lines) }
+  require every line: Line { times_placed(parcels, strays, line) == times_in(lines, line) }
+  claim every line in lines {
+    if parcel.doubtful_credit is none
+        and may_be_for(line, parcel.shipment)
+        and bills.billed_cents([line]) < 0
+        and not parcel.lines.has(line) {
+      line.shipped is not none and any other in parcels { other.lines.has(line) }
+    }
+  }
+
+  spec tracking = parcel.shipment.tracking
+  prove has_right_doubts(parcel, uses_of(tracking, shipments), lines_of(tracking, lines))
+  prove every line in lines {
+    if bills.billed_cents([line]) < 0 { is_credit(line) }
+  }
+
+  prove every line in lines {
+    if parcel.doubtful_credit is none
+        and may_be_for(line, parcel.shipment)
+        and is_credit(line)
+        and not parcel.lines.has(line) {
+      lines_of(tracking, lines).has(line) and line.shipped is not none and not strays.has(line)
+    }
+  }
+
+  prove every line in lines {
+    strays.has(line) or any other in parcels { other.lines.has(line) }
+  } by {
+    is_somewhere(line, parcels, strays, lines)
+  }
+}
+
+proof fn is_somewhere(line: Line, parcels: [Parcel], strays: [Line], lines: [Line]) {
+  require lines.has(line), times_placed(parcels, strays, line) == times_in(lines, line)
+  claim strays.has(line) or any other in parcels { other.lines.has(line) }
+
+  prove times_in(lines, line) > 0
+  prove if not strays.has(line) { times_in(strays, line) == 0 }
+  prove every other in parcels { other.lines.has(line) or times_in(other.lines, line) == 0 }
+}

@@ -90,16 +90,18 @@ spec fn one_if(condition: Bool) -> Int {
   if condition { 1 } else { 0 }
 }
 
-spec fn times_in(lines: [Line], wanted: Line) -> Int { lines.sum(line => one_if(line == wanted)) }
+pub spec fn times_in(lines: [Line], wanted: Line) -> Int {
+  lines.sum(line => one_if(line == wanted))
+}
 
-spec fn times_placed(parcels: [Parcel], strays: [Line], wanted: Line) -> Int {
+pub spec fn times_placed(parcels: [Parcel], strays: [Line], wanted: Line) -> Int {
   parcels.sum(parcel => times_in(parcel.lines, wanted)) + times_in(strays, wanted)
 }
 
-spec fn records_of(shipments: [Shipment], wanted: Shipment) -> Int {
+pub spec fn records_of(shipments: [Shipment], wanted: Shipment) -> Int {
   shipments.count(shipment => shipment == wanted)
 }
 
-spec fn parcels_for(parcels: [Parcel], wanted: Shipment) -> Int {
+pub spec fn parcels_for(parcels: [Parcel], wanted: Shipment) -> Int {
   parcels.count(parcel => parcel.shipment == wanted)
 }
