@@ -1,9 +1,11 @@
 // The spreadsheet to send to the carrier, with a row for each difference in a disputed parcel.
 import csv
 import time { Date }
-import ./audit { Audit, Comparison, Finding }
-import ./bills { invoice_list }
+import ./audit { Audit, Case, Comparison, Finding, fits }
+import ./bills { billed_cents, invoice_list }
+import ./contract { Contract }
 import ./matching { Parcel }
+import ./pricing { contract_cents }
 import ./units { Money }
 
 data Row {
@@ -52,7 +54,68 @@ fn row_for(parcel: Parcel, comparison: Comparison, finding: Finding) -> Row {
   }
 }
 
+fn rows_for(case: Case) -> List<Row> {
+  claim are_rows_for(result, case)
+
+  :disputed(comparison) = case.verdict else return []
+  comparison.findings.map(finding => row_for(case.parcel, comparison, finding))
+}
+
+// A disputed parcel's rows name it, and both columns add up to its overcharge. Others have no rows.
+spec fn are_rows_for(rows: [Row], case: Case) -> Bool {
+  :disputed(comparison) = case.verdict else return rows.size == 0
+  over = comparison.billed.units - comparison.expected.units
+  rows.sum(row => row.difference.units) == over
+    and rows.sum(row => row.disputed.units) == max(over, 0)
+    and every row in rows {
+      row.tracking == case.parcel.shipment.tracking
+        and row.sent == case.parcel.shipment.sent
+        and row.parcel_billed == comparison.billed
+        and row.parcel_expected == comparison.expected
+        and adds_up(row)
+    }
+}
+
+spec fn adds_up(row: Row) -> Bool {
+  parts = row.freight.units
+    + row.discount.units
+    + row.surcharges.units
+    + row.fuel.units
+    + row.credit.units
+  row.difference.units == parts and 0 <= row.disputed.units <= max(parts, 0)
+}
+
+// For a case that audit.run made, the list asks for just what was billed over the contract's price.
+// It leaves out only a parcel that has no price or no charge, or has a credit in doubt.
+pub proof fn asks_for_the_overcharge(contract: Contract, case: Case) {
+  require fits(case.verdict, contract, case.parcel)
+  claim if rows_for(case) returns rows {
+    rows.sum(row => row.disputed.units)
+      == if contract_cents(contract, case.parcel.shipment) is some(price)
+          and case.parcel.lines.any(line => line.kind == :charge)
+          and case.parcel.doubtful_credit is none {
+            max(billed_cents(case.parcel.lines) - price, 0)
+          } else {
+            0
+          }
+  }
+}
+
 pub fn render(audit: Audit) -> Text {
+  // The rows of each case are written once, in order, and no others are.
+  claim any to_csv(rows) returned text {
+    identical(rows, audit.cases.flat_map(case => rows_for(case))) and result == text
+  }
+
+  to_csv(audit.cases.flat_map(case => rows_for(case)))
+}
+
+fn to_csv(rows: [Row]) -> Text {
+  claim csv.Writer.write_record.calls.size == rows.size
+  claim before csv.Writer.write_record<Row>(_, row) {
+    rows.get(csv.Writer.write_record.calls.size) == row
+  }
+
   // A spreadsheet would round a long tracking number if it took it for a number.
   formats = csv.column_names<Row>().map(name => {
     is_label = name is "tracking" | "reference" | "invoices" | "assumed"
@@ -61,13 +124,8 @@ pub fn render(audit: Audit) -> Text {
 
   var writer = csv.Writer.for_people(',', formats, line_ending: :lf)
   writer.write_header<Row>()
-  for case in audit.cases {
-    :disputed(comparison) = case.verdict else continue
-    for finding in comparison.findings {
-      writer.write_record(row_for(case.parcel, comparison, finding)) catch _ {
-        panic("every row fits the header")
-      }
-    }
+  for row in rows {
+    writer.write_record(row) catch _ { panic("every row fits the header") }
   }
 
   "\u{feff}{writer.take_text()}"  // Excel needs this mark to read UTF-8.

@@ -30,6 +30,14 @@ fn read_table(folder: cli.File, name: Str) -> Sheet {
 }
 
 fn audit_files(options: Options) -> Audit {
+  // The audit gets all that was read, from as many bills as were named.
+  claim before audit.run(_, sent, billed) {
+    (any shipments.parse(_) returned found { identical(found, sent) })
+      and any bills.parse(files) returned found {
+        files.size == options.bills.size and identical(found, billed)
+      }
+  }
+
   terms = contract.parse(Tables {
     services: read_table(options.contract, "services.csv"),
     rates: read_table(options.contract, "rates.csv"),
@@ -48,6 +56,15 @@ fn report_error(exit_code: u8, message: Str) -> u8 {
 }
 
 fn main() -> u8 {
+  // If it exits with 0, it has printed the audit's dispute list and nothing else, or its help.
+  claim if result == 0 {
+    cli.read<Options> failed _ or any audit.run(_, _, _) returned audited {
+      any dispute_list.render(listed) returned list {
+        identical(listed, audited) and io.printed() == list.bytes
+      }
+    }
+  }
+
   options = cli.read<Options>("parcel-audit") catch e { return cli.report(e) }
   found = audit_files(options) catch failure {
     return match failure {
