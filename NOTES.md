@@ -33,7 +33,8 @@ need the owner's eye:
 - A parcel that the contract can't price is listed as such even if it hasn't been charged yet.
 - A parcel that has adjustments but no charge isn't judged, and the summary lists it.
 - A second charge with freight is a duplicate, unless one of the two was refunded in full.
-- A line that's taken back in full is left out of the explanation, along with its refund.
+- A line that's taken back in full is left out of the explanation, along with its refund. A parcel's
+  only charge stays in while an adjustment to its freight stands.
 - A billed surcharge that the contract doesn't list is disputed in full.
 - A list price below the service's minimum counts as the minimum.
 - A line whose ship date is after its own date fits no shipment.

@@ -55,11 +55,10 @@ fn without_reversed(lines: [Line]) -> List<Line> {
   for done, line in lines {
     invariant billed_cents(standing) == billed_cents(lines[..done])
 
-    if standing.find_last_where(earlier => takes_back(line, earlier, is_rebilled)) is some(at) {
-      _ = standing.remove(at)
-    } else {
-      standing.push(line)
-    }
+    is_repriced = standing.any(other => other.kind == :adjustment and other.freight != 0)
+    reversed =
+      standing.find_last_where(earlier => takes_back(line, earlier, is_rebilled, is_repriced))
+    if reversed is some(at) { _ = standing.remove(at) } else { standing.push(line) }
   }
 
   standing
@@ -67,10 +66,12 @@ fn without_reversed(lines: [Line]) -> List<Line> {
 
 // A charge that's billed again may be taken back in any form, such as a lump sum. Other lines have
 // to be about the same things, or a refund and a new fee of the same size would cancel out, and
-// leave the blame on what was refunded.
-fn takes_back(line: Line, earlier: Line, is_rebilled: Bool) -> Bool {
+// leave the blame on what was refunded. So would a refund of an adjustment to the freight, if it
+// were taken for a reversal of the only charge.
+fn takes_back(line: Line, earlier: Line, is_rebilled: Bool, is_repriced: Bool) -> Bool {
   if line.total() != -earlier.total() { return false }
   if is_rebilled and charges_freight(earlier) { return true }
+  if is_repriced and charges_freight(earlier) { return false }
   line.amounts() == Price {}.minus(earlier.amounts())
     and (line.weight is none or line.weight == earlier.weight)
     and (line.zone is none or line.zone == earlier.zone)

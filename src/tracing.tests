@@ -123,7 +123,96 @@ test "a reweighing that's taken back isn't blamed, whichever weight the refund g
   expect explained([charge_at(8, "5", 20), reweighed, refund]) == [(:weight(4, 8), flowing_from(4))]
 }
 
+test "a charge that states no weight or zone is blamed on its rate" {
+  unstated = Line { ..charge_at(4, "5", 20), weight: none, zone: none }
+  expect explained([unstated]) == [(:rate(16, 20), flowing_from(4))]
+}
+
+test "a refunded reweighing isn't blamed when it cost as much as the charge" {
+  reweighed = with_freight(Line { ..sample_adjustment(), weight: 15 }, 16)
+  rerated = with_freight(sample_adjustment(), 2)
+  refund = with_freight(Line { ..sample_adjustment(), weight: 4 }, -16)
+  expect explained([sample_charge(), reweighed, rerated, refund])
+    == [(:rate(16, 18), flowing_from(2))]
+}
+
 test "a charge may have its fuel on a line of its own" {
   fuel = Line { ..sample_charge(), freight: 0, discount: 0 }
   expect explained([fuel, Line { ..sample_charge(), fuel: 0 }]).is_empty()
+}
+
+// A carrier that gets any of its inputs wrong, and bills the change whenever it alters one.
+type Input = weight | zone | rate | discount | surcharge | fuel
+type Fate = right | billed | added_later | billed_and_refunded | added_and_refunded
+
+fn bill_with(wrong: [Input]) -> Line {
+  (is_heavy, is_far) = (wrong.has(:weight), wrong.has(:zone))
+  listed: Money = match (is_heavy, is_far) {
+    (false, false) => 16
+    (false, true) => 20
+    (true, false) => 32
+    (true, true) => 44
+  }
+
+  freight: Money = if wrong.has(:rate) { listed + 2 } else { listed }
+  discount = -freight.div(if wrong.has(:discount) { 10 } else { 4 }, :half_up)
+  fee: Money = if wrong.has(:surcharge) { 4 } else { 0 }
+  Line {
+    ..sample_charge(),
+    weight: if is_heavy { 15 } else { 4 },
+    zone: if is_far { "8" } else { "5" },
+    freight,
+    discount,
+    surcharges: [BilledSurcharge { name: "residential", amount: fee }],
+    fuel: (freight + discount + fee).div(if wrong.has(:fuel) { 8 } else { 10 }, :half_up),
+  }
+}
+
+fn adjustment(before: [Input], after: [Input]) -> Line {
+  now = bill_with(after)
+  change = now.amounts().minus(bill_with(before).amounts())
+  Line {
+    ..sample_adjustment(),
+    weight: now.weight,
+    zone: now.zone,
+    freight: change.freight,
+    discount: change.discount,
+    surcharges: [BilledSurcharge { name: "residential", amount: change.surcharges }],
+    fuel: change.fuel,
+  }
+}
+
+fn blamed_and_wrong(fates: [Fate]) -> (List<Text>, List<Text>) {
+  var wrong = Input.all.filter(input => fates[Int(input)] is :billed | :billed_and_refunded)
+  var lines: List<Line> = [bill_with(wrong)]
+  for input in Input.all {
+    if fates[Int(input)] is :added_later | :added_and_refunded {
+      lines.push(adjustment(wrong, wrong + [input]))
+      wrong.push(input)
+    }
+  }
+
+  for input in Input.all {
+    if fates[Int(input)] is :billed_and_refunded | :added_and_refunded {
+      left = wrong.filter(other => other != input)
+      lines.push(adjustment(wrong, left))
+      wrong = left
+    }
+  }
+
+  blamed =
+    explained(lines).map(((cause, _)) => cause.describe().0.trim_suffix(": residential").text())
+  (blamed, Input.all.filter(input => wrong.has(input)).map(input => input.name.text()))
+}
+
+test "the inputs that are still wrong are blamed, and none that was refunded" {
+  var mixes: List<List<Fate>> = [[]]
+  for _ in Input.all {
+    mixes = mixes.flat_map(mix => Fate.all.map(fate => mix + [fate]))
+  }
+
+  for fates in mixes {
+    (blamed, wrong) = blamed_and_wrong(fates)
+    expect (fates, blamed) == (fates, wrong)
+  }
 }
