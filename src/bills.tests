@@ -21,6 +21,12 @@ test "a line is read, and all of its amounts count" {
   expect line.total() == 17.65
 }
 
+test "each amount is read into its own part of the price" {
+  line = only_line("W1,2026-10-09,adjustment,A1,,,,1,2,a=4; a=8,16,-32")
+  expect line.amounts() == Price { freight: 1, discount: 2, surcharges: 12, fuel: 16, credit: -32 }
+  expect line.kind == :adjustment and line.shipped is none and line.zone is none
+}
+
 test "a weight of 0 says nothing about the parcel" {
   expect only_line("W1,2026-10-09,adjustment,A1,,0,,,,,,-1").weight is none
 }
@@ -41,6 +47,8 @@ test "a line that could be misread is refused" {
   expect problem_in("W1,2026-10-09,refund,A1,,,,,,,,") == "kind: must be charge or adjustment"
   expect problem_in("W1,2026-10-09,charge,A1,,,,,,,,") == "shipped: a charge needs its ship date"
   expect problem_in("W1,2026-10-09,charge,A1,2026-10-05,,,16,4,,,") == "discount: must be negative"
+  expect problem_in("W1,2026-10-09,adjustment,A1,,,,,,,,-3.304")
+    == "credit: must be a number with at most 2 decimal places"
   expect problem_in("W1,2026-10-09,adjustment,A1,,,,,,,,5") == "credit: must be negative"
   expect problem_in("W1,2026-10-09,adjustment,A1,,,,,,{each("a", "=1", "a=1.005", "a=1e9")},,")
     == "surcharges: must be like residential=4.00; signature=6.00"
@@ -60,4 +68,13 @@ test "an invoice can't be supplied twice" {
   }
 
   expect false
+}
+
+test "an invoice's number may come round again on another date, but not in another spelling" {
+  first = bill("a.csv", "W1,2026-10-09,adjustment,A1,,,,,,,,-1")
+  expect parse([first, bill("b.csv", "W1,2027-10-09,adjustment,A1,,,,,,,,-1")]).size == 2
+  expect parse([
+    first,
+    bill("b.csv", "w 1,2026-10-09,adjustment,A1,,,,,,,,-1"),
+  ]) fails sheet.InvalidInput { file: "b.csv", line: 2, .. }
 }

@@ -46,6 +46,15 @@ test "the longest prefix gives the zone" {
   expect contract.zone_of("") is none
 }
 
+test "the tables' names match in any spelling" {
+  var tables = sample_tables()
+  tables.zones.text.add("k1a 0,008\n")
+  tables.fuel.text.add("Ground,2026-08-31,2026-08-31,9\n")
+  contract = parse(tables)
+  expect contract.zone_of("K1A0B1") == "8"
+  expect ground(contract).fuel_percent(day("08-31")) == 9
+}
+
 test "a postal code needn't be ASCII" {
   var tables = sample_tables()
   tables.zones.text.add("Å,3\nÅ1,4\n")

@@ -37,3 +37,14 @@ test "a row names the invoices whose lines were only assumed to be this parcel's
 
   expect first_cell("assumed", shipments, [sample_charge(), fee]) == "W42"
 }
+
+test "each cause is printed with its two values, and what it did to each part of the price" {
+  wrong = Line { ..sample_charge("10-09"), freight: 18, discount: -2, fuel: 2 }
+  found = audit.run(sample_contract(), [sample_shipment()], [wrong, sample_charge("10-16")])
+  expect csv.rows(render(found), ',')[1..].map(cells => cells[3..].join(",")) == [
+    "10-09; 10-16,31.20,13.20,rate,16.00,18.00,2.00,-0.50,0.00,0.15,0.00,1.65,1.65,",
+    "10-09; 10-16,31.20,13.20,discount,-4.50,-2.00,0.00,2.50,0.00,0.25,0.00,2.75,2.75,",
+    "10-09; 10-16,31.20,13.20,fuel,1.60,2.00,0.00,0.00,0.00,0.40,0.00,0.40,0.40,",
+    "10-09; 10-16,31.20,13.20,duplicate on 10-16,,,16.00,-4.00,0.00,1.20,0.00,13.20,13.20,",
+  ]
+}

@@ -131,6 +131,7 @@ test "every line is where a plain model puts it" (
     }
 
     expect parcel.lines.map(line => line.source.line).sorted() == ids
+    expect parcel.lines.map(line => (line.date, line.kind == :adjustment)).is_sorted()
     expect (parcel.doubtful_credit is not none) == is_in_doubt
   }
 }

@@ -27,6 +27,12 @@ test "a mistake is reported with its file and line" {
   expect problem_in("name,count\n\"a,1\n") == "x.csv, line 2: a quote isn't closed"
 }
 
+test "a cell can't hide in a second column of the same name, or beyond the last" {
+  expect problem_in("name,count,Count\na,1,2\n") == "x.csv, line 1: two columns have the same name"
+  expect problem_in("name,count\n{each("a,1,234", "a")}\n")
+    == "x.csv, line 2: a row has a different number of cells than the header"
+}
+
 expect code_key("1z 999 aa1") == "1Z999AA1"
 expect zone_key("005") == "5" and zone_key("ak") == "AK"
 expect list_items("Residential; signature;") == ["residential", "signature"]

@@ -24,6 +24,13 @@ test "a record is read, with its names in one spelling" {
   ]
 }
 
+test "a record may give its own reference and zone" {
+  header = "tracking,sent,service,postal_code,weight,length,width,height,surcharges,reference,zone"
+  text = "{header}\nA1,2026-10-05,ground,60601,1,,,,,Order 7,008"
+  shipment = parse(Sheet { name: "shipments.csv", text })[0]
+  expect shipment.reference == "Order 7" and shipment.zone == "8"
+}
+
 test "a number may be reused, but not on the same day" {
   first = "A1,2026-10-05,ground,60601,1,,,,\n"
   expect problem_in("{first}A1,2026-10-06,ground,60601,1,,,,") == "none"

@@ -74,3 +74,9 @@ test "a credit that fits no shipment comes with a warning" {
 test "a bill can't send codes to the terminal" {
   expect not summary_of([Line { ..sample_charge(), tracking: "\u{1b}[2J" }]).contains("\u{1b}")
 }
+
+test "a refund of fuel that fits no shipment comes with the warning too" {
+  refund = Line { ..sample_adjustment(), tracking: "", fuel: -0.30 }
+  expect summary_of([sample_charge(), refund])
+    .ends_with("none refunds something in the list:\n  bill.csv:2  no number  -0.30\n")
+}
