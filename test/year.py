@@ -120,6 +120,26 @@ for n in range(PARCELS):
     if left:
         owed[tracking, str(on(day))] = (cause, left)
 
+# What the audit can't decide has to be in the summary, however much of it there is.
+ODD = 300
+(freight, discount, fuel), later = price(0, 1, 2, [])[:3], price(91, 1, 2, [])[:3]
+for n in range(ODD):
+    def bill_odd(week, kind, tracking, shipped, amounts):
+        cells = [dollars(cents) for cents in amounts]
+        bills[week].append([f"W{week}", on(7 * week + 4), kind, f"{tracking}{n}", shipped, "", "",
+                            *cells[:2], "", cells[2], ""])
+
+    for tracking, day, service in [("AIR", 0, "air"), ("LATE", 0, "ground"),
+                                   ("HELD", 0, "ground"), ("HELD", 91, "ground")]:
+        records.append([f"{tracking}{n}", on(day), service, "00001", 1, "", "", "", ""])
+    bill_odd(1, "charge", "AIR", on(0), [5000, 0, 0])
+    bill_odd(2, "adjustment", "LATE", on(0), [300, 0, 0])
+    bill_odd(1, "charge", "HELD", on(0), [freight, discount, fuel + 25])
+    bill_odd(14, "charge", "HELD", on(91), later)
+    bill_odd(15, "adjustment", "HELD", "", [0, 0, -25])
+    bill_odd(3, "adjustment", "REFUND", "", [0, 0, -40])
+    bill_odd(3, "adjustment", "FEE", "", [70, 0, 0])
+
 write_contract()
 rng.shuffle(records)
 write("./shipments.csv", "tracking,sent,service,postal_code,weight,length,width,height,surcharges", records)
@@ -145,4 +165,22 @@ for row in csv.DictReader(run.stdout.splitlines()):
 
 assert not any(unexplained.values())
 assert disputed == owed, sorted(disputed.items() ^ owed.items())[:10]
+
+totals, *sections = [[line.replace(",", "").split() for line in part.splitlines()]
+                     for part in run.stderr.split("\n\n")]
+all_billed = sum(Decimal(amount.split("=")[-1] or 0)
+                 for lines in bills.values() for line in lines
+                 for cell in line[7:] for amount in cell.split(";"))
+assert totals[-1] == ["Total", str(len(records)), str(all_billed)], totals
+rows = {row[0]: row for row in totals}
+assert rows["Disputed"][1::2] == [str(len(owed)), dollars(sum(left for _, left in owed.values()))], totals
+assert rows["Held"][2::2] == [str(ODD), dollars(25 * ODD)], totals
+assert rows["Undercharged"][1::2] == [str(ODD), dollars(-25 * ODD)], totals
+
+by_hand, assumed, refunds, fees = [section[1:] for section in sections]
+for listed, column, names in [(by_hand, 0, ["AIR", "HELD", "LATE"]), (assumed, 1, ["HELD"]),
+                              (refunds, 1, ["REFUND"]), (fees, 1, ["FEE"])]:
+    wanted = sorted(f"{name}{n}" for name in names for n in range(ODD))
+    assert sorted(row[column] for row in listed) == wanted, names
+
 print(f"{len(owed)} of {PARCELS} parcels are disputed, each for the right cause and amount")
