@@ -174,8 +174,7 @@ pub fn run(contract: Contract, shipments: [Shipment], lines: [Line]) -> Audit {
   var cases = List<Case>()
   spec parcels = gathered.parcels
   spec strays = gathered.strays
-  for done, parcel in take gathered.parcels {
-    invariant parcels_of(cases) == parcels[..done]
+  for parcel in take gathered.parcels {
     invariant every case in cases { fits(case.verdict, contract, case.parcel) }
 
     cases.push(Case { verdict: judge(contract, parcel), parcel })

@@ -62,10 +62,6 @@ proof fn order_is_ignored(parcel: Parcel, uses: [Shipment], a: [Line], b: [Line]
   require is_permutation(a, b), follows_rules(parcel, uses, a)
   claim follows_rules(parcel, uses, b)
 
-  prove every line in a {
-    casts_doubt(line, parcel, uses, a) == casts_doubt(line, parcel, uses, b)
-  }
-
   prove has_right_doubts(parcel, uses, b)
 }
 
@@ -90,18 +86,6 @@ pub proof fn refunds_are_placed(
 
   spec tracking = parcel.shipment.tracking
   prove has_right_doubts(parcel, uses_of(tracking, shipments), lines_of(tracking, lines))
-  prove every line in lines {
-    if bills.billed_cents([line]) < 0 { is_credit(line) }
-  }
-
-  prove every line in lines {
-    if parcel.doubtful_credit is none
-        and may_be_for(line, parcel.shipment)
-        and is_credit(line)
-        and not parcel.lines.has(line) {
-      lines_of(tracking, lines).has(line) and line.shipped is not none and not strays.has(line)
-    }
-  }
 
   prove every line in lines {
     strays.has(line) or any other in parcels { other.lines.has(line) }
@@ -113,8 +97,4 @@ pub proof fn refunds_are_placed(
 proof fn is_somewhere(line: Line, parcels: [Parcel], strays: [Line], lines: [Line]) {
   require lines.has(line), times_placed(parcels, strays, line) == times_in(lines, line)
   claim strays.has(line) or any other in parcels { other.lines.has(line) }
-
-  prove times_in(lines, line) > 0
-  prove if not strays.has(line) { times_in(strays, line) == 0 }
-  prove every other in parcels { other.lines.has(line) or times_in(other.lines, line) == 0 }
 }
