@@ -45,6 +45,22 @@ test "a credit that covers all causes but one leaves that one in dispute" {
     and comparison.findings.map(finding => finding.open) == [0.50, 0, 0, 0]
 }
 
+test "a cause that a credit matches counts as refunded, even if it matches what's left too" {
+  lines = [overcharge(), sample_adjustment(credit: -3.30), sample_adjustment(credit: -1.10)]
+  expect verdict_on(lines) is :disputed(comparison)
+    and comparison.findings[0].difference.cause is :surcharge(_, _, _)
+    and comparison.findings[0].open == 3.30
+}
+
+test "the lines that fit no shipment are listed by date" {
+  lines = [("B2", "10-23"), ("C3", "10-16"), ("B2", "10-09")].map(((tracking, date)) => Line {
+    ..sample_adjustment(date),
+    tracking,
+  })
+
+  expect run(sample_contract(), [], lines).strays == lines.reversed()
+}
+
 test "a parcel isn't judged without its charge and its price" {
   expect verdict_on([]) is :unbilled
   expect verdict_on([Line { ..sample_adjustment(), freight: 50 }]) is :charge_missing

@@ -46,10 +46,12 @@ test "a cent off any one part of the price is a credit" {
 test "a line that could be misread is refused" {
   expect problem_in("W1,2026-10-09,refund,A1,,,,,,,,") == "kind: must be charge or adjustment"
   expect problem_in("W1,2026-10-09,charge,A1,,,,,,,,") == "shipped: a charge needs its ship date"
-  expect problem_in("W1,2026-10-09,charge,A1,2026-10-05,,,16,4,,,") == "discount: must be negative"
+  expect problem_in("W1,2026-10-09,charge,A1,2026-10-05,,,16,{each("0.01", "4")},,,")
+    == "discount: must be negative"
   expect problem_in("W1,2026-10-09,adjustment,A1,,,,,,,,-3.304")
     == "credit: must be a number with at most 2 decimal places"
-  expect problem_in("W1,2026-10-09,adjustment,A1,,,,,,,,5") == "credit: must be negative"
+  expect problem_in("W1,2026-10-09,adjustment,A1,,,,,,,,{each("0.01", "5")}")
+    == "credit: must be negative"
   expect problem_in("W1,2026-10-09,adjustment,A1,,,,,,{each("a", "=1", "a=1.005", "a=1e9")},,")
     == "surcharges: must be like residential=4.00; signature=6.00"
 }

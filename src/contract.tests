@@ -50,7 +50,10 @@ test "the tables' names match in any spelling" {
   var tables = sample_tables()
   tables.zones.text.add("k1a 0,008\n")
   tables.fuel.text.add("Ground,2026-08-31,2026-08-31,9\n")
+  tables.services.text.add("Air,0,0,,\n")
+  tables.surcharges.text.add("Gift,1,no,,\n")
   contract = parse(tables)
+  expect contract.services.has("air") and contract.surcharges.has("gift")
   expect contract.zone_of("K1A0B1") == "8"
   expect ground(contract).fuel_percent(day("08-31")) == 9
 }
@@ -77,6 +80,8 @@ test "a contract that could be read in two ways is refused" {
   expect problem_after((edit t) => t.rates.text.add("ground,005,5.0,1"))
     == "this service, zone and weight already have a price"
   expect problem_after((edit t) => t.fuel.text.add("ground,2026-12-31,2027-01-06,9"))
+    == "these days overlap an earlier row's"
+  expect problem_after((edit t) => t.fuel.text.add("ground,2026-08-25,2026-09-01,9"))
     == "these days overlap an earlier row's"
 }
 

@@ -36,6 +36,9 @@ test "a row names the invoices whose lines were only assumed to be this parcel's
   }
 
   expect first_cell("assumed", shipments, [sample_charge(), fee]) == "W42"
+
+  next = Line { ..fee, source: bills.Source { ..fee.source, invoice: "W43" } }
+  expect first_cell("assumed", shipments, [sample_charge(), fee, fee, next]) == "W42; W43"
 }
 
 test "each cause is printed with its two values, and what it did to each part of the price" {

@@ -39,7 +39,7 @@ test "a number may be reused, but not on the same day" {
 }
 
 test "a box that can't exist is refused" {
-  expect problem_in("A1,2026-10-05,ground,60601,1,10,,6,")
+  expect problem_in("A1,2026-10-05,ground,60601,1,{each("10,,6", ",8,6", "10,8,", ",,6")},")
     == "give all of length, width and height, or none of them"
   expect problem_in("A1,2026-10-05,ground,60601,0,,,,")
     == "weight: must be above 0, and at most 1,000,000"

@@ -57,6 +57,11 @@ test "a refunded zone isn't blamed, though the refund doesn't name it" {
   expect explained([charge_at(15, "8", 44), refund]) == [(:weight(4, 15), flowing_from(16))]
 }
 
+test "nor is a refunded weight" {
+  refund = with_freight(sample_adjustment(), -24)
+  expect explained([charge_at(15, "8", 44), refund]) == [(:zone("5", "8"), flowing_from(4))]
+}
+
 test "a rate, a discount or fuel may be wrong by itself" {
   expect explained([charge_at(4, "5", 18)]) == [(:rate(16, 18), flowing_from(2))]
   expect explained([Line { ..sample_charge(), discount: 0, fuel: 1.60 }])
@@ -80,6 +85,15 @@ test "a surcharge that the contract doesn't list takes the fuel that was charged
     == [(:surcharge("address", 0, 18), Price { surcharges: 18.00, fuel })]
 }
 
+test "an unlisted surcharge takes its fuel beside a listed one that bears none" {
+  var charge = charge_with("address", 18, 3.00)
+  charge.surcharges.push(BilledSurcharge { name: "signature", amount: 6 })
+  expect explained([charge]) == [
+    (:surcharge("address", 0, 18), Price { surcharges: 18.00, fuel: 1.80 }),
+    (:surcharge("signature", 0, 6), Price { surcharges: 6.00 }),
+  ]
+}
+
 test "a lump-sum credit stands beside what it refunds" {
   expect explained([charge_at(8, "5", 20), sample_adjustment("10-16", -3.30)])
     == [(:weight(4, 8), flowing_from(4)), (:credit("10-16"), Price { credit: -3.30 })]
@@ -100,6 +114,11 @@ test "a charge that's reversed and billed again is judged by the new bill" {
 test "a charge that's refunded as a lump sum and billed again is judged by the new bill" {
   lines = [charge_at(15, "5", 32), sample_adjustment(credit: -26.40), charge_at(8, "5", 20)]
   expect explained(lines) == [(:weight(4, 8), flowing_from(4))]
+}
+
+test "a reversed charge isn't blamed when it's billed again as an adjustment" {
+  later = [with_freight(sample_adjustment(), -32), with_freight(sample_adjustment(), 18)]
+  expect explained([charge_at(15, "5", 32)] + later) == [(:rate(16, 18), flowing_from(2))]
 }
 
 test "a refunded surcharge isn't blamed when a new one costs the same" {
