@@ -12,6 +12,9 @@ need the owner's eye:
   is exact, but its cause is inferred. A cause that a credit matches to the cent counts as refunded,
   and one that matches what's left stays open. Otherwise what's left goes to the causes in order:
   weight, zone, rate, discount, surcharges, fuel and duplicates.
+- **Which cause does a refund of freight correct, if it states no weight or zone?** The one whose
+  price matches the freight that's left. If none does, as when the rate is wrong too, the last stated
+  weight and zone are still blamed, though the refund may have been for them. The amount is exact.
 - **Does an undercharge offset an overcharge?** Within one parcel it does. Between parcels it doesn't.
 - **Who gets the blame when weight and zone are both wrong?** Weight is priced first, in the right
   zone, and zone takes the rest.

@@ -75,18 +75,39 @@ was assumed to be that parcel's. A credit with no tracking number, or an unknown
 back, so the summary asks you to check it.
 
 ## What's proved, and what's tested
-These are proved for all inputs:
-- The differences found for a parcel add up to its billed cents minus its expected cents.
-- No line is put under a shipment that was sent after the line's date, or that has another number.
-- Gathering puts each billed line in just one place: under a shipment, or among those that fit none.
-- The amount disputed for a parcel is all that was billed under it, less every credit under it, less
-  its expected price. A parcel that's marked as having a credit in doubt isn't disputed.
-- The weight that step 1 gives is the greater of the scale's and a bulky box's volume weight, rounded
-  up to a thousandth.
+The proofs begin with the tables, shipments and lines as they were read, and end with the rows that
+are handed to the CSV writer. They cover every run that finishes, and don't rule out a crash.
 
-The rest is only tested: reading the files, the other steps of the price, which shipment a line goes
-to, which credits are in doubt, which cause is blamed, that every overcharge is disputed, and
-printing the list and the summary. test/year.py checks the built program against a made-up year of
+- **The price.** A parcel's expected freight, discount, surcharges and fuel are those of the five
+  steps above, in the zone of its record or of the longest prefix. The volume weight is rounded up to
+  a thousandth. A parcel goes unpriced just when the tables don't cover it, and no price is below the
+  service's minimum.
+- **The lines.** Each shipment is judged once. Each billed line is in just one place: under the
+  shipment that the rules above give it, or among those that fit none. It's never under one that was
+  sent after the line's date, or that has another number.
+- **The credits.** A line is a credit if its fuel, a surcharge, its lump sum, or its freight after
+  the discount is negative. An overcharge is held back just when a credit with its number, dated on
+  or after the day it was sent, went elsewhere, and that credit gives no ship date, fits no shipment,
+  or is no older than a line that was assumed to be this parcel's. So no parcel is disputed unless
+  each refund under its number since it was sent was taken off its bill, or gave a ship date and was
+  taken off another parcel's.
+- **The verdict.** A parcel that has a price and a charge is disputed or held back just when its
+  lines add up to more than that price.
+- **The list.** It has rows for each disputed parcel, and for no other. A parcel's `difference`
+  column and its `disputed` column each add up to all that was billed under it, less its credits and
+  its price. A row's `difference` is the sum of its five parts, and no row asks for more than that.
+  If an audit exits with 0, that list's text is all that it wrote to standard output.
+
+These are only tested:
+- Reading the files, including the spelling of names and the mistakes that stop the audit.
+- Which cause is blamed, and how a difference is split among causes and columns. So it's proved that
+  a credit under a parcel comes off the amount, and only tested that it comes off the right cause.
+- Turning the rows into CSV text, and their `reference`, `invoices` and `assumed` columns.
+- The whole summary, including that it lists each parcel that's held back or can't be priced, and each
+  line that fits no shipment.
+
+The ranges of amounts, weights and sides are checked as a file is read, and overflow is checked as
+the program runs. test/year.py checks the built program's list and summary against a made-up year of
 bills with known mistakes. It hasn't been tried on a real carrier's bills.
 
 A million parcels took about 12 seconds and 2.2 GB of memory.
