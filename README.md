@@ -95,8 +95,8 @@ are handed to the CSV writer. They cover every run that finishes, and don't rule
   lines add up to more than that price.
 - **The list.** It has rows for each disputed parcel, and for no other. A parcel's `difference`
   column and its `disputed` column each add up to all that was billed under it, less its credits and
-  its price. A row's `difference` is the sum of its five parts, and no row asks for more than that.
-  If an audit exits with 0, that list's text is all that it wrote to standard output.
+  its price. A row's `difference` is the sum of its five parts, and its `disputed` is 0 or else no
+  more than that. If an audit exits with 0, the list's text is all that it wrote to standard output.
 
 These are only tested:
 - Reading the files, including the spelling of names and the mistakes that stop the audit.
