@@ -155,6 +155,26 @@ test "a refunded reweighing isn't blamed when it cost as much as the charge" {
     == [(:rate(16, 18), flowing_from(2))]
 }
 
+test "a refunded reweighing isn't blamed when its fuel is refunded on a line of its own" {
+  reweighed = with_freight(Line { ..sample_adjustment(), weight: 15 }, 12)
+  refund = Line { ..sample_adjustment(), freight: -12, discount: 3 }
+  fuel_refund = Line { ..sample_adjustment(), fuel: -0.90 }
+  expect explained([charge_at(8, "5", 20), reweighed, refund, fuel_refund])
+    == [(:weight(4, 8), flowing_from(4))]
+}
+
+test "a refunded weight isn't blamed when the rate is wrong too" {
+  refund = with_freight(sample_adjustment(), -16)
+  expect explained([charge_at(15, "5", 34), refund]) == [(:rate(16, 18), flowing_from(2))]
+}
+
+test "a line with no freight doesn't move the blame, whatever weight and zone it gives" {
+  credit = Line { ..sample_adjustment(credit: -5), weight: 4, zone: each("5", "0") }
+  expect explained([charge_at(15, "5", 32), credit])[0] == (:weight(4, 15), flowing_from(16))
+  expect explained([charge_at(4, "5", 18), Line { ..credit, weight: 15 }])[0]
+    == (:rate(16, 18), flowing_from(2))
+}
+
 test "a charge may have its fuel on a line of its own" {
   fuel = Line { ..sample_charge(), freight: 0, discount: 0 }
   expect explained([fuel, Line { ..sample_charge(), fuel: 0 }]).is_empty()
