@@ -255,3 +255,90 @@ test "the inputs that are still wrong are blamed, and none that was refunded" {
     expect (fates, blamed) == (fates, wrong)
   }
 }
+
+// A carrier that changes its mind about a parcel, and isn't careful how it writes that down.
+table Scale | weight: Weight | in_zone_5: Money | in_zone_8: Money {
+  light     | 4              | 16               | 20
+  medium    | 15             | 32               | 44
+  heavy     | 30             | 84               | 120
+}
+
+data View { scale: Scale, is_far: Bool, is_dear: Bool, has_fee: Bool }
+type Change = reweigh(Scale) | rezone | rerate | fee
+type Label = current | previous | original | blank
+data Step { change: Change, label: Label, is_split: Bool }
+
+fn View.listed(self) -> Money {
+  if @is_far { @scale.in_zone_8 } else { @scale.in_zone_5 }
+}
+
+fn View.charge(self) -> Line {
+  freight = if @is_dear { @listed() + 1.20 } else { @listed() }
+  var line = charge_at(@scale.weight, if @is_far { "8" } else { "5" }, freight)
+  if @has_fee {
+    line.surcharges.push(BilledSurcharge { name: "signature", amount: 6 })
+  }
+
+  line
+}
+
+fn View.mistakes(self) -> List<Cause> {
+  var causes = List<Cause>()
+  if @scale != :light { causes.push(:weight(4, @scale.weight)) }
+  if @is_far { causes.push(:zone("5", "8")) }
+  if @is_dear { causes.push(:rate(@listed(), @listed() + 1.20)) }
+  if @has_fee { causes.push(:surcharge("signature", 0, 6)) }
+  causes
+}
+
+// The adjustment that turns one charge into another.
+fn correction(from: Line, to: Line, label: Line) -> Line {
+  change = to.amounts().minus(from.amounts())
+  fee = BilledSurcharge { name: "signature", amount: change.surcharges }
+  Line {
+    ..sample_adjustment(),
+    weight: label.weight,
+    zone: label.zone,
+    freight: change.freight,
+    discount: change.discount,
+    surcharges: if fee.amount == 0 { [] } else { [fee] },
+    fuel: change.fuel,
+  }
+}
+
+fn laid_out(line: Line, is_split: Bool) -> List<Line> {
+  if not is_split { return [line] }
+  [Line { ..line, surcharges: [], fuel: 0 }, Line { ..line, freight: 0, discount: 0 }]
+}
+
+test "what's wrong in the end is blamed, however the carrier writes its corrections" (
+  first: View,
+  is_split: Bool,
+  steps: [Step?; 5],
+) {
+  var view = first, lines = laid_out(first.charge(), is_split)
+  for step in steps.filter_map(step => step) {
+    before = view.charge()
+    match step.change {
+      :reweigh(scale) => view.scale = scale
+      :rezone => view.is_far = not view.is_far
+      :rerate => view.is_dear = not view.is_dear
+      :fee => view.has_fee = not view.has_fee
+    }
+
+    // Nobody could tell a new weight, or the reason for more freight, unless the line says.
+    after = view.charge()
+    is_news = after.freight > before.freight
+      or (after.weight != before.weight and view.scale != :light and view.scale != first.scale)
+    label = match if is_news { Label.current } else { step.label } {
+      :current => after
+      :previous => before
+      :original => first.charge()
+      :blank => sample_adjustment()
+    }
+
+    lines.append(laid_out(correction(before, after, label), step.is_split))
+  }
+
+  expect explained(lines).map(((cause, _)) => cause) == view.mistakes()
+}
