@@ -12,9 +12,10 @@ need the owner's eye:
   is exact, but its cause is inferred. A cause that a credit matches to the cent counts as refunded,
   and one that matches what's left stays open. Otherwise what's left goes to the causes in order:
   weight, zone, rate, discount, surcharges, fuel and duplicates.
-- **Which cause does a refund of freight correct, if it states no weight or zone?** The one whose
-  price matches the freight that's left. If none does, as when the rate is wrong too, the last stated
-  weight and zone are still blamed, though the refund may have been for them. The amount is exact.
+- **Which cause does a refund of freight correct, if it states no weight or zone?** The one that the
+  rate table prices at just that refund, or whose removal gives the freight that's left. If none
+  does, as when a weight is only partly refunded, the last stated weight and zone are still blamed
+  for what's left, beside a rate that's too low. The amount is exact.
 - **Does an undercharge offset an overcharge?** Within one parcel it does. Between parcels it doesn't.
 - **Who gets the blame when weight and zone are both wrong?** Weight is priced first, in the right
   zone, and zone takes the rest.
@@ -36,8 +37,7 @@ need the owner's eye:
 - A parcel that the contract can't price is listed as such even if it hasn't been charged yet.
 - A parcel that has adjustments but no charge isn't judged, and the summary lists it.
 - A second charge with freight is a duplicate, unless one of the two was refunded in full.
-- A line that's taken back in full is left out of the explanation, along with its refund. A parcel's
-  only charge stays in while an adjustment to its freight stands.
+- A weight or zone on a line with no freight is blamed only if the rate table bears it out.
 - A billed surcharge that the contract doesn't list is disputed in full.
 - A list price below the service's minimum counts as the minimum.
 - A line whose ship date is after its own date fits no shipment.

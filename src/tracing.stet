@@ -46,7 +46,8 @@ pub fn explain(contract: Contract, quote: Quote, lines: [Line]) -> List<Differen
   reprice(contract, quote, singles) + duplicates + lump_sums(singles)
 }
 
-// Leaves out each line that the carrier took back in full, with the line that took it back.
+// Where a parcel was charged twice, leaves out a charge that the carrier took back in full, with
+// the line that took it back.
 fn without_reversed(lines: [Line]) -> List<Line> {
   claim billed_cents(result) == billed_cents(lines)
 
@@ -55,23 +56,22 @@ fn without_reversed(lines: [Line]) -> List<Line> {
   for done, line in lines {
     invariant billed_cents(standing) == billed_cents(lines[..done])
 
-    is_repriced = standing.any(other => other.kind == :adjustment and other.freight != 0)
-    reversed =
-      standing.find_last_where(earlier => takes_back(line, earlier, is_rebilled, is_repriced))
-    if reversed is some(at) { _ = standing.remove(at) } else { standing.push(line) }
+    reversed = standing.find_last_where(earlier => takes_back(line, earlier))
+    if is_rebilled and reversed is some(at) and charges_freight(standing[at]) {
+      _ = standing.remove(at)
+    } else {
+      standing.push(line)
+    }
   }
 
   standing
 }
 
-// A charge that's billed again may be taken back in any form, such as a lump sum. Other lines have
-// to be about the same things, or a refund and a new fee of the same size would cancel out, and
-// leave the blame on what was refunded. So would a refund of an adjustment to the freight, if it
-// were taken for a reversal of the only charge.
-fn takes_back(line: Line, earlier: Line, is_rebilled: Bool, is_repriced: Bool) -> Bool {
+// A charge may be taken back in any form, such as a lump sum. Other lines have to be about the same
+// things.
+fn takes_back(line: Line, earlier: Line) -> Bool {
   if line.total() != -earlier.total() { return false }
-  if is_rebilled and charges_freight(earlier) { return true }
-  if is_repriced and charges_freight(earlier) { return false }
+  if charges_freight(earlier) { return true }
   line.amounts() == Price {}.minus(earlier.amounts())
     and (line.weight is none or line.weight == earlier.weight)
     and (line.zone is none or line.zone == earlier.zone)
@@ -124,7 +124,7 @@ fn reprice(contract: Contract, quote: Quote, lines: [Line]) -> List<Difference> 
 
   service = contract.services.get(quote.service) else panic("the quote is from this contract")
   (terms, billed) = (quote.terms, net_itemized(lines))
-  (weight, zone) = rated_by(service, quote, lines, billed.freight)
+  Rating { weight, zone } = rated_by(service, quote, lines)
   var trail = Trail { price: quote.price }
 
   // If the carrier's weight or zone is off the table, its own freight says what that cost.
@@ -168,19 +168,44 @@ fn net_itemized(lines: [Line]) -> Price {
   net
 }
 
-// Returns the weight and zone that the freight was billed by. Those are the last that the carrier
-// stated, unless the freight shows that it has refunded one of them, or never charged for it.
-fn rated_by(service: Service, quote: Quote, lines: [Line], freight: Money) -> (Weight, Text) {
-  stated_weight = lines.last_where(line => line.weight is not none)?.weight else quote.weight
-  stated_zone = lines.last_where(line => line.zone is not none)?.zone else quote.zone
-  if freight == quote.price.freight { return (quote.weight, quote.zone) }
-  for zone in [stated_zone, quote.zone] {
-    for weight in [stated_weight, quote.weight] {
-      if service.list_price(zone, weight) == freight { return (weight, zone) }
+data Rating { weight: Weight, zone: Text }
+
+fn Rating.price(self, service: Service) -> Money? { service.list_price(@zone, @weight) }
+
+// Returns the weight and zone that the freight was billed by. A refund may leave them out, or
+// repeat the wrong ones, so each change in the freight is checked against the rate table.
+fn rated_by(service: Service, quote: Quote, lines: [Line]) -> Rating {
+  right = Rating { weight: quote.weight, zone: quote.zone }
+  var rating = right, freight: Money = 0, rate_error: Money = 0
+  for line in lines {
+    if line.freight == 0 { continue }
+    freight += line.freight
+    if freight == 0 {
+      (rating, rate_error) = (right, 0)
+      continue
     }
+
+    rating = Rating { weight: line.weight else rating.weight, zone: line.zone else rating.zone }
+
+    // The line either leaves a wrong rate as it was, or puts it right.
+    prices = [freight - rate_error, freight]
+    if not prices.any(price => rating.price(service) == price) {
+      named = named_ratings(rating, right, lines)
+      fitting = prices.flat_map(price => named.filter(other => other.price(service) == price))
+      if fitting.first() is some(other) { rating = other }
+    }
+
+    rate_error = freight - (rating.price(service) else freight)
   }
 
-  (stated_weight, stated_zone)
+  if freight == quote.price.freight { right } else { rating }
+}
+
+// Each pairing of a weight and a zone that the bills or the contract give, likeliest first.
+fn named_ratings(stated: Rating, right: Rating, lines: [Line]) -> List<Rating> {
+  weights = Set.of([stated.weight, right.weight] + lines.filter_map(line => line.weight)).keys()
+  zones = Set.of([stated.zone, right.zone] + lines.filter_map(line => line.zone)).keys()
+  zones.flat_map(zone => weights.map(weight => Rating { weight, zone }))
 }
 
 data ComparedFee { name: Text, expected: Money, billed: Money, bears_fuel: Bool? }

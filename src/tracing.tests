@@ -168,6 +168,14 @@ test "a refunded weight isn't blamed when the rate is wrong too" {
   expect explained([charge_at(15, "5", 34), refund]) == [(:rate(16, 18), flowing_from(2))]
 }
 
+test "a refunded reweighing isn't blamed when the zone changed in between" {
+  heavy = Line { ..sample_adjustment(), weight: 15, zone: "8" }
+  later = [(heavy, 24), (sample_adjustment(), -12), (heavy, 12), (heavy, -24)].map(
+    ((line, freight)) => with_freight(line, Money.units(freight * 100))
+  )
+  expect explained([charge_at(4, "8", 20)] + later) == [(:zone("5", "8"), flowing_from(4))]
+}
+
 test "a line with no freight doesn't move the blame, whatever weight and zone it gives" {
   credit = Line { ..sample_adjustment(credit: -5), weight: 4, zone: each("5", "0") }
   expect explained([charge_at(15, "5", 32), credit])[0] == (:weight(4, 15), flowing_from(16))
