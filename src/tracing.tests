@@ -116,6 +116,33 @@ test "a charge that's refunded as a lump sum and billed again is judged by the n
   expect explained(lines) == [(:weight(4, 8), flowing_from(4))]
 }
 
+test "a charge that's reversed on two lines and billed again is judged by the new bill" {
+  reversal = laid_out(with_freight(sample_adjustment(), -32), is_split: true)
+  expect explained([charge_at(15, "5", 32)] + reversal + [charge_at(4, "8", 20)])
+    == [(:zone("5", "8"), flowing_from(4))]
+}
+
+test "so is one that's reversed together with its reweighing" {
+  reweighed = with_freight(Line { ..sample_adjustment(), weight: 15 }, 16)
+  reversal = with_freight(sample_adjustment(), -32)
+  expect explained([sample_charge(), reweighed, charge_at(4, "8", 20), reversal])
+    == [(:zone("5", "8"), flowing_from(4))]
+}
+
+test "so is one whose freight is reversed, while its surcharge stands" {
+  var first = charge_at(15, "5", 32)
+  first.surcharges.push(BilledSurcharge { name: "signature", amount: 6 })
+  lines = [first, with_freight(sample_adjustment(), -32), charge_at(4, "8", 20)]
+  expect explained(lines, ["signature"]) == [(:zone("5", "8"), flowing_from(4))]
+}
+
+test "a refunded surcharge isn't blamed when a duplicate costs the same" {
+  fee = BilledSurcharge { name: "address", amount: -12 }
+  refund = Line { ..sample_adjustment("10-23"), surcharges: [fee], fuel: -1.20 }
+  expect explained([charge_with("address", 12, 2.40), sample_charge("10-16"), refund])
+    == [(:duplicate("10-16"), flowing_from(16))]
+}
+
 test "a reversed charge isn't blamed when it's billed again as an adjustment" {
   later = [with_freight(sample_adjustment(), -32), with_freight(sample_adjustment(), 18)]
   expect explained([charge_at(15, "5", 32)] + later) == [(:rate(16, 18), flowing_from(2))]
