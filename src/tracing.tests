@@ -302,6 +302,7 @@ data View { scale: Scale, is_far: Bool, is_dear: Bool, has_fee: Bool }
 type Change = reweigh(Scale) | rezone | rerate | fee
 type Label = current | previous | original | blank
 data Step { change: Change, label: Label, is_split: Bool }
+data History { first: View, is_split: Bool, steps: [Step?; 5] }
 
 fn View.listed(self) -> Money {
   if @is_far { @scale.in_zone_8 } else { @scale.in_zone_5 }
@@ -346,13 +347,11 @@ fn laid_out(line: Line, is_split: Bool) -> List<Line> {
   [Line { ..line, surcharges: [], fuel: 0 }, Line { ..line, freight: 0, discount: 0 }]
 }
 
-test "what's wrong in the end is blamed, however the carrier writes its corrections" (
-  first: View,
-  is_split: Bool,
-  steps: [Step?; 5],
-) {
-  var view = first, lines = laid_out(first.charge(), is_split)
-  for step in steps.filter_map(step => step) {
+// Returns what the carrier believes in the end, and the lines that it billed on the way.
+fn play(history: History) -> (View, List<Line>) {
+  first = history.first
+  var view = first, lines = laid_out(first.charge(), history.is_split)
+  for step in history.steps.filter_map(step => step) {
     before = view.charge()
     match step.change {
       :reweigh(scale) => view.scale = scale
@@ -375,5 +374,37 @@ test "what's wrong in the end is blamed, however the carrier writes its correcti
     lines.append(laid_out(correction(before, after, label), step.is_split))
   }
 
-  expect explained(lines).map(((cause, _)) => cause) == view.mistakes()
+  (view, lines)
+}
+
+fn causes_in(lines: [Line]) -> List<Cause> { explained(lines).map(((cause, _)) => cause) }
+
+test "what's wrong in the end is blamed, however the carrier writes its corrections" (
+  history: History,
+) {
+  (view, lines) = play(history)
+  expect causes_in(lines) == view.mistakes()
+}
+
+type Reversal = one_line | two_lines | lump_sum
+
+test "nothing is blamed on a billing that was taken back, however it's reversed" (
+  undone: History,
+  reversal: Reversal,
+  is_labeled: Bool,
+  is_rebilled_first: Bool,
+  again: History,
+) {
+  (old_view, old_lines) = play(undone)
+  label = if is_labeled { old_view.charge() } else { sample_adjustment() }
+  itemized = correction(old_view.charge(), sample_adjustment(), label)
+  refunds: List<Line> = match reversal {
+    :one_line | :two_lines => laid_out(itemized, is_split: reversal == :two_lines)
+    :lump_sum => [sample_adjustment(credit: itemized.total())]
+  }
+
+  // On one invoice, the new charge is sorted before the reversal.
+  (view, lines) = play(again)
+  at = if is_rebilled_first { lines.count(line => line.kind == :charge) } else { 0 }
+  expect causes_in(old_lines + lines[..at] + refunds + lines[at..]) == view.mistakes()
 }
