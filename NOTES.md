@@ -36,7 +36,8 @@ need the owner's eye:
 - Names ignore ASCII case. Tracking numbers and postal codes ignore spaces too, and zone 005 is zone 5.
 - A parcel that the contract can't price is listed as such even if it hasn't been charged yet.
 - A parcel that has adjustments but no charge isn't judged, and the summary lists it.
-- A second charge with freight is a duplicate, unless one of the two was refunded in full.
+- A second charge with freight is a duplicate, unless one line took back all of either charge, or all
+  of its freight, with or without its adjustments. What was taken back isn't blamed.
 - A weight or zone on a line with no freight is blamed only if the rate table bears it out.
 - A billed surcharge that the contract doesn't list is disputed in full.
 - A list price below the service's minimum counts as the minimum.

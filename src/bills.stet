@@ -41,6 +41,8 @@ pub fn Line.amounts(self) -> Price { Price { ..@itemized(), credit: @credit } }
 
 pub fn Line.total(self) -> Money { @amounts().total() }
 
+pub fn Line.charges_freight(self) -> Bool { @kind == :charge and @freight > 0 }
+
 pub fn net_total(lines: [Line]) -> Money {
   claim result.units == billed_cents(lines)
 

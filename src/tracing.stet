@@ -3,6 +3,7 @@
 import ./bills { Line, billed_cents, itemized_cents }
 import ./contract { Contract, Service }
 import ./pricing { Price, Quote, Surcharges, cents }
+import ./reversals
 import ./units { Money, Weight, weight_text }
 
 // The input that differed.
@@ -42,40 +43,8 @@ pub fn explain(contract: Contract, quote: Quote, lines: [Line]) -> List<Differen
   // The differences add up to the billed cents minus the expected cents.
   claim explained_cents(result) == billed_cents(lines) - cents(quote.price)
 
-  (singles, duplicates) = split_duplicates(without_reversed(lines))
+  (singles, duplicates) = split_duplicates(reversals.strike_out(lines))
   reprice(contract, quote, singles) + duplicates + lump_sums(singles)
-}
-
-// Where a parcel was charged twice, leaves out a charge that the carrier took back in full, with
-// the line that took it back.
-fn without_reversed(lines: [Line]) -> List<Line> {
-  claim billed_cents(result) == billed_cents(lines)
-
-  is_rebilled = lines.count(line => charges_freight(line)) > 1
-  var standing = List<Line>()
-  for done, line in lines {
-    invariant billed_cents(standing) == billed_cents(lines[..done])
-
-    reversed = standing.find_last_where(earlier => takes_back(line, earlier))
-    if is_rebilled and reversed is some(at) and charges_freight(standing[at]) {
-      _ = standing.remove(at)
-    } else {
-      standing.push(line)
-    }
-  }
-
-  standing
-}
-
-// A charge may be taken back in any form, such as a lump sum. Other lines have to be about the same
-// things.
-fn takes_back(line: Line, earlier: Line) -> Bool {
-  if line.total() != -earlier.total() { return false }
-  if charges_freight(earlier) { return true }
-  line.amounts() == Price {}.minus(earlier.amounts())
-    and (line.weight is none or line.weight == earlier.weight)
-    and (line.zone is none or line.zone == earlier.zone)
-    and line.surcharges.all(fee => earlier.surcharges.any(other => other.name == fee.name))
 }
 
 // A first billing may take several lines, so only a second charge for freight is a duplicate.
@@ -84,7 +53,7 @@ fn split_duplicates(lines: [Line]) -> (List<Line>, List<Difference>) {
 
   var singles = List<Line>(), duplicates = List<Difference>()
   for line in lines {
-    if charges_freight(line) and singles.any(earlier => charges_freight(earlier)) {
+    if line.charges_freight() and singles.any(earlier => earlier.charges_freight()) {
       duplicates.push(Difference { cause: :duplicate(line.source.invoice), effect: line.amounts() })
     } else {
       singles.push(line)
@@ -93,8 +62,6 @@ fn split_duplicates(lines: [Line]) -> (List<Line>, List<Difference>) {
 
   (singles, duplicates)
 }
-
-fn charges_freight(line: Line) -> Bool { line.kind == :charge and line.freight > 0 }
 
 fn lump_sums(lines: [Line]) -> List<Difference> {
   claim explained_cents(result) == billed_cents(lines) - itemized_cents(lines)

@@ -136,6 +136,22 @@ test "so is one whose freight is reversed, while its surcharge stands" {
   expect explained(lines, ["signature"]) == [(:zone("5", "8"), flowing_from(4))]
 }
 
+test "a refunded reweighing that cost as much as the charge doesn't hide a later reversal" {
+  reweighed = with_freight(Line { ..sample_adjustment(), weight: 15 }, 16)
+  rerated = with_freight(sample_adjustment(), 2)
+  refund = with_freight(sample_adjustment(), -16)
+  later = [sample_adjustment(credit: -14.85), charge_at(4, "8", 20)]
+  expect explained([sample_charge(), reweighed, rerated, refund] + later)
+    == [(:zone("5", "8"), flowing_from(4))]
+}
+
+test "a duplicate may be reversed after the parcel is reweighed" {
+  reweighed = with_freight(Line { ..sample_adjustment(), weight: 8 }, 4)
+  reversal = each(with_freight(sample_adjustment(), -16), sample_adjustment(credit: -13.20))
+  expect explained([sample_charge(), sample_charge("10-16"), reweighed, reversal])
+    == [(:weight(4, 8), flowing_from(4))]
+}
+
 test "a refunded surcharge isn't blamed when a duplicate costs the same" {
   fee = BilledSurcharge { name: "address", amount: -12 }
   refund = Line { ..sample_adjustment("10-23"), surcharges: [fee], fuel: -1.20 }
