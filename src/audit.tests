@@ -52,6 +52,32 @@ test "a cause that a credit matches counts as refunded, even if it matches what'
     and comparison.findings[0].open == 3.30
 }
 
+// Lists the causes that are disputed after some lump sums, with what's asked for each.
+fn left_open(charge: Line, credits: [Money]) -> List<(Text, Money)> {
+  lines = [charge] + credits.map(credit => sample_adjustment(credit: -credit))
+  :disputed(comparison) = verdict_on(lines) else return []
+  comparison.findings
+    .filter(finding => finding.open > 0)
+    .map(finding => (finding.difference.cause.describe().0, finding.open))
+    .sorted()
+}
+
+// It's 3.30 too much for the weight, and has these surcharges, which bear no fuel.
+fn heavy_with(fees: [(Str, Money)]) -> Line {
+  surcharges = fees.map(((name, amount)) => BilledSurcharge { name, amount })
+  Line { ..overcharge(), surcharges, fuel: 1.50 }
+}
+
+test "a credit refunds only one of two causes that cost the same" {
+  charge = heavy_with([("address", 4), ("remote", 4), ("gift", 1)])
+  expect left_open(charge, [3.30, 4]) == [("surcharge: gift", 1), ("surcharge: remote", 4)]
+}
+
+test "a credit for two causes leaves the other two in dispute" {
+  charge = heavy_with([("address", 18), ("remote", 4), ("gift", 1)])
+  expect left_open(charge, [21.30]) == [("surcharge: gift", 1), ("surcharge: remote", 4)]
+}
+
 test "the lines that fit no shipment are listed by date" {
   lines = [("B2", "10-23"), ("C3", "10-16"), ("B2", "10-09")].map(((tracking, date)) => Line {
     ..sample_adjustment(date),
