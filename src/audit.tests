@@ -78,6 +78,33 @@ test "a credit for two causes leaves the other two in dispute" {
   expect left_open(charge, [21.30]) == [("surcharge: gift", 1), ("surcharge: remote", 4)]
 }
 
+type Dollars = Int where 1 <= it <= 12
+type CreditNumber = Int where 0 <= it <= 3
+data UndueFee { dollars: Dollars, refunded_by: CreditNumber? }
+
+fn cost_of(fee: UndueFee) -> Money { Money.units(fee.dollars * 100) }
+
+test "lump sums that refund whole causes leave whole causes in dispute" (drawn: [UndueFee?; 6]) {
+  fees = drawn.filter_map(fee => fee)
+  var charge = sample_charge()
+  for at, fee in fees {
+    charge.surcharges.push(BilledSurcharge { name: "{at}", amount: cost_of(fee) })
+  }
+
+  refunds = fees.filter(fee => fee.refunded_by is not none).group_by(fee => fee.refunded_by else 0)
+  asked = left_open(charge, refunds.map((_, group) => group.sum(fee => cost_of(fee))))
+  owed = fees.filter(fee => fee.refunded_by is none).map(fee => cost_of(fee))
+  expect asked.sum(((_, open)) => open) == owed.sum()
+  for (cause, open) in asked {
+    expect charge.surcharges.any(fee => cause == "surcharge: {fee.name}" and open == fee.amount)
+  }
+
+  // With a credit for each, the only doubt is between causes that cost the same.
+  if refunds.all((_, group) => group.size == 1) {
+    expect asked.map(((_, open)) => open).sorted() == owed.sorted()
+  }
+}
+
 test "the lines that fit no shipment are listed by date" {
   lines = [("B2", "10-23"), ("C3", "10-16"), ("B2", "10-09")].map(((tracking, date)) => Line {
     ..sample_adjustment(date),
