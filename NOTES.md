@@ -9,9 +9,10 @@ need the owner's eye:
 - **Whose is a credit with no tracking number, or an unknown one?** Nobody's. The summary asks the
   user to check it, but no dispute is held back, since one such credit would hold back them all.
 - **Which cause does a lump-sum credit refund?** The bill doesn't say, so the amount left in dispute
-  is exact, but its cause is inferred. A cause that a credit matches to the cent counts as refunded,
-  and one that matches what's left stays open. Otherwise what's left goes to the causes in order:
-  weight, zone, rate, discount, surcharges, fuel and duplicates.
+  is exact, but its cause is inferred. A credit refunds one cause that it matches to the cent. Of the
+  other causes, one that matches what's left stays open, or else several of the first 12 that add up
+  to it. Otherwise what's left goes to the causes in order: weight, zone, rate, discount, surcharges,
+  fuel and duplicates.
 - **Which cause does a refund of freight correct, if it states no weight or zone?** The one that the
   rate table prices at just that refund, or whose removal gives the freight that's left. If none
   does, as when a weight is only partly refunded, the last stated weight and zone are still blamed

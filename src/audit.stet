@@ -3,6 +3,7 @@ import ./bills { Line, Source, billed_cents, net_total }
 import ./contract { Contract }
 import ./matching { Parcel }
 import ./pricing { Quote, Unpriced, cents, contract_cents }
+import ./refunds
 import ./shipments { Shipment }
 import ./tracing { Difference, explained_cents }
 import ./units { Money }
@@ -37,24 +38,17 @@ pub fn Comparison.open(self) -> Money { @findings.sum(finding => finding.open) }
 fn compare(contract: Contract, quote: Quote, lines: [Line]) -> Comparison {
   claim result.billed.units == billed_cents(lines) and result.expected.units == cents(quote.price)
 
-  findings = settle(tracing.explain(contract, quote, lines))
+  findings = settle(refunds.likeliest_owed_first(tracing.explain(contract, quote, lines)))
   Comparison { billed: net_total(lines), expected: quote.price.total(), findings }
 }
 
-// Shares the net overcharge among its causes. One that a credit matches to the cent comes last,
-// since it's the likeliest to have been refunded, and one that matches what's left comes first.
-fn settle(take differences: List<Difference>) -> List<Finding> {
-  claim difference_cents(result) == explained_cents(old differences)
-  claim open_cents(result) == max(explained_cents(old differences), 0)
+// Shares the net overcharge among its causes, in order.
+fn settle(differences: [Difference]) -> List<Finding> {
+  claim difference_cents(result) == explained_cents(differences)
+  claim open_cents(result) == max(explained_cents(differences), 0)
   claim every finding in result { is_within_cost(finding) }
 
-  costs = differences.map(difference => difference.effect.total())
-  net = costs.sum()
-  differences.sort_by(difference => {
-    cost = difference.effect.total()
-    (cost < 0, costs.has(-cost), cost != net)
-  })
-
+  net = differences.sum(difference => difference.effect.total())
   var findings = List<Finding>(), left = max(net, 0)
   for done, difference in differences {
     invariant open_cents(findings) + left.units == max(explained_cents(differences), 0)
