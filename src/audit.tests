@@ -145,6 +145,22 @@ test "a refund of fuel alone holds an overcharge back too" {
   expect audit_reused(lines).cases[0].verdict is :held(_, credit) and credit.invoice == "11-27"
 }
 
+// The number is used on the 5th and the 7th, so either parcel may have been picked up on the 8th.
+fn audit_reused_soon(lines: [Line]) -> Audit {
+  run(sample_contract(), [sample_shipment(), sample_shipment(sent: "10-07")], lines)
+}
+
+test "an overcharge is held back if a credit's ship date fits it as well as a later parcel" {
+  credit = Line { ..sample_adjustment("10-16", -7.70), shipped: day("10-08") }
+  cases = audit_reused_soon([overcharge(), sample_charge(shipped: "10-07"), credit]).cases
+  expect cases[0].verdict is :held(_, source) and source.invoice == "10-16"
+}
+
+test "a charge whose ship date fits two parcels is marked as assumed" {
+  charges = [sample_charge(shipped: "10-07"), sample_charge("10-16", shipped: "10-08")]
+  expect audit_reused_soon(charges).cases[1].parcel.assumed == charges[1..]
+}
+
 table Use | shipped: Str | charged: Str {
   first   | "10-05"      | "10-09"
   second  | "11-16"      | "11-20"
