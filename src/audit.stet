@@ -122,11 +122,17 @@ pub data Audit { cases: List<Case>, strays: List<Line> }
 
 spec fn parcels_of(cases: [Case]) -> [Parcel] { cases.map(case => case.parcel) }
 
-// The refund was taken off this parcel's bill, or else gave a ship date and was taken off
-// another's.
-spec fn is_accounted_for(refund: Line, parcel: Parcel, cases: [Case]) -> Bool {
+// The refund was taken off this parcel's bill, or else gave a ship date that rules this parcel out
+// and was taken off another's.
+spec fn is_accounted_for(
+  refund: Line,
+  parcel: Parcel,
+  cases: [Case],
+  shipments: [Shipment],
+) -> Bool {
   parcel.lines.has(refund)
-    or (refund.shipped is not none and any other in cases { other.parcel.lines.has(refund) })
+    or (matching.rules_out(refund, parcel.shipment, shipments)
+      and any other in cases { other.parcel.lines.has(refund) })
 }
 
 pub fn run(contract: Contract, shipments: [Shipment], lines: [Line]) -> Audit {
@@ -156,7 +162,7 @@ pub fn run(contract: Contract, shipments: [Shipment], lines: [Line]) -> Audit {
           and line.tracking == case.parcel.shipment.tracking
           and line.date >= case.parcel.shipment.sent
           and billed_cents([line]) < 0 {
-        is_accounted_for(line, case.parcel, result.cases)
+        is_accounted_for(line, case.parcel, result.cases, shipments)
       }
     }
   }
@@ -182,7 +188,7 @@ pub fn run(contract: Contract, shipments: [Shipment], lines: [Line]) -> Audit {
           and line.tracking == case.parcel.shipment.tracking
           and line.date >= case.parcel.shipment.sent
           and billed_cents([line]) < 0 {
-        is_accounted_for(line, case.parcel, cases)
+        is_accounted_for(line, case.parcel, cases, shipments)
       }
     }
   } by {

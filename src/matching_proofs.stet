@@ -80,7 +80,7 @@ pub proof fn refunds_are_placed(
         and may_be_for(line, parcel.shipment)
         and bills.billed_cents([line]) < 0
         and not parcel.lines.has(line) {
-      line.shipped is not none and any other in parcels { other.lines.has(line) }
+      rules_out(line, parcel.shipment, shipments) and any other in parcels { other.lines.has(line) }
     }
   }
 

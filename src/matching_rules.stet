@@ -11,6 +11,15 @@ pub spec fn is_stray(line: Line, shipments: [Shipment], lines: [Line]) -> Bool {
   fits_none(line, uses_of(line.tracking, shipments), lines_of(line.tracking, lines))
 }
 
+// The line's ship date can't be this shipment's: it's too early, too late, or another record's day.
+pub spec fn rules_out(line: Line, shipment: Shipment, shipments: [Shipment]) -> Bool {
+  day = line.shipped else return false
+  day < shipment.sent
+    or time.days_between(shipment.sent, day) > 7
+    or (day != shipment.sent
+      and any other in shipments { other.tracking == shipment.tracking and other.sent == day })
+}
+
 spec fn uses_of(tracking: Str, shipments: [Shipment]) -> [Shipment] {
   shipments.filter(shipment => shipment.tracking == tracking)
 }
