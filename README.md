@@ -69,10 +69,13 @@ A line that gives a ship date goes to the last shipment with its number that was
 or in the 7 days before. A line that gives none takes the latest ship date that had been charged
 under its number by then. If there's no such charge, it goes to the last shipment that had been sent.
 
+If a line could be for more than one of them, its parcel is only assumed, and the summary lists it.
+A ship date that's the very day of a record is never in doubt.
+
 If a credit might be for another parcel with the same number, that parcel's overcharge is held back,
-and the summary names the credit. To settle it, fill in `shipped` on the credit, and on any line that
-was assumed to be that parcel's. A credit with no tracking number, or an unknown one, holds nothing
-back, so the summary asks you to check it.
+and the summary names the credit. To settle it, put the right record's day in `shipped`, on the credit
+and on any line that was assumed to be that parcel's. A credit with no tracking number, or an unknown
+one, holds nothing back, so the summary asks you to check it.
 
 ## What's proved, and what's tested
 The proofs begin with the tables, shipments and lines as they were read, and end with the rows that
@@ -87,10 +90,10 @@ are handed to the CSV writer. They cover every run that finishes, and don't rule
   sent after the line's date, or that has another number.
 - **The credits.** A line is a credit if its fuel, a surcharge, its lump sum, or its freight after
   the discount is negative. An overcharge is held back just when a credit with its number, dated on
-  or after the day it was sent, went elsewhere, and that credit gives no ship date, fits no shipment,
-  or is no older than a line that was assumed to be this parcel's. So no parcel is disputed unless
-  each refund under its number since it was sent was taken off its bill, or gave a ship date and was
-  taken off another parcel's.
+  or after the day it was sent, went elsewhere, and that credit has no ship date that rules this
+  parcel out, fits no shipment, or is no older than a line that was assumed to be this parcel's. So no
+  parcel is disputed unless each refund under its number since it was sent was taken off its bill, or
+  was taken off another's and gave a ship date that can't be this one's.
 - **The verdict.** A parcel that has a price and a charge is disputed or held back just when its
   lines add up to more than that price.
 - **The list.** It has rows for each disputed parcel, and for no other. A parcel's `difference`

@@ -156,6 +156,13 @@ test "an overcharge is held back if a credit's ship date fits it as well as a la
   expect cases[0].verdict is :held(_, source) and source.invoice == "10-16"
 }
 
+test "giving that credit the day of either record settles it" {
+  (shipped, is_disputed) = each(("10-05", false), ("10-07", true))
+  credit = Line { ..sample_adjustment("10-16", -7.70), shipped: day(shipped) }
+  verdict = audit_reused_soon([overcharge(), credit]).cases[0].verdict
+  expect if is_disputed { verdict is :disputed(_) } else { verdict is :settled }
+}
+
 test "a charge whose ship date fits two parcels is marked as assumed" {
   charges = [sample_charge(shipped: "10-07"), sample_charge("10-16", shipped: "10-08")]
   expect audit_reused_soon(charges).cases[1].parcel.assumed == charges[1..]

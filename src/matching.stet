@@ -11,7 +11,7 @@ const max_pickup_days = 7
 pub type Parcel {
   pub readonly shipment: Shipment,
   pub readonly lines: List<Line> = [],  // Oldest first.
-  // The lines that gave no ship date, when an earlier or later shipment had this number too.
+  // The lines that could also be for another shipment with this number.
   pub readonly assumed: List<Line> = [],
   // A credit that isn't among `lines`, but may have been meant for this parcel.
   pub readonly doubtful_credit: Source? = none,
@@ -135,7 +135,7 @@ fn gather_number(tracking: Str, uses: [Shipment], take lines: List<Line>) -> Gat
       times_placed(gathered.parcels, gathered.strays, line) == times_in(old lines, line)
     }
 
-    gathered.parcels[at].note_doubt(at, lines, owners, proof_only(uses))
+    gathered.parcels[at].note_doubt(at, lines, owners, uses)
   }
 
   prove every parcel in gathered.parcels { follows_rules(parcel, uses, lines) }
@@ -177,9 +177,7 @@ fn place(uses: [Shipment], lines: [Line], owners: [Int?]) -> Gathered {
 
     if owners[done] is some(at) {
       parcels[at].lines.push(line)
-      if line.shipped is none and uses.count(shipment => shipment.sent <= line.date) > 1 {
-        parcels[at].assumed.push(line)
-      }
+      if fits_several(line, uses) { parcels[at].assumed.push(line) }
     } else {
       strays.push(line)
     }
@@ -188,15 +186,21 @@ fn place(uses: [Shipment], lines: [Line], owners: [Int?]) -> Gathered {
   Gathered { parcels, strays }
 }
 
+fn fits_several(line: Line, uses: [Shipment]) -> Bool {
+  claim result == is_assumed(line, uses)
+
+  day = line.shipped else return uses.count(shipment => shipment.sent <= line.date) > 1
+  not uses.any(shipment => shipment.sent == day)
+    and uses.count(shipment => is_pickup_day(day, shipment)) > 1
+}
+
+fn is_pickup_day(day: Date, shipment: Shipment) -> Bool {
+  shipment.sent <= day and time.days_between(shipment.sent, day) <= max_pickup_days
+}
+
 // Notes the latest credit that went elsewhere, but may have been meant for this parcel, which is
 // the one at `at`.
-fn Parcel.note_doubt(
-  edit self,
-  at: Int,
-  lines: [Line],
-  owners: [Int?],
-  uses: ProofOnly<List<Shipment>>,
-) {
+fn Parcel.note_doubt(edit self, at: Int, lines: [Line], owners: [Int?], uses: [Shipment]) {
   proved require owners.size == lines.size and lists_assumed(self, uses)
   proved require every position, line in lines {
     @lines.has(line) == (owners[position] == at)
@@ -218,7 +222,7 @@ fn Parcel.note_doubt(
     owner = owners[position]
     if owner != at
         and credit.gives_back()
-        and @may_be_meant_by(credit, has_owner: owner is not none) {
+        and @may_be_meant_by(credit, uses, has_owner: owner is not none) {
       @doubtful_credit = credit.source
     }
   }
@@ -260,9 +264,12 @@ fn find_owners(uses: [Shipment], lines: [Line]) -> List<Int?> {
 
 // Takes a credit under the same number that wasn't given to this parcel. Even one that's surely
 // another parcel's may refund a line that was wrongly assumed to be this one's.
-fn Parcel.may_be_meant_by(self, credit: Line, has_owner: Bool) -> Bool {
+fn Parcel.may_be_meant_by(self, credit: Line, uses: [Shipment], has_owner: Bool) -> Bool {
   if credit.date < @shipment.sent { return false }
-  if not has_owner or credit.shipped is none { return true }
+  if not has_owner { return true }
+  day = credit.shipped else return true
+  names_another = day != @shipment.sent and uses.any(other => other.sent == day)
+  if is_pickup_day(day, @shipment) and not names_another { return true }
   @assumed.first() is some(oldest) and oldest.date <= credit.date
 }
 
@@ -272,7 +279,7 @@ fn find_owner(uses: [Shipment], shipped: Date?, billed: Date) -> Int? {
   day = shipped else return last_sent_by(uses, billed)
   if day > billed { return none }
   at = try last_sent_by(uses, day)
-  if time.days_between(uses[at].sent, day) <= max_pickup_days { at } else { none }
+  if is_pickup_day(day, uses[at]) { at } else { none }
 }
 
 fn last_sent_by(uses: [Shipment], day: Date) -> Int? {

@@ -87,6 +87,13 @@ fn model_owner(line: DrawnLine, all: [DrawnLine], sent: [(Number, Day)]) -> Int?
   sent.filter(use => use.0 == line.number and first <= use.1 <= last).map(use => Int(use.1)).max()
 }
 
+// The days of the shipments that the line could be for.
+fn model_candidates(line: DrawnLine, sent: [(Number, Day)]) -> List<Int> {
+  days = sent.filter(use => use.0 == line.number).map(use => Int(use.1))
+  named = line.shipped else return days.filter(n => n <= line.date)
+  if days.has(named) { [named] } else { days.filter(n => named - 7 <= n <= named) }
+}
+
 test "every line is where a plain model puts it" (
   uses: List<(Number, Day)>,
   drawn: List<DrawnLine>,
@@ -116,13 +123,13 @@ test "every line is where a plain model puts it" (
     var assumed_days = List<Day>(), other_credit_days = List<Day>()
     for id, line in drawn {
       if line.number.name != parcel.shipment.tracking { continue }
+      candidates = model_candidates(line, sent)
       if owners[id] == n {
         ids.push(id)
-        uses_so_far = sent.count(use => use.0 == line.number and use.1 <= line.date)
-        if line.shipped is none and uses_so_far > 1 { assumed_days.push(line.date) }
+        if candidates.size > 1 { assumed_days.push(line.date) }
       } else if line.is_credit and line.date >= n {
         other_credit_days.push(line.date)
-        if line.shipped is none or owners[id] is none { is_in_doubt = true }
+        if candidates.has(n) or owners[id] is none { is_in_doubt = true }
       }
     }
 
@@ -132,6 +139,7 @@ test "every line is where a plain model puts it" (
 
     expect parcel.lines.map(line => line.source.line).sorted() == ids
     expect parcel.lines.map(line => (line.date, line.kind == :adjustment)).is_sorted()
+    expect parcel.assumed.size == assumed_days.size
     expect (parcel.doubtful_credit is not none) == is_in_doubt
   }
 }

@@ -72,7 +72,22 @@ spec fn charged_by(line: Line, day: Date) -> Date? {
 }
 
 spec fn is_assumed(line: Line, uses: [Shipment]) -> Bool {
-  line.shipped is none and uses.count(shipment => shipment.sent <= line.date) >= 2
+  match line.shipped {
+    none => uses.count(shipment => shipment.sent <= line.date) >= 2
+    some(day) => uses.count(shipment => is_in_week_from(shipment.sent, day)) >= 2
+      and every shipment in uses { shipment.sent != day }
+  }
+}
+
+spec fn is_in_week_from(sent: Date, day: Date) -> Bool {
+  sent <= day and time.days_between(sent, day) <= 7
+}
+
+// A ship date fits each parcel of the week before, unless it's the very day of another.
+spec fn date_fits(line: Line, shipment: Shipment, uses: [Shipment]) -> Bool {
+  day = line.shipped else return true
+  is_in_week_from(shipment.sent, day)
+    and every other in uses { other.sent != day or other.sent == shipment.sent }
 }
 
 spec fn has_right_doubts(parcel: Parcel, uses: [Shipment], lines: [Line]) -> Bool {
@@ -90,7 +105,7 @@ spec fn casts_doubt(credit: Line, parcel: Parcel, uses: [Shipment], lines: [Line
   is_credit(credit)
     and parcel.shipment.sent <= credit.date
     and not parcel.lines.has(credit)
-    and (credit.shipped is none
+    and (date_fits(credit, parcel.shipment, uses)
       or fits_none(credit, uses, lines)
       or any line in parcel.lines { is_assumed(line, uses) and line.date <= credit.date })
 }

@@ -98,10 +98,7 @@ pub fn render(audit: Audit) -> Text {
   others = audit.strays.filter(line => not line.gives_back()).map(line => stray_row(line))
   totals(audit)
     + section("Parcels to check by hand", undecided)
-    + section(
-      "Lines with a reused number and no ship date, and whose they're assumed to be",
-      assumed,
-    )
+    + section("Lines that fit more than one parcel, and whose they're assumed to be", assumed)
     + section(
       "Credits that fit no shipment. Check that none refunds something in the list",
       credits,

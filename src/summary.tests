@@ -23,7 +23,7 @@ test "every parcel and every billed cent is in one row, and what's undecided is 
       1Z005 sent 2026-10-07  6.00 is held back, since the credit at bills/week47.csv:8 may be for it
       1Z006 sent 2026-11-17  the zone chart doesn't cover the postal code "30301"
 
-    Lines with a reused number and no ship date, and whose they're assumed to be:
+    Lines that fit more than one parcel, and whose they're assumed to be:
       bills/week47.csv:8  1Z005 sent 2026-11-16  -6.00
 
     Other lines that fit no shipment:
