@@ -21,6 +21,13 @@ test "a line is read, and all of its amounts count" {
   expect line.total() == 17.65
 }
 
+test "a space that was pasted from a web page doesn't part a refund from its parcel or its fee" {
+  space = each("\u{a0}", "\t", "\u{202f}", "\u{200b}")
+  line =
+    only_line("W1,2026-10-09,adjustment,1Z{space}01{space},,,05{space},,,{space}gift{space}=-4,,")
+  expect (line.tracking, line.zone, line.surcharges[0].name) == ("1Z01", "5", "gift")
+}
+
 test "each amount is read into its own part of the price" {
   line = only_line("W1,2026-10-09,adjustment,A1,,,,1,2,a=4; a=8,16,-32")
   expect line.amounts() == Price { freight: 1, discount: 2, surcharges: 12, fuel: 16, credit: -32 }
