@@ -160,5 +160,5 @@ fn parse_surcharge(item: Str) -> BilledSurcharge? {
   (name, some(number)) = item.cut('=') else return none
   if name.is_blank() { return none }
   amount = try Amount.of(try Money.read(number.trim()))
-  BilledSurcharge { name: name.trim(), amount }
+  BilledSurcharge { name: name_key(name), amount }
 }

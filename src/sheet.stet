@@ -1,5 +1,6 @@
 // Reads the user's CSV files, and settles the spelling of the names that tie them together.
 import csv
+import unicode
 
 // `name` is how messages refer to the file.
 pub data Sheet { name: Text, text: Text }
@@ -48,15 +49,19 @@ pub fn each_row<T: csv.Csv + Owned>(
 // A cell that has to be filled in.
 pub type Filled = Text where not it.is_blank(), "can't be blank"
 
+// Pasted text often has spaces and marks that look like a plain space, or like nothing.
+fn is_spacing(c: Char) -> Bool { c.is_space() or unicode.is_default_ignorable(c) }
+
 // For columns, services and surcharges.
-pub fn name_key(name: Str) -> Text { name.trim().lower_ascii() }
+pub fn name_key(name: Str) -> Text { unicode.trim_where(name, is_spacing).lower_ascii() }
 
 // For tracking numbers and postal codes, which are often printed in groups.
-pub fn code_key(code: Str) -> Text { code.replace(" ", "").upper_ascii() }
+pub fn code_key(code: Str) -> Text { unicode.split_where(code, is_spacing).join("").upper_ascii() }
 
 // A bill may say 005 for the zone that the contract calls 5.
 pub fn zone_key(zone: Str) -> Text {
-  if zone.parse_digits(10) is some(number) { "{number}" } else { code_key(zone) }
+  code = code_key(zone)
+  if code.parse_digits(10) is some(number) { "{number}" } else { code }
 }
 
 // Splits a cell such as "residential; signature".
