@@ -36,5 +36,8 @@ audit_to_full_disk() { audit "$@" > /dev/full; }
 expect_exit 3 audit_to_full_disk "$example"/bills/*.csv
 expect_text err 'the dispute list is incomplete'
 
+audit_with_summary_to_full_disk() { audit "$@" 2> /dev/full; }
+expect_exit 3 audit_with_summary_to_full_disk "$example"/bills/*.csv
+
 expect_exit 0 "$PROGRAM" --help
 expect_text out usage
