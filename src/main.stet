@@ -65,6 +65,15 @@ fn main() -> u8 {
     }
   }
 
+  // Nor does it exit with 0 unless the summary, with its warnings, was written too.
+  claim if result == 0 {
+    cli.read<Options> failed _ or any audit.run(_, _, _) returned audited {
+      any summary.render(summed) returned text {
+        identical(summed, audited) and Stderr.write(text.bytes) returned :done
+      }
+    }
+  }
+
   options = cli.read<Options>("parcel-audit") catch e { return cli.report(e) }
   found = audit_files(options) catch failure {
     return match failure {
