@@ -13,8 +13,8 @@ of the credits in the bills that you name.
 
 The dispute list goes to standard output. A summary goes to standard error, with totals that add up
 to your bills, and whatever needs checking by hand. The exit code is 0 if the audit was made, 1 for
-a mistake in a file, 2 for a wrong command line or an unreadable file, and 3 if the list couldn't be
-written. A mistake stops the whole audit, since a skipped row might have been a credit.
+a mistake in a file, 2 for a wrong command line or an unreadable file, and 3 if the list or the
+summary couldn't be written. A mistake stops the whole audit, since a skipped row might have been a credit.
 
 ## The dispute list
 It's a CSV file for a spreadsheet, with a row for each difference in an overcharged parcel. Here are
@@ -99,7 +99,8 @@ are handed to the CSV writer. They cover every run that finishes, and don't rule
 - **The list.** It has rows for each disputed parcel, and for no other. A parcel's `difference`
   column and its `disputed` column each add up to all that was billed under it, less its credits and
   its price. A row's `difference` is the sum of its five parts, and its `disputed` is 0 or else no
-  more than that. If an audit exits with 0, the list's text is all that it wrote to standard output.
+  more than that. If an audit exits with 0, the list's text is all that it wrote to standard output,
+  and the summary was written too.
 
 These are only tested:
 - Reading the files, including the spelling of names and the mistakes that stop the audit.

@@ -86,6 +86,8 @@ fn main() -> u8 {
     return report_error(3, "the dispute list is incomplete: {e}")
   }
 
-  io.print_error(summary.render(found).trim_end())
-  0
+  match Stderr.write(summary.render(found)) {
+    :done => 0
+    :failed(_) => 3  // There's nowhere left to say why.
+  }
 }
