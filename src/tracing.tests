@@ -145,6 +145,12 @@ test "a refunded reweighing that cost as much as the charge doesn't hide a later
     == [(:zone("5", "8"), flowing_from(4))]
 }
 
+test "a refund on each of two charges isn't a reversal, though they add up to one" {
+  (heavy, refund) = (charge_at(15, "5", 32), with_freight(sample_adjustment(), -16))
+  expect explained([heavy, heavy, refund, refund])
+    == [(:rate(16, 0), flowing_from(-16)), (:duplicate("10-09"), flowing_from(32))]
+}
+
 test "a duplicate may be reversed after the parcel is reweighed" {
   reweighed = with_freight(Line { ..sample_adjustment(), weight: 8 }, 4)
   reversal = each(with_freight(sample_adjustment(), -16), sample_adjustment(credit: -13.20))
