@@ -430,3 +430,13 @@ test "nothing is blamed on a billing that was taken back, however it's reversed"
   at = if is_rebilled_first { lines.count(line => line.kind == :charge) } else { 0 }
   expect causes_in(old_lines + lines[..at] + refunds + lines[at..]) == view.mistakes()
 }
+
+test "a duplicate stays in the blame when both charges are put right" (
+  view: View,
+  is_labeled: Bool,
+) {
+  label = if is_labeled { sample_charge() } else { sample_adjustment() }
+  refund = correction(view.charge(), sample_charge(), label)
+  causes = causes_in([view.charge(), view.charge(), refund, refund])
+  expect causes.has(:duplicate("10-09"))
+}
