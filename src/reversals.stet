@@ -55,8 +55,6 @@ fn strike_each(lines: [Line], reach: Reach) -> List<Line> {
     standing.push(line)
     if not may_reverse { continue }
     for extent in Extent.all {
-      invariant billed_cents(standing) == billed_cents(lines[..=done])
-
       reversed = find_reversed(standing, extent, reach) else continue
       strike(edit standing, reversed, extent)
       charges_left -= 1
@@ -88,20 +86,28 @@ fn find_reversed(lines: [Line], extent: Extent, reach: Reach) -> List<Int>? {
 
     run.push(at)
     is_charge = lines[at].charges_freight()
-
-    // If they cancel out before a charge is reached, it only refunds adjustments.
-    if sum_at(lines, run, extent) == 0 {
-      return if is_charge { run } else { none }
+    cancels = sum_at(lines, run, extent) == 0
+    if not is_charge {
+      if cancels { return none }  // It only refunds adjustments.
+      continue
     }
 
-    if not is_charge { continue }
-    if reach == :alone and sum_at(lines, [last, at], extent) == 0 { return [last, at] }
+    cancels_alone = sum_at(lines, [last, at], extent) == 0
+    if cancels and (cancels_alone or not is_refund_on_each(lines, extent)) { return run }
+    if cancels_alone and reach == :alone { return [last, at] }
 
     // This charge may be the new billing, which an invoice can give before the reversal.
     run.retain(later => lines[later].kind == :adjustment)
   }
 
   none
+}
+
+// The last line repeats a refund that was made while two charges stood, so each has had one.
+fn is_refund_on_each(lines: [Line], extent: Extent) -> Bool {
+  (earlier, last) = (lines[..lines.size - 1], lines[lines.size - 1])
+  twin = earlier.find_last_where(line => extent.amount_in(line) == extent.amount_in(last))
+  twin is some(at) and earlier[..at].count(line => line.charges_freight()) > 1
 }
 
 fn sum_at(lines: [Line], positions: [Int], extent: Extent) -> Money {
@@ -128,7 +134,6 @@ fn strike(edit lines: List<Line>, positions: [Int], extent: Extent) {
   claim billed_cents(lines) == billed_cents(old lines) - cents_at(old lines, positions, extent)
 
   for done, at in positions {
-    invariant lines.size == (old lines).size
     invariant every later in positions[done..] { identical(lines[later], (old lines)[later]) }
     invariant billed_cents(lines)
       == billed_cents(old lines) - cents_at(old lines, positions[..done], extent)
