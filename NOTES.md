@@ -4,10 +4,24 @@
 The spec gives no file formats and no contract terms, so README.md's are our own. These choices most
 need the owner's eye:
 - **Whose is an adjustment that gives no ship date, when its number was reused?** It goes to the
-  parcel that was last charged under that number, and is marked as assumed. If it's a credit, it may
-  really be an earlier parcel's, so that parcel's overcharge is held back and not disputed.
+  parcel that was last charged under that number, and is marked as assumed if the records show the
+  reuse. If it's a credit, it may really be an earlier parcel's, so that parcel's overcharge is held
+  back and not disputed.
 - **Whose is a credit with no tracking number, or an unknown one?** Nobody's. The summary asks the
-  user to check it, but no dispute is held back, since one such credit would hold back them all.
+  user to check it, but no dispute is held back, since one such credit would hold back them all. So
+  rule 3 can be broken, even by a credit that matches an overcharge to the cent. The alternative is
+  to hold back each overcharge of just that amount.
+- **Is a ship date that's the very day of a record surely that record's?** We say so, or a doubt
+  could never be settled. If an earlier parcel with that number was picked up on that day, its charge
+  is disputed as a duplicate and its credit goes to the later parcel, with no warning.
+- **Is a line a credit if it raises the freight by more than it adds to the discount?** No, since
+  every reweighing does. If it also refunds a missing discount, and gives no ship date under a reused
+  number, it's marked as assumed but holds nothing back.
+- **Are two identical rows in one bill a double charge?** We say so, and rows that were
+  pasted in twice are disputed as duplicates. The alternative is to stop the audit.
+- **Should a postal code be checked against the zone chart's format?** It isn't. 01001 that has lost
+  its zero is priced by the prefix 1, and Britain's PA2 0AB by the prefix PA20, with no warning. A
+  record's `zone` overrides that. The alternative is a chart that gives each code's length.
 - **Which cause does a lump-sum credit refund?** The bill doesn't say, so the amount left in dispute
   is exact, but its cause is inferred. A credit refunds one cause that it matches to the cent. Of the
   other causes, one that matches what's left stays open, or else several of the first 12 that add up
@@ -38,8 +52,9 @@ need the owner's eye:
   invisible marks. Zone 005 is zone 5.
 - A parcel that the contract can't price is listed as such even if it hasn't been charged yet.
 - A parcel that has adjustments but no charge isn't judged, and the summary lists it.
-- A second charge with freight is a duplicate, unless one line took back all of either charge, or all
-  of its freight, with or without its adjustments. What was taken back isn't blamed.
+- A second charge with freight is a duplicate, unless the carrier took back all of either charge, or
+  all of its freight, with or without its adjustments. What was taken back isn't blamed. The same
+  refund made twice while both charges stand counts as one on each.
 - A weight or zone on a line with no freight is blamed only if the rate table bears it out.
 - A billed surcharge that the contract doesn't list is disputed in full.
 - A list price below the service's minimum counts as the minimum.

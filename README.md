@@ -14,7 +14,8 @@ of the credits in the bills that you name.
 The dispute list goes to standard output. A summary goes to standard error, with totals that add up
 to your bills, and whatever needs checking by hand. The exit code is 0 if the audit was made, 1 for
 a mistake in a file, 2 for a wrong command line or an unreadable file, and 3 if the list or the
-summary couldn't be written. A mistake stops the whole audit, since a skipped row might have been a credit.
+summary couldn't be written. A mistake stops the whole audit, since a skipped row might have been a
+credit.
 
 ## The dispute list
 It's a CSV file for a spreadsheet, with a row for each difference in an overcharged parcel. Here are
@@ -90,17 +91,18 @@ are handed to the CSV writer. They cover every run that finishes, and don't rule
   sent after the line's date, or that has another number.
 - **The credits.** A line is a credit if its fuel, a surcharge, its lump sum, or its freight after
   the discount is negative. An overcharge is held back just when a credit with its number, dated on
-  or after the day it was sent, went elsewhere, and that credit has no ship date that rules this
-  parcel out, fits no shipment, or is no older than a line that was assumed to be this parcel's. So no
-  parcel is disputed unless each refund under its number since it was sent was taken off its bill, or
-  was taken off another's and gave a ship date that can't be this one's.
+  or after the day it was sent, went elsewhere and is in doubt. It's in doubt if it has no ship date,
+  has one that could be this parcel's, fits no shipment, or is no older than a line that was assumed
+  to be this parcel's. So no parcel is disputed unless each line that lowered the bill under its
+  number was taken off its own bill, or has a date that rules it out. That doesn't cover a credit
+  whose number is blank or mistyped.
 - **The verdict.** A parcel that has a price and a charge is disputed or held back just when its
   lines add up to more than that price.
 - **The list.** It has rows for each disputed parcel, and for no other. A parcel's `difference`
   column and its `disputed` column each add up to all that was billed under it, less its credits and
   its price. A row's `difference` is the sum of its five parts, and its `disputed` is 0 or else no
-  more than that. If an audit exits with 0, the list's text is all that it wrote to standard output,
-  and the summary was written too.
+  more than that. If an audit exits with 0, it wrote the summary, and the list's text is all that it
+  wrote to standard output.
 
 These are only tested:
 - Reading the files, including the spelling of names and the mistakes that stop the audit.
