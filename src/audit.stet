@@ -1,6 +1,7 @@
 // Decides what to do about each parcel.
 import ./bills { Line, Source, billed_cents, net_total }
 import ./contract { Contract }
+import ./loose_credits { is_loose, may_refund }
 import ./matching { Parcel }
 import ./pricing { Quote, Unpriced, cents, contract_cents }
 import ./refunds
@@ -95,6 +96,12 @@ spec fn compares(comparison: Comparison, billed: Int, expected: Int) -> Bool {
   comparison.billed.units == billed and comparison.expected.units == expected
 }
 
+// The credit may refund the parcel's whole overcharge, or what one of its rows asks for.
+spec fn may_refund_any(credit: Line, shipment: Shipment, comparison: Comparison) -> Bool {
+  may_refund(credit, comparison.billed.units - comparison.expected.units, shipment.sent)
+    or any finding in comparison.findings { may_refund(credit, finding.open.units, shipment.sent) }
+}
+
 fn judge(contract: Contract, parcel: Parcel) -> Verdict {
   claim fits(result, contract, parcel)
 
@@ -163,6 +170,15 @@ pub fn run(contract: Contract, shipments: [Shipment], lines: [Line]) -> Audit {
           and line.date >= case.parcel.shipment.sent
           and billed_cents([line]) < 0 {
         is_accounted_for(line, case.parcel, result.cases, shipments)
+      }
+    }
+  }
+
+  // Nor is one made while a loose credit may have refunded it.
+  claim every case in result.cases {
+    every line in lines {
+      if case.verdict is :disputed(comparison) and is_loose(line, shipments) {
+        not may_refund_any(line, case.parcel.shipment, comparison)
       }
     }
   }

@@ -1,3 +1,4 @@
+import time
 import ./bills { BilledSurcharge }
 import ./samples { day, sample_adjustment, sample_charge, sample_contract, sample_shipment }
 
@@ -229,3 +230,36 @@ test "the carrier is never asked for what it has refunded, however it labels its
     or mistakes.all(mistake => mistake.refund == :unpaid)
   expect if is_clear { disputed == owed } else { disputed <= owed }
 }
+
+type Label = blank | mistyped
+type PickupDelay = Int where 0 <= it <= 7
+type Refunded = weight | surcharge | both
+
+test "what one line has refunded isn't asked for again, though the line lost its number" (
+  label: Label,
+  refunded: Refunded,
+  is_itemized: Bool,
+  pickup: PickupDelay?,
+  delay: Delay,
+) {
+  var refund = sample_adjustment()
+  if refunded != :surcharge {
+    refund = Line { ..refund, freight: -4, discount: 1, fuel: -0.30 }
+  }
+
+  if refunded != :weight {
+    refund.surcharges.push(BilledSurcharge { name: "residential", amount: -4 })
+    refund.fuel -= 0.40
+  }
+
+  if not is_itemized { refund = sample_adjustment(credit: refund.total()) }
+  refund.tracking = if label == :blank { "" } else { "AI" }
+  refund.date = days_on(delay)
+  refund.shipped = pickup.map(days => days_on(days))
+  expect verdict_on([overcharge(), refund]) is :held(found, credit)
+    and found.open() == 7.70
+    and credit == refund.source
+}
+
+// Counts from the day that `sample_shipment` was sent.
+fn days_on(days: Int) -> time.Date { day("10-05").plus_days(days) else panic("it's near") }
