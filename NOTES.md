@@ -7,10 +7,6 @@ need the owner's eye:
   parcel that was last charged under that number, and is marked as assumed if the records show the
   reuse. If it's a credit, it may really be an earlier parcel's, so that parcel's overcharge is held
   back and not disputed.
-- **Whose is a credit with no tracking number, or an unknown one?** Nobody's. The summary asks the
-  user to check it, but no dispute is held back, since one such credit would hold back them all. So
-  rule 3 can be broken, even by a credit that matches an overcharge to the cent. The alternative is
-  to hold back each overcharge of just that amount.
 - **Is a ship date that's the very day of a record surely that record's?** We say so, or a doubt
   could never be settled. If an earlier parcel with that number was picked up on that day, its charge
   is disputed as a duplicate and its credit goes to the later parcel, with no warning.
@@ -42,6 +38,9 @@ need the owner's eye:
 4. No billed line is lost or counted twice: it's under one shipment, or I'm told that it fits none.
 5. A box is priced by the greater of its scale weight and, if it's bulky, its volume weight.
 6. A parcel that the contract can't price is reported, and never priced by a guess.
+7. No parcel is disputed while a loose credit fits it, by the rule in README.md.
+8. A loose credit changes no parcel's billed or expected amount, and the summary's totals add up to
+   the bills.
 
 ## Other rules
 - An overcharge stays in the list, run after run, until a bill credits it.
@@ -58,6 +57,8 @@ need the owner's eye:
 - A weight or zone on a line with no freight is blamed only if the rate table bears it out.
 - A billed surcharge that the contract doesn't list is disputed in full.
 - A list price below the service's minimum counts as the minimum.
+- If several credits hold a parcel back, the summary names one, and the next once that's settled. One
+  with the parcel's own number comes before a loose one.
 - A line whose ship date is after its own date fits no shipment.
 - An amount in a file has to be within 10,000,000, a weight 1,000,000 and a side 10,000. They may
   have 2, 3 and 2 decimal places.

@@ -75,8 +75,21 @@ A ship date that's the very day of a record is never in doubt.
 
 If a credit might be for another parcel with the same number, that parcel's overcharge is held back,
 and the summary names the credit. To settle it, put the right record's day in `shipped`, on the credit
-and on any line that was assumed to be that parcel's. A credit with no tracking number, or an unknown
-one, holds nothing back, so the summary asks you to check it.
+and on any line that was assumed to be that parcel's.
+
+## A credit with no usable number
+A line is a *loose credit* if its total is negative, and its tracking number is blank or is in no
+shipment record. It holds back every parcel that would otherwise be disputed, if all of these are true:
+- It gives back, to the cent, the parcel's whole overcharge or the `disputed` amount of one of its rows.
+- The parcel was sent on or before the line's date.
+- If the line gives a ship date, the parcel was sent on that day or in the 7 days before.
+
+The whole parcel is held back, and the summary names the credit. The credit still fits no shipment, and
+lowers no parcel's bill. To settle it, write the right number on its line. If it's for no parcel, such
+as a rebate, write `account` as its number, in any case of letters, and it holds nothing back.
+
+**A loose credit of any other amount only gets a warning** in the summary, so check those by hand. That
+goes for a part of a refund, and for one line that refunds several parcels.
 
 ## What's proved, and what's tested
 The proofs begin with the tables, shipments and lines as they were read, and end with the rows that
@@ -90,12 +103,13 @@ are handed to the CSV writer. They cover every run that finishes, and don't rule
   shipment that the rules above give it, or among those that fit none. It's never under one that was
   sent after the line's date, or that has another number.
 - **The credits.** A line is a credit if its fuel, a surcharge, its lump sum, or its freight after
-  the discount is negative. An overcharge is held back just when a credit with its number, dated on
+  the discount is negative. An overcharge is held back if a credit with its number, dated on
   or after the day it was sent, went elsewhere and is in doubt. It's in doubt if it has no ship date,
   has one that could be this parcel's, fits no shipment, or is no older than a line that was assumed
   to be this parcel's. So no parcel is disputed unless each line that lowered the bill under its
-  number was taken off its own bill, or has a date that rules it out. That doesn't cover a credit
-  whose number is blank or mistyped.
+  number was taken off its own bill, or has a date that rules it out.
+- **The loose credits.** No parcel is disputed while a loose credit fits it by the rule above. A
+  parcel is held back only for such a credit, or for one with its own number that's in doubt.
 - **The verdict.** A parcel that has a price and a charge is disputed or held back just when its
   lines add up to more than that price.
 - **The list.** It has rows for each disputed parcel, and for no other. A parcel's `difference`

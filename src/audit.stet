@@ -1,7 +1,7 @@
 // Decides what to do about each parcel.
 import ./bills { Line, Source, billed_cents, net_total }
 import ./contract { Contract }
-import ./loose_credits { is_loose, may_refund }
+import ./loose_credits { LooseCredits, is_loose, loose_among, may_refund }
 import ./matching { Parcel }
 import ./pricing { Quote, Unpriced, cents, contract_cents }
 import ./refunds
@@ -74,7 +74,8 @@ pub type Verdict =
   | unbilled
 
 // Just one kind of verdict fits each parcel, so an overcharge can't get one that hides it.
-pub spec fn fits(verdict: Verdict, contract: Contract, parcel: Parcel) -> Bool {
+// `loose` has the bills' loose credits.
+pub spec fn fits(verdict: Verdict, contract: Contract, parcel: Parcel, loose: [Line]) -> Bool {
   opaque
   expected = contract_cents(contract, parcel.shipment) else return verdict is :unpriced(_)
   if parcel.lines.size == 0 { return verdict is :unbilled }
@@ -82,10 +83,12 @@ pub spec fn fits(verdict: Verdict, contract: Contract, parcel: Parcel) -> Bool {
 
   billed = billed_cents(parcel.lines)
   match verdict {
-    :disputed(found) =>
-      billed > expected and compares(found, billed, expected) and parcel.doubtful_credit is none
-    :held(found, credit) =>
-      billed > expected and compares(found, billed, expected) and parcel.doubtful_credit == credit
+    :disputed(found) => billed > expected
+      and compares(found, billed, expected)
+      and is_beyond_doubt(parcel, found, loose)
+    :held(found, credit) => billed > expected
+      and compares(found, billed, expected)
+      and is_held_by(credit, parcel, found, loose)
     :undercharged(found) => billed < expected and compares(found, billed, expected)
     :settled => billed == expected
     :unpriced(_) | :charge_missing | :unbilled => false
@@ -97,13 +100,26 @@ spec fn compares(comparison: Comparison, billed: Int, expected: Int) -> Bool {
 }
 
 // The credit may refund the parcel's whole overcharge, or what one of its rows asks for.
-spec fn may_refund_any(credit: Line, shipment: Shipment, comparison: Comparison) -> Bool {
+pub spec fn may_refund_any(credit: Line, shipment: Shipment, comparison: Comparison) -> Bool {
   may_refund(credit, comparison.billed.units - comparison.expected.units, shipment.sent)
     or any finding in comparison.findings { may_refund(credit, finding.open.units, shipment.sent) }
 }
 
-fn judge(contract: Contract, parcel: Parcel) -> Verdict {
-  claim fits(result, contract, parcel)
+spec fn is_beyond_doubt(parcel: Parcel, comparison: Comparison, loose: [Line]) -> Bool {
+  parcel.doubtful_credit is none
+    and every credit in loose { not may_refund_any(credit, parcel.shipment, comparison) }
+}
+
+// A credit with the parcel's own number is named before a loose one.
+spec fn is_held_by(source: Source, parcel: Parcel, comparison: Comparison, loose: [Line]) -> Bool {
+  if parcel.doubtful_credit is some(own) { return source == own }
+  any credit in loose {
+    credit.source == source and may_refund_any(credit, parcel.shipment, comparison)
+  }
+}
+
+fn judge(contract: Contract, parcel: Parcel, loose: LooseCredits) -> Verdict {
+  claim fits(result, contract, parcel, loose.all)
 
   // A dispute counts all of the parcel's credits, and is never made while one is in doubt.
   claim if result is :disputed(comparison) {
@@ -119,6 +135,16 @@ fn judge(contract: Contract, parcel: Parcel) -> Verdict {
   if comparison.billed == comparison.expected { return :settled }
   if comparison.billed < comparison.expected { return :undercharged(comparison) }
   if parcel.doubtful_credit is some(credit) { return :held(comparison, credit) }
+
+  sent = parcel.shipment.sent
+  if loose.find(comparison.billed - comparison.expected, sent) is some(credit) {
+    return :held(comparison, credit)
+  }
+
+  for finding in comparison.findings {
+    if loose.find(finding.open, sent) is some(credit) { return :held(comparison, credit) }
+  }
+
   :disputed(comparison)
 }
 
@@ -157,7 +183,7 @@ pub fn run(contract: Contract, shipments: [Shipment], lines: [Line]) -> Audit {
   // Each case has the lines, the doubts and the verdict that the rules give it.
   claim every case in result.cases {
     matching.is_gathered_from(case.parcel, shipments, lines)
-      and fits(case.verdict, contract, case.parcel)
+      and fits(case.verdict, contract, case.parcel, loose_among(lines, shipments))
   }
 
   claim every line in result.strays { matching.is_stray(line, shipments, lines) }
@@ -187,11 +213,12 @@ pub fn run(contract: Contract, shipments: [Shipment], lines: [Line]) -> Audit {
   gathered.parcels.sort_by(parcel => (parcel.shipment.sent, parcel.shipment.tracking[..]))
   gathered.strays.sort_by(line => (line.date, line.source.file[..], line.source.line))
 
+  loose = loose_credits.collect(shipments, lines)
   var cases = List<Case>()
   spec parcels = gathered.parcels
   spec strays = gathered.strays
   for parcel in take gathered.parcels {
-    cases.push(Case { verdict: judge(contract, parcel), parcel })
+    cases.push(Case { verdict: judge(contract, parcel, loose), parcel })
   }
 
   prove parcels_of(cases) == parcels

@@ -8,6 +8,9 @@ import ./units { Amount, Money, Weight }
 // A charge is a parcel's first billing. An adjustment adds to it or takes from it later.
 pub type Kind = charge | adjustment
 
+// What the user writes as the number of a line that's for no parcel, such as a rebate.
+pub const account_number = "ACCOUNT"
+
 pub data BilledSurcharge { name: Text, amount: Money }
 pub data Source { file: Text, line: Int, invoice: Text }
 

@@ -1,7 +1,9 @@
 // A loose credit has no number that could say whose it is, so only its amount and dates can.
 import time { Date }
-import ./bills { Line, billed_cents }
+import ./bills { Line, Source, account_number, billed_cents }
+import ./matching { max_pickup_days }
 import ./shipments { Shipment }
+import ./units { Money }
 
 pub spec fn is_loose(line: Line, shipments: [Shipment]) -> Bool {
   billed_cents([line]) < 0
@@ -15,4 +17,85 @@ pub spec fn may_refund(credit: Line, cents: Int, sent: Date) -> Bool {
     none => true
     some(day) => 0 <= time.days_between(sent, day) <= 7
   }
+}
+
+pub spec fn loose_among(lines: [Line], shipments: [Shipment]) -> [Line] {
+  lines.filter(line => is_loose(line, shipments))
+}
+
+// `shipped` is a day number.
+data Terms { refund: Money, shipped: Int? }
+
+spec fn has_terms(credit: Line, terms: Terms) -> Bool {
+  billed_cents([credit]) == -terms.refund.units and match credit.shipped {
+    none => terms.shipped is none
+    some(day) => terms.shipped is some(number) and number == day.day_number()
+  }
+}
+
+fn terms_of(credit: Line) -> Terms {
+  claim has_terms(credit, result)
+
+  Terms { refund: -credit.total(), shipped: credit.shipped.map(day => Int(day.day_number())) }
+}
+
+// Of the credits with the same terms, the latest fits every parcel that any of them does. So a
+// parcel takes a few lookups, however many credits there are.
+pub type LooseCredits { pub readonly all: List<Line>, latest: Map<Terms, Line> }
+  claim every terms, credit in @latest { @all.has(credit) and has_terms(credit, terms) }
+  claim every credit in @all {
+    any terms, kept in @latest { has_terms(credit, terms) and credit.date <= kept.date }
+  }
+
+pub fn collect(shipments: [Shipment], lines: [Line]) -> LooseCredits {
+  claim result.all == loose_among(lines, shipments)
+
+  numbers = Set.of(shipments.map(shipment => shipment.tracking))
+  all = lines.filter(line => {
+    line.total() < 0
+      and line.tracking != account_number
+      and (line.tracking.is_empty() or not numbers.has(line.tracking))
+  })
+
+  // Ties go by place, so that the order of the bills doesn't change which credit is named.
+  oldest_first = all.sorted_by(line => (line.date, line.source.file[..], line.source.line))
+  var latest = Map<Terms, Line>()
+  for done, credit in oldest_first {
+    invariant every terms, kept in latest { all.has(kept) and has_terms(kept, terms) }
+    invariant every earlier in oldest_first[..done] {
+      any terms, kept in latest { has_terms(earlier, terms) and earlier.date <= kept.date }
+    }
+
+    latest[terms_of(credit)] = credit
+  }
+
+  LooseCredits { all, latest }
+}
+
+// Finds a credit of just that amount, which may be for a parcel that was sent on that day.
+pub fn LooseCredits.find(self, refund: Money, sent: Date) -> Source? {
+  claim match result {
+    none => every credit in @all { not may_refund(credit, refund.units, sent) }
+    some(source) => any credit in @all {
+      credit.source == source and may_refund(credit, refund.units, sent)
+    }
+  }
+
+  first_day = Int(sent.day_number())
+  for shipped in first_day..=first_day + max_pickup_days {
+    invariant every credit in @all {
+      if may_refund(credit, refund.units, sent) and credit.shipped is some(day) {
+        day.day_number() >= shipped
+      }
+    }
+
+    if @latest_since(sent, Terms { refund, shipped }) is some(source) { return source }
+  }
+
+  @latest_since(sent, Terms { refund, shipped: none })
+}
+
+fn LooseCredits.latest_since(self, sent: Date, terms: Terms) -> Source? {
+  credit = try @latest.get(terms)
+  if sent <= credit.date { credit.source } else { none }
 }

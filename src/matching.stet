@@ -6,7 +6,7 @@ import ./bills { Line, Source, is_credit }
 import ./shipments { Shipment }
 
 // The carrier may date a parcel from its pickup, this many days after the shipper's record.
-const max_pickup_days = 7
+pub const max_pickup_days = 7
 
 pub type Parcel {
   pub readonly shipment: Shipment,

@@ -140,6 +140,11 @@ for n in range(ODD):
     bill_odd(3, "adjustment", "REFUND", "", [0, 0, -40])
     bill_odd(3, "adjustment", "FEE", "", [70, 0, 0])
 
+# Those refunds have unknown numbers, so they hold back what they match, if it had been sent by then.
+held = [key for key, (_, left) in owed.items() if left == 40 and key[1] <= str(on(7 * 3 + 4))]
+for key in held:
+    del owed[key]
+
 write_contract()
 rng.shuffle(records)
 write("./shipments.csv", "tracking,sent,service,postal_code,weight,length,width,height,surcharges", records)
@@ -174,13 +179,14 @@ all_billed = sum(Decimal(amount.split("=")[-1] or 0)
 assert totals[-1] == ["Total", str(len(records)), str(all_billed)], totals
 rows = {row[0]: row for row in totals}
 assert rows["Disputed"][1::2] == [str(len(owed)), dollars(sum(left for _, left in owed.values()))], totals
-assert rows["Held"][2::2] == [str(ODD), dollars(25 * ODD)], totals
+assert rows["Held"][2::2] == [str(ODD + len(held)), dollars(25 * ODD + 40 * len(held))], totals
 assert rows["Undercharged"][1::2] == [str(ODD), dollars(-25 * ODD)], totals
 
 by_hand, assumed, refunds, fees = [section[1:] for section in sections]
-for listed, column, names in [(by_hand, 0, ["AIR", "HELD", "LATE"]), (assumed, 1, ["HELD"]),
-                              (refunds, 1, ["REFUND"]), (fees, 1, ["FEE"])]:
-    wanted = sorted(f"{name}{n}" for name in names for n in range(ODD))
+for listed, column, names, others in [(by_hand, 0, ["AIR", "HELD", "LATE"], [key[0] for key in held]),
+                                      (assumed, 1, ["HELD"], []), (refunds, 1, ["REFUND"], []),
+                                      (fees, 1, ["FEE"], [])]:
+    wanted = sorted([f"{name}{n}" for name in names for n in range(ODD)] + others)
     assert sorted(row[column] for row in listed) == wanted, names
 
 print(f"{len(owed)} of {PARCELS} parcels are disputed, each for the right cause and amount")
