@@ -59,6 +59,7 @@ need the owner's eye:
 - A list price below the service's minimum counts as the minimum.
 - If several credits hold a parcel back, the summary names one, and the next once that's settled. One
   with the parcel's own number comes before a loose one.
+- A charge needs no ship date if its number is blank or `account`.
 - A line whose ship date is after its own date fits no shipment.
 - An amount in a file has to be within 10,000,000, a weight 1,000,000 and a side 10,000. They may
   have 2, 3 and 2 decimal places.

@@ -129,7 +129,9 @@ pub fn parse(files: [Sheet]) -> List<Line> {
 fn parse_row(row: Row, file: Sheet, line: Int) -> Line {
   kind = Kind.from_name(name_key(row.kind))
     else fail file.invalid(line, "kind: must be charge or adjustment")
-  if kind == :charge and row.shipped is none and not row.tracking.is_blank() {
+  tracking = code_key(row.tracking)
+  names_parcel = not tracking.is_empty() and tracking != account_number
+  if kind == :charge and row.shipped is none and names_parcel {
     fail file.invalid(line, "shipped: a charge needs its ship date")
   }
 
@@ -147,7 +149,7 @@ fn parse_row(row: Row, file: Sheet, line: Int) -> Line {
     source: Source { file: file.name, line, invoice: row.invoice },
     date: row.date,
     kind,
-    tracking: code_key(row.tracking),
+    tracking,
     shipped: row.shipped,
     weight: if row.weight is some(weight) and weight > 0 { weight } else { none },
     zone: if row.zone.is_blank() { none } else { zone_key(row.zone) },

@@ -87,3 +87,7 @@ test "an invoice's number may come round again on another date, but not in anoth
     bill("b.csv", "w 1,2026-10-09,adjustment,A1,,,,,,,,-1"),
   ]) fails sheet.InvalidInput { file: "b.csv", line: 2, .. }
 }
+
+test "a rebate that's billed as a charge can be marked as the account's, with no ship date" {
+  expect problem_in("W1,2026-10-09,charge,{each("", "account", "Account")},,,,,,,,-3.30") == "none"
+}
