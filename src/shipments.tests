@@ -44,3 +44,8 @@ test "a box that can't exist is refused" {
   expect problem_in("A1,2026-10-05,ground,60601,0,,,,")
     == "weight: must be above 0, and at most 1,000,000"
 }
+
+test "a number that's only invisible marks is blank, so it can't take the lines that have none" {
+  expect problem_in("{each("", "\u{200e}", "\u{ad} \u{202a}")},2026-10-05,ground,60601,1,,,,")
+    == "tracking: can't be blank"
+}
