@@ -209,6 +209,11 @@ pub fn run(contract: Contract, shipments: [Shipment], lines: [Line]) -> Audit {
     }
   }
 
+  // A loose credit is on no parcel's bill.
+  claim every case in result.cases {
+    every line in case.parcel.lines { not is_loose(line, shipments) }
+  }
+
   var gathered = matching.gather(shipments, lines)
   gathered.parcels.sort_by(parcel => (parcel.shipment.sent, parcel.shipment.tracking[..]))
   gathered.strays.sort_by(line => (line.date, line.source.file[..], line.source.line))
