@@ -48,7 +48,7 @@ need the owner's eye:
 - Two records can't share a tracking number and a day, and an invoice can't be in two files with the
   same date. Either stops the audit.
 - Names ignore ASCII case. Tracking numbers, postal codes and zones ignore spaces of any kind too, and
-  invisible marks. Zone 005 is zone 5.
+  invisible marks. A record whose number has nothing else stops the audit. Zone 005 is zone 5.
 - A parcel that the contract can't price is listed as such even if it hasn't been charged yet.
 - A parcel that has adjustments but no charge isn't judged, and the summary lists it.
 - A second charge with freight is a duplicate, unless the carrier took back all of either charge, or

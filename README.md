@@ -109,7 +109,8 @@ are handed to the CSV writer. They cover every run that finishes, and don't rule
   to be this parcel's. So no parcel is disputed unless each line that lowered the bill under its
   number was taken off its own bill, or has a date that rules it out.
 - **The loose credits.** No parcel is disputed while a loose credit fits it by the rule above. A
-  parcel is held back only for such a credit, or for one with its own number that's in doubt.
+  parcel is held back only for such a credit, or for one with its own number that's in doubt. A loose
+  credit is under no parcel, so it changes no parcel's billed or expected amount.
 - **The verdict.** A parcel that has a price and a charge is disputed or held back just when its
   lines add up to more than that price.
 - **The list.** It has rows for each disputed parcel, and for no other. A parcel's `difference`

@@ -227,6 +227,10 @@ pub fn run(contract: Contract, shipments: [Shipment], lines: [Line]) -> Audit {
   }
 
   prove parcels_of(cases) == parcels
+  prove every parcel in parcels { shipments.has(parcel.shipment) } by {
+    prove matching.parcels_for(parcels, parcel.shipment) > 0
+  }
+
   prove every case in cases {
     every line in lines {
       if case.verdict is :disputed(_)

@@ -52,9 +52,7 @@ pub fn collect(shipments: [Shipment], lines: [Line]) -> LooseCredits {
 
   numbers = Set.of(shipments.map(shipment => shipment.tracking))
   all = lines.filter(line => {
-    line.total() < 0
-      and line.tracking != account_number
-      and (line.tracking.is_empty() or not numbers.has(line.tracking))
+    line.total() < 0 and line.tracking != account_number and not numbers.has(line.tracking)
   })
 
   // Ties go by place, so that the order of the bills doesn't change which credit is named.

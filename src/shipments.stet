@@ -6,8 +6,11 @@ import ./units { Side, StatedWeight }
 
 pub data Sides { length: Side, width: Side, height: Side }
 
+// A record with an empty one would take the billed lines that have no number.
+pub type TrackingNumber = Text where it.size > 0
+
 pub data Shipment {
-  tracking: Text,
+  tracking: TrackingNumber,
   sent: Date,
   reference: Text = "",
   service: Text,
@@ -37,8 +40,11 @@ Row is csv.Csv
 pub fn parse(file: Sheet) -> List<Shipment> {
   var shipments = List<Shipment>(), lines_seen = Map<(Text, Date), Int>()
   each_row<Row>(file, ["reference", "zone"], (row, line) => {
+    tracking = TrackingNumber.of(code_key(row.tracking))
+      else fail file.invalid(line, "tracking: can't be blank")
+
     // A bill names a parcel by its number and day, so it couldn't tell these two apart.
-    key = (code_key(row.tracking), row.sent)
+    key = (Text(tracking), row.sent)
     if lines_seen.get(key) is some(earlier) {
       fail file.invalid(line, "line {earlier} has the same tracking number and day")
     }
@@ -51,7 +57,7 @@ pub fn parse(file: Sheet) -> List<Shipment> {
     }
 
     shipments.push(Shipment {
-      tracking: code_key(row.tracking),
+      tracking,
       sent: row.sent,
       reference: row.reference,
       service: name_key(row.service),
