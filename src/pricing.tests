@@ -1,4 +1,5 @@
-import ./samples { day, sample_contract, sample_shipment }
+import ./samples { day, sample_contract, sample_shipment, sample_tables }
+import ./sheet { Sheet }
 import ./units { Side }
 
 fn quote_after(change: fn(edit Shipment)) -> Quote {
@@ -68,4 +69,46 @@ test "what the contract doesn't cover isn't guessed" {
   expect quote_after((edit s) => { s.postal_code = "30301" }) fails :no_zone("30301")
   expect quote_after((edit s) => { s.weight = 71 }) fails :no_rate("5", 71)
   expect quote_after((edit s) => { s.sent = day("08-31") }) fails :no_fuel_rate(_)
+}
+
+table Symbol | text: Str  | counts: Bool {
+  one        | "1"        | true
+  ring       | "Å"        | true
+  hyphen     | "-"        | true
+  space      | " "        | false
+  mark       | "\u{200e}" | false
+}
+
+type CodeLength = Int where 1 <= it <= 4
+
+// The chart may have a row for each start of the postal code, with a zone of its own.
+data DrawnRow { lengths: [CodeLength?; 2] }
+
+test "a parcel is priced by the longest prefix that allows its postal code's length" (
+  typed: [Symbol; 4],
+  rows: [DrawnRow?; 3],
+) {
+  code = typed.filter(symbol => symbol.counts).map(symbol => symbol.text)
+  var tables = sample_tables(), expected = "doesn't cover"
+  tables.zones.text = "prefix,zone,lengths\n"
+  for at, zone in ["8", "2", "5"] {
+    row = rows[at] else continue
+    if at >= code.size { break }
+    lengths = row.lengths.filter_map(length => length)
+    cell = lengths.map(length => "{length}").join("; ")
+    tables.zones.text.add("{code[..at + 1].join("")},{zone},{cell}\n")
+    if lengths.is_empty() or lengths.any(length => length == code.size) {
+      expected = "priced in zone {zone}"
+    } else if expected == "doesn't cover" {
+      expected = "length is wrong"
+    }
+  }
+
+  header = "tracking,sent,service,postal_code,weight,length,width,height,surcharges"
+  text = "{header}\nA1,2026-10-05,ground,{typed.map(symbol => symbol.text).join("")},4,,,,"
+  shipment = shipments.parse(Sheet { name: "shipments.csv", text })[0]
+  terms = contract.parse(tables)
+  outcome = ("priced in zone {quote(terms, shipment).zone}") catch reason { reason.describe() }
+  expect outcome.contains(expected)
+  expect quote(terms, Shipment { ..shipment, zone: "2" }).zone == "2"
 }
