@@ -15,9 +15,6 @@ need the owner's eye:
   number, it's marked as assumed but holds nothing back.
 - **Are two identical rows in one bill a double charge?** We say so, and rows that were
   pasted in twice are disputed as duplicates. The alternative is to stop the audit.
-- **Should a postal code be checked against the zone chart's format?** It isn't. 01001 that has lost
-  its zero is priced by the prefix 1, and Britain's PA2 0AB by the prefix PA20, with no warning. A
-  record's `zone` overrides that. The alternative is a chart that gives each code's length.
 - **Which cause does a lump-sum credit refund?** The bill doesn't say, so the amount left in dispute
   is exact, but its cause is inferred. A credit refunds one cause that it matches to the cent. Of the
   other causes, one that matches what's left stays open, or else several of the first 12 that add up
@@ -41,6 +38,7 @@ need the owner's eye:
 7. No parcel is disputed while a loose credit fits it, by the rule in README.md.
 8. A loose credit changes no parcel's billed or expected amount, and the summary's totals add up to
    the bills.
+9. A parcel is never priced by a row of the zone chart whose lengths rule out its postal code.
 
 ## Other rules
 - An overcharge stays in the list, run after run, until a bill credits it.
@@ -63,4 +61,6 @@ need the owner's eye:
 - A line whose ship date is after its own date fits no shipment.
 - An amount in a file has to be within 10,000,000, a weight 1,000,000 and a side 10,000. They may
   have 2, 3 and 2 decimal places.
+- A length in the zone chart that isn't a whole number of 1 or more stops the audit, and so does a
+  prefix that's listed twice, even with other lengths.
 - In the list, a cell that a spreadsheet would round or run as a formula begins with '.

@@ -38,8 +38,7 @@ some columns of the example's:
 ## The files
 They're CSV in UTF-8, with a header row, and example/ has one of each. Columns may come in any
 order, and others are ignored. Dates look like 2026-10-05, and amounts like 1234.50. Use any units,
-as long as they're the same throughout. Take care that a spreadsheet doesn't drop a postal code's
-leading zero.
+as long as they're the same throughout.
 
 | File | Columns (*those in italics may be left blank*) |
 |-|-|
@@ -47,12 +46,18 @@ leading zero.
 | a bill | invoice, date (the invoice's), kind (`charge` or `adjustment`), *tracking*, *shipped* (which a parcel's charge needs), *weight*, *zone*, *freight*, *discount*, *surcharges* (as in `residential=4.00; signature=6.00`), *fuel*, *credit* (a lump sum) |
 | services.csv | service, discount (a percentage), minimum, *divisor*, *bulky_over* |
 | rates.csv | service, zone, up_to (a weight), price |
-| zones.csv | prefix (of a postal code, where the longest wins), zone |
+| zones.csv | prefix (of a postal code), zone. You may add *lengths* (as in `5` or `5; 10`). |
 | fuel.csv | service, first_day, last_day, percent |
 | surcharges.csv | name, amount, fuel (`yes` if fuel is charged on it), *over_weight*, *over_length* |
 
 Every amount on a bill adds to what you owe, so discounts and credits are negative. An adjustment
 gives the change in each amount, and not the new price.
+
+A row of the zone chart that gives `lengths` covers only postal codes with one of those numbers of
+characters. Spaces and invisible marks don't count, and a hyphen does. Of the rows that cover a code,
+the longest prefix wins. If none does, the parcel isn't priced, and the summary says so if it's the
+length that's wrong. **Give every row its lengths,** since a row with none covers any length: it would
+price 1001, which a spreadsheet made of 01001, by the prefix 1.
 
 ## How a parcel is priced
 1. If its volume is over `bulky_over`, its weight is the greater of the scale's and volume / `divisor`.
@@ -96,8 +101,9 @@ The proofs begin with the tables, shipments and lines as they were read, and end
 are handed to the CSV writer. They cover every run that finishes, and don't rule out a crash.
 
 - **The price.** A parcel's expected freight, discount, surcharges and fuel are those of the five
-  steps above, in the zone of its record or of the longest prefix. The volume weight is rounded up to
-  a thousandth. A parcel goes unpriced just when the tables don't cover it, and no price is below the
+  steps above, in the zone of its record or of the longest prefix that covers its postal code. It's
+  never priced by a row whose lengths rule that code out. The volume weight is rounded up to a
+  thousandth. A parcel goes unpriced just when the tables don't cover it, and no price is below the
   service's minimum.
 - **The lines.** Each shipment is judged once. Each billed line is in just one place: under the
   shipment that the rules above give it, or among those that fit none. It's never under one that was
@@ -124,8 +130,8 @@ These are only tested:
 - Which cause is blamed, and how a difference is split among causes and columns. So it's proved that
   a credit under a parcel comes off the amount, and only tested that it comes off the right cause.
 - Turning the rows into CSV text, and their `reference`, `invoices` and `assumed` columns.
-- The whole summary, including that it lists each parcel that's held back or can't be priced, and each
-  line that fits no shipment.
+- The whole summary, including that it lists each parcel that's held back or can't be priced, with the
+  reason, and each line that fits no shipment.
 
 The ranges of amounts, weights and sides are checked as a file is read, and overflow is checked as
 the program runs. test/year.py checks the built program's list and summary against a made-up year of

@@ -1,7 +1,7 @@
 // The contract's rate tables, and how they're read.
 import csv
 import time { Date }
-import ./sheet { Filled, Sheet, code_key, each_row, name_key, zone_key }
+import ./sheet { Filled, Sheet, code_key, each_row, list_items, name_key, zone_key }
 import ./units { Fee, Money, Percent, Side, StatedWeight, Weight }
 
 pub type Divisor = Int where 1 <= it <= 1_000_000, "must be from 1 to 1,000,000"
@@ -45,10 +45,13 @@ pub data Surcharge {
 
 Surcharge is csv.Csv { bears_fuel as "fuel" }
 
+// A prefix's row in the zone chart. With no `lengths`, it covers postal codes of any length.
+data Area { zone: Text, lengths: List<Int> }
+
 pub type Contract {
   pub readonly services: Map<Text, Service> = Map(),
   pub readonly surcharges: Map<Text, Surcharge> = Map(),
-  zones_by_prefix: Map<Text, Text> = Map(),
+  zones_by_prefix: Map<Text, Area> = Map(),
 }
 
 // Returns the freight before any discount, or none if the table doesn't reach that zone or weight.
@@ -84,35 +87,58 @@ pub fn Service.fuel_percent(self, day: Date) -> Percent? {
 }
 
 pub fn Contract.zone_of(self, postal_code: Str) -> Text? {
-  // The longest prefix in the zone chart decides.
+  // Of the rows that cover the code, the longest prefix decides.
   claim every prefix, listed in @zones_by_prefix {
-    if @is_longest_prefix(prefix, postal_code) { result == listed }
+    if covers(prefix, listed, postal_code) and @is_longest_prefix(prefix, postal_code) {
+      result == listed.zone
+    }
   }
 
+  // No zone comes from a row whose prefix or lengths rule the code out.
   claim if result is some(found) {
-    any prefix, listed in @zones_by_prefix { postal_code.starts_with(prefix) and found == listed }
+    any prefix, listed in @zones_by_prefix {
+      covers(prefix, listed, postal_code) and found == listed.zone
+    }
   }
 
   prove every prefix, _ in @zones_by_prefix {
     if prefix.size > 0 and postal_code.starts_with(prefix) { postal_code.is_boundary(prefix.size) }
   }
 
+  length = postal_code.char_count()
   for size in reverse 1..=postal_code.size {
-    invariant every prefix, _ in @zones_by_prefix {
-      if postal_code.starts_with(prefix) { prefix.size <= size }
+    invariant every prefix, listed in @zones_by_prefix {
+      if covers(prefix, listed, postal_code) { prefix.size <= size }
     }
 
     start = postal_code.slice(0, size) else continue
-    if @zones_by_prefix.get(start) is some(zone) { return zone }
+    area = @zones_by_prefix.get(start) else continue
+    if area.lengths.is_empty() or area.lengths.has(length) { return area.zone }
   }
 
   none
 }
 
+spec fn covers(prefix: Str, area: Area, postal_code: Str) -> Bool {
+  prefix.size > 0
+    and postal_code.starts_with(prefix)
+    and (area.lengths.size == 0
+      or any length in area.lengths { length == postal_code.char_count() })
+}
+
 spec fn Contract.is_longest_prefix(self, prefix: Str, postal_code: Str) -> Bool {
-  prefix.size > 0 and postal_code.starts_with(prefix) and every other, _ in @zones_by_prefix {
-    if postal_code.starts_with(other) { other.size <= prefix.size }
+  every other, area in @zones_by_prefix {
+    if covers(other, area, postal_code) { other.size <= prefix.size }
   }
+}
+
+// Whether the zone chart has a prefix of the code, whatever lengths its row gives.
+pub fn Contract.has_prefix_of(self, postal_code: Str) -> Bool {
+  for size in 1..=postal_code.size {
+    if postal_code.slice(0, size) is some(start) and @zones_by_prefix.has(start) { return true }
+  }
+
+  false
 }
 
 pub data Tables { services: Sheet, rates: Sheet, zones: Sheet, fuel: Sheet, surcharges: Sheet }
@@ -168,15 +194,25 @@ fn Contract.add_rates(edit self, file: Sheet) {
   })
 }
 
-data ZoneRow { prefix: Filled, zone: Filled }
+data ZoneRow { prefix: Filled, zone: Filled, lengths: Text = "" }
 ZoneRow is csv.Csv
 
 fn Contract.add_zones(edit self, file: Sheet) {
-  each_row<ZoneRow>(file, [], (row, line) => {
+  each_row<ZoneRow>(file, ["lengths"], (row, line) => {
     prefix = code_key(row.prefix)
     if @zones_by_prefix.has(prefix) { fail file.invalid(line, "{prefix} is listed twice") }
-    @zones_by_prefix[prefix] = zone_key(row.zone)
+    lengths = list_items(row.lengths).map(item => {
+      parse_length(item)
+        else fail file.invalid(line, "lengths: must be whole numbers of 1 or more, like 5; 10")
+    })
+
+    @zones_by_prefix[prefix] = Area { zone: zone_key(row.zone), lengths }
   })
+}
+
+fn parse_length(item: Str) -> Int? {
+  length = try item.to_int()
+  if length >= 1 { length } else { none }
 }
 
 data FuelRow { service: Filled, first_day: Date, last_day: Date, percent: Percent }

@@ -85,6 +85,17 @@ test "a contract that could be read in two ways is refused" {
     == "these days overlap an earlier row's"
 }
 
+test "a length has to be a whole number of 1 or more" {
+  cell = each("0", "-5", "5.5", "five", "5 10", "5-10", "\"5,10\"", "5; x")
+  expect problem_after((edit t) => { t.zones.text = "prefix,zone,lengths\n1,2,{cell}" })
+    == "lengths: must be whole numbers of 1 or more, like 5; 10"
+}
+
+test "a prefix is listed only once, even with other lengths" {
+  expect problem_after((edit t) => { t.zones.text = "prefix,zone,lengths\n1,2,5\n1,8,4" })
+    == "1 is listed twice"
+}
+
 test "a contract that makes no sense is refused" {
   expect problem_after((edit t) => t.services.text.add("air,0,0,,5"))
     == "bulky_over needs a divisor"

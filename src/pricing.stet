@@ -176,6 +176,7 @@ pub type Unpriced =
   | unknown_service(Text)
   | unknown_surcharge(Text)
   | no_zone(postal_code: Text)
+  | wrong_length(postal_code: Text)
   | no_rate(zone: Text, weight: Weight)
   | no_fuel_rate(Date)
 
@@ -184,9 +185,19 @@ pub fn Unpriced.describe(self) -> Text {
     :unknown_service(name) => "the contract has no service named \"{name}\""
     :unknown_surcharge(name) => "the contract has no surcharge named \"{name}\""
     :no_zone(postal_code) => "the zone chart doesn't cover the postal code \"{postal_code}\""
+    :wrong_length(postal_code) =>
+      "the zone chart has a prefix for the postal code \"{postal_code}\", but its length is wrong"
     :no_rate(zone, weight) =>
       "the contract has no rate for weight {weight_text(weight)} in zone {zone}"
     :no_fuel_rate(day) => "the contract has no fuel percentage for {day}"
+  }
+}
+
+fn why_no_zone(contract: Contract, postal_code: Str) -> Unpriced {
+  if contract.has_prefix_of(postal_code) {
+    :wrong_length(postal_code)
+  } else {
+    :no_zone(postal_code)
   }
 }
 
@@ -212,7 +223,7 @@ pub fn quote(contract: Contract, shipment: Shipment) -> Quote {
     contract.services.get(shipment.service) else fail Unpriced.unknown_service(shipment.service)
   zone = shipment.zone
     else contract.zone_of(shipment.postal_code)
-    else fail Unpriced.no_zone(shipment.postal_code)
+    else fail why_no_zone(contract, shipment.postal_code)
   weight = billable_weight(shipment.weight, shipment.sides, service.volume_rule)
   freight = service.list_price(zone, weight) else fail Unpriced.no_rate(zone, weight)
   fuel = service.fuel_percent(shipment.sent) else fail Unpriced.no_fuel_rate(shipment.sent)
