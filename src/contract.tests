@@ -46,9 +46,15 @@ test "the longest prefix gives the zone" {
   expect contract.zone_of("") is none
 }
 
+test "the example's chart covers a ZIP code and a ZIP+4, but neither once it has lost a zero" {
+  start = each("100", "149", "606", "941")
+  expect sample_contract().zone_of("{start}01{each("", "-1234")}") is not none
+  expect sample_contract().zone_of("{start}1{each("", "-1234")}") is none
+}
+
 test "the tables' names match in any spelling" {
   var tables = sample_tables()
-  tables.zones.text.add("k1a 0,008\n")
+  tables.zones.text.add("k1a 0,008,\n")
   tables.fuel.text.add("Ground,2026-08-31,2026-08-31,9\n")
   tables.services.text.add("Air,0,0,,\n")
   tables.surcharges.text.add("Gift,1,no,,\n")
@@ -60,7 +66,7 @@ test "the tables' names match in any spelling" {
 
 test "a postal code needn't be ASCII" {
   var tables = sample_tables()
-  tables.zones.text.add("Å,3\nÅ1,4\n")
+  tables.zones.text = "prefix,zone\n1,2\nÅ,3\nÅ1,4\n"
   expect ["ÅÅ", "Å12", "1Å", "Ä1"].map(code => parse(tables).zone_of(code) else "none")
     == ["3", "4", "2", "none"]
 }
@@ -74,7 +80,7 @@ fn problem_after(change: fn(edit Tables)) -> Text {
 
 test "a contract that could be read in two ways is refused" {
   expect problem_after((edit t) => t.services.text.add("Ground,0,0,,")) == "ground is listed twice"
-  expect problem_after((edit t) => t.zones.text.add("149,8")) == "149 is listed twice"
+  expect problem_after((edit t) => t.zones.text.add("149,8,")) == "149 is listed twice"
   expect problem_after((edit t) => t.surcharges.text.add("Signature,1,no,,"))
     == "signature is listed twice"
   expect problem_after((edit t) => t.rates.text.add("ground,005,5.0,1"))

@@ -1,5 +1,5 @@
-prefix,zone
-1,2
-6,5
-9,8
-149,5
+prefix,zone,lengths
+1,2,5; 10
+6,5,5; 10
+9,8,5; 10
+149,5,5; 10
