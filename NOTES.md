@@ -1,37 +1,13 @@
 # Notes
 
 ## Open questions
-The spec gives no file formats and no contract terms, so README.md's are our own. These choices most
-need the owner's eye:
-- **Whose is an adjustment that gives no ship date, when its number was reused?** It goes to the
-  parcel that was last charged under that number, and is marked as assumed if the records show the
-  reuse. If it's a credit, it may really be an earlier parcel's, so that parcel's overcharge is held
-  back and not disputed.
-- **Is a ship date that's the very day of a record surely that record's?** We say so, or a doubt
-  could never be settled. If an earlier parcel with that number was picked up on that day, its charge
-  is disputed as a duplicate and its credit goes to the later parcel, with no warning.
-- **Is a line a credit if it raises the freight by more than it adds to the discount?** No, since
-  every reweighing does. If it also refunds a missing discount, and gives no ship date under a reused
-  number, it's marked as assumed but holds nothing back.
-- **Are two identical rows in one bill a double charge?** We say so, and rows that were
-  pasted in twice are disputed as duplicates. The alternative is to stop the audit.
-- **Which cause does a lump-sum credit refund?** The bill doesn't say, so the amount left in dispute
-  is exact, but its cause is inferred. A credit refunds one cause that it matches to the cent. Of the
-  other causes, one that matches what's left stays open, or else several of the first 12 that add up
-  to it. Otherwise what's left goes to the causes in order: weight, zone, rate, discount, surcharges,
-  fuel and duplicates.
-- **Which cause does a refund of freight correct, if it states no weight or zone?** The one that the
-  rate table prices at just that refund, or whose removal gives the freight that's left. If none
-  does, as when a weight is only partly refunded, the last stated weight and zone are still blamed
-  for what's left, beside a rate that's too low. The amount is exact.
-- **Does an undercharge offset an overcharge?** Within one parcel it does. Between parcels it doesn't.
-- **Who gets the blame when weight and zone are both wrong?** Weight is priced first, in the right
-  zone, and zone takes the rest.
+None.
 
 ## Rules that must always hold
 1. The explained differences for a parcel add up to its billed cents minus its expected cents.
 2. An adjustment is never attached to a shipment sent after it, or to another tracking number.
-3. An overcharge that the carrier has already credited is never disputed again.
+3. An overcharge that the carrier has already credited is never disputed again, within the limits
+   that README.md states.
 4. No billed line is lost or counted twice: it's under one shipment, or I'm told that it fits none.
 5. A box is priced by the greater of its scale weight and, if it's bulky, its volume weight.
 6. A parcel that the contract can't price is reported, and never priced by a guess.
@@ -42,6 +18,16 @@ need the owner's eye:
 
 ## Other rules
 - An overcharge stays in the list, run after run, until a bill credits it.
+- An undercharge offsets an overcharge within one parcel, but not between parcels.
+- If weight and zone are both wrong, weight is priced first, in the right zone, and zone takes the rest.
+- The cause that a lump sum refunds is inferred. A credit refunds one cause that it matches to the
+  cent. Of the other causes, one that matches what's left stays open, or else several of the first 12
+  that add up to it. Otherwise what's left goes to the causes in order: weight, zone, rate, discount,
+  surcharges, fuel and duplicates.
+- A refund of freight that states no weight or zone corrects the cause that the rate table prices at
+  just that refund, or whose removal gives the freight that's left. If none does, as when a weight is
+  only partly refunded, the last stated weight and zone are still blamed for what's left, beside a
+  rate that's too low.
 - A parcel whose total is right isn't disputed, even if its parts are wrong.
 - Two records can't share a tracking number and a day, and an invoice can't be in two files with the
   same date. Either stops the audit.

@@ -96,6 +96,21 @@ as a rebate, write `account` as its number, in any case of letters, and it holds
 **A loose credit of any other amount only gets a warning** in the summary, so check those by hand. That
 goes for a part of a refund, and for one line that refunds several parcels.
 
+## Limits
+- A ship date that's the very day of a record is taken for that record's. If an earlier parcel with
+  that number was picked up on that day, its charge is disputed as a duplicate and its credit goes to
+  the later parcel, with no warning.
+- A line with no ship date isn't marked as assumed if its number's earlier use is missing from your
+  records.
+- A line that raises the freight by more than it adds to the discount isn't a credit, since every
+  reweighing does. If it also refunds a missing discount, and gives no ship date under a reused
+  number, it's marked as assumed but holds nothing back.
+- A credit whose number was mistyped as another record's isn't loose. It's taken to have that number.
+- Two identical rows in one bill are a double charge, so rows that were pasted in twice are disputed
+  as duplicates.
+- If a refund doesn't say what it corrects, the amount left in dispute is exact, but its cause is
+  inferred. NOTES.md says how.
+
 ## What's proved, and what's tested
 The proofs begin with the tables, shipments and lines as they were read, and end with the rows that
 are handed to the CSV writer. They cover every run that finishes, and don't rule out a crash.
@@ -109,8 +124,8 @@ are handed to the CSV writer. They cover every run that finishes, and don't rule
   shipment that the rules above give it, or among those that fit none. It's never under one that was
   sent after the line's date, or that has another number.
 - **The credits.** A line is a credit if its fuel, a surcharge, its lump sum, or its freight after
-  the discount is negative. An overcharge is held back if a credit with its number, dated on
-  or after the day it was sent, went elsewhere and is in doubt. It's in doubt if it has no ship date,
+  the discount is negative. An overcharge is held back if a credit with its number, dated on or
+  after the day it was sent, went elsewhere and is in doubt. It's in doubt if it has no ship date,
   has one that could be this parcel's, fits no shipment, or is no older than a line that was assumed
   to be this parcel's. So no parcel is disputed unless each line that lowered the bill under its
   number was taken off its own bill, or has a date that rules it out.
@@ -129,12 +144,14 @@ These are only tested:
 - Reading the files, including the spelling of names and the mistakes that stop the audit.
 - Which cause is blamed, and how a difference is split among causes and columns. So it's proved that
   a credit under a parcel comes off the amount, and only tested that it comes off the right cause.
+  Likewise a loose credit is matched against the rows' amounts as they were split.
 - Turning the rows into CSV text, and their `reference`, `invoices` and `assumed` columns.
 - The whole summary, including that it lists each parcel that's held back or can't be priced, with the
   reason, and each line that fits no shipment.
 
 The ranges of amounts, weights and sides are checked as a file is read, and overflow is checked as
 the program runs. test/year.py checks the built program's list and summary against a made-up year of
-bills with known mistakes. It hasn't been tried on a real carrier's bills.
+bills with known mistakes. test/loose_credits.py checks and times a year of 200,000 parcels with 5,000
+loose credits. The program hasn't been tried on a real carrier's bills.
 
 A million parcels took about 12 seconds and 2.2 GB of memory.
