@@ -51,9 +51,15 @@ pub fn collect(shipments: [Shipment], lines: [Line]) -> LooseCredits {
   claim result.all == loose_among(lines, shipments)
 
   numbers = Set.of(shipments.map(shipment => shipment.tracking))
+  prove every number: Text {
+    numbers.has(number) == any shipment in shipments { shipment.tracking == number }
+  }
+
   all = lines.filter(line => {
     line.total() < 0 and line.tracking != account_number and not numbers.has(line.tracking)
   })
+
+  prove all == loose_among(lines, shipments)
 
   // Ties go by place, so that the order of the bills doesn't change which credit is named.
   oldest_first = all.sorted_by(line => (line.date, line.source.file[..], line.source.line))
