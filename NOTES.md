@@ -7,7 +7,7 @@ None.
 1. The explained differences for a parcel add up to its billed cents minus its expected cents.
 2. An adjustment is never attached to a shipment sent after it, or to another tracking number.
 3. An overcharge that the carrier has already credited is never disputed again, within the limits
-   that README.md states.
+   that README.md states. This and rule 1 hold across any change of contract.
 4. No billed line is lost or counted twice: it's under one shipment, or I'm told that it fits none.
 5. A box is priced by the greater of its scale weight and, if it's bulky, its volume weight.
 6. A parcel that the contract can't price is reported, and never priced by a guess.
@@ -15,6 +15,10 @@ None.
 8. A loose credit changes no parcel's billed or expected amount, and the summary's totals add up to
    the bills.
 9. A parcel is never priced by a row of the zone chart whose lengths rule out its postal code.
+10. Adding, changing or removing rows that aren't in force on the day a parcel was sent never changes
+    its expected price.
+11. No parcel is disputed if its bill is within the contract's price for the ship date on one of its
+    charges.
 
 ## Other rules
 - An overcharge stays in the list, run after run, until a bill credits it.
@@ -39,14 +43,21 @@ None.
   all of its freight, with or without its adjustments. What was taken back isn't blamed. The same
   refund made twice while both charges stand counts as one on each.
 - A weight or zone on a line with no freight is blamed only if the rate table bears it out.
-- A billed surcharge that the contract doesn't list is disputed in full.
-- A list price below the service's minimum counts as the minimum.
+- A billed surcharge that the contract doesn't list for the day sent is disputed in full.
+- A list price below the service's minimum for that day counts as the minimum.
+- `due_with` goes by the other surcharge's row for the same day. If it has none, it makes nothing due.
+- `all` in `due_with` means every parcel, even if a surcharge is named `all`.
+- A parcel's surcharges are traced in the order of their rows in force, and then of the bill.
 - If several credits hold a parcel back, the summary names one, and the next once that's settled. One
-  with the parcel's own number comes before a loose one.
+  with the parcel's own number comes before a loose one, and either before a later ship date.
+- If the ship dates of several charges would hold a parcel back, the summary gives the first billed.
+  A charge counts even if it was taken back.
 - A charge needs no ship date if its number is blank or `account`.
 - A line whose ship date is after its own date fits no shipment.
 - An amount in a file has to be within 10,000,000, a weight 1,000,000 and a side 10,000. They may
   have 2, 3 and 2 decimal places.
 - A length in the zone chart that isn't a whole number of 1 or more stops the audit, and so does a
-  prefix that's listed twice, even with other lengths.
+  prefix that's listed twice for one day, even with other lengths.
+- Of two rows whose days overlap, the mistake is given at the one that's further down its file.
+- A row of fuel.csv needs both of its days.
 - In the list, a cell that a spreadsheet would round or run as a formula begins with '.
