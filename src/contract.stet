@@ -2,6 +2,7 @@
 import csv
 import time { Date }
 import ./sheet { Filled, Sheet, code_key, each_row, list_items, name_key, zone_key }
+import ./timeline { Period, Row, Timeline, includes, period_of }
 import ./units { Fee, Money, Percent, Side, StatedWeight, Weight }
 
 pub type Divisor = Int where 1 <= it <= 1_000_000, "must be from 1 to 1,000,000"
@@ -11,22 +12,16 @@ pub type Volume = Int where 0 <= it <= 1_000_000_000_000, "must be from 0 to 1,0
 pub data VolumeRule { divisor: Divisor, bulky_over: Volume }
 
 data Bracket { up_to: Weight, price: Fee }
-data FuelPeriod { first_day: Date, last_day: Date, percent: Percent }
 
 pub type Service {
   pub readonly volume_rule: VolumeRule?,
   pub readonly discount: Percent,
   pub readonly minimum: Fee,
   brackets_by_zone: Map<Text, List<Bracket>> = Map(),
-  fuel_periods: List<FuelPeriod> = [],
+  fuel: Timeline<Percent> = Timeline(),
 }
-  // No weight has two prices, and no day has two fuel percentages.
+  // No weight has two prices.
   claim every _, brackets in @brackets_by_zone { goes_light_to_heavy(brackets) }
-  claim every later, period in @fuel_periods {
-    every other in @fuel_periods[..later] {
-      period.last_day < other.first_day or other.last_day < period.first_day
-    }
-  }
 
 spec fn goes_light_to_heavy(brackets: [Bracket]) -> Bool {
   every heavier in 0..brackets.size {
@@ -78,12 +73,12 @@ spec fn is_lightest_to_hold(bracket: Bracket, brackets: [Bracket], weight: Weigh
 }
 
 pub fn Service.fuel_percent(self, day: Date) -> Percent? {
-  claim (result is none) == @fuel_periods.all(row => day < row.first_day or row.last_day < day)
-  claim every row in @fuel_periods {
-    if row.first_day <= day and day <= row.last_day { result == row.percent }
+  claim (result is none) == every row in @fuel.rows { not includes(row.period, day) }
+  claim every row in @fuel.rows {
+    if includes(row.period, day) { result == row.value }
   }
 
-  @fuel_periods.last_where(period => period.first_day <= day <= period.last_day)?.percent
+  @fuel.on(day)?.value
 }
 
 pub fn Contract.zone_of(self, postal_code: Str) -> Text? {
@@ -151,6 +146,10 @@ pub fn parse(tables: Tables) -> Contract {
   contract.add_fuel(tables.fuel)
   contract.add_surcharges(tables.surcharges)
   contract
+}
+
+fn read_period(file: Sheet, line: Int, first_day: Date?, last_day: Date?) -> Period {
+  period_of(first_day, last_day) else fail file.invalid(line, "last_day is before first_day")
 }
 
 data ServiceRow {
@@ -222,21 +221,11 @@ fn Contract.add_fuel(edit self, file: Sheet) {
   each_row<FuelRow>(file, [], (row, line) => {
     edit service = @services.get(name_key(row.service))
       else fail file.invalid(line, "{row.service} isn't in the table of services")
-    period = FuelPeriod { first_day: row.first_day, last_day: row.last_day, percent: row.percent }
-    if period.last_day < period.first_day {
-      fail file.invalid(line, "last_day is before first_day")
-    }
-
-    if service.fuel_periods.any(other => overlap(period, other)) {
+    period = read_period(file, line, row.first_day, row.last_day)
+    service.fuel.add(Row { line, period, value: row.percent }) catch _ {
       fail file.invalid(line, "these days overlap an earlier row's")
     }
-
-    service.fuel_periods.push(period)
   })
-}
-
-fn overlap(a: FuelPeriod, b: FuelPeriod) -> Bool {
-  a.first_day <= b.last_day and b.first_day <= a.last_day
 }
 
 fn Contract.add_surcharges(edit self, file: Sheet) {
