@@ -2,7 +2,7 @@
 import csv
 import time { Date }
 import ./sheet { Filled, Sheet, code_key, each_row, list_items, name_key, zone_key }
-import ./timeline { Period, Row, Timeline, includes, period_of }
+import ./timeline { Overlap, Period, Row, Timeline, includes, period_of }
 import ./units { Fee, Money, Percent, Side, StatedWeight, Weight }
 
 pub type Divisor = Int where 1 <= it <= 1_000_000, "must be from 1 to 1,000,000"
@@ -11,7 +11,7 @@ pub type Volume = Int where 0 <= it <= 1_000_000_000_000, "must be from 0 to 1,0
 // A box whose volume is over `bulky_over` counts as weighing at least its volume / `divisor`.
 pub data VolumeRule { divisor: Divisor, bulky_over: Volume }
 
-data Bracket { up_to: Weight, price: Fee }
+data Bracket { up_to: Weight, prices: Timeline<Fee> = Timeline() }
 
 pub type Service {
   pub readonly volume_rule: VolumeRule?,
@@ -20,7 +20,7 @@ pub type Service {
   brackets_by_zone: Map<Text, List<Bracket>> = Map(),
   fuel: Timeline<Percent> = Timeline(),
 }
-  // No weight has two prices.
+  // No weight has two brackets.
   claim every _, brackets in @brackets_by_zone { goes_light_to_heavy(brackets) }
 
 spec fn goes_light_to_heavy(brackets: [Bracket]) -> Bool {
@@ -49,13 +49,14 @@ pub type Contract {
   zones_by_prefix: Map<Text, Area> = Map(),
 }
 
-// Returns the freight before any discount, or none if the table doesn't reach that zone or weight.
-pub fn Service.list_price(self, zone: Str, weight: Weight) -> Money? {
+// Returns the freight before any discount, or none if that day's table doesn't reach that zone or
+// weight.
+pub fn Service.list_price(self, zone: Str, weight: Weight, day: Date) -> Money? {
   // It's the price of the lightest bracket that holds the weight, or the minimum if that's more.
   claim if @brackets_by_zone.get(zone) is some(listed) {
-    (result is none) == listed.all(row => row.up_to < weight) and every row in listed {
-      if is_lightest_to_hold(row, listed, weight) {
-        result is some(price) and price.units == max(row.price.units, @minimum.units)
+    (result is none) == listed.all(other => not holds(other, weight, day)) and every one in listed {
+      if is_lightest_to_hold(one, listed, weight, day) and one.prices.on(day) is some(rate) {
+        result is some(price) and price.units == max(rate.value.units, @minimum.units)
       }
     }
   } else {
@@ -63,13 +64,31 @@ pub fn Service.list_price(self, zone: Str, weight: Weight) -> Money? {
   }
 
   brackets = try @brackets_by_zone.get(zone)
-  bracket = try brackets.get(brackets.partition_point(bracket => bracket.up_to < weight))
-  max(Money(bracket.price), @minimum)
+  for bracket in brackets[brackets.partition_point(lighter => lighter.up_to < weight)..] {
+    if bracket.prices.on(day) is some(row) { return max(Money(row.value), @minimum) }
+  }
+
+  none
 }
 
-spec fn is_lightest_to_hold(bracket: Bracket, brackets: [Bracket], weight: Weight) -> Bool {
-  weight <= bracket.up_to
-    and every other in brackets { other.up_to < weight or bracket.up_to <= other.up_to }
+spec fn holds(bracket: Bracket, weight: Weight, day: Date) -> Bool {
+  weight <= bracket.up_to and bracket.prices.on(day) is not none
+}
+
+spec fn is_lightest_to_hold(
+  bracket: Bracket,
+  brackets: [Bracket],
+  weight: Weight,
+  day: Date,
+) -> Bool {
+  holds(bracket, weight, day) and every other in brackets {
+    not holds(other, weight, day) or bracket.up_to <= other.up_to
+  }
+}
+
+// Whether the table reaches that zone and weight on any day.
+pub fn Service.ever_rates(self, zone: Str, weight: Weight) -> Bool {
+  @brackets_by_zone.get(zone)?.last() is some(heaviest) and weight <= heaviest.up_to
 }
 
 pub fn Service.fuel_percent(self, day: Date) -> Percent? {
@@ -152,6 +171,15 @@ fn read_period(file: Sheet, line: Int, first_day: Date?, last_day: Date?) -> Per
   period_of(first_day, last_day) else fail file.invalid(line, "last_day is before first_day")
 }
 
+// To follow "is listed twice". Rows with no dates have no days to point to.
+fn shared_days(period: Period, overlap: Overlap) -> Text {
+  if period == Period {} and overlap.period == Period {} { return "" }
+  ", on days that overlap line {overlap.line}'s"
+}
+
+// Where a table's rows needn't have dates, it may leave out these columns.
+const date_columns: [Str] = ["first_day", "last_day"]
+
 data ServiceRow {
   service: Filled,
   discount: Percent,
@@ -176,20 +204,30 @@ fn Contract.add_services(edit self, file: Sheet) {
   })
 }
 
-data RateRow { service: Filled, zone: Filled, up_to: StatedWeight, price: Fee }
+data RateRow {
+  service: Filled,
+  zone: Filled,
+  up_to: StatedWeight,
+  price: Fee,
+  first_day: Date?,
+  last_day: Date?,
+}
+
 RateRow is csv.Csv
 
 fn Contract.add_rates(edit self, file: Sheet) {
-  each_row<RateRow>(file, [], (row, line) => {
+  each_row<RateRow>(file, date_columns, (row, line) => {
     edit service = @services.get(name_key(row.service))
       else fail file.invalid(line, "{row.service} isn't in the table of services")
     edit brackets = service.brackets_by_zone.get_or_insert(zone_key(row.zone), [])
     at = brackets.partition_point(bracket => bracket.up_to < row.up_to)
-    if brackets.get(at) is some(next) and next.up_to == row.up_to {
-      fail file.invalid(line, "this service, zone and weight already have a price")
-    }
+    if brackets.get(at)?.up_to != row.up_to { brackets.insert(at, Bracket { up_to: row.up_to }) }
 
-    brackets.insert(at, Bracket { up_to: row.up_to, price: row.price })
+    period = read_period(file, line, row.first_day, row.last_day)
+    brackets[at].prices.add(Row { line, period, value: row.price }) catch overlap {
+      days = shared_days(period, overlap)
+      fail file.invalid(line, "this service, zone and weight already have a price{days}")
+    }
   })
 }
 

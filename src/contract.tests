@@ -6,19 +6,19 @@ fn ground(contract: Contract) -> Service {
 
 test "a weight pays for the lightest bracket that holds it" {
   service = ground(sample_contract())
-  expect service.list_price("5", 0.001) == 11.00
-  expect service.list_price("5", 5) == 16.00
-  expect service.list_price("5", 5.001) == 20.00
-  expect service.list_price("5", 70.001) is none
-  expect service.list_price("3", 1) is none
+  expect service.list_price("5", 0.001, day("10-05")) == 11.00
+  expect service.list_price("5", 5, day("10-05")) == 16.00
+  expect service.list_price("5", 5.001, day("10-05")) == 20.00
+  expect service.list_price("5", 70.001, day("10-05")) is none
+  expect service.list_price("3", 1, day("10-05")) is none
 }
 
 test "rates may come in any order, and none is below the minimum" {
   var tables = sample_tables()
   tables.rates.text.add("Ground,02,3,10.00\nground,2,0.5,7.00\n")
   service = ground(parse(tables))
-  expect service.list_price("2", 2) == 10.00
-  expect service.list_price("2", 0.5) == 8.00
+  expect service.list_price("2", 2, day("10-05")) == 10.00
+  expect service.list_price("2", 0.5, day("10-05")) == 8.00
 }
 
 test "fuel goes by the day, and doesn't run on past the table" {
@@ -113,4 +113,34 @@ test "a contract that makes no sense is refused" {
     == "air isn't in the table of services"
   expect problem_after((edit t) => t.fuel.text.add("ground,2027-01-06,2027-01-05,9"))
     == "last_day is before first_day"
+}
+
+const dated_rates = "service,zone,up_to,price,first_day,last_day"
+
+test "the lightest bracket is chosen among those in force, in any order" {
+  rows: List<Str> = [
+    "ground,2,5,13,2026-10-06,",
+    "ground,2,2,11,2026-10-06,2026-10-07",
+    "ground,2,5,12,,2026-10-05",
+  ]
+
+  var tables = sample_tables()
+  tables.rates.text = "{dated_rates}\n{each(rows, rows.reversed()).join("\n")}"
+  (sent, price): (Str, Money) = each(("10-05", 12), ("10-06", 11), ("10-07", 11), ("10-08", 13))
+  expect ground(parse(tables)).list_price("2", 2, day(sent)) == price
+}
+
+test "a rate's days can't overlap another's, or run backward" {
+  (days, problem) = each(
+    (
+      "2026-10-05,",
+      "this service, zone and weight already have a price, on days that overlap line 2's",
+    ),
+    (",", "this service, zone and weight already have a price, on days that overlap line 2's"),
+    ("2026-10-07,2026-10-06", "last_day is before first_day"),
+    ("2026-10-06,2026-10-06", "none"),
+  )
+
+  text = "{dated_rates}\nground,2,5,12,,2026-10-05\nground,02,5.0,13,{days}"
+  expect problem_after((edit t) => { t.rates.text = text }) == problem
 }

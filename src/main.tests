@@ -265,3 +265,166 @@ test "a length of 0 in the zone chart stops the audit" with scenarios {
       )
   })
 }
+
+// The contract of the tests below, which each give dates to some of its tables.
+fn with_contract(scene: fn()) {
+  with_tool(() => {
+    write_file(
+      "contract/services.csv",
+      """
+        service,discount,minimum,divisor,bulky_over
+        ground,25,8.00,139,1728
+        """,
+    )
+
+    write_file(
+      "contract/rates.csv",
+      """
+        service,zone,up_to,price
+        ground,2,5,12.00
+        ground,2,10,16.00
+        ground,5,5,16.00
+        ground,5,10,20.00
+        ground,8,5,20.00
+        ground,8,10,28.00
+        """,
+    )
+
+    write_file(
+      "contract/zones.csv",
+      """
+        prefix,zone
+        0,8
+        1,2
+        6,5
+        """,
+    )
+
+    write_file(
+      "contract/fuel.csv",
+      """
+        service,first_day,last_day,percent
+        ground,2026-09-01,2027-03-31,10
+        """,
+    )
+
+    write_file(
+      "contract/surcharges.csv",
+      """
+        name,amount,fuel,over_weight,over_length
+        residential,4.00,yes,,
+        """,
+    )
+
+    scene()
+  })
+}
+
+const rising_rates = """
+  service,zone,up_to,price,first_day,last_day
+  ground,2,5,13.00,2027-01-04,
+  ground,2,10,17.00,2027-01-04,
+  ground,5,5,17.00,2027-01-04,
+  ground,5,10,21.00,2027-01-04,
+  ground,2,5,12.00,,2027-01-03
+  ground,2,10,16.00,,2027-01-03
+  ground,5,5,16.00,,2027-01-03
+  ground,5,10,20.00,,2027-01-03
+  """
+
+test "a parcel is priced by the rates in force on the day that it was sent" with scenarios {
+  with_contract(() => {
+    write_file(
+      "contract/rates.csv",
+      """
+        service,zone,up_to,price,first_day,last_day
+        ground,2,5,13.00,2027-01-04,
+        ground,2,10,17.00,2027-01-04,
+        ground,5,5,17.00,2027-01-04,
+        ground,5,10,21.00,2027-01-04,
+        ground,2,2,11.00,2027-01-04,
+        ground,2,5,12.00,,2027-01-03
+        ground,2,10,16.00,,2027-01-03
+        ground,5,5,16.00,,2027-01-03
+        ground,5,10,20.00,,2027-01-03
+        """,
+    )
+
+    ended = audit_rows(
+      [
+        "A1,2027-01-03,ground,10001,4,,,,",
+        "A2,2027-01-03,ground,10001,4,,,,",
+        "A3,2027-01-04,ground,10001,4,,,,",
+        "A4,2027-01-04,ground,10001,4,,,,",
+        "A5,2027-01-03,ground,10001,2,,,,",
+        "A6,2027-01-04,ground,10001,2,,,,",
+      ],
+      [
+        "W1,2027-01-08,charge,A1,2027-01-03,4,2,12.00,-3.00,,0.90,",
+        "W1,2027-01-08,charge,A2,2027-01-03,4,2,13.00,-3.25,,0.98,",
+        "W1,2027-01-08,charge,A3,2027-01-04,4,2,13.00,-3.25,,0.98,",
+        "W1,2027-01-08,charge,A4,2027-01-04,4,5,17.00,-4.25,,1.28,",
+        "W1,2027-01-08,charge,A5,2027-01-03,2,2,12.00,-3.00,,0.90,",
+        "W1,2027-01-08,charge,A6,2027-01-04,2,2,12.00,-3.00,,0.90,",
+      ],
+    )
+
+    expect listed_rows(ended) == [
+      "A2,2027-01-03,,W1,10.73,9.90,rate,12.00,13.00,1.00,-0.25,0.00,0.08,0.00,0.83,0.83,",
+      "A4,2027-01-04,,W1,14.03,10.73,zone,2,5,4.00,-1.00,0.00,0.30,0.00,3.30,3.30,",
+      "A6,2027-01-04,,W1,9.90,9.08,rate,11.00,12.00,1.00,-0.25,0.00,0.07,0.00,0.82,0.82,",
+    ]
+  })
+}
+
+test "a December parcel that's reweighed at January's rates is traced by December's"
+    with scenarios {
+  with_contract(() => {
+    write_file("contract/rates.csv", rising_rates)
+    ended = audit_rows(
+      [
+        "B1,2026-12-28,ground,10001,4,,,,",
+        "B2,2026-12-28,ground,10001,4,,,,",
+        "B3,2026-12-28,ground,10001,4,,,,",
+        "B3,2027-01-11,ground,10001,4,,,,",
+      ],
+      [
+        "W53,2026-12-31,charge,B1,2026-12-28,4,2,12.00,-3.00,,0.90,",
+        "W53,2026-12-31,charge,B2,2026-12-28,4,2,12.00,-3.00,,0.90,",
+        "W53,2026-12-31,charge,B3,2026-12-28,4,2,12.00,-3.00,,0.90,",
+        "W2,2027-01-15,charge,B3,2027-01-11,4,2,13.00,-3.25,,0.98,",
+        "W2,2027-01-15,adjustment,B1,,8,,5.00,-1.25,,0.38,",
+        "W2,2027-01-15,adjustment,B2,,8,,5.00,-1.25,,0.38,",
+        "W3,2027-01-22,adjustment,B2,,,,,,,,-4.13",
+      ],
+    )
+
+    expect listed_rows(ended) == [
+      "B1,2026-12-28,,W53; W2,14.03,9.90,weight,4,8,4.00,-1.00,0.00,0.30,0.00,3.30,3.30,",
+      "B1,2026-12-28,,W53; W2,14.03,9.90,rate,16.00,17.00,1.00,-0.25,0.00,0.08,0.00,0.83,0.83,",
+    ]
+  })
+}
+
+test "two rates for one day stop the audit" with scenarios {
+  with_contract(() => {
+    write_file(
+      "contract/rates.csv",
+      """
+        service,zone,up_to,price,first_day,last_day
+        ground,2,5,12.00,,2027-01-04
+        ground,2,5,13.00,2027-01-04,
+        """,
+    )
+
+    ended = audit_rows(
+      ["H1,2026-10-05,ground,10001,4,,,,"],
+      ["W41,2026-10-09,charge,H1,2026-10-05,4,2,12.00,-3.00,,0.90,"],
+    )
+
+    expect ended == refusal(
+      1,
+      "contract/rates.csv, line 3: this service, zone and weight already have a price, on days that overlap line 2's",
+    )
+  })
+}

@@ -142,7 +142,7 @@ pub spec fn contract_price(contract: Contract, shipment: Shipment) -> ExactPrice
   service = try contract.services.get(shipment.service)
   zone = try (shipment.zone else contract.zone_of(shipment.postal_code))
   weight = billable_weight(shipment.weight, shipment.sides, service.volume_rule)
-  freight = (try service.list_price(zone, weight)).units
+  freight = (try service.list_price(zone, weight, shipment.sent)).units
   fuel_percent = try service.fuel_percent(shipment.sent)
   if any name in shipment.surcharges { not contract.surcharges.has(name) } { return none }
 
@@ -163,6 +163,7 @@ pub spec fn contract_cents(contract: Contract, shipment: Shipment) -> Int? {
 
 // The contract's price for a shipment, with the inputs that gave it.
 pub data Quote {
+  day: Date,  // Its rows are the ones in force on this day.
   service: Text,
   weight: Weight,
   zone: Text,
@@ -179,6 +180,7 @@ pub type Unpriced =
   | wrong_length(postal_code: Text)
   | no_rate(zone: Text, weight: Weight)
   | no_fuel_rate(Date)
+  | rate_on_other_days(zone: Text, weight: Weight)
 
 pub fn Unpriced.describe(self) -> Text {
   match self {
@@ -190,6 +192,8 @@ pub fn Unpriced.describe(self) -> Text {
     :no_rate(zone, weight) =>
       "the contract has no rate for weight {weight_text(weight)} in zone {zone}"
     :no_fuel_rate(day) => "the contract has no fuel percentage for {day}"
+    :rate_on_other_days(zone, weight) =>
+      "the contract has a rate for weight {weight_text(weight)} in zone {zone} only for other days"
   }
 }
 
@@ -198,6 +202,14 @@ fn why_no_zone(contract: Contract, postal_code: Str) -> Unpriced {
     :wrong_length(postal_code)
   } else {
     :no_zone(postal_code)
+  }
+}
+
+fn why_no_rate(service: Service, zone: Str, weight: Weight) -> Unpriced {
+  if service.ever_rates(zone, weight) {
+    :rate_on_other_days(zone, weight)
+  } else {
+    :no_rate(zone, weight)
   }
 }
 
@@ -219,14 +231,15 @@ pub fn quote(contract: Contract, shipment: Shipment) -> Quote {
       and cents(result.price) >= chosen.minimum.units
   }
 
+  day = shipment.sent
   service =
     contract.services.get(shipment.service) else fail Unpriced.unknown_service(shipment.service)
   zone = shipment.zone
     else contract.zone_of(shipment.postal_code)
     else fail why_no_zone(contract, shipment.postal_code)
   weight = billable_weight(shipment.weight, shipment.sides, service.volume_rule)
-  freight = service.list_price(zone, weight) else fail Unpriced.no_rate(zone, weight)
-  fuel = service.fuel_percent(shipment.sent) else fail Unpriced.no_fuel_rate(shipment.sent)
+  freight = service.list_price(zone, weight, day) else fail why_no_rate(service, zone, weight)
+  fuel = service.fuel_percent(day) else fail Unpriced.no_fuel_rate(day)
   for name in shipment.surcharges {
     if not contract.surcharges.has(name) { fail Unpriced.unknown_surcharge(name) }
   }
@@ -234,5 +247,5 @@ pub fn quote(contract: Contract, shipment: Shipment) -> Quote {
   (surcharge_names, surcharges) = surcharges_due(contract, shipment)
   terms = Terms { discount: service.discount, minimum: service.minimum, fuel }
   price = terms.price(freight, surcharges)
-  Quote { service: shipment.service, weight, zone, surcharge_names, surcharges, terms, price }
+  Quote { day, service: shipment.service, weight, zone, surcharge_names, surcharges, terms, price }
 }

@@ -112,3 +112,19 @@ test "a parcel is priced by the longest prefix that allows its postal code's len
   expect outcome.contains(expected)
   expect quote(terms, Shipment { ..shipment, zone: "2" }).zone == "2"
 }
+
+fn reason_under(tables: contract.Tables, shipment: Shipment) -> Text {
+  terms = contract.parse(tables)
+  _ = quote(terms, shipment) catch reason { return reason.describe() }
+  "priced"
+}
+
+test "a rate for other days prices nothing, and the reason says so" {
+  var tables = sample_tables()
+  tables.rates.text = "service,zone,up_to,price,last_day\nground,5,5,16,2026-10-04\nground,5,1,9,"
+  expect reason_under(tables, sample_shipment(sent: "10-04")) == "priced"
+  expect reason_under(tables, Shipment { ..sample_shipment(), weight: 5 })
+    == "the contract has a rate for weight 5 in zone 5 only for other days"
+  expect reason_under(tables, Shipment { ..sample_shipment(), weight: 5.001 })
+    == "the contract has no rate for weight 5.001 in zone 5"
+}

@@ -1,5 +1,6 @@
 // Explains the gap between a parcel's expected price and its bill. It starts from the contract's
 // price, swaps in the carrier's inputs one at a time, and records what each swap costs.
+import time { Date }
 import ./bills { Line, billed_cents, itemized_cents }
 import ./contract { Contract, Service }
 import ./pricing { Price, Quote, Surcharges, cents }
@@ -95,8 +96,8 @@ fn reprice(contract: Contract, quote: Quote, lines: [Line]) -> List<Difference> 
   var trail = Trail { price: quote.price }
 
   // If the carrier's weight or zone is off the table, its own freight says what that cost.
-  by_weight = service.list_price(quote.zone, weight) else billed.freight
-  by_zone = service.list_price(zone, weight) else billed.freight
+  by_weight = service.list_price(quote.zone, weight, quote.day) else billed.freight
+  by_zone = service.list_price(zone, weight, quote.day) else billed.freight
   trail.step(:weight(quote.weight, weight), terms.price(by_weight, quote.surcharges))
   trail.step(:zone(quote.zone, zone), terms.price(by_zone, quote.surcharges))
   trail.step(:rate(by_zone, billed.freight), terms.price(billed.freight, quote.surcharges))
@@ -137,7 +138,9 @@ fn net_itemized(lines: [Line]) -> Price {
 
 data Rating { weight: Weight, zone: Text }
 
-fn Rating.price(self, service: Service) -> Money? { service.list_price(@zone, @weight) }
+fn Rating.price(self, service: Service, day: Date) -> Money? {
+  service.list_price(@zone, @weight, day)
+}
 
 // Returns the weight and zone that the freight was billed by. A refund may leave them out, or
 // repeat the wrong ones, so each change in the freight is checked against the rate table.
@@ -156,13 +159,14 @@ fn rated_by(service: Service, quote: Quote, lines: [Line]) -> Rating {
 
     // The line either leaves a wrong rate as it was, or puts it right.
     prices = [freight - rate_error, freight]
-    if not prices.any(price => rating.price(service) == price) {
+    if not prices.any(price => rating.price(service, quote.day) == price) {
       named = named_ratings(rating, right, lines)
-      fitting = prices.flat_map(price => named.filter(other => other.price(service) == price))
+      fitting =
+        prices.flat_map(price => named.filter(other => other.price(service, quote.day) == price))
       if fitting.first() is some(other) { rating = other }
     }
 
-    rate_error = freight - (rating.price(service) else freight)
+    rate_error = freight - (rating.price(service, quote.day) else freight)
   }
 
   if freight == quote.price.freight { right } else { rating }
