@@ -13,10 +13,11 @@ pub data VolumeRule { divisor: Divisor, bulky_over: Volume }
 
 data Bracket { up_to: Weight, prices: Timeline<Fee> = Timeline() }
 
+// A row of the table of services.
+pub data Tariff { volume_rule: VolumeRule?, discount: Percent, minimum: Fee }
+
 pub type Service {
-  pub readonly volume_rule: VolumeRule?,
-  pub readonly discount: Percent,
-  pub readonly minimum: Fee,
+  tariffs: Timeline<Tariff> = Timeline(),
   brackets_by_zone: Map<Text, List<Bracket>> = Map(),
   fuel: Timeline<Percent> = Timeline(),
 }
@@ -46,26 +47,29 @@ data Area { zone: Text, lengths: List<Int> }
 pub type Contract {
   pub readonly services: Map<Text, Service> = Map(),
   pub readonly surcharges: Map<Text, Surcharge> = Map(),
-  zones_by_prefix: Map<Text, Area> = Map(),
+  zones_by_prefix: Map<Text, Timeline<Area>> = Map(),
 }
+
+pub fn Service.tariff(self, day: Date) -> Tariff? { @tariffs.on(day)?.value }
 
 // Returns the freight before any discount, or none if that day's table doesn't reach that zone or
 // weight.
 pub fn Service.list_price(self, zone: Str, weight: Weight, day: Date) -> Money? {
   // It's the price of the lightest bracket that holds the weight, or the minimum if that's more.
-  claim if @brackets_by_zone.get(zone) is some(listed) {
+  claim if @tariff(day) is some(terms) and @brackets_by_zone.get(zone) is some(listed) {
     (result is none) == listed.all(other => not holds(other, weight, day)) and every one in listed {
       if is_lightest_to_hold(one, listed, weight, day) and one.prices.on(day) is some(rate) {
-        result is some(price) and price.units == max(rate.value.units, @minimum.units)
+        result is some(price) and price.units == max(rate.value.units, terms.minimum.units)
       }
     }
   } else {
     result is none
   }
 
+  tariff = try @tariff(day)
   brackets = try @brackets_by_zone.get(zone)
   for bracket in brackets[brackets.partition_point(lighter => lighter.up_to < weight)..] {
-    if bracket.prices.on(day) is some(row) { return max(Money(row.value), @minimum) }
+    if bracket.prices.on(day) is some(row) { return max(Money(row.value), tariff.minimum) }
   }
 
   none
@@ -100,18 +104,18 @@ pub fn Service.fuel_percent(self, day: Date) -> Percent? {
   @fuel.on(day)?.value
 }
 
-pub fn Contract.zone_of(self, postal_code: Str) -> Text? {
-  // Of the rows that cover the code, the longest prefix decides.
+pub fn Contract.zone_of(self, postal_code: Str, day: Date) -> Text? {
+  // Of the rows in force that cover the code, the longest prefix decides.
   claim every prefix, listed in @zones_by_prefix {
-    if covers(prefix, listed, postal_code) and @is_longest_prefix(prefix, postal_code) {
-      result == listed.zone
+    if covers(prefix, listed, postal_code, day) and @is_longest_prefix(prefix, postal_code, day) {
+      result == listed.on(day)?.value.zone
     }
   }
 
-  // No zone comes from a row whose prefix or lengths rule the code out.
+  // No zone comes from a row whose days, prefix or lengths rule the parcel out.
   claim if result is some(found) {
     any prefix, listed in @zones_by_prefix {
-      covers(prefix, listed, postal_code) and found == listed.zone
+      covers(prefix, listed, postal_code, day) and listed.on(day)?.value.zone == found
     }
   }
 
@@ -122,31 +126,46 @@ pub fn Contract.zone_of(self, postal_code: Str) -> Text? {
   length = postal_code.char_count()
   for size in reverse 1..=postal_code.size {
     invariant every prefix, listed in @zones_by_prefix {
-      if covers(prefix, listed, postal_code) { prefix.size <= size }
+      if covers(prefix, listed, postal_code, day) { prefix.size <= size }
     }
 
     start = postal_code.slice(0, size) else continue
-    area = @zones_by_prefix.get(start) else continue
-    if area.lengths.is_empty() or area.lengths.has(length) { return area.zone }
+    row = @zones_by_prefix.get(start)?.on(day) else continue
+    if row.value.allows(length) { return row.value.zone }
   }
 
   none
 }
 
-spec fn covers(prefix: Str, area: Area, postal_code: Str) -> Bool {
+fn Area.allows(self, length: Int) -> Bool { @lengths.is_empty() or @lengths.has(length) }
+
+spec fn covers(prefix: Str, areas: Timeline<Area>, postal_code: Str, day: Date) -> Bool {
   prefix.size > 0
     and postal_code.starts_with(prefix)
-    and (area.lengths.size == 0
-      or any length in area.lengths { length == postal_code.char_count() })
+    and areas.on(day) is some(row)
+    and (row.value.lengths.size == 0
+      or any length in row.value.lengths { length == postal_code.char_count() })
 }
 
-spec fn Contract.is_longest_prefix(self, prefix: Str, postal_code: Str) -> Bool {
-  every other, area in @zones_by_prefix {
-    if covers(other, area, postal_code) { other.size <= prefix.size }
+spec fn Contract.is_longest_prefix(self, prefix: Str, postal_code: Str, day: Date) -> Bool {
+  every other, areas in @zones_by_prefix {
+    if covers(other, areas, postal_code, day) { other.size <= prefix.size }
   }
 }
 
-// Whether the zone chart has a prefix of the code, whatever lengths its row gives.
+// Whether the zone chart covers the code on any day.
+pub fn Contract.ever_covers(self, postal_code: Str) -> Bool {
+  length = postal_code.char_count()
+  for size in 1..=postal_code.size {
+    start = postal_code.slice(0, size) else continue
+    areas = @zones_by_prefix.get(start) else continue
+    if areas.rows.any(row => row.value.allows(length)) { return true }
+  }
+
+  false
+}
+
+// Whether the zone chart has a prefix of the code, whatever lengths and days its rows give.
 pub fn Contract.has_prefix_of(self, postal_code: Str) -> Bool {
   for size in 1..=postal_code.size {
     if postal_code.slice(0, size) is some(start) and @zones_by_prefix.has(start) { return true }
@@ -186,21 +205,27 @@ data ServiceRow {
   minimum: Fee,
   divisor: Divisor?,
   bulky_over: Volume?,
+  first_day: Date?,
+  last_day: Date?,
 }
 
 ServiceRow is csv.Csv
 
 fn Contract.add_services(edit self, file: Sheet) {
-  each_row<ServiceRow>(file, [], (row, line) => {
-    name = name_key(row.service)
-    if @services.has(name) { fail file.invalid(line, "{name} is listed twice") }
+  each_row<ServiceRow>(file, date_columns, (row, line) => {
     if row.divisor is none and row.bulky_over is not none {
       fail file.invalid(line, "bulky_over needs a divisor")
     }
 
     volume_rule =
       row.divisor.map(divisor => { VolumeRule { divisor, bulky_over: row.bulky_over else 0 } })
-    @services[name] = Service { volume_rule, discount: row.discount, minimum: row.minimum }
+    tariff = Tariff { volume_rule, discount: row.discount, minimum: row.minimum }
+    name = name_key(row.service)
+    period = read_period(file, line, row.first_day, row.last_day)
+    edit service = @services.get_or_insert(name, Service {})
+    service.tariffs.add(Row { line, period, value: tariff }) catch overlap {
+      fail file.invalid(line, "{name} is listed twice{shared_days(period, overlap)}")
+    }
   })
 }
 
@@ -231,19 +256,23 @@ fn Contract.add_rates(edit self, file: Sheet) {
   })
 }
 
-data ZoneRow { prefix: Filled, zone: Filled, lengths: Text = "" }
+data ZoneRow { prefix: Filled, zone: Filled, lengths: Text = "", first_day: Date?, last_day: Date? }
 ZoneRow is csv.Csv
 
 fn Contract.add_zones(edit self, file: Sheet) {
-  each_row<ZoneRow>(file, ["lengths"], (row, line) => {
-    prefix = code_key(row.prefix)
-    if @zones_by_prefix.has(prefix) { fail file.invalid(line, "{prefix} is listed twice") }
+  each_row<ZoneRow>(file, ["lengths"] + date_columns, (row, line) => {
     lengths = list_items(row.lengths).map(item => {
       parse_length(item)
         else fail file.invalid(line, "lengths: must be whole numbers of 1 or more, like 5; 10")
     })
 
-    @zones_by_prefix[prefix] = Area { zone: zone_key(row.zone), lengths }
+    area = Area { zone: zone_key(row.zone), lengths }
+    prefix = code_key(row.prefix)
+    period = read_period(file, line, row.first_day, row.last_day)
+    edit areas = @zones_by_prefix.get_or_insert(prefix, Timeline())
+    areas.add(Row { line, period, value: area }) catch overlap {
+      fail file.invalid(line, "{prefix} is listed twice{shared_days(period, overlap)}")
+    }
   })
 }
 

@@ -31,25 +31,38 @@ test "fuel goes by the day, and doesn't run on past the table" {
 
 test "each cell of a service's row reaches its terms" {
   services = sample_contract().services
-  expect services.map((name, terms) => (name, terms.discount, terms.minimum, terms.volume_rule))
-    == [
-      ("ground", 25, 8.00, VolumeRule { divisor: 139, bulky_over: 1728 }),
-      ("express", 40, 15.00, VolumeRule { divisor: 139, bulky_over: 0 }),
-    ]
+  expect services.map((name, service) => (name, service.tariff(day("10-05")))) == [
+    (
+      "ground",
+      Tariff {
+        discount: 25,
+        minimum: 8.00,
+        volume_rule: VolumeRule { divisor: 139, bulky_over: 1728 },
+      },
+    ),
+    (
+      "express",
+      Tariff {
+        discount: 40,
+        minimum: 15.00,
+        volume_rule: VolumeRule { divisor: 139, bulky_over: 0 },
+      },
+    ),
+  ]
 }
 
 test "the longest prefix gives the zone" {
   contract = sample_contract()
-  expect contract.zone_of("14850") == "2"
-  expect contract.zone_of("14901") == "5"
-  expect contract.zone_of("30301") is none
-  expect contract.zone_of("") is none
+  expect contract.zone_of("14850", day("10-05")) == "2"
+  expect contract.zone_of("14901", day("10-05")) == "5"
+  expect contract.zone_of("30301", day("10-05")) is none
+  expect contract.zone_of("", day("10-05")) is none
 }
 
 test "the example's chart covers a ZIP code and a ZIP+4, but neither once it has lost a zero" {
   start = each("100", "149", "606", "941")
-  expect sample_contract().zone_of("{start}01{each("", "-1234")}") is not none
-  expect sample_contract().zone_of("{start}1{each("", "-1234")}") is none
+  expect sample_contract().zone_of("{start}01{each("", "-1234")}", day("10-05")) is not none
+  expect sample_contract().zone_of("{start}1{each("", "-1234")}", day("10-05")) is none
 }
 
 test "the tables' names match in any spelling" {
@@ -60,15 +73,16 @@ test "the tables' names match in any spelling" {
   tables.surcharges.text.add("Gift,1,no,,\n")
   contract = parse(tables)
   expect contract.services.has("air") and contract.surcharges.has("gift")
-  expect contract.zone_of("K1A0B1") == "8"
+  expect contract.zone_of("K1A0B1", day("10-05")) == "8"
   expect ground(contract).fuel_percent(day("08-31")) == 9
 }
 
 test "a postal code needn't be ASCII" {
   var tables = sample_tables()
   tables.zones.text = "prefix,zone\n1,2\nÅ,3\nÅ1,4\n"
-  expect ["ÅÅ", "Å12", "1Å", "Ä1"].map(code => parse(tables).zone_of(code) else "none")
-    == ["3", "4", "2", "none"]
+  expect ["ÅÅ", "Å12", "1Å", "Ä1"].map(
+    code => parse(tables).zone_of(code, day("10-05")) else "none"
+  ) == ["3", "4", "2", "none"]
 }
 
 fn problem_after(change: fn(edit Tables)) -> Text {
@@ -143,4 +157,47 @@ test "a rate's days can't overlap another's, or run backward" {
 
   text = "{dated_rates}\nground,2,5,12,,2026-10-05\nground,02,5.0,13,{days}"
   expect problem_after((edit t) => { t.rates.text = text }) == problem
+}
+
+const dated_services = """
+  service,discount,minimum,divisor,bulky_over,first_day,last_day
+  ground,20,10.00,,,2026-10-06,
+  ground,25,8.00,,,,2026-10-05
+  express,40,15.00,,,2030-01-01,
+  """
+
+test "a list price goes by that day's minimum, and a rate may name a service of other days" {
+  var tables = sample_tables()
+  tables.services.text = dated_services
+  expect ground(parse(tables)).list_price("2", 1, day("10-05")) == 9.00
+  expect ground(parse(tables)).list_price("2", 1, day("10-06")) == 10.00
+}
+
+const dated_zones = """
+  prefix,zone,lengths,first_day,last_day
+  149,8,4,2026-10-07,
+  1,2,,,
+  149,5,5,2026-10-06,2026-10-06
+  """
+
+test "the longest prefix is chosen among the rows in force, each with its own lengths" {
+  var tables = sample_tables()
+  tables.zones.text = dated_zones
+  (sent, zone) = each(("10-05", "2"), ("10-06", "5"), ("10-07", "2"))
+  expect parse(tables).zone_of("14901", day(sent)) == zone
+}
+
+test "nor can the days of a service or a prefix overlap, or run backward" {
+  expect problem_after((edit t) => {
+    t.services.text = "{dated_services}\nGround,0,0,,,2027-01-01,"
+  }) == "ground is listed twice, on days that overlap line 2's"
+
+  expect problem_after((edit t) => { t.zones.text = "{dated_zones}\n149,2,3,,2026-10-06" })
+    == "149 is listed twice, on days that overlap line 4's"
+
+  backward = "2026-10-07,2026-10-06"
+  expect problem_after((edit t) => { t.services.text = "{dated_services}\nair,0,0,,,{backward}" })
+    == "last_day is before first_day"
+  expect problem_after((edit t) => { t.zones.text = "{dated_zones}\n6,5,,{backward}" })
+    == "last_day is before first_day"
 }

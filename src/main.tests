@@ -428,3 +428,46 @@ test "two rates for one day stop the audit" with scenarios {
     )
   })
 }
+
+test "a service's terms and a postal code's zone may change with the date" with scenarios {
+  with_contract(() => {
+    write_file(
+      "contract/services.csv",
+      """
+        service,discount,minimum,divisor,bulky_over,first_day,last_day
+        ground,25,8.00,139,1728,,2027-01-03
+        ground,20,9.00,139,,2027-01-04,
+        """,
+    )
+
+    write_file(
+      "contract/zones.csv",
+      """
+        prefix,zone,first_day
+        1,2,
+        6,5,
+        606,8,2027-01-04
+        """,
+    )
+
+    ended = audit_rows(
+      [
+        "C1,2027-01-03,ground,10001,4,10,10,10,",
+        "C2,2027-01-04,ground,10001,4,10,10,10,",
+        "C3,2027-01-03,ground,60601,4,,,,",
+        "C4,2027-01-04,ground,60601,4,,,,",
+      ],
+      [
+        "W1,2027-01-08,charge,C1,2027-01-03,8,2,16.00,-4.00,,1.20,",
+        "W1,2027-01-08,charge,C2,2027-01-04,8,2,16.00,-3.20,,1.28,",
+        "W1,2027-01-08,charge,C3,2027-01-03,4,8,20.00,-5.00,,1.50,",
+        "W1,2027-01-08,charge,C4,2027-01-04,4,8,20.00,-4.00,,1.60,",
+      ],
+    )
+
+    expect listed_rows(ended) == [
+      "C1,2027-01-03,,W1,13.20,9.90,weight,4,8,4.00,-1.00,0.00,0.30,0.00,3.30,3.30,",
+      "C3,2027-01-03,,W1,16.50,13.20,zone,5,8,4.00,-1.00,0.00,0.30,0.00,3.30,3.30,",
+    ]
+  })
+}

@@ -140,13 +140,14 @@ pub spec data ExactPrice { freight: Int, discount: Int, surcharges: Int, fuel: I
 // the three lookups have claims of their own.
 pub spec fn contract_price(contract: Contract, shipment: Shipment) -> ExactPrice? {
   service = try contract.services.get(shipment.service)
-  zone = try (shipment.zone else contract.zone_of(shipment.postal_code))
-  weight = billable_weight(shipment.weight, shipment.sides, service.volume_rule)
+  tariff = try service.tariff(shipment.sent)
+  zone = try (shipment.zone else contract.zone_of(shipment.postal_code, shipment.sent))
+  weight = billable_weight(shipment.weight, shipment.sides, tariff.volume_rule)
   freight = (try service.list_price(zone, weight, shipment.sent)).units
   fuel_percent = try service.fuel_percent(shipment.sent)
   if any name in shipment.surcharges { not contract.surcharges.has(name) } { return none }
 
-  discounted = max(freight - share(freight, service.discount), service.minimum.units)
+  discounted = max(freight - share(freight, tariff.discount), tariff.minimum.units)
   fuel_bearing = owed_cents(contract, shipment, only_fuel_bearing: true)
   ExactPrice {
     freight,
@@ -180,6 +181,8 @@ pub type Unpriced =
   | wrong_length(postal_code: Text)
   | no_rate(zone: Text, weight: Weight)
   | no_fuel_rate(Date)
+  | service_on_other_days(Text)
+  | zone_on_other_days(postal_code: Text)
   | rate_on_other_days(zone: Text, weight: Weight)
 
 pub fn Unpriced.describe(self) -> Text {
@@ -192,13 +195,18 @@ pub fn Unpriced.describe(self) -> Text {
     :no_rate(zone, weight) =>
       "the contract has no rate for weight {weight_text(weight)} in zone {zone}"
     :no_fuel_rate(day) => "the contract has no fuel percentage for {day}"
+    :service_on_other_days(name) => "the contract has the service \"{name}\" only for other days"
+    :zone_on_other_days(postal_code) =>
+      "the zone chart covers the postal code \"{postal_code}\" only for other days"
     :rate_on_other_days(zone, weight) =>
       "the contract has a rate for weight {weight_text(weight)} in zone {zone} only for other days"
   }
 }
 
 fn why_no_zone(contract: Contract, postal_code: Str) -> Unpriced {
-  if contract.has_prefix_of(postal_code) {
+  if contract.ever_covers(postal_code) {
+    :zone_on_other_days(postal_code)
+  } else if contract.has_prefix_of(postal_code) {
     :wrong_length(postal_code)
   } else {
     :no_zone(postal_code)
@@ -227,17 +235,18 @@ pub fn quote(contract: Contract, shipment: Shipment) -> Quote {
 
   // Too low a price would make a false dispute. No discount or fee takes it below the minimum.
   claim if succeeds {
-    contract.services.get(shipment.service) is some(chosen)
+    contract.services.get(shipment.service)?.tariff(shipment.sent) is some(chosen)
       and cents(result.price) >= chosen.minimum.units
   }
 
   day = shipment.sent
   service =
     contract.services.get(shipment.service) else fail Unpriced.unknown_service(shipment.service)
+  tariff = service.tariff(day) else fail Unpriced.service_on_other_days(shipment.service)
   zone = shipment.zone
-    else contract.zone_of(shipment.postal_code)
+    else contract.zone_of(shipment.postal_code, day)
     else fail why_no_zone(contract, shipment.postal_code)
-  weight = billable_weight(shipment.weight, shipment.sides, service.volume_rule)
+  weight = billable_weight(shipment.weight, shipment.sides, tariff.volume_rule)
   freight = service.list_price(zone, weight, day) else fail why_no_rate(service, zone, weight)
   fuel = service.fuel_percent(day) else fail Unpriced.no_fuel_rate(day)
   for name in shipment.surcharges {
@@ -245,7 +254,7 @@ pub fn quote(contract: Contract, shipment: Shipment) -> Quote {
   }
 
   (surcharge_names, surcharges) = surcharges_due(contract, shipment)
-  terms = Terms { discount: service.discount, minimum: service.minimum, fuel }
+  terms = Terms { discount: tariff.discount, minimum: tariff.minimum, fuel }
   price = terms.price(freight, surcharges)
   Quote { day, service: shipment.service, weight, zone, surcharge_names, surcharges, terms, price }
 }

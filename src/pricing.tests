@@ -128,3 +128,23 @@ test "a rate for other days prices nothing, and the reason says so" {
   expect reason_under(tables, Shipment { ..sample_shipment(), weight: 5.001 })
     == "the contract has no rate for weight 5.001 in zone 5"
 }
+
+test "nor does a service or a zone for other days" {
+  var tables = sample_tables()
+  tables.zones.text = "prefix,zone,lengths,first_day\n6,5,5,2026-10-06"
+  expect reason_under(tables, sample_shipment(sent: "10-06")) == "priced"
+  expect reason_under(tables, sample_shipment())
+    == `the zone chart covers the postal code "60601" only for other days`
+  expect reason_under(tables, Shipment { ..sample_shipment(), postal_code: "6060" })
+    .ends_with("its length is wrong")
+
+  tables.services.text = """
+    service,discount,minimum,divisor,bulky_over,last_day
+    ground,25,8.00,,,2026-10-06
+    express,40,15.00,,,
+    """
+
+  expect reason_under(tables, sample_shipment(sent: "10-06")) == "priced"
+  expect reason_under(tables, sample_shipment(sent: "10-07"))
+    == `the contract has the service "ground" only for other days`
+}
