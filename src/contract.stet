@@ -31,22 +31,14 @@ spec fn goes_light_to_heavy(brackets: [Bracket]) -> Bool {
 }
 
 // A surcharge is due if the shipment's record lists it, or the box is over one of its thresholds.
-pub data Surcharge {
-  name: Filled,
-  amount: Fee,
-  bears_fuel: Bool,
-  over_weight: StatedWeight?,
-  over_length: Side?,
-}
-
-Surcharge is csv.Csv { bears_fuel as "fuel" }
+pub data Surcharge { amount: Fee, bears_fuel: Bool, over_weight: StatedWeight?, over_length: Side? }
 
 // A prefix's row in the zone chart. With no `lengths`, it covers postal codes of any length.
 data Area { zone: Text, lengths: List<Int> }
 
 pub type Contract {
   pub readonly services: Map<Text, Service> = Map(),
-  pub readonly surcharges: Map<Text, Surcharge> = Map(),
+  pub readonly surcharges: Map<Text, Timeline<Surcharge>> = Map(),
   zones_by_prefix: Map<Text, Timeline<Area>> = Map(),
 }
 
@@ -174,6 +166,10 @@ pub fn Contract.has_prefix_of(self, postal_code: Str) -> Bool {
   false
 }
 
+pub fn Contract.surcharge(self, name: Str, day: Date) -> Surcharge? {
+  @surcharges.get(name)?.on(day)?.value
+}
+
 pub data Tables { services: Sheet, rates: Sheet, zones: Sheet, fuel: Sheet, surcharges: Sheet }
 
 pub fn parse(tables: Tables) -> Contract {
@@ -295,10 +291,32 @@ fn Contract.add_fuel(edit self, file: Sheet) {
   })
 }
 
+data SurchargeRow {
+  name: Filled,
+  amount: Fee,
+  fuel: Bool,
+  over_weight: StatedWeight?,
+  over_length: Side?,
+  first_day: Date?,
+  last_day: Date?,
+}
+
+SurchargeRow is csv.Csv
+
 fn Contract.add_surcharges(edit self, file: Sheet) {
-  each_row<Surcharge>(file, [], (row, line) => {
+  each_row<SurchargeRow>(file, date_columns, (row, line) => {
+    surcharge = Surcharge {
+      amount: row.amount,
+      bears_fuel: row.fuel,
+      over_weight: row.over_weight,
+      over_length: row.over_length,
+    }
+
     name = name_key(row.name)
-    if @surcharges.has(name) { fail file.invalid(line, "{name} is listed twice") }
-    @surcharges[name] = row
+    period = read_period(file, line, row.first_day, row.last_day)
+    edit seasons = @surcharges.get_or_insert(name, Timeline())
+    seasons.add(Row { line, period, value: surcharge }) catch overlap {
+      fail file.invalid(line, "{name} is listed twice{shared_days(period, overlap)}")
+    }
   })
 }

@@ -201,3 +201,16 @@ test "nor can the days of a service or a prefix overlap, or run backward" {
   expect problem_after((edit t) => { t.zones.text = "{dated_zones}\n6,5,,{backward}" })
     == "last_day is before first_day"
 }
+
+const dated_surcharges = "name,amount,fuel,over_weight,over_length,first_day,last_day"
+
+fn problem_in_surcharges(rows: [Str]) -> Text {
+  problem_after((edit t) => { t.surcharges.text = "{dated_surcharges}\n{rows.join("\n")}" })
+}
+
+test "nor can a surcharge's" {
+  expect problem_in_surcharges(["peak,1,no,,,,", "Peak,2,no,,,2026-12-01,2026-12-01"])
+    == "peak is listed twice, on days that overlap line 2's"
+  expect problem_in_surcharges(["peak,1,no,,,2026-12-02,2026-12-01"])
+    == "last_day is before first_day"
+}

@@ -471,3 +471,48 @@ test "a service's terms and a postal code's zone may change with the date" with 
     ]
   })
 }
+
+test "a parcel isn't priced by a rate or a surcharge that has ended" with scenarios {
+  with_contract(() => {
+    write_file(
+      "contract/rates.csv",
+      """
+        service,zone,up_to,price,first_day,last_day
+        ground,2,5,12.00,,2027-01-03
+        ground,2,10,16.00,,2027-01-03
+        ground,5,5,16.00,,2027-01-03
+        ground,5,10,20.00,,2027-01-03
+        """,
+    )
+
+    write_file(
+      "contract/surcharges.csv",
+      """
+        name,amount,fuel,over_weight,over_length,first_day,last_day,due_with
+        residential,4.00,yes,,,,2026-12-31,
+        """,
+    )
+
+    ended = audit_rows(
+      [
+        "G1,2027-01-04,ground,10001,4,,,,",
+        "G2,2027-01-02,ground,10001,4,,,,residential",
+        "G3,2027-01-03,ground,10001,4,,,,",
+      ],
+      [
+        "W1,2027-01-08,charge,G1,2027-01-04,4,2,13.00,-3.25,,0.98,",
+        "W1,2027-01-08,charge,G2,2027-01-02,4,2,12.00,-3.00,residential=4.50,1.35,",
+        "W1,2027-01-08,charge,G3,2027-01-03,4,5,16.00,-4.00,,1.20,",
+      ],
+    )
+
+    expect listed_rows(ended)
+      == ["G3,2027-01-03,,W1,13.20,9.90,zone,2,5,4.00,-1.00,0.00,0.30,0.00,3.30,3.30,"]
+
+    expect ended.stderr.ends_with("""
+        G2 sent 2027-01-02  the contract has the surcharge "residential" only for other days
+        G1 sent 2027-01-04  the contract has a rate for weight 4 in zone 2 only for other days
+
+      """)
+  })
+}

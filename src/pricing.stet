@@ -112,9 +112,14 @@ spec fn owes(shipment: Shipment, name: Str, surcharge: Surcharge) -> Bool {
 }
 
 spec fn owed_cents(contract: Contract, shipment: Shipment, only_fuel_bearing: Bool) -> Int {
-  contract.surcharges.entry_list().sum(fee => {
-    counts = owes(shipment, fee.key, fee.value) and (fee.value.bears_fuel or not only_fuel_bearing)
-    if counts { fee.value.amount.units } else { 0 }
+  contract.surcharges.entry_list().sum(entry => {
+    if entry.value.on(shipment.sent)?.value is some(fee)
+        and owes(shipment, entry.key, fee)
+        and (fee.bears_fuel or not only_fuel_bearing) {
+      fee.amount.units
+    } else {
+      0
+    }
   })
 }
 
@@ -123,15 +128,19 @@ fn surcharges_due(contract: Contract, shipment: Shipment) -> (List<Text>, Surcha
   claim result.1.fuel_bearing.units == owed_cents(contract, shipment, only_fuel_bearing: true)
   claim 0 <= result.1.fuel_bearing <= result.1.total
 
-  var names = List<Text>(), surcharges = Surcharges {}
-  for name, surcharge in contract.surcharges {
-    if is_due(name, surcharge, shipment) {
-      names.push(name)
-      surcharges.add(surcharge.amount, surcharge.bears_fuel)
+  var due = List<(Int, Text)>(), surcharges = Surcharges {}
+  for name, seasons in contract.surcharges {
+    row = seasons.on(shipment.sent) else continue
+    if is_due(name, row.value, shipment) {
+      due.push((row.line, name))
+      surcharges.add(row.value.amount, row.value.bears_fuel)
     }
   }
 
-  (names, surcharges)
+  // They're traced in this order, which decides how fuel is rounded among them. So it goes by the
+  // rows in force, and not by where the file first has each name.
+  due.sort()
+  (due.map(((_, name)) => name), surcharges)
 }
 
 pub spec data ExactPrice { freight: Int, discount: Int, surcharges: Int, fuel: Int }
@@ -145,7 +154,9 @@ pub spec fn contract_price(contract: Contract, shipment: Shipment) -> ExactPrice
   weight = billable_weight(shipment.weight, shipment.sides, tariff.volume_rule)
   freight = (try service.list_price(zone, weight, shipment.sent)).units
   fuel_percent = try service.fuel_percent(shipment.sent)
-  if any name in shipment.surcharges { not contract.surcharges.has(name) } { return none }
+  if any name in shipment.surcharges { contract.surcharge(name, shipment.sent) is none } {
+    return none
+  }
 
   discounted = max(freight - share(freight, tariff.discount), tariff.minimum.units)
   fuel_bearing = owed_cents(contract, shipment, only_fuel_bearing: true)
@@ -182,6 +193,7 @@ pub type Unpriced =
   | no_rate(zone: Text, weight: Weight)
   | no_fuel_rate(Date)
   | service_on_other_days(Text)
+  | surcharge_on_other_days(Text)
   | zone_on_other_days(postal_code: Text)
   | rate_on_other_days(zone: Text, weight: Weight)
 
@@ -196,6 +208,8 @@ pub fn Unpriced.describe(self) -> Text {
       "the contract has no rate for weight {weight_text(weight)} in zone {zone}"
     :no_fuel_rate(day) => "the contract has no fuel percentage for {day}"
     :service_on_other_days(name) => "the contract has the service \"{name}\" only for other days"
+    :surcharge_on_other_days(name) =>
+      "the contract has the surcharge \"{name}\" only for other days"
     :zone_on_other_days(postal_code) =>
       "the zone chart covers the postal code \"{postal_code}\" only for other days"
     :rate_on_other_days(zone, weight) =>
@@ -218,6 +232,14 @@ fn why_no_rate(service: Service, zone: Str, weight: Weight) -> Unpriced {
     :rate_on_other_days(zone, weight)
   } else {
     :no_rate(zone, weight)
+  }
+}
+
+fn why_no_surcharge(contract: Contract, name: Str) -> Unpriced {
+  if contract.surcharges.has(name) {
+    :surcharge_on_other_days(name)
+  } else {
+    :unknown_surcharge(name)
   }
 }
 
@@ -250,7 +272,7 @@ pub fn quote(contract: Contract, shipment: Shipment) -> Quote {
   freight = service.list_price(zone, weight, day) else fail why_no_rate(service, zone, weight)
   fuel = service.fuel_percent(day) else fail Unpriced.no_fuel_rate(day)
   for name in shipment.surcharges {
-    if not contract.surcharges.has(name) { fail Unpriced.unknown_surcharge(name) }
+    if contract.surcharge(name, day) is none { fail why_no_surcharge(contract, name) }
   }
 
   (surcharge_names, surcharges) = surcharges_due(contract, shipment)

@@ -148,3 +148,28 @@ test "nor does a service or a zone for other days" {
   expect reason_under(tables, sample_shipment(sent: "10-07"))
     == `the contract has the service "ground" only for other days`
 }
+
+fn with_surcharges(rows: [Str]) -> Contract {
+  var tables = sample_tables()
+  header = "name,amount,fuel,over_weight,over_length,first_day,last_day"
+  tables.surcharges.text = "{header}\n{rows.join("\n")}"
+  contract.parse(tables)
+}
+
+test "a surcharge has the amount, the fuel and the limits of its row in force" {
+  terms = with_surcharges(["heavy,5,no,3,,2026-10-07,", "heavy,4,yes,3.5,,,2026-10-05"])
+  (sent, weight, surcharges, fuel): (Str, units.StatedWeight, Money, Money) = each(
+    ("10-05", 3.5, 0, 1.20),
+    ("10-05", 4, 4, 1.60),
+    ("10-06", 4, 0, 1.20),
+    ("10-07", 3.5, 5, 1.20),
+  )
+
+  expect quote(terms, Shipment { ..sample_shipment(sent: sent), weight }).price
+    == Price { freight: 16.00, discount: -4.00, surcharges, fuel }
+}
+
+test "a row for other days doesn't change the order of the surcharges that are due" {
+  terms = with_surcharges(["a,1,yes,1,,,2026-10-04", "b,1,yes,1,,,", "a,1,yes,1,,2026-10-05,"])
+  expect quote(terms, sample_shipment()).surcharge_names == ["b", "a"]
+}

@@ -106,7 +106,7 @@ fn reprice(contract: Contract, quote: Quote, lines: [Line]) -> List<Difference> 
     terms.with_fuel(billed.freight, billed.discount, quote.surcharges),
   )
 
-  // The contract can't say if a surcharge that it doesn't list bears fuel, so the bill decides.
+  // The contract can't say if a surcharge that isn't in force bears fuel, so the bill decides.
   fees = compare_surcharges(contract, quote, lines)
   var widest = quote.surcharges
   for fee in fees {
@@ -190,7 +190,7 @@ fn compare_surcharges(contract: Contract, quote: Quote, lines: [Line]) -> List<C
   }
 
   billed_by_name.map((name, billed) => {
-    listed = contract.surcharges.get(name)
+    listed = contract.surcharge(name, quote.day)
     expected: Money = if listed is some(fee) and quote.surcharge_names.has(name) {
       fee.amount
     } else {

@@ -440,3 +440,14 @@ test "a duplicate stays in the blame when both charges are put right" (
   causes = causes_in([view.charge(), view.charge(), refund, refund])
   expect causes.has(:duplicate("10-09"))
 }
+
+test "a surcharge that's out of its season counts as one that the contract doesn't list" {
+  var tables = samples.sample_tables()
+  tables.surcharges.text =
+    "name,amount,fuel,over_weight,over_length,last_day\npeak,2,{each("yes", "no")},1,,2026-10-04"
+  terms = contract.parse(tables)
+  fuel: Money = each(0.00, 0.20)
+  billed = charge_with("peak", 2, 1.20 + fuel)
+  expect explain(terms, pricing.quote(terms, sample_shipment()), [billed])
+    == [Difference { cause: :surcharge("peak", 0, 2), effect: Price { surcharges: 2.00, fuel } }]
+}
