@@ -30,8 +30,17 @@ spec fn goes_light_to_heavy(brackets: [Bracket]) -> Bool {
   }
 }
 
-// A surcharge is due if the shipment's record lists it, or the box is over one of its thresholds.
-pub data Surcharge { amount: Fee, bears_fuel: Bool, over_weight: StatedWeight?, over_length: Side? }
+pub type DueWith = all | surcharge(Text)
+
+// A surcharge is due if the shipment's record lists it, the box is over one of its thresholds, or
+// `due_with` says so.
+pub data Surcharge {
+  amount: Fee,
+  bears_fuel: Bool,
+  over_weight: StatedWeight?,
+  over_length: Side?,
+  due_with: DueWith?,
+}
 
 // A prefix's row in the zone chart. With no `lengths`, it covers postal codes of any length.
 data Area { zone: Text, lengths: List<Int> }
@@ -299,17 +308,20 @@ data SurchargeRow {
   over_length: Side?,
   first_day: Date?,
   last_day: Date?,
+  due_with: Text = "",
 }
 
 SurchargeRow is csv.Csv
 
 fn Contract.add_surcharges(edit self, file: Sheet) {
-  each_row<SurchargeRow>(file, date_columns, (row, line) => {
+  var references = List<(Int, Text)>(), dependents = Set<Text>()
+  each_row<SurchargeRow>(file, ["due_with"] + date_columns, (row, line) => {
     surcharge = Surcharge {
       amount: row.amount,
       bears_fuel: row.fuel,
       over_weight: row.over_weight,
       over_length: row.over_length,
+      due_with: parse_due_with(row.due_with),
     }
 
     name = name_key(row.name)
@@ -318,5 +330,25 @@ fn Contract.add_surcharges(edit self, file: Sheet) {
     seasons.add(Row { line, period, value: surcharge }) catch overlap {
       fail file.invalid(line, "{name} is listed twice{shared_days(period, overlap)}")
     }
+
+    if surcharge.due_with is not none { dependents.add(name) }
+    if surcharge.due_with is some(:surcharge(other)) { references.push((line, other)) }
   })
+
+  // A row may name a surcharge that's further down the file.
+  for (line, other) in references {
+    if not @surcharges.has(other) {
+      fail file.invalid(line, "due_with: no surcharge is named {other}")
+    }
+
+    if dependents.has(other) {
+      fail file.invalid(line, "due_with: {other} has a due_with itself")
+    }
+  }
+}
+
+fn parse_due_with(cell: Str) -> DueWith? {
+  name = name_key(cell)
+  if name.is_empty() { return none }
+  if name == "all" { :all } else { :surcharge(name) }
 }

@@ -202,15 +202,34 @@ test "nor can the days of a service or a prefix overlap, or run backward" {
     == "last_day is before first_day"
 }
 
-const dated_surcharges = "name,amount,fuel,over_weight,over_length,first_day,last_day"
+const dated_surcharges = "name,amount,fuel,over_weight,over_length,first_day,last_day,due_with"
 
 fn problem_in_surcharges(rows: [Str]) -> Text {
   problem_after((edit t) => { t.surcharges.text = "{dated_surcharges}\n{rows.join("\n")}" })
 }
 
 test "nor can a surcharge's" {
-  expect problem_in_surcharges(["peak,1,no,,,,", "Peak,2,no,,,2026-12-01,2026-12-01"])
+  expect problem_in_surcharges(["peak,1,no,,,,,", "Peak,2,no,,,2026-12-01,2026-12-01,"])
     == "peak is listed twice, on days that overlap line 2's"
-  expect problem_in_surcharges(["peak,1,no,,,2026-12-02,2026-12-01"])
+  expect problem_in_surcharges(["peak,1,no,,,2026-12-02,2026-12-01,"])
     == "last_day is before first_day"
+}
+
+test "due_with has to name a surcharge, none of whose rows has a due_with" {
+  expect problem_in_surcharges(["peak,1,no,,,,,Home", "HOME,4,no,,,,2020-01-01,"]) == "none"
+  expect problem_in_surcharges(["peak,1,no,,,,,home"]) == "due_with: no surcharge is named home"
+  expect problem_in_surcharges(["peak,1,no,,,,,peak"]) == "due_with: peak has a due_with itself"
+  expect problem_in_surcharges([
+    "home,4,no,,,2026-01-01,,",
+    "peak,1,no,,,2026-01-01,,home",
+    "home,4,no,,,,2020-01-01,{each("all", "gift")}",
+    "gift,1,no,,,,,",
+  ]) == "due_with: home has a due_with itself"
+}
+
+test "a mistake in due_with is given with the line that has it" {
+  var tables = sample_tables()
+  tables.surcharges.text =
+    "{dated_surcharges}\na,1,no,,,,,\nb,1,no,,,,,{each("c", "x")}\nc,1,no,,,,,a"
+  expect parse(tables) fails sheet.InvalidInput { file: "surcharges.csv", line: 3, .. }
 }

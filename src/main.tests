@@ -516,3 +516,41 @@ test "a parcel isn't priced by a rate or a surcharge that has ended" with scenar
       """)
   })
 }
+
+test "a peak fee is due in its season, on every parcel or with another surcharge" with scenarios {
+  with_contract(() => {
+    write_file(
+      "contract/surcharges.csv",
+      """
+        name,amount,fuel,over_weight,over_length,first_day,last_day,due_with
+        peak,1.00,yes,,,2026-11-23,2026-12-27,all
+        peak home,2.00,no,,,2026-11-23,2026-12-27,Residential
+        residential,4.00,yes,,,,2027-01-03,
+        residential,4.50,yes,,,2027-01-04,,
+        """,
+    )
+
+    ended = audit_rows(
+      [
+        "D1,2026-11-23,ground,10001,4,,,,residential",
+        "D2,2026-12-27,ground,10001,4,,,,",
+        "D3,2026-12-28,ground,10001,4,,,,",
+        "D4,2027-01-03,ground,10001,4,,,,residential",
+        "D5,2027-01-04,ground,10001,4,,,,residential",
+      ],
+      [
+        "W48,2026-11-27,charge,D1,2026-11-23,4,2,12.00,-3.00,residential=4.00; peak=1.00; peak home=2.00,1.40,",
+        "W53,2026-12-31,charge,D2,2026-12-27,4,2,12.00,-3.00,peak=1.00; peak home=2.00,1.00,",
+        "W53,2026-12-31,charge,D3,2026-12-28,4,2,12.00,-3.00,peak=1.00,1.00,",
+        "W1,2027-01-08,charge,D4,2027-01-03,4,2,12.00,-3.00,residential=4.50,1.35,",
+        "W1,2027-01-08,charge,D5,2027-01-04,4,2,12.00,-3.00,residential=4.50,1.35,",
+      ],
+    )
+
+    expect listed_rows(ended) == [
+      "D2,2026-12-27,,W53,13.00,11.00,surcharge: peak home,0.00,2.00,0.00,0.00,2.00,0.00,0.00,2.00,2.00,",
+      "D3,2026-12-28,,W53,11.00,9.90,surcharge: peak,0.00,1.00,0.00,0.00,1.00,0.10,0.00,1.10,1.10,",
+      "D4,2027-01-03,,W1,14.85,14.30,surcharge: residential,4.00,4.50,0.00,0.00,0.50,0.05,0.00,0.55,0.55,",
+    ]
+  })
+}

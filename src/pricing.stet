@@ -94,8 +94,26 @@ spec fn covers(thousandths: Int, box: Sides, rule: VolumeRule) -> Bool {
   thousandths * rule.divisor * 1000 >= box.length.units * box.width.units * box.height.units
 }
 
-fn is_due(name: Str, surcharge: Surcharge, shipment: Shipment) -> Bool {
-  claim result == owes(shipment, name, surcharge)
+fn is_due(contract: Contract, name: Str, surcharge: Surcharge, shipment: Shipment) -> Bool {
+  claim result == owes(contract, shipment, name, surcharge)
+
+  is_due_alone(name, surcharge, shipment) or match surcharge.due_with {
+    none => false
+    some(:all) => true
+    some(:surcharge(other)) =>
+      contract.surcharge(other, shipment.sent) is some(fee) and is_due_alone(other, fee, shipment)
+  }
+}
+
+spec fn owes(contract: Contract, shipment: Shipment, name: Str, surcharge: Surcharge) -> Bool {
+  if surcharge.due_with is some(:all) or incurs(shipment, name, surcharge) { return true }
+  some(:surcharge(leader)) = surcharge.due_with else return false
+  contract.surcharge(leader, shipment.sent) is some(led_by) and incurs(shipment, leader, led_by)
+}
+
+// Goes by the record and the surcharge's own limits.
+fn is_due_alone(name: Str, surcharge: Surcharge, shipment: Shipment) -> Bool {
+  claim result == incurs(shipment, name, surcharge)
 
   is_heavy = surcharge.over_weight is some(limit) and shipment.weight > limit
   is_long = surcharge.over_length is some(limit)
@@ -104,7 +122,7 @@ fn is_due(name: Str, surcharge: Surcharge, shipment: Shipment) -> Bool {
   is_heavy or is_long or shipment.surcharges.any(listed => listed == name)
 }
 
-spec fn owes(shipment: Shipment, name: Str, surcharge: Surcharge) -> Bool {
+spec fn incurs(shipment: Shipment, name: Str, surcharge: Surcharge) -> Bool {
   if any ordered in shipment.surcharges { ordered == name } { return true }
   if surcharge.over_weight is some(limit) and limit < shipment.weight { return true }
   (some(limit), some(box)) = (surcharge.over_length, shipment.sides) else return false
@@ -114,7 +132,7 @@ spec fn owes(shipment: Shipment, name: Str, surcharge: Surcharge) -> Bool {
 spec fn owed_cents(contract: Contract, shipment: Shipment, only_fuel_bearing: Bool) -> Int {
   contract.surcharges.entry_list().sum(entry => {
     if entry.value.on(shipment.sent)?.value is some(fee)
-        and owes(shipment, entry.key, fee)
+        and owes(contract, shipment, entry.key, fee)
         and (fee.bears_fuel or not only_fuel_bearing) {
       fee.amount.units
     } else {
@@ -131,7 +149,7 @@ fn surcharges_due(contract: Contract, shipment: Shipment) -> (List<Text>, Surcha
   var due = List<(Int, Text)>(), surcharges = Surcharges {}
   for name, seasons in contract.surcharges {
     row = seasons.on(shipment.sent) else continue
-    if is_due(name, row.value, shipment) {
+    if is_due(contract, name, row.value, shipment) {
       due.push((row.line, name))
       surcharges.add(row.value.amount, row.value.bears_fuel)
     }

@@ -151,13 +151,13 @@ test "nor does a service or a zone for other days" {
 
 fn with_surcharges(rows: [Str]) -> Contract {
   var tables = sample_tables()
-  header = "name,amount,fuel,over_weight,over_length,first_day,last_day"
+  header = "name,amount,fuel,over_weight,over_length,first_day,last_day,due_with"
   tables.surcharges.text = "{header}\n{rows.join("\n")}"
   contract.parse(tables)
 }
 
 test "a surcharge has the amount, the fuel and the limits of its row in force" {
-  terms = with_surcharges(["heavy,5,no,3,,2026-10-07,", "heavy,4,yes,3.5,,,2026-10-05"])
+  terms = with_surcharges(["heavy,5,no,3,,2026-10-07,,", "heavy,4,yes,3.5,,,2026-10-05,"])
   (sent, weight, surcharges, fuel): (Str, units.StatedWeight, Money, Money) = each(
     ("10-05", 3.5, 0, 1.20),
     ("10-05", 4, 4, 1.60),
@@ -170,6 +170,30 @@ test "a surcharge has the amount, the fuel and the limits of its row in force" {
 }
 
 test "a row for other days doesn't change the order of the surcharges that are due" {
-  terms = with_surcharges(["a,1,yes,1,,,2026-10-04", "b,1,yes,1,,,", "a,1,yes,1,,2026-10-05,"])
+  terms = with_surcharges(["a,1,yes,1,,,2026-10-04,", "b,1,yes,1,,,,", "a,1,yes,1,,2026-10-05,,"])
   expect quote(terms, sample_shipment()).surcharge_names == ["b", "a"]
+}
+
+test "a fee that's due with all is charged once on every parcel of its season" {
+  terms = with_surcharges(["peak,1,no,{each("", "3", "50")},,2026-10-05,,{each("all", "ALL")}"])
+  surcharges: List<Text> = each([], ["peak"])
+  expect quote(terms, Shipment { ..sample_shipment(), surcharges }).price.surcharges == 1
+  expect quote(terms, sample_shipment(sent: "10-04")).price.surcharges == 0
+}
+
+test "a fee is due with another by the record or by that one's limits, and by its own too" {
+  terms = with_surcharges(["peak,1,no,30,,,,Handling", "handling,20,no,50,48,,2026-10-05,"])
+  parcel = sample_shipment()
+  long = Sides { length: 49, width: 1, height: 1 }
+  (shipment, due): (Shipment, Money) = each(
+    (parcel, 0),
+    (Shipment { ..parcel, surcharges: ["handling"] }, 21),
+    (Shipment { ..parcel, sides: long }, 21),
+    (Shipment { ..parcel, sides: long, sent: day("10-06") }, 0),
+    (Shipment { ..parcel, surcharges: ["peak"] }, 1),
+    (Shipment { ..parcel, weight: 31 }, 1),
+    (Shipment { ..parcel, weight: 51, surcharges: ["peak", "handling"] }, 21),
+  )
+
+  expect quote(terms, shipment).price.surcharges == due
 }
