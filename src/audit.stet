@@ -1,4 +1,5 @@
 // Decides what to do about each parcel.
+import time { Date }
 import ./bills { Line, Source, billed_cents, net_total }
 import ./contract { Contract }
 import ./loose_credits { LooseCredits, is_loose, loose_among, may_refund }
@@ -64,9 +65,14 @@ fn settle(differences: [Difference]) -> List<Finding> {
   findings
 }
 
+// Why an overcharge may not be one.
+pub type Doubt =
+  | credit(Source)                         // That credit may have been meant for it.
+  | later_pickup(day: Date, price: Money)  // The bill is within the price for the carrier's date.
+
 pub type Verdict =
   | disputed(Comparison)
-  | held(Comparison, credit: Source)  // It's overcharged, unless that credit was meant for it.
+  | held(Comparison, Doubt)
   | undercharged(Comparison)
   | settled
   | unpriced(Unpriced)
@@ -85,10 +91,15 @@ pub spec fn fits(verdict: Verdict, contract: Contract, parcel: Parcel, loose: [L
   match verdict {
     :disputed(found) => billed > expected
       and compares(found, billed, expected)
-      and is_beyond_doubt(parcel, found, loose)
-    :held(found, credit) => billed > expected
+      and has_no_credit_in_doubt(parcel, found, loose)
+      and not may_be_priced_later(contract, parcel)
+    :held(found, :credit(source)) => billed > expected
       and compares(found, billed, expected)
-      and is_held_by(credit, parcel, found, loose)
+      and is_held_by(source, parcel, found, loose)
+    :held(found, :later_pickup(day, price)) => billed > expected
+      and compares(found, billed, expected)
+      and has_no_credit_in_doubt(parcel, found, loose)
+      and is_later_price(day, price, contract, parcel)
     :undercharged(found) => billed < expected and compares(found, billed, expected)
     :settled => billed == expected
     :unpriced(_) | :charge_missing | :unbilled => false
@@ -105,7 +116,7 @@ pub spec fn may_refund_any(credit: Line, shipment: Shipment, comparison: Compari
     or any finding in comparison.findings { may_refund(credit, finding.open.units, shipment.sent) }
 }
 
-spec fn is_beyond_doubt(parcel: Parcel, comparison: Comparison, loose: [Line]) -> Bool {
+spec fn has_no_credit_in_doubt(parcel: Parcel, comparison: Comparison, loose: [Line]) -> Bool {
   parcel.doubtful_credit is none
     and every credit in loose { not may_refund_any(credit, parcel.shipment, comparison) }
 }
@@ -116,6 +127,49 @@ spec fn is_held_by(source: Source, parcel: Parcel, comparison: Comparison, loose
   any credit in loose {
     credit.source == source and may_refund_any(credit, parcel.shipment, comparison)
   }
+}
+
+// The contract's price for the shipment, had it been sent on that day.
+spec fn cents_on(day: Date, contract: Contract, shipment: Shipment) -> Int? {
+  contract_cents(contract, Shipment { ..shipment, sent: day })
+}
+
+// The line is a charge with a later ship date, whose price is at least the parcel's whole bill.
+spec fn excuses_bill(line: Line, contract: Contract, parcel: Parcel) -> Bool {
+  line.kind == :charge
+    and line.shipped is some(day)
+    and day > parcel.shipment.sent
+    and cents_on(day, contract, parcel.shipment) is some(price)
+    and price >= billed_cents(parcel.lines)
+}
+
+pub spec fn may_be_priced_later(contract: Contract, parcel: Parcel) -> Bool {
+  any line in parcel.lines { excuses_bill(line, contract, parcel) }
+}
+
+spec fn is_later_price(day: Date, price: Money, contract: Contract, parcel: Parcel) -> Bool {
+  cents_on(day, contract, parcel.shipment) == price.units
+    and any line in parcel.lines { line.shipped == day and excuses_bill(line, contract, parcel) }
+}
+
+// The carrier prices by its own ship date, which may come after a change in the contract.
+fn find_later_pickup(contract: Contract, parcel: Parcel, billed: Money) -> Doubt? {
+  proved require billed.units == billed_cents(parcel.lines)
+  claim match result {
+    none => not may_be_priced_later(contract, parcel)
+    some(doubt) =>
+      doubt is :later_pickup(day, price) and is_later_price(day, price, contract, parcel)
+  }
+
+  for line in parcel.lines {
+    day = line.shipped else continue
+    if line.kind != :charge or day <= parcel.shipment.sent { continue }
+    redated = Shipment { ..copy parcel.shipment, sent: day }
+    later = pricing.quote(contract, redated) catch _ { continue }
+    if billed <= later.price.total() { return :later_pickup(day, later.price.total()) }
+  }
+
+  none
 }
 
 fn judge(contract: Contract, parcel: Parcel, loose: LooseCredits) -> Verdict {
@@ -134,15 +188,19 @@ fn judge(contract: Contract, parcel: Parcel, loose: LooseCredits) -> Verdict {
   comparison = compare(contract, quote, parcel.lines)
   if comparison.billed == comparison.expected { return :settled }
   if comparison.billed < comparison.expected { return :undercharged(comparison) }
-  if parcel.doubtful_credit is some(credit) { return :held(comparison, credit) }
+  if parcel.doubtful_credit is some(credit) { return :held(comparison, :credit(credit)) }
 
   sent = parcel.shipment.sent
   if loose.find(comparison.billed - comparison.expected, sent) is some(credit) {
-    return :held(comparison, credit)
+    return :held(comparison, :credit(credit))
   }
 
   for finding in comparison.findings {
-    if loose.find(finding.open, sent) is some(credit) { return :held(comparison, credit) }
+    if loose.find(finding.open, sent) is some(credit) { return :held(comparison, :credit(credit)) }
+  }
+
+  if find_later_pickup(contract, parcel, comparison.billed) is some(doubt) {
+    return :held(comparison, doubt)
   }
 
   :disputed(comparison)
@@ -205,6 +263,18 @@ pub fn run(contract: Contract, shipments: [Shipment], lines: [Line]) -> Audit {
     every line in lines {
       if case.verdict is :disputed(comparison) and is_loose(line, shipments) {
         not may_refund_any(line, case.parcel.shipment, comparison)
+      }
+    }
+  }
+
+  // Nor if the bill is within the contract's price for the ship date on one of its charges.
+  claim every case in result.cases {
+    every line in case.parcel.lines {
+      if case.verdict is :disputed(_)
+          and line.kind == :charge
+          and line.shipped is some(day)
+          and cents_on(day, contract, case.parcel.shipment) is some(price) {
+        billed_cents(case.parcel.lines) > price
       }
     }
   }

@@ -136,14 +136,15 @@ fn audit_reused(lines: [Line]) -> Audit {
 test "an overcharge is held back if a credit under its reused number may be for it" {
   lines = [overcharge(), sample_charge("11-20", "11-16"), sample_adjustment("11-27", -7.70)]
   cases = audit_reused(lines).cases
-  expect cases[0].verdict is :held(_, credit) and credit.invoice == "11-27"
+  expect cases[0].verdict is :held(_, :credit(credit)) and credit.invoice == "11-27"
   expect cases[1].verdict is :undercharged(_)
 }
 
 test "a refund of fuel alone holds an overcharge back too" {
   refund = Line { ..sample_adjustment("11-27"), fuel: -0.30 }
   lines = [Line { ..sample_charge(), fuel: 1.50 }, sample_charge("11-20", "11-16"), refund]
-  expect audit_reused(lines).cases[0].verdict is :held(_, credit) and credit.invoice == "11-27"
+  expect audit_reused(lines).cases[0].verdict is :held(_, :credit(credit))
+    and credit.invoice == "11-27"
 }
 
 // The number is used on the 5th and the 7th, so either parcel may have been picked up on the 8th.
@@ -154,7 +155,7 @@ fn audit_reused_soon(lines: [Line]) -> Audit {
 test "an overcharge is held back if a credit's ship date fits it as well as a later parcel" {
   credit = Line { ..sample_adjustment("10-16", -7.70), shipped: day("10-08") }
   cases = audit_reused_soon([overcharge(), sample_charge(shipped: "10-07"), credit]).cases
-  expect cases[0].verdict is :held(_, source) and source.invoice == "10-16"
+  expect cases[0].verdict is :held(_, :credit(source)) and source.invoice == "10-16"
 }
 
 test "giving that credit the day of either record settles it" {
@@ -256,10 +257,47 @@ test "what one line has refunded isn't asked for again, though the line lost its
   refund.tracking = if label == :blank { "" } else { "AI" }
   refund.date = days_on(delay)
   refund.shipped = pickup.map(days => days_on(days))
-  expect verdict_on([overcharge(), refund]) is :held(found, credit)
+  expect verdict_on([overcharge(), refund]) is :held(found, :credit(credit))
     and found.open() == 7.70
     and credit == refund.source
 }
 
 // Counts from the day that `sample_shipment` was sent.
 fn days_on(days: Int) -> time.Date { day("10-05").plus_days(days) else panic("it's near") }
+
+// Fuel rises on the 1st of December, and the price goes from 13.20 to 13.50.
+fn verdict_near_rise(lines: [Line], sent: Str = "11-28") -> Verdict {
+  run(sample_contract(), [sample_shipment(sent: sent)], lines).cases[0].verdict
+}
+
+fn picked_up(shipped: Str, fuel: Money) -> Line { Line { ..sample_charge("12-04", shipped), fuel } }
+
+test "a bill is held back up to the price for its later ship date, and not a cent beyond" {
+  expect verdict_near_rise([picked_up("12-01", 1.19)]) is :undercharged(_)
+  expect verdict_near_rise([picked_up("12-01", 1.20)]) is :settled
+  expect verdict_near_rise([picked_up("12-01", each(1.21, 1.50))]) is :held(_, doubt)
+    and doubt == :later_pickup(day("12-01"), 13.50)
+  expect verdict_near_rise([picked_up("12-01", 1.51)]) is :disputed(found) and found.open() == 0.31
+  expect verdict_near_rise([picked_up("11-30", 1.50)]) is :disputed(_)
+}
+
+test "correcting the day sent settles it" {
+  expect verdict_near_rise([picked_up("12-01", 1.50)], sent: "12-01") is :settled
+}
+
+test "any of a parcel's charges may give that date, but no adjustment" {
+  fuel = Line { ..sample_adjustment("12-11"), shipped: day("12-01"), fuel: 0.30 }
+  expect verdict_near_rise([picked_up("11-30", 1.20), fuel]) is :disputed(_)
+  expect verdict_near_rise([picked_up("11-30", 1.20), Line { ..fuel, kind: :charge }])
+    is :held(_, :later_pickup(_, _))
+  expect verdict_near_rise([picked_up("12-02", 1.20), Line { ..fuel, kind: :charge }])
+      is :held(_, :later_pickup(named, _))
+    and named == day("12-02")
+}
+
+test "a credit in doubt is named before a later ship date" {
+  loose = Line { ..sample_adjustment("12-11", -0.30), tracking: "" }
+  misdated = Line { ..sample_adjustment("12-11", -5), shipped: day("11-01") }
+  expect verdict_near_rise([picked_up("12-01", 1.50), each(loose, misdated)])
+    is :held(_, :credit(_))
+}

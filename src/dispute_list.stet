@@ -1,7 +1,7 @@
 // The spreadsheet to send to the carrier, with a row for each difference in a disputed parcel.
 import csv
 import time { Date }
-import ./audit { Audit, Case, Comparison, Finding, fits, may_refund_any }
+import ./audit { Audit, Case, Comparison, Finding, fits, may_be_priced_later, may_refund_any }
 import ./bills { Line, billed_cents, invoice_list }
 import ./contract { Contract }
 import ./matching { Parcel }
@@ -86,8 +86,8 @@ spec fn adds_up(row: Row) -> Bool {
 }
 
 // For a case that audit.run made, the list asks for just what was billed over the contract's price.
-// It leaves out only a parcel that has no price or no charge, has a credit in doubt, or is
-// held back by a loose credit that fits it.
+// It leaves out only a parcel that has no price or no charge, has a credit in doubt, is held back
+// by a loose credit that fits it, or is billed within the price for a charge's later ship date.
 pub proof fn asks_for_the_overcharge(contract: Contract, case: Case, loose: [Line]) {
   require fits(case.verdict, contract, case.parcel, loose)
   claim if rows_for(case) returns rows {
@@ -95,6 +95,7 @@ pub proof fn asks_for_the_overcharge(contract: Contract, case: Case, loose: [Lin
       == if contract_cents(contract, case.parcel.shipment) is some(price)
           and case.parcel.lines.any(line => line.kind == :charge)
           and case.parcel.doubtful_credit is none
+          and not may_be_priced_later(contract, case.parcel)
           and not (case.verdict is :held(found, _)
             and any credit in loose { may_refund_any(credit, case.parcel.shipment, found) }) {
               max(billed_cents(case.parcel.lines) - price, 0)

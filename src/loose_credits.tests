@@ -60,7 +60,7 @@ test "the credit that's named doesn't depend on the order of the bills" {
     Line { ..credit_of(1.50), source: Source { file, line: 2, invoice: file } }
   })
 
-  expect verdicts_after(each(credits, credits.reversed()))[0] is :held(_, named)
+  expect verdicts_after(each(credits, credits.reversed()))[0] is :held(_, :credit(named))
     and named.file == "b.csv"
 }
 
@@ -122,7 +122,7 @@ test "loose credits hold back just the parcels that they fit, and change nothing
     expect case.parcel == before.cases[at].parcel
     parcel = parcels[case.parcel.shipment.tracking.to_int() else panic("it's a position")]
     if credits.any(credit => holds_back(credit, parcel)) {
-      expect case.verdict is :held(found, named)
+      expect case.verdict is :held(found, :credit(named))
         and before.cases[at].verdict == :disputed(found)
         and holds_back(credits[named.line], parcel)
     } else {

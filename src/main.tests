@@ -554,3 +554,76 @@ test "a peak fee is due in its season, on every parcel or with another surcharge
     ]
   })
 }
+
+test "a parcel that's picked up after a rise is held back, unless it's billed more still"
+    with scenarios {
+  with_contract(() => {
+    write_file("contract/rates.csv", rising_rates)
+    ended = audit_rows(
+      [
+        "P1,2027-01-02,ground,10001,4,,,,",
+        "P2,2027-01-02,ground,10001,4,,,,",
+        "P3,2027-01-02,ground,10001,4,,,,",
+        "P4,2027-01-02,ground,10001,4,,,,",
+        "P5,2027-01-02,ground,10001,4,,,,",
+      ],
+      [
+        "W1,2027-01-08,charge,P1,2027-01-04,4,2,13.00,-3.25,,0.98,",
+        "W1,2027-01-08,charge,P2,2027-01-04,4,5,17.00,-4.25,,1.28,",
+        "W1,2027-01-08,charge,P3,2027-01-03,4,2,13.00,-3.25,,0.98,",
+        "W1,2027-01-08,charge,P4,2027-01-02,4,2,12.00,-3.00,,0.90,",
+        "W1,2027-01-08,charge,P5,2027-01-04,4,5,17.00,-4.25,,1.28,",
+        "W2,2027-01-15,adjustment,P4,2027-01-04,,,1.00,-0.25,,0.08,",
+        "W2,2027-01-15,adjustment,P5,,,,,,,,-3.30",
+      ],
+    )
+
+    expect listed_rows(ended) == [
+      "P2,2027-01-02,,W1,14.03,9.90,zone,2,5,4.00,-1.00,0.00,0.30,0.00,3.30,3.30,",
+      "P2,2027-01-02,,W1,14.03,9.90,rate,16.00,17.00,1.00,-0.25,0.00,0.08,0.00,0.83,0.83,",
+      "P3,2027-01-02,,W1,10.73,9.90,rate,12.00,13.00,1.00,-0.25,0.00,0.08,0.00,0.83,0.83,",
+      "P4,2027-01-02,,W1; W2,10.73,9.90,rate,12.00,13.00,1.00,-0.25,0.00,0.08,0.00,0.83,0.83,",
+    ]
+
+    expect ended.stderr.ends_with("""
+        P1 sent 2027-01-02  0.83 is held back, since the carrier's ship date is 2027-01-04, when its price is 10.73
+        P5 sent 2027-01-02  0.83 is held back, since the carrier's ship date is 2027-01-04, when its price is 10.73
+
+      """)
+  })
+}
+
+test "so is one that's picked up after a change in fuel, if that day has a price" with scenarios {
+  with_contract(() => {
+    write_file(
+      "contract/fuel.csv",
+      """
+        service,first_day,last_day,percent
+        ground,2026-10-05,2026-10-11,10
+        ground,2026-10-12,2026-10-18,12
+        """,
+    )
+
+    ended = audit_rows(
+      [
+        "F1,2026-10-09,ground,10001,4,,,,",
+        "F2,2026-10-09,ground,10001,4,,,,",
+        "F3,2026-10-16,ground,10001,4,,,,",
+      ],
+      [
+        "W42,2026-10-16,charge,F1,2026-10-12,4,2,12.00,-3.00,,1.08,",
+        "W42,2026-10-16,charge,F2,2026-10-12,4,2,12.00,-3.00,,1.09,",
+        "W43,2026-10-23,charge,F3,2026-10-19,4,2,12.00,-3.00,,1.17,",
+      ],
+    )
+
+    expect listed_rows(ended) == [
+      "F2,2026-10-09,,W42,10.09,9.90,fuel,0.90,1.09,0.00,0.00,0.00,0.19,0.00,0.19,0.19,",
+      "F3,2026-10-16,,W43,10.17,10.08,fuel,1.08,1.17,0.00,0.00,0.00,0.09,0.00,0.09,0.09,",
+    ]
+
+    expect ended.stderr.ends_with(
+      "F1 sent 2026-10-09  0.18 is held back, since the carrier's ship date is 2026-10-12, when its price is 10.08\n"
+    )
+  })
+}

@@ -1,6 +1,6 @@
 // Tells the user where every billed cent went, and lists what the audit couldn't decide.
 import unicode
-import ./audit { Audit, Case, Verdict }
+import ./audit { Audit, Case, Doubt, Verdict }
 import ./bills { Line, net_total }
 import ./units { Money }
 
@@ -64,10 +64,17 @@ fn parcel_name(case: Case) -> Text {
   "{case.parcel.shipment.tracking} sent {case.parcel.shipment.sent}"
 }
 
+fn doubt_text(doubt: Doubt) -> Text {
+  match doubt {
+    :credit(source) => "the credit at {source} may be for it"
+    :later_pickup(day, price) =>
+      "the carrier's ship date is {day}, when its price is {money_text(price)}"
+  }
+}
+
 fn undecided_reason(case: Case) -> Text? {
   match case.verdict {
-    :held(found, credit) =>
-      "{money_text(found.open())} is held back, since the credit at {credit} may be for it"
+    :held(found, doubt) => "{money_text(found.open())} is held back, since {doubt_text(doubt)}"
     :unpriced(reason) => reason.describe()
     :charge_missing => "the bills have adjustments for it, but not its charge"
     :disputed(_) | :undercharged(_) | :settled | :unbilled => none
