@@ -249,16 +249,23 @@ fn Contract.add_rates(edit self, file: Sheet) {
   each_row<RateRow>(file, date_columns, (row, line) => {
     edit service = @services.get(name_key(row.service))
       else fail file.invalid(line, "{row.service} isn't in the table of services")
-    edit brackets = service.brackets_by_zone.get_or_insert(zone_key(row.zone), [])
-    at = brackets.partition_point(bracket => bracket.up_to < row.up_to)
-    if brackets.get(at)?.up_to != row.up_to { brackets.insert(at, Bracket { up_to: row.up_to }) }
-
     period = read_period(file, line, row.first_day, row.last_day)
-    brackets[at].prices.add(Row { line, period, value: row.price }) catch overlap {
+    service.add_rate(zone_key(row.zone), row.up_to, Row {
+      line,
+      period,
+      value: row.price,
+    }) catch overlap {
       days = shared_days(period, overlap)
       fail file.invalid(line, "this service, zone and weight already have a price{days}")
     }
   })
+}
+
+fn Service.add_rate(edit self, zone: Str, up_to: Weight, price: Row<Fee>) {
+  edit brackets = @brackets_by_zone.get_or_insert(zone, [])
+  at = brackets.partition_point(bracket => bracket.up_to < up_to)
+  if brackets.get(at)?.up_to != up_to { brackets.insert(at, Bracket { up_to }) }
+  brackets[at].prices.add(price)
 }
 
 data ZoneRow { prefix: Filled, zone: Filled, lengths: Text = "", first_day: Date?, last_day: Date? }

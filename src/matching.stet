@@ -18,9 +18,15 @@ pub type Parcel {
 }
   // No line is ever under a shipment that was sent after it, or has another number.
   claim every line in @lines { may_be_for(line, @shipment) }
+  // Nor does one give a ship date before the day sent.
+  claim every line in @lines { is_shipped_since(line, @shipment) }
 
 spec fn may_be_for(line: Line, shipment: Shipment) -> Bool {
   line.tracking == shipment.tracking and shipment.sent <= line.date
+}
+
+spec fn is_shipped_since(line: Line, shipment: Shipment) -> Bool {
+  if line.shipped is some(day) { shipment.sent <= day } else { true }
 }
 
 // `strays` are the lines that fit no shipment.
@@ -150,7 +156,9 @@ fn gather_number(tracking: Str, uses: [Shipment], take lines: List<Line>) -> Gat
 fn place(uses: [Shipment], lines: [Line], owners: [Int?]) -> Gathered {
   proved require owners.size == lines.size and is_in_billing_order(lines)
   proved require every position, line in lines {
-    if owners[position] is some(at) { 0 <= at < uses.size and may_be_for(line, uses[at]) }
+    if owners[position] is some(at) {
+      0 <= at < uses.size and may_be_for(line, uses[at]) and is_shipped_since(line, uses[at])
+    }
   }
 
   claim result.parcels.map(parcel => parcel.shipment) == uses

@@ -18,6 +18,10 @@ pub spec fn includes(period: Period, day: Date) -> Bool {
   (period.first_day else day) <= day and day <= (period.last_day else day)
 }
 
+spec fn overlap(a: Period, b: Period) -> Bool {
+  not is_before(a.last_day, b.first_day) and not is_before(b.last_day, a.first_day)
+}
+
 // `line` is where its file has it.
 pub data Row<T> { line: Int, period: Period, value: T }
 
@@ -50,6 +54,14 @@ pub fn Timeline.on(self, day: Date) -> read Row<T>? {
 pub data Overlap { line: Int, period: Period }
 
 pub fn Timeline.add(edit self, take row: Row<T>) {
+  // A row is refused just when it overlaps another, and otherwise is added to the rest.
+  claim fails == any other in old @rows { overlap(other.period, old row.period) }
+  claim if succeeds {
+    any at in 0..@rows.size {
+      identical(@rows[at], old row) and identical(@rows.without(at), old @rows)
+    }
+  }
+
   at = @count_ended_before(row.period.first_day)
   if @rows.get(at) is some(next) and not is_before(row.period.last_day, next.period.first_day) {
     fail Overlap { line: next.line, period: next.period }
