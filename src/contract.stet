@@ -1,4 +1,6 @@
 // The contract's rate tables, and how they're read.
+part same_rows
+
 import csv
 import time { Date }
 import ./sheet { Filled, Sheet, code_key, each_row, list_items, name_key, zone_key }
@@ -67,6 +69,11 @@ pub fn Service.list_price(self, zone: Str, weight: Weight, day: Date) -> Money? 
     result is none
   }
 
+  claim if result is not none {
+    @brackets_by_zone.get(zone) is some(listed)
+      and any one in listed { is_lightest_to_hold(one, listed, weight, day) }
+  }
+
   tariff = try @tariff(day)
   brackets = try @brackets_by_zone.get(zone)
   for bracket in brackets[brackets.partition_point(lighter => lighter.up_to < weight)..] {
@@ -116,7 +123,9 @@ pub fn Contract.zone_of(self, postal_code: Str, day: Date) -> Text? {
   // No zone comes from a row whose days, prefix or lengths rule the parcel out.
   claim if result is some(found) {
     any prefix, listed in @zones_by_prefix {
-      covers(prefix, listed, postal_code, day) and listed.on(day)?.value.zone == found
+      covers(prefix, listed, postal_code, day)
+        and @is_longest_prefix(prefix, postal_code, day)
+        and listed.on(day)?.value.zone == found
     }
   }
 

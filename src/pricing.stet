@@ -129,16 +129,20 @@ spec fn incurs(shipment: Shipment, name: Str, surcharge: Surcharge) -> Bool {
   limit < box.length or limit < box.width or limit < box.height
 }
 
-spec fn owed_cents(contract: Contract, shipment: Shipment, only_fuel_bearing: Bool) -> Int {
-  contract.surcharges.entry_list().sum(entry => {
-    if entry.value.on(shipment.sent)?.value is some(fee)
-        and owes(contract, shipment, entry.key, fee)
-        and (fee.bears_fuel or not only_fuel_bearing) {
-      fee.amount.units
-    } else {
-      0
-    }
-  })
+pub spec fn owed_by_name(
+  contract: Contract,
+  shipment: Shipment,
+  name: Str,
+  only_fuel_bearing: Bool,
+) -> Int {
+  fee = contract.surcharge(name, shipment.sent) else return 0
+  counts = owes(contract, shipment, name, fee) and (fee.bears_fuel or not only_fuel_bearing)
+  if counts { fee.amount.units } else { 0 }
+}
+
+pub spec fn owed_cents(contract: Contract, shipment: Shipment, only_fuel_bearing: Bool) -> Int {
+  contract.surcharges.entry_list()
+    .sum(entry => owed_by_name(contract, shipment, entry.key, only_fuel_bearing))
 }
 
 fn surcharges_due(contract: Contract, shipment: Shipment) -> (List<Text>, Surcharges) {
