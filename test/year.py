@@ -20,7 +20,10 @@ NUMBERS = PARCELS // 4  # Each is used again after 13 weeks.
 START = date(2026, 1, 5)
 ZONES = range(2, 9)
 DISCOUNT, MINIMUM, DIVISOR, BULKY_OVER = Fraction("0.315"), 850, 139, 1728
-FEES = {"residential": (415, True), "signature": (635, False)}  # cents, and whether it bears fuel
+FEES = {"residential": (415, True), "signature": (635, False),  # cents, and whether it bears fuel
+        "peak": (95, True), "peak home": (140, False)}
+DUE_WITH = {"peak": "all", "peak home": "residential"}
+PEAK, RISE = range(140, 175), 182  # The days of the peak fees, and the first day of the new rates.
 WEEKLY_FUEL = [12 + week % 9 / 4 for week in range(53)]
 
 
@@ -32,13 +35,14 @@ def nearest(cents):
     return math.floor(cents + Fraction(1, 2))
 
 
-def list_price(zone, pounds):
-    return 900 + 37 * zone + pounds * (41 + 13 * zone)
+def list_price(day, zone, pounds):
+    return 900 + 37 * zone + pounds * (41 + 13 * zone) + (60 + 3 * pounds) * (day >= RISE)
 
 
 def price(day, pounds, zone, fees):
     """Returns the cents of freight, discount, fuel and then each of FEES."""
-    freight = list_price(zone, pounds)
+    freight = list_price(day, zone, pounds)
+    fees = fees + [name for name, other in DUE_WITH.items() if day in PEAK and other in ["all", *fees]]
     net = max(freight - nearest(freight * DISCOUNT), MINIMUM)
     fueled = net + sum(FEES[name][0] for name in fees if FEES[name][1])
     fuel = nearest(fueled * Fraction(WEEKLY_FUEL[day // 7]) / 100)
@@ -58,23 +62,26 @@ def on(day):
 def write_contract():
     write("contract/services.csv", "service,discount,minimum,divisor,bulky_over",
           [["ground", float(DISCOUNT * 100), dollars(MINIMUM), DIVISOR, BULKY_OVER]])
-    write("contract/rates.csv", "service,zone,up_to,price",
-          [["ground", z, w, dollars(list_price(z, w))] for z in ZONES for w in range(1, 151)])
+    write("contract/rates.csv", "service,zone,up_to,price,first_day,last_day",
+          [["ground", z, w, dollars(list_price(day, z, w)), *days] for z in ZONES for w in range(1, 151)
+           for day, days in [(RISE, [on(RISE), ""]), (0, ["", on(RISE - 1)])]])
     write("contract/zones.csv", "prefix,zone", [[f"{p:03}", ZONES[p % 7]] for p in range(1000)])
     write("contract/fuel.csv", "service,first_day,last_day,percent",
           [["ground", on(7 * w), on(7 * w + 6), p] for w, p in enumerate(WEEKLY_FUEL)])
-    write("contract/surcharges.csv", "name,amount,fuel,over_weight,over_length",
-          [[name, dollars(cents), "yes" if fuel else "no", "", ""]
+    write("contract/surcharges.csv", "name,amount,fuel,over_weight,over_length,first_day,last_day,due_with",
+          [[name, dollars(cents), "yes" if fuel else "no", "", "",
+            *([on(PEAK[0]), on(PEAK[-1]), DUE_WITH[name]] if name in DUE_WITH else [""] * 3)]
            for name, (cents, fuel) in FEES.items()])
 
 
 rng = random.Random(1)
 records, bills, owed = [], defaultdict(list), {}
+picked_up_dearer, picked_up_cheaper = [], []
 for n in range(PARCELS):
     day, tracking = n * DAYS // PARCELS, f"1Z{n % NUMBERS:016}"
     prefix, tenths = rng.randrange(1000), rng.randint(1, 400)
     sides = [rng.randint(4, 24) for _ in range(3)]
-    fees = [name for name in FEES if rng.random() < 0.3]
+    fees = [name for name in FEES if name not in DUE_WITH and rng.random() < 0.3]
     records.append([tracking, on(day), "ground", f"{prefix:03}01", tenths / 10, *sides, ";".join(fees)])
 
     volume = math.prod(sides)
@@ -85,18 +92,24 @@ for n in range(PARCELS):
         week = day // 7 + 1 + weeks_later
         listed = ";".join(f"{name}={dollars(c)}" for name, c in zip(FEES, amounts[3:]) if c)
         freight, discount, fuel = map(dollars, amounts[:3])
-        bills[week].append([f"W{week}", on(7 * week + 4), kind, tracking, on(day), *inputs[:2],
+        bills[week].append([f"W{week}", on(7 * week + 4), kind, tracking, on(shipped), *inputs[:2],
                             freight, discount, listed, fuel, dollars(credit)])
 
     pounds, zone, _ = right
+    undue = "signature" if day in PEAK else rng.choice(["residential", "peak"])
     cause, wrong = rng.choice([
         ("weight", (pounds + rng.randint(1, 9), zone, fees)),
         ("zone", (pounds, min(zone + 1, 8), fees)),
-        ("surcharge: residential", (pounds, zone, fees + ["residential"] * ("residential" not in fees))),
+        (f"surcharge: {undue}", (pounds, zone, fees + [undue] * (undue not in fees))),
         *[("", right)] * 5,
     ])
-    fair, charged = price(day, *right), price(day, *wrong)
+
+    # A parcel that's billed with no mistake may be picked up later, and is then priced for that day.
+    shipped = day if cause else day + rng.choice([0, 0, 1, 2])
+    fair, charged = price(shipped, *right), price(shipped, *wrong)
     extra = [high - low for high, low in zip(charged, fair)]
+    if change := sum(fair) - sum(price(day, *right)):
+        (picked_up_dearer if change > 0 else picked_up_cheaper).append((tracking, change))
 
     # An adjustment or a credit may come after the number has gone to another parcel.
     delay = rng.choice([0, rng.randint(1, 20)]) if any(extra) else 0
@@ -114,7 +127,7 @@ for n in range(PARCELS):
         left = 0
     elif refund != "none":
         credit = left if refund == "lump sum" else left // 2
-        bill(delay, "adjustment", ("", ""), [0] * 5, -credit)
+        bill(delay, "adjustment", ("", ""), [0] * len(fair), -credit)
         left -= credit
 
     if left:
@@ -144,6 +157,7 @@ for n in range(ODD):
 held = [key for key, (_, left) in owed.items() if left == 40 and key[1] <= str(on(7 * 3 + 4))]
 for key in held:
     del owed[key]
+held = [(tracking, 40) for tracking, _ in held] + picked_up_dearer
 
 write_contract()
 rng.shuffle(records)
@@ -179,8 +193,10 @@ all_billed = sum(Decimal(amount.split("=")[-1] or 0)
 assert totals[-1] == ["Total", str(len(records)), str(all_billed)], totals
 rows = {row[0]: row for row in totals}
 assert rows["Disputed"][1::2] == [str(len(owed)), dollars(sum(left for _, left in owed.values()))], totals
-assert rows["Held"][2::2] == [str(ODD + len(held)), dollars(25 * ODD + 40 * len(held))], totals
-assert rows["Undercharged"][1::2] == [str(ODD), dollars(-25 * ODD)], totals
+for cells, odd_cents, others in [(rows["Held"][2::2], 25, held),
+                                 (rows["Undercharged"][1::2], -25, picked_up_cheaper)]:
+    cents = odd_cents * ODD + sum(change for _, change in others)
+    assert cells == [str(ODD + len(others)), dollars(cents)], totals
 
 by_hand, assumed, refunds, fees = [section[1:] for section in sections]
 for listed, column, names, others in [(by_hand, 0, ["AIR", "HELD", "LATE"], [key[0] for key in held]),
