@@ -44,11 +44,11 @@ as long as they're the same throughout.
 |-|-|
 | shipments | tracking, sent, service, *postal_code*, weight, *length*, *width*, *height*, *surcharges* (the ones that you ordered, as in `residential; signature`). You may add *reference*, and *zone* to override the zone chart. |
 | a bill | invoice, date (the invoice's), kind (`charge` or `adjustment`), *tracking*, *shipped* (which a parcel's charge needs), *weight*, *zone*, *freight*, *discount*, *surcharges* (as in `residential=4.00; signature=6.00`), *fuel*, *credit* (a lump sum) |
-| services.csv | service, discount (a percentage), minimum, *divisor*, *bulky_over* |
-| rates.csv | service, zone, up_to (a weight), price |
-| zones.csv | prefix (of a postal code), zone. You may add *lengths* (as in `5` or `5; 10`). |
+| services.csv | service, discount (a percentage), minimum, *divisor*, *bulky_over*. You may add *first_day* and *last_day*. |
+| rates.csv | service, zone, up_to (a weight), price. You may add *first_day* and *last_day*. |
+| zones.csv | prefix (of a postal code), zone. You may add *lengths* (as in `5` or `5; 10`), *first_day* and *last_day*. |
 | fuel.csv | service, first_day, last_day, percent |
-| surcharges.csv | name, amount, fuel (`yes` if fuel is charged on it), *over_weight*, *over_length* |
+| surcharges.csv | name, amount, fuel (`yes` if fuel is charged on it), *over_weight*, *over_length*. You may add *first_day*, *last_day* and *due_with*. |
 
 Every amount on a bill adds to what you owe, so discounts and credits are negative. An adjustment
 gives the change in each amount, and not the new price.
@@ -59,16 +59,47 @@ the longest prefix wins. If none does, the parcel isn't priced, and the summary 
 length that's wrong. **Give every row its lengths,** since a row with none covers any length: it would
 price 1001, which a spreadsheet made of 01001, by the prefix 1.
 
+## A contract that changes
+A row is in force from its `first_day` through its `last_day`, and a blank leaves that end open. A
+service, a bracket (service, zone and weight), a prefix or a surcharge may be listed several times, in
+any order. Days that overlap, or a last day before the first, stop the audit.
+
+**To enter next year's rates,** say from 2027-01-04, as in example/contract/rates.csv:
+1. Keep the old rows, since the old parcels need them. Add the two columns if they aren't there.
+2. Put 2027-01-03 as the `last_day` of every row that ends. That includes any bracket that the new
+   table drops, or it would go on pricing parcels.
+3. Add the new rows, with 2027-01-04 as their `first_day` and no `last_day`.
+4. Do the same for any service, zone or surcharge that changes, and keep fuel.csv up to date.
+
+**To enter a peak fee,** give its row its season and a `due_with`, as in example/contract/surcharges.csv.
+With `all`, it's due on every parcel. With another surcharge's name, it's due whenever that one is. That
+name has to be in the file, and none of its rows may have a `due_with`.
+
 ## How a parcel is priced
+It's priced by the rows in force on the day that your record says it was sent, as if there were no
+others. Its differences are traced by the same rows, whenever its lines were billed.
+
 1. If its volume is over `bulky_over`, its weight is the greater of the scale's and volume / `divisor`.
    With a divisor and no `bulky_over`, that goes for every box.
 2. Its freight is the price of the lightest bracket that holds that weight, in its zone.
 3. The discount comes off the freight, but not below the service's minimum.
-4. A surcharge is due if your record lists it, or the scale weight or longest side is over its limit.
+4. A surcharge is due if your record lists it, or the scale weight or longest side is over its limit,
+   or by its `due_with`. It's charged only once.
 5. Fuel is charged on the discounted freight and the surcharges that bear it, at the percentage for
    the day that it was sent. The discount and the fuel are each rounded to a cent, with halves up.
 
-A parcel that the tables don't cover is listed in the summary, and isn't disputed.
+A parcel that the tables don't cover is listed in the summary, and isn't disputed. So is one whose
+record lists a surcharge that isn't in force. The summary says if the row exists only for other days.
+
+## A parcel that's picked up after a change
+The carrier prices by its own ship date. So a parcel that would otherwise be disputed is held back if
+one of its charges gives a later ship date than your record, and the contract's price for that date is
+at least the parcel's billed total after credits. That goes for a change in fuel too. If the bill is
+higher still, or that date has no price, it's disputed by the day sent. An adjustment's ship date
+doesn't count.
+
+The summary gives that ship date and its price, unless it has a credit in doubt to name first. To
+settle it, correct `sent` in your record.
 
 ## How a line finds its shipment
 A line that gives a ship date goes to the last shipment with its number that was sent on that day,
@@ -118,8 +149,12 @@ are handed to the CSV writer. They cover every run that finishes, and don't rule
 - **The price.** A parcel's expected freight, discount, surcharges and fuel are those of the five
   steps above, in the zone of its record or of the longest prefix that covers its postal code. It's
   never priced by a row whose lengths rule that code out. The volume weight is rounded up to a
-  thousandth. A parcel goes unpriced just when the tables don't cover it, and no price is below the
-  service's minimum.
+  thousandth. A parcel goes unpriced just when the rows in force don't cover it, and no price is below
+  the service's minimum.
+- **The dates.** No service, bracket, prefix or surcharge has two rows for one day. Two contracts with
+  the same rows in force on the day that a parcel was sent give it the same price, or both give none.
+- **The later pickups.** No parcel is disputed if its bill is within the contract's price for the ship
+  date on one of its charges.
 - **The lines.** Each shipment is judged once. Each billed line is in just one place: under the
   shipment that the rules above give it, or among those that fit none. It's never under one that was
   sent after the line's date, or that has another number.
@@ -130,8 +165,8 @@ are handed to the CSV writer. They cover every run that finishes, and don't rule
   to be this parcel's. So no parcel is disputed unless each line that lowered the bill under its
   number was taken off its own bill, or has a date that rules it out.
 - **The loose credits.** No parcel is disputed while a loose credit fits it by the rule above. A
-  parcel is held back only for such a credit, or for one with its own number that's in doubt. A loose
-  credit is under no parcel, so it changes no parcel's billed or expected amount.
+  parcel is held back only for such a credit, for one with its own number that's in doubt, or else for a
+  later pickup. A loose credit is under no parcel, so it changes no parcel's billed or expected amount.
 - **The verdict.** A parcel that has a price and a charge is disputed or held back just when its
   lines add up to more than that price.
 - **The list.** It has rows for each disputed parcel, and for no other. A parcel's `difference`
@@ -141,10 +176,12 @@ are handed to the CSV writer. They cover every run that finishes, and don't rule
   wrote to standard output.
 
 These are only tested:
-- Reading the files, including the spelling of names and the mistakes that stop the audit.
+- Reading the files, including each row's days, the spelling of names and the mistakes that stop the
+  audit.
 - Which cause is blamed, and how a difference is split among causes and columns. So it's proved that
   a credit under a parcel comes off the amount, and only tested that it comes off the right cause.
-  Likewise a loose credit is matched against the rows' amounts as they were split.
+  Likewise a loose credit is matched against the rows' amounts as they were split. That the split goes
+  by the rows in force is only tested too.
 - Turning the rows into CSV text, and their `reference`, `invoices` and `assumed` columns.
 - The whole summary, including that it lists each parcel that's held back or can't be priced, with the
   reason, and each line that fits no shipment.
@@ -152,6 +189,7 @@ These are only tested:
 The ranges of amounts, weights and sides are checked as a file is read, and overflow is checked as
 the program runs. test/year.py checks the built program's list and summary against a made-up year of
 bills with known mistakes. test/loose_credits.py checks and times a year of 200,000 parcels with 5,000
-loose credits. The program hasn't been tried on a real carrier's bills.
+loose credits, and test/dated_rates.py 200,000 under 20,000 dated rates. The program hasn't been tried
+on a real carrier's bills.
 
 A million parcels took about 12 seconds and 2.2 GB of memory.

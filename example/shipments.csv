@@ -8,3 +8,7 @@ tracking,sent,reference,service,postal_code,weight,length,width,height,surcharge
 1Z005,2026-11-16,order 641,ground,60601,4,,,,
 1Z006,2026-11-17,order 642,ground,30301,2,,,,
 1Z007,2026-11-19,order 643,express,10001,3,,,,signature
+1Z008,2026-12-22,order 790,ground,60601,4,,,,
+1Z009,2026-12-28,order 791,ground,60601,4,,,,
+1Z010,2027-01-02,order 792,ground,60601,4,,,,
+1Z011,2027-01-04,order 793,ground,60601,4,,,,

@@ -15,7 +15,7 @@ test "a weight pays for the lightest bracket that holds it" {
 
 test "rates may come in any order, and none is below the minimum" {
   var tables = sample_tables()
-  tables.rates.text.add("Ground,02,3,10.00\nground,2,0.5,7.00\n")
+  tables.rates.text.add("Ground,02,3,10.00,,\nground,2,0.5,7.00,,\n")
   service = ground(parse(tables))
   expect service.list_price("2", 2, day("10-05")) == 10.00
   expect service.list_price("2", 0.5, day("10-05")) == 8.00
@@ -26,7 +26,7 @@ test "fuel goes by the day, and doesn't run on past the table" {
   expect service.fuel_percent(day("08-31")) is none
   expect service.fuel_percent(day("11-30")) == 10
   expect service.fuel_percent(day("12-01")) == 12.5
-  expect service.fuel_percent(Date { year: 2027, month: 1, day: 1 }) is none
+  expect service.fuel_percent(Date { year: 2027, month: 2, day: 1 }) is none
 }
 
 test "each cell of a service's row reaches its terms" {
@@ -70,7 +70,7 @@ test "the tables' names match in any spelling" {
   tables.zones.text.add("k1a 0,008,\n")
   tables.fuel.text.add("Ground,2026-08-31,2026-08-31,9\n")
   tables.services.text.add("Air,0,0,,\n")
-  tables.surcharges.text.add("Gift,1,no,,\n")
+  tables.surcharges.text.add("Gift,1,no,,,,,\n")
   contract = parse(tables)
   expect contract.services.has("air") and contract.surcharges.has("gift")
   expect contract.zone_of("K1A0B1", day("10-05")) == "8"
@@ -95,11 +95,11 @@ fn problem_after(change: fn(edit Tables)) -> Text {
 test "a contract that could be read in two ways is refused" {
   expect problem_after((edit t) => t.services.text.add("Ground,0,0,,")) == "ground is listed twice"
   expect problem_after((edit t) => t.zones.text.add("149,8,")) == "149 is listed twice"
-  expect problem_after((edit t) => t.surcharges.text.add("Signature,1,no,,"))
+  expect problem_after((edit t) => t.surcharges.text.add("Signature,1,no,,,,,"))
     == "signature is listed twice"
-  expect problem_after((edit t) => t.rates.text.add("ground,005,5.0,1"))
+  expect problem_after((edit t) => t.rates.text.add("express,005,5.0,1,,"))
     == "this service, zone and weight already have a price"
-  expect problem_after((edit t) => t.fuel.text.add("ground,2026-12-31,2027-01-06,9"))
+  expect problem_after((edit t) => t.fuel.text.add("ground,2027-01-31,2027-02-06,9"))
     == "these days overlap an earlier row's"
   expect problem_after((edit t) => t.fuel.text.add("ground,2026-08-25,2026-09-01,9"))
     == "these days overlap an earlier row's"
@@ -123,7 +123,7 @@ test "a contract that makes no sense is refused" {
     == "divisor: must be from 1 to 1,000,000"
   expect problem_after((edit t) => t.services.text.add("air,101,0,,"))
     == "discount: must be from 0 to 100"
-  expect problem_after((edit t) => t.rates.text.add("air,2,1,1"))
+  expect problem_after((edit t) => t.rates.text.add("air,2,1,1,,"))
     == "air isn't in the table of services"
   expect problem_after((edit t) => t.fuel.text.add("ground,2027-01-06,2027-01-05,9"))
     == "last_day is before first_day"

@@ -11,6 +11,7 @@ test "the list has the disputed parcels, and none that's credited or held back" 
     "1Z003,2026-10-06,order 503,W41; W47,16.50,13.20,zone,2,5,4.00,-1.00,0.00,0.30,0.00,3.30,3.30,",
     "1Z003,2026-10-06,order 503,W41; W47,16.50,13.20,surcharge: residential,0.00,4.00,0.00,0.00,4.00,0.40,0.00,4.40,0.00,",
     "1Z003,2026-10-06,order 503,W41; W47,16.50,13.20,credit on W47,,,0.00,0.00,0.00,0.00,-4.40,-4.40,0.00,",
+    "1Z009,2026-12-28,order 791,W01,15.75,13.50,surcharge: peak,0.00,2.00,0.00,0.00,2.00,0.25,0.00,2.25,2.25,",
   ]
 }
 

@@ -15,6 +15,7 @@ const surcharges: [u8] = embed "../example/contract/surcharges.csv"
 const records: [u8] = embed "../example/shipments.csv"
 const week41: [u8] = embed "../example/bills/week41.csv"
 const week47: [u8] = embed "../example/bills/week47.csv"
+const week01: [u8] = embed "../example/bills/week01.csv"
 
 pub fn sample_tables() -> Tables {
   Tables {
@@ -33,6 +34,7 @@ pub fn sample_audit() -> Audit {
   lines = bills.parse([
     Sheet { name: "bills/week41.csv", text: week41.utf8_lossy() },
     Sheet { name: "bills/week47.csv", text: week47.utf8_lossy() },
+    Sheet { name: "bills/week01.csv", text: week01.utf8_lossy() },
   ])
 
   audit.run(sample_contract(), sent, lines)

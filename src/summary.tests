@@ -10,18 +10,19 @@ fn summary_of(lines: [Line]) -> Text {
 test "every parcel and every billed cent is in one row, and what's undecided is listed" {
   expect render(sample_audit()) == """
                         parcels  billed  over contract
-    Disputed                  2   42.90          16.50
-    Held back                 1   19.20           6.00
+    Disputed                  3   58.65          18.75
+    Held back                 2   33.38           6.68
     Undercharged              1    7.20          -6.00
-    Right, or credited        3   60.50
+    Right, or credited        5   90.43
     Not priced                1   11.55
     Not billed                1    0.00
     No shipment                   12.00
-    Total                     9  153.35
+    Total                    13  213.21
 
     Parcels to check by hand:
       1Z005 sent 2026-10-07  6.00 is held back, since the credit at bills/week47.csv:8 may be for it
       1Z006 sent 2026-11-17  the zone chart doesn't cover the postal code "30301"
+      1Z010 sent 2027-01-02  0.68 is held back, since the carrier's ship date is 2027-01-04, when its price is 14.18
 
     Lines that fit more than one parcel, and whose they're assumed to be:
       bills/week47.csv:8  1Z005 sent 2026-11-16  -6.00

@@ -34,6 +34,7 @@ def audit(*bills):
 
 copytree(Path(__file__).parent / "../example/contract", "contract")
 write("contract/fuel.csv", "service,first_day,last_day,percent", [f"ground,{on(0)},{on(DAYS)},10"])
+write("contract/surcharges.csv", "name,amount,fuel,over_weight,over_length", ["residential,4.00,yes,,"])
 sent = {f"A{n}": n * DAYS // PARCELS for n in range(PARCELS)}
 write("shipments.csv", "tracking,sent,service,postal_code,weight,length,width,height,surcharges",
       [f"{number},{on(day)},ground,10001,4,,,," for number, day in sent.items()])

@@ -22,9 +22,9 @@ example=$(dirname "$0")/../example
 audit() { "$PROGRAM" --contract "$example/contract" --shipments "$example/shipments.csv" "$@"; }
 
 expect_exit 0 audit "$example"/bills/*.csv
-[ "$(wc -l < out)" -eq 5 ]
+[ "$(wc -l < out)" -eq 6 ]
 expect_text out '"weight","4","15","16.00","-4.00","0.00","1.20","0.00","13.20","13.20"'
-expect_text err 'Disputed                  2   42.90          16.50'
+expect_text err 'Disputed                  3   58.65          18.75'
 
 expect_exit 1 audit "$example/shipments.csv"
 expect_text err "line 1: there's no column named invoice"
