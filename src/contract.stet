@@ -4,7 +4,7 @@ part same_rows
 import csv
 import time { Date }
 import ./sheet { Filled, Sheet, code_key, each_row, list_items, name_key, zone_key }
-import ./timeline { Overlap, Period, Row, Timeline, includes, period_of }
+import ./timeline { Overlap, Period, Row, Timeline, is_in_force, period_of }
 import ./units { Fee, Money, Percent, Side, StatedWeight, Weight }
 
 pub type Divisor = Int where 1 <= it <= 1_000_000, "must be from 1 to 1,000,000"
@@ -53,7 +53,11 @@ pub type Contract {
   zones_by_prefix: Map<Text, Timeline<Area>> = Map(),
 }
 
-pub fn Service.tariff(self, day: Date) -> Tariff? { @tariffs.on(day)?.value }
+pub fn Service.tariff(self, day: Date) -> Tariff? {
+  claim is_in_force(result, @tariffs, day)
+
+  @tariffs.on(day)?.value
+}
 
 // Returns the freight before any discount, or none if that day's table doesn't reach that zone or
 // weight.
@@ -104,10 +108,7 @@ pub fn Service.ever_rates(self, zone: Str, weight: Weight) -> Bool {
 }
 
 pub fn Service.fuel_percent(self, day: Date) -> Percent? {
-  claim (result is none) == every row in @fuel.rows { not includes(row.period, day) }
-  claim every row in @fuel.rows {
-    if includes(row.period, day) { result == row.value }
-  }
+  claim is_in_force(result, @fuel, day)
 
   @fuel.on(day)?.value
 }
@@ -185,6 +186,12 @@ pub fn Contract.has_prefix_of(self, postal_code: Str) -> Bool {
 }
 
 pub fn Contract.surcharge(self, name: Str, day: Date) -> Surcharge? {
+  claim if @surcharges.get(name) is some(seasons) {
+    is_in_force(result, seasons, day)
+  } else {
+    result is none
+  }
+
   @surcharges.get(name)?.on(day)?.value
 }
 
@@ -259,11 +266,8 @@ fn Contract.add_rates(edit self, file: Sheet) {
     edit service = @services.get(name_key(row.service))
       else fail file.invalid(line, "{row.service} isn't in the table of services")
     period = read_period(file, line, row.first_day, row.last_day)
-    service.add_rate(zone_key(row.zone), row.up_to, Row {
-      line,
-      period,
-      value: row.price,
-    }) catch overlap {
+    price = Row { line, period, value: row.price }
+    service.add_rate(zone_key(row.zone), row.up_to, price) catch overlap {
       days = shared_days(period, overlap)
       fail file.invalid(line, "this service, zone and weight already have a price{days}")
     }

@@ -14,7 +14,7 @@ pub fn period_of(first_day: Date?, last_day: Date?) -> Period? {
   if is_before(last_day, first_day) { none } else { Period { first_day, last_day } }
 }
 
-pub spec fn includes(period: Period, day: Date) -> Bool {
+spec fn includes(period: Period, day: Date) -> Bool {
   (period.first_day else day) <= day and day <= (period.last_day else day)
 }
 
@@ -32,6 +32,14 @@ pub type Timeline<T> { pub readonly rows: List<Row<T>> = [] }
       is_before(@rows[earlier].period.last_day, @rows[later].period.first_day)
     }
   }
+
+// It's the value of each row that includes the day, and is none just when no row does.
+pub spec fn is_in_force<T: Equal>(value: T?, timeline: Timeline<T>, day: Date) -> Bool {
+  (value is none) == timeline.rows.all(row => not includes(row.period, day))
+    and every row in timeline.rows {
+      if includes(row.period, day) { value == row.value }
+    }
+}
 
 pub fn Timeline.new() -> Timeline<T> { Timeline {} }
 
