@@ -3,6 +3,7 @@ part same_rows
 
 import csv
 import time { Date }
+import ./rate_table { RateTable }
 import ./sheet { Filled, Sheet, code_key, each_row, list_items, name_key, zone_key }
 import ./timeline { Overlap, Period, Row, Timeline, is_in_force, period_of }
 import ./units { Fee, Money, Percent, Side, StatedWeight, Weight }
@@ -13,23 +14,13 @@ pub type Volume = Int where 0 <= it <= 1_000_000_000_000, "must be from 0 to 1,0
 // A box whose volume is over `bulky_over` counts as weighing at least its volume / `divisor`.
 pub data VolumeRule { divisor: Divisor, bulky_over: Volume }
 
-data Bracket { up_to: Weight, prices: Timeline<Fee> = Timeline() }
-
 // A row of the table of services.
 pub data Tariff { volume_rule: VolumeRule?, discount: Percent, minimum: Fee }
 
 pub type Service {
   tariffs: Timeline<Tariff> = Timeline(),
-  brackets_by_zone: Map<Text, List<Bracket>> = Map(),
+  rates_by_zone: Map<Text, RateTable> = Map(),
   fuel: Timeline<Percent> = Timeline(),
-}
-  // No weight has two brackets.
-  claim every _, brackets in @brackets_by_zone { goes_light_to_heavy(brackets) }
-
-spec fn goes_light_to_heavy(brackets: [Bracket]) -> Bool {
-  every heavier in 0..brackets.size {
-    every lighter in 0..heavier { brackets[lighter].up_to < brackets[heavier].up_to }
-  }
 }
 
 pub type DueWith = all | surcharge(Text)
@@ -62,49 +53,21 @@ pub fn Service.tariff(self, day: Date) -> Tariff? {
 // Returns the freight before any discount, or none if that day's table doesn't reach that zone or
 // weight.
 pub fn Service.list_price(self, zone: Str, weight: Weight, day: Date) -> Money? {
-  // It's the price of the lightest bracket that holds the weight, or the minimum if that's more.
-  claim if @tariff(day) is some(terms) and @brackets_by_zone.get(zone) is some(listed) {
-    (result is none) == listed.all(other => not holds(other, weight, day)) and every one in listed {
-      if is_lightest_to_hold(one, listed, weight, day) and one.prices.on(day) is some(rate) {
-        result is some(price) and price.units == max(rate.value.units, terms.minimum.units)
-      }
-    }
+  // It's the price in that zone's table, or the minimum if that's more.
+  claim if @tariff(day) is some(terms)
+      and @rates_by_zone.get(zone)?.price(weight, day) is some(listed) {
+    result is some(found) and found.units == max(listed.units, terms.minimum.units)
   } else {
     result is none
   }
 
-  claim if result is not none {
-    @brackets_by_zone.get(zone) is some(listed)
-      and any one in listed { is_lightest_to_hold(one, listed, weight, day) }
-  }
-
-  tariff = try @tariff(day)
-  brackets = try @brackets_by_zone.get(zone)
-  for bracket in brackets[brackets.partition_point(lighter => lighter.up_to < weight)..] {
-    if bracket.prices.on(day) is some(row) { return max(Money(row.value), tariff.minimum) }
-  }
-
-  none
-}
-
-spec fn holds(bracket: Bracket, weight: Weight, day: Date) -> Bool {
-  weight <= bracket.up_to and bracket.prices.on(day) is not none
-}
-
-spec fn is_lightest_to_hold(
-  bracket: Bracket,
-  brackets: [Bracket],
-  weight: Weight,
-  day: Date,
-) -> Bool {
-  holds(bracket, weight, day) and every other in brackets {
-    not holds(other, weight, day) or bracket.up_to <= other.up_to
-  }
+  price = try @rates_by_zone.get(zone)?.price(weight, day)
+  max(Money(price), (try @tariff(day)).minimum)
 }
 
 // Whether the table reaches that zone and weight on any day.
 pub fn Service.ever_rates(self, zone: Str, weight: Weight) -> Bool {
-  @brackets_by_zone.get(zone)?.last() is some(heaviest) and weight <= heaviest.up_to
+  @rates_by_zone.get(zone)?.brackets.last() is some(heaviest) and weight <= heaviest.up_to
 }
 
 pub fn Service.fuel_percent(self, day: Date) -> Percent? {
@@ -262,23 +225,26 @@ data RateRow {
 RateRow is csv.Csv
 
 fn Contract.add_rates(edit self, file: Sheet) {
+  var tables = Map<(Text, Text), Map<Weight, Timeline<Fee>>>()
   each_row<RateRow>(file, date_columns, (row, line) => {
-    edit service = @services.get(name_key(row.service))
-      else fail file.invalid(line, "{row.service} isn't in the table of services")
+    name = name_key(row.service)
+    if not @services.has(name) {
+      fail file.invalid(line, "{row.service} isn't in the table of services")
+    }
+
     period = read_period(file, line, row.first_day, row.last_day)
-    price = Row { line, period, value: row.price }
-    service.add_rate(zone_key(row.zone), row.up_to, price) catch overlap {
+    edit brackets = tables.get_or_insert((name, zone_key(row.zone)), Map())
+    edit prices = brackets.get_or_insert(row.up_to, Timeline())
+    prices.add(Row { line, period, value: row.price }) catch overlap {
       days = shared_days(period, overlap)
       fail file.invalid(line, "this service, zone and weight already have a price{days}")
     }
   })
-}
 
-fn Service.add_rate(edit self, zone: Str, up_to: Weight, price: Row<Fee>) {
-  edit brackets = @brackets_by_zone.get_or_insert(zone, [])
-  at = brackets.partition_point(bracket => bracket.up_to < up_to)
-  if brackets.get(at)?.up_to != up_to { brackets.insert(at, Bracket { up_to }) }
-  brackets[at].prices.add(price)
+  for (name, zone), brackets in tables {
+    edit service = @services.get(name) else panic("each row's service was found")
+    service.rates_by_zone[zone] = RateTable(brackets)
+  }
 }
 
 data ZoneRow { prefix: Filled, zone: Filled, lengths: Text = "", first_day: Date?, last_day: Date? }

@@ -26,10 +26,10 @@ pub spec fn are_alike_on(day: Date, a: Service, b: Service) -> Bool {
 
 // Each of the other's rates that's in force is in force for this service too.
 spec fn has_rates_of(day: Date, service: Service, other: Service) -> Bool {
-  every zone, brackets in other.brackets_by_zone {
-    every bracket in brackets {
+  every zone, rates in other.rates_by_zone {
+    every bracket in rates.brackets {
       if bracket.prices.on(day) is some(rate) {
-        service.brackets_by_zone.get(zone) is some(own) and any twin in own {
+        service.rates_by_zone.get(zone) is some(own) and any twin in own.brackets {
           twin.up_to == bracket.up_to and twin.prices.on(day)?.value == rate.value
         }
       }

@@ -58,6 +58,24 @@ pub fn Timeline.on(self, day: Date) -> read Row<T>? {
   if is_before(day, row.period.first_day) { none } else { row }
 }
 
+// Whether a row is in force on `from` or later, but before `before`. None leaves that end open.
+pub fn Timeline.has_row_between(self, from: Date?, before: Date?) -> Bool {
+  claim every day: Date {
+    if (from else day) <= day and not is_reached(before, day) and @on(day) is not none { result }
+  }
+
+  row = @rows.get(@count_ended_before(from)) else return false
+  not (row.period.first_day is some(first) and is_reached(before, first))
+}
+
+fn is_reached(limit: Date?, day: Date) -> Bool { limit is some(end) and end <= day }
+
+// The days on which a row comes into force, or is first out of it.
+pub fn Timeline.days_of_change(self) -> List<Date> {
+  @rows.filter_map(row => row.period.first_day)
+    + @rows.filter_map(row => row.period.last_day?.plus_days(1))
+}
+
 // It holds the line and the days of the row that was there first.
 pub data Overlap { line: Int, period: Period }
 

@@ -49,7 +49,7 @@ flat_seconds = audit(["ground,2,10,1,,"], lambda day: 1)
 print(f"{flat_seconds:.1f} s with one rate")
 
 # A table of so many brackets is replaced every so many days. Each may have weights of its own.
-for brackets, shift in [(1, 0), (1000, 0), (100, 0.001)]:
+for brackets, shift in [(1, 0), (1000, 0), (20, 0.001), (1000, 1000)]:
     rates = [f"ground,2,{10 + bracket + table * shift:.3f},{1 + table + bracket},"
              f"{on(table * brackets)},{on((table + 1) * brackets - 1)}"
              for table in range(RATES // brackets) for bracket in range(brackets)]
