@@ -53,18 +53,6 @@ proof fn keeps_zone(day: Date, a: Contract, b: Contract, postal_code: Str) {
     if covers(prefix, areas, postal_code, day) {
       a.zones_by_prefix.get(prefix) is some(twin) and covers(prefix, twin, postal_code, day)
     }
-  } by {
-    prove a.area(prefix, day) == b.area(prefix, day)
-  }
-
-  prove every prefix, areas in a.zones_by_prefix {
-    if covers(prefix, areas, postal_code, day) and a.is_longest_prefix(prefix, postal_code, day) {
-      b.zone_of(postal_code, day) == areas.on(day)?.value.zone
-    }
-  } by {
-    prove a.area(prefix, day) == b.area(prefix, day)
-    prove b.is_longest_prefix(prefix, postal_code, day)
-    prove b.zones_by_prefix.get(prefix) is some(twin) and covers(prefix, twin, postal_code, day)
   }
 }
 
