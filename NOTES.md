@@ -1,7 +1,10 @@
 # Notes
 
 ## Open questions
-None.
+- A parcel that's picked up after a rise and also billed wrongly is disputed by the day sent. If the
+  carrier refunds its mistake at the new rates, on a line with no usable number, that amount may match
+  no row, so it only gets the summary's warning. Should a loose credit also hold a parcel back if it
+  equals the bill less the price for the carrier's ship date? For now it doesn't.
 
 ## Rules that must always hold
 1. The explained differences for a parcel add up to its billed cents minus its expected cents.

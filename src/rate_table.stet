@@ -3,8 +3,8 @@ import time { Date }
 import ./timeline { Timeline }
 import ./units { Fee, Weight }
 
-// A lookup passes over fewer brackets than this that aren't in force. Each one less takes more
-// memory.
+// A lookup passes over at most this many brackets that aren't in force. A smaller number makes more
+// eras, which take more memory.
 const changes_per_era = 32
 
 pub data Bracket { up_to: Weight, prices: Timeline<Fee> }
