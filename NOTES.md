@@ -1,10 +1,13 @@
 # Notes
 
 ## Open questions
-- A parcel that's picked up after a rise and also billed wrongly is disputed by the day sent. If the
-  carrier refunds its mistake at the new rates, on a line with no usable number, that amount may match
-  no row, so it only gets the summary's warning. Should a loose credit also hold a parcel back if it
-  equals the bill less the price for the carrier's ship date? For now it doesn't.
+- The ticket for `--at-least` leaves a small difference off the list. But if its parcel is still
+  disputed for a larger one, the parcel's rows would then no longer add up, against rule 1. So there the
+  small row stays, with 0.00 in `disputed`. Does the carrier take such a row for a claim? If so, may
+  rule 1 give way?
+- With `--at-least`, a parcel may ask for 3.30 and 4.40, and let 0.01 go. A loose credit of 7.70 is then
+  neither its whole overcharge nor one row, so it only gets the warning. Should it hold the parcel back?
+  For now it doesn't, since that would break rule 13.
 
 ## Rules that must always hold
 1. The explained differences for a parcel add up to its billed cents minus its expected cents.
@@ -22,9 +25,15 @@
     its expected price.
 11. No parcel is disputed if its bill is within the contract's price for the ship date on one of its
     charges.
+12. The carrier is never asked for a difference of less than the amount of `--at-least`.
+13. Whatever is disputed for that amount or more without the option is disputed with it, for the same
+    cause and amount. With 0, every answer is as it is without the option.
 
 ## Other rules
-- An overcharge stays in the list, run after run, until a bill credits it.
+- An overcharge that isn't let go stays in the list, run after run, until a bill credits it.
+- A parcel that stays held back under `--at-least` is held back whole. Its small differences are in the
+  amount that's held back, and don't count as let go.
+- A line that's only assumed to be a parcel's is listed in the summary even if that parcel is too small.
 - An undercharge offsets an overcharge within one parcel, but not between parcels.
 - If weight and zone are both wrong, weight is priced first, in the right zone, and zone takes the rest.
 - The cause that a lump sum refunds is inferred. A credit refunds one cause that it matches to the
