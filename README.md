@@ -137,6 +137,9 @@ goes for a part of a refund, and for one line that refunds several parcels.
   reweighing does. If it also refunds a missing discount, and gives no ship date under a reused
   number, it's marked as assumed but holds nothing back.
 - A credit whose number was mistyped as another record's isn't loose. It's taken to have that number.
+- A parcel that's picked up after a rise and also billed wrongly is disputed by the day sent. If the
+  carrier refunds its mistake at the new rates, on a line with no usable number, that amount may match
+  no row. It then only gets the summary's warning, and the parcel stays disputed.
 - Two identical rows in one bill are a double charge, so rows that were pasted in twice are disputed
   as duplicates.
 - If a refund doesn't say what it corrects, the amount left in dispute is exact, but its cause is

@@ -627,3 +627,23 @@ test "so is one that's picked up after a change in fuel, if that day has a price
     )
   })
 }
+
+test "a refund at the new rates with no usable number only gets the warning" with scenarios {
+  with_contract(() => {
+    write_file("contract/rates.csv", rising_rates.replace("5,5,17.00", "5,5,18.00"))
+    ended = audit_rows(
+      ["P1,2027-01-02,ground,10001,4,,,,"],
+      [
+        "W1,2027-01-08,charge,P1,2027-01-04,4,5,18.00,-4.50,,1.35,",
+        "W2,2027-01-15,adjustment,,,,,-5.00,1.25,,-0.37,",
+      ],
+    )
+
+    expect listed_rows(ended) == [
+      "P1,2027-01-02,,W1,14.85,9.90,zone,2,5,4.00,-1.00,0.00,0.30,0.00,3.30,3.30,",
+      "P1,2027-01-02,,W1,14.85,9.90,rate,16.00,18.00,2.00,-0.50,0.00,0.15,0.00,1.65,1.65,",
+    ]
+
+    expect ended.stderr.ends_with("in the list:\n  b.csv:3  no number  -4.12\n")
+  })
+}
