@@ -13,6 +13,9 @@ import ./units { Money }
 // `open` is what's left of the difference after the parcel's credits and undercharges.
 pub data Finding { difference: Difference, open: Money }
 
+// `at_least` is the smallest amount that's worth asking for.
+pub fn Finding.is_let_go(self, at_least: Money) -> Bool { @open < at_least }
+
 pub type Comparison {
   pub readonly billed: Money,
   pub readonly expected: Money,
@@ -73,6 +76,7 @@ pub type Doubt =
 pub type Verdict =
   | disputed(Comparison)
   | held(Comparison, Doubt)
+  | too_small(Comparison)  // It's overcharged, but every difference is let go.
   | undercharged(Comparison)
   | settled
   | unpriced(Unpriced)
@@ -81,7 +85,13 @@ pub type Verdict =
 
 // Just one kind of verdict fits each parcel, so an overcharge can't get one that hides it.
 // `loose` has the bills' loose credits.
-pub spec fn fits(verdict: Verdict, contract: Contract, parcel: Parcel, loose: [Line]) -> Bool {
+pub spec fn fits(
+  verdict: Verdict,
+  contract: Contract,
+  parcel: Parcel,
+  loose: [Line],
+  at_least: Money,
+) -> Bool {
   opaque
   expected = contract_cents(contract, parcel.shipment) else return verdict is :unpriced(_)
   if parcel.lines.size == 0 { return verdict is :unbilled }
@@ -91,23 +101,33 @@ pub spec fn fits(verdict: Verdict, contract: Contract, parcel: Parcel, loose: [L
   match verdict {
     :disputed(found) => billed > expected
       and compares(found, billed, expected)
+      and not asks_nothing(found, at_least)
       and has_no_credit_in_doubt(parcel, found, loose)
       and not may_be_priced_later(contract, parcel)
     :held(found, :credit(source)) => billed > expected
       and compares(found, billed, expected)
+      and not asks_nothing(found, at_least)
       and is_held_by(source, parcel, found, loose)
     :held(found, :later_pickup(day, price)) => billed > expected
       and compares(found, billed, expected)
+      and not asks_nothing(found, at_least)
       and has_no_credit_in_doubt(parcel, found, loose)
       and is_later_price(day, price, contract, parcel)
     :undercharged(found) => billed < expected and compares(found, billed, expected)
     :settled => billed == expected
+    :too_small(found) =>
+      billed > expected and compares(found, billed, expected) and asks_nothing(found, at_least)
     :unpriced(_) | :charge_missing | :unbilled => false
   }
 }
 
 spec fn compares(comparison: Comparison, billed: Int, expected: Int) -> Bool {
   comparison.billed.units == billed and comparison.expected.units == expected
+}
+
+// Each difference counts alone, so two small ones don't make a large one.
+spec fn asks_nothing(comparison: Comparison, at_least: Money) -> Bool {
+  every finding in comparison.findings { finding.open.units < at_least.units }
 }
 
 // The credit may refund the parcel's whole overcharge, or what one of its rows asks for.
@@ -172,8 +192,8 @@ fn find_later_pickup(contract: Contract, parcel: Parcel, billed: Money) -> Doubt
   none
 }
 
-fn judge(contract: Contract, parcel: Parcel, loose: LooseCredits) -> Verdict {
-  claim fits(result, contract, parcel, loose.all)
+fn judge(contract: Contract, parcel: Parcel, loose: LooseCredits, at_least: Money) -> Verdict {
+  claim fits(result, contract, parcel, loose.all, at_least)
 
   // A dispute counts all of the parcel's credits, and is never made while one is in doubt.
   claim if result is :disputed(comparison) {
@@ -188,6 +208,10 @@ fn judge(contract: Contract, parcel: Parcel, loose: LooseCredits) -> Verdict {
   comparison = compare(contract, quote, parcel.lines)
   if comparison.billed == comparison.expected { return :settled }
   if comparison.billed < comparison.expected { return :undercharged(comparison) }
+  if comparison.findings.all(finding => finding.is_let_go(at_least)) {
+    return :too_small(comparison)
+  }
+
   if parcel.doubtful_credit is some(credit) { return :held(comparison, :credit(credit)) }
 
   sent = parcel.shipment.sent
@@ -226,7 +250,7 @@ spec fn is_accounted_for(
       and any other in cases { other.parcel.lines.has(refund) })
 }
 
-pub fn run(contract: Contract, shipments: [Shipment], lines: [Line]) -> Audit {
+pub fn run(contract: Contract, shipments: [Shipment], lines: [Line], at_least: Money = 0) -> Audit {
   // Each shipment has one case, and no line is lost or counted twice.
   claim every shipment: Shipment {
     matching.parcels_for(parcels_of(result.cases), shipment)
@@ -241,7 +265,7 @@ pub fn run(contract: Contract, shipments: [Shipment], lines: [Line]) -> Audit {
   // Each case has the lines, the doubts and the verdict that the rules give it.
   claim every case in result.cases {
     matching.is_gathered_from(case.parcel, shipments, lines)
-      and fits(case.verdict, contract, case.parcel, loose_among(lines, shipments))
+      and fits(case.verdict, contract, case.parcel, loose_among(lines, shipments), at_least)
   }
 
   claim every line in result.strays { matching.is_stray(line, shipments, lines) }
@@ -293,7 +317,7 @@ pub fn run(contract: Contract, shipments: [Shipment], lines: [Line]) -> Audit {
   spec parcels = gathered.parcels
   spec strays = gathered.strays
   for parcel in take gathered.parcels {
-    cases.push(Case { verdict: judge(contract, parcel, loose), parcel })
+    cases.push(Case { verdict: judge(contract, parcel, loose, at_least), parcel })
   }
 
   prove parcels_of(cases) == parcels

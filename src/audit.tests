@@ -2,8 +2,8 @@ import time
 import ./bills { BilledSurcharge }
 import ./samples { day, sample_adjustment, sample_charge, sample_contract, sample_shipment }
 
-fn verdict_on(lines: [Line]) -> Verdict {
-  run(sample_contract(), [sample_shipment()], lines).cases[0].verdict
+fn verdict_on(lines: [Line], at_least: Money = 0) -> Verdict {
+  run(sample_contract(), [sample_shipment()], lines, at_least).cases[0].verdict
 }
 
 // It's 3.30 too much for the weight, and 4.40 for the surcharge.
@@ -266,8 +266,8 @@ test "what one line has refunded isn't asked for again, though the line lost its
 fn days_on(days: Int) -> time.Date { day("10-05").plus_days(days) else panic("it's near") }
 
 // Fuel rises on the 1st of December, and the price goes from 13.20 to 13.50.
-fn verdict_near_rise(lines: [Line], sent: Str = "11-28") -> Verdict {
-  run(sample_contract(), [sample_shipment(sent: sent)], lines).cases[0].verdict
+fn verdict_near_rise(lines: [Line], sent: Str = "11-28", at_least: Money = 0) -> Verdict {
+  run(sample_contract(), [sample_shipment(sent: sent)], lines, at_least).cases[0].verdict
 }
 
 fn picked_up(shipped: Str, fuel: Money) -> Line { Line { ..sample_charge("12-04", shipped), fuel } }
@@ -300,4 +300,35 @@ test "a credit in doubt is named before a later ship date" {
   misdated = Line { ..sample_adjustment("12-11", -5), shipped: day("11-01") }
   expect verdict_near_rise([picked_up("12-01", 1.50), each(loose, misdated)])
     is :held(_, :credit(_))
+}
+
+test "a parcel is too small unless one of its differences is large enough by itself" {
+  expect verdict_on([overcharge()], at_least: 4.40) == verdict_on([overcharge()])
+  expect verdict_on([overcharge()], at_least: each(4.41, 7.70, 10_000_000)) is :too_small(found)
+    and found.open() == 7.70
+}
+
+test "a difference counts by what's left of it after the credits" {
+  lines = [overcharge(), sample_adjustment(credit: -1)]
+  expect verdict_on(lines, at_least: 3.40) is :disputed(_)
+  expect verdict_on(lines, at_least: 3.41) is :too_small(_)
+}
+
+test "only an overcharge can be too small" {
+  expect verdict_on([sample_charge()], at_least: 1) is :settled
+  expect verdict_on([Line { ..sample_charge(), fuel: 1.19 }], at_least: 1) is :undercharged(_)
+}
+
+test "a parcel that's too small isn't held back, whatever the doubt" {
+  loose = Line { ..sample_adjustment("12-11", -0.30), tracking: "" }
+  misdated = Line { ..sample_adjustment("12-11", -5), shipped: day("11-01") }
+  lines = [picked_up("12-01", 1.50)] + [loose, misdated].first_items(each(0..=2))
+  expect verdict_near_rise(lines, at_least: 0.30) is :held(_, _)
+  expect verdict_near_rise(lines, at_least: 0.31) is :too_small(_)
+}
+
+test "a loose credit for a small difference still holds back a parcel that has a large one" {
+  loose = Line { ..sample_adjustment(credit: -3.30), tracking: "" }
+  expect verdict_on([overcharge(), loose], at_least: 4) is :held(found, :credit(_))
+    and found.open() == 7.70
 }

@@ -89,7 +89,7 @@ spec fn adds_up(row: Row) -> Bool {
 // It leaves out only a parcel that has no price or no charge, has a credit in doubt, is held back
 // by a loose credit that fits it, or is billed within the price for a charge's later ship date.
 pub proof fn asks_for_the_overcharge(contract: Contract, case: Case, loose: [Line]) {
-  require fits(case.verdict, contract, case.parcel, loose)
+  require fits(case.verdict, contract, case.parcel, loose, 0)
   claim if rows_for(case) returns rows {
     rows.sum(row => row.disputed.units)
       == if contract_cents(contract, case.parcel.shipment) is some(price)

@@ -29,7 +29,7 @@ pub fn sample_tables() -> Tables {
 
 pub fn sample_contract() -> Contract { contract.parse(sample_tables()) }
 
-pub fn sample_audit() -> Audit {
+pub fn sample_audit(at_least: Money = 0) -> Audit {
   sent = shipments.parse(Sheet { name: "shipments.csv", text: records.utf8_lossy() })
   lines = bills.parse([
     Sheet { name: "bills/week41.csv", text: week41.utf8_lossy() },
@@ -37,7 +37,7 @@ pub fn sample_audit() -> Audit {
     Sheet { name: "bills/week01.csv", text: week01.utf8_lossy() },
   ])
 
-  audit.run(sample_contract(), sent, lines)
+  audit.run(sample_contract(), sent, lines, at_least)
 }
 
 // Takes a day of 2026, such as "10-05".

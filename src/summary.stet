@@ -7,6 +7,7 @@ import ./units { Money }
 table Group      | label: Str {
   disputed       | "Disputed"
   held           | "Held back"
+  too_small      | "Too small"
   undercharged   | "Undercharged"
   settled        | "Right, or credited"
   unpriced       | "Not priced"
@@ -17,6 +18,7 @@ table Group      | label: Str {
 table group_of(verdict: Verdict) -> Group {
   :disputed(_)     => :disputed
   :held(_, _)      => :held
+  :too_small(_)    => :too_small
   :undercharged(_) => :undercharged
   :settled         => :settled
   :unpriced(_)     => :unpriced
@@ -27,7 +29,8 @@ table group_of(verdict: Verdict) -> Group {
 // Billed minus expected, if the parcel was compared and they differ.
 fn excess(verdict: Verdict) -> Money? {
   match verdict {
-    :disputed(found) | :held(found, _) | :undercharged(found) => found.billed - found.expected
+    :disputed(found) | :held(found, _) | :too_small(found) | :undercharged(found) =>
+      found.billed - found.expected
     :settled | :unpriced(_) | :charge_missing | :unbilled => none
   }
 }
@@ -77,7 +80,7 @@ fn undecided_reason(case: Case) -> Text? {
     :held(found, doubt) => "{money_text(found.open())} is held back, since {doubt_text(doubt)}"
     :unpriced(reason) => reason.describe()
     :charge_missing => "the bills have adjustments for it, but not its charge"
-    :disputed(_) | :undercharged(_) | :settled | :unbilled => none
+    :disputed(_) | :too_small(_) | :undercharged(_) | :settled | :unbilled => none
   }
 }
 

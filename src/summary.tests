@@ -81,3 +81,22 @@ test "a refund of fuel that fits no shipment comes with the warning too" {
   expect summary_of([sample_charge(), refund])
     .ends_with("none refunds something in the list:\n  bill.csv:2  no number  -0.30\n")
 }
+
+test "the parcels that are too small have a row, and needn't be checked by hand" {
+  summary = render(sample_audit(at_least: 3))
+  expect summary.starts_with("""
+                        parcels  billed  over contract
+    Disputed                  2   42.90          16.50
+    Held back                 1   19.20           6.00
+    Too small                 2   29.93           2.93
+    Undercharged              1    7.20          -6.00
+    Right, or credited        5   90.43
+    Not priced                1   11.55
+    Not billed                1    0.00
+    No shipment                   12.00
+    Total                    13  213.21
+
+    """)
+
+  expect summary.contains("1Z005 sent 2026-10-07  6.00 is held") and not summary.contains("1Z010")
+}
