@@ -233,7 +233,7 @@ fn judge(contract: Contract, parcel: Parcel, loose: LooseCredits, at_least: Mone
 pub data Case { parcel: Parcel, verdict: Verdict }
 
 // `cases` has one for each shipment, and `strays` are the lines that fit none. Both go by date.
-pub data Audit { cases: List<Case>, strays: List<Line> }
+pub data Audit { cases: List<Case>, strays: List<Line>, at_least: Money }
 
 spec fn parcels_of(cases: [Case]) -> [Parcel] { cases.map(case => case.parcel) }
 
@@ -251,6 +251,8 @@ spec fn is_accounted_for(
 }
 
 pub fn run(contract: Contract, shipments: [Shipment], lines: [Line], at_least: Money = 0) -> Audit {
+  claim result.at_least == at_least
+
   // Each shipment has one case, and no line is lost or counted twice.
   claim every shipment: Shipment {
     matching.parcels_for(parcels_of(result.cases), shipment)
@@ -338,5 +340,5 @@ pub fn run(contract: Contract, shipments: [Shipment], lines: [Line], at_least: M
     matching.refunds_are_placed(case.parcel, parcels, strays, shipments, lines)
   }
 
-  Audit { cases, strays: gathered.strays }
+  Audit { cases, strays: gathered.strays, at_least }
 }

@@ -1,4 +1,4 @@
-// The spreadsheet to send to the carrier, with a row for each difference in a disputed parcel.
+// The spreadsheet to send to the carrier, with the differences of each disputed parcel.
 import csv
 import time { Date }
 import ./audit { Audit, Case, Comparison, Finding, fits, may_be_priced_later, may_refund_any }
@@ -30,7 +30,7 @@ data Row {
 
 Row is csv.Csv
 
-fn row_for(parcel: Parcel, comparison: Comparison, finding: Finding) -> Row {
+fn row_for(parcel: Parcel, comparison: Comparison, finding: Finding, at_least: Money) -> Row {
   (cause, expected, billed) = finding.difference.cause.describe()
   effect = finding.difference.effect
   Row {
@@ -49,24 +49,35 @@ fn row_for(parcel: Parcel, comparison: Comparison, finding: Finding) -> Row {
     fuel: effect.fuel,
     credit: effect.credit,
     difference: effect.total(),
-    disputed: finding.open,
+    disputed: if finding.is_let_go(at_least) { 0 } else { finding.open },
     assumed: invoice_list(parcel.assumed),
   }
 }
 
-fn rows_for(case: Case) -> List<Row> {
-  claim are_rows_for(result, case)
+fn rows_for(case: Case, at_least: Money) -> List<Row> {
+  claim are_rows_for(result, case, at_least)
 
   :disputed(comparison) = case.verdict else return []
-  comparison.findings.map(finding => row_for(case.parcel, comparison, finding))
+  var rows = comparison.findings.map(finding => row_for(case.parcel, comparison, finding, at_least))
+
+  // A parcel's rows have to add up to its overcharge. So those that are let go are left off only if
+  // they cancel out, and otherwise they stay and ask for nothing.
+  left_off = rows.sum(row => if row.disputed < at_least { row.difference } else { 0 })
+  if left_off == 0 { rows.retain(row => row.disputed >= at_least) }
+  rows
 }
 
-// A disputed parcel's rows name it, and both columns add up to its overcharge. Others have no rows.
-spec fn are_rows_for(rows: [Row], case: Case) -> Bool {
+spec fn small_cents(comparison: Comparison, at_least: Money) -> Int {
+  comparison.findings.sum(finding => if finding.open < at_least { finding.open.units } else { 0 })
+}
+
+// A disputed parcel's rows name it, add up to its overcharge, and ask for all of that but the small
+// differences. Others have no rows.
+spec fn are_rows_for(rows: [Row], case: Case, at_least: Money) -> Bool {
   :disputed(comparison) = case.verdict else return rows.size == 0
   over = comparison.billed.units - comparison.expected.units
   rows.sum(row => row.difference.units) == over
-    and rows.sum(row => row.disputed.units) == max(over, 0)
+    and rows.sum(row => row.disputed.units) == max(over, 0) - small_cents(comparison, at_least)
     and every row in rows {
       row.tracking == case.parcel.shipment.tracking
         and row.sent == case.parcel.shipment.sent
@@ -90,7 +101,7 @@ spec fn adds_up(row: Row) -> Bool {
 // by a loose credit that fits it, or is billed within the price for a charge's later ship date.
 pub proof fn asks_for_the_overcharge(contract: Contract, case: Case, loose: [Line]) {
   require fits(case.verdict, contract, case.parcel, loose, 0)
-  claim if rows_for(case) returns rows {
+  claim if rows_for(case, 0) returns rows {
     rows.sum(row => row.disputed.units)
       == if contract_cents(contract, case.parcel.shipment) is some(price)
           and case.parcel.lines.any(line => line.kind == :charge)
@@ -108,10 +119,10 @@ pub proof fn asks_for_the_overcharge(contract: Contract, case: Case, loose: [Lin
 pub fn render(audit: Audit) -> Text {
   // The rows of each case are written once, in order, and no others are.
   claim any to_csv(rows) returned text {
-    identical(rows, audit.cases.flat_map(case => rows_for(case))) and result == text
+    identical(rows, audit.cases.flat_map(case => rows_for(case, audit.at_least))) and result == text
   }
 
-  to_csv(audit.cases.flat_map(case => rows_for(case)))
+  to_csv(audit.cases.flat_map(case => rows_for(case, audit.at_least)))
 }
 
 fn to_csv(rows: [Row]) -> Text {

@@ -1,4 +1,4 @@
-import ./bills { Line }
+import ./bills { BilledSurcharge, Line }
 import ./samples {
   sample_adjustment, sample_audit, sample_charge, sample_contract, sample_shipment,
 }
@@ -51,4 +51,62 @@ test "each cause is printed with its two values, and what it did to each part of
     "10-09; 10-16,31.20,13.20,fuel,1.60,2.00,0.00,0.00,0.00,0.40,0.00,0.40,0.40,",
     "10-09; 10-16,31.20,13.20,duplicate on 10-16,,,16.00,-4.00,0.00,1.20,0.00,13.20,13.20,",
   ]
+}
+
+fn rows_at(at_least: Money, lines: [Line]) -> List<Row> {
+  rows_for(audit.run(sample_contract(), [sample_shipment()], lines, at_least).cases[0], at_least)
+}
+
+// Gives each row's cause, its difference and what it asks for.
+fn asked_at(at_least: Money, lines: [Line]) -> List<Text> {
+  rows_at(at_least, lines).map(row => "{row.cause} {row.difference} {row.disputed}")
+}
+
+// It's 3.30 too much for the weight, if its fuel is 1.50.
+fn heavy(fuel: Money) -> Line {
+  Line { ..sample_charge(), weight: 8, freight: 20, discount: -5, fuel }
+}
+
+test "a small difference beside a large one asks for nothing, and stays so that the rows add up" {
+  expect asked_at(0.01, [heavy(1.51)]) == ["weight 3.30 3.30", "fuel 0.01 0.01"]
+  expect asked_at(each(0.02, 3.30), [heavy(1.51)]) == ["weight 3.30 3.30", "fuel 0.01 0.00"]
+  expect asked_at(3.31, [heavy(1.51)]) == []
+}
+
+test "a credit or an undercharge that lowers what's asked for stays too" {
+  expect asked_at(1, [heavy(1.49)]) == ["weight 3.30 3.29", "fuel -0.01 0.00"]
+  expect asked_at(1, [heavy(1.50), sample_adjustment(credit: -1)])
+    == ["weight 3.30 2.30", "credit on 10-16 -1.00 0.00"]
+}
+
+test "differences that ask for nothing are left off if they cancel out" {
+  lines = [heavy(3.50), sample_adjustment(credit: -2)]
+  expect asked_at(0, lines) == ["weight 3.30 3.30", "fuel 2.00 0.00", "credit on 10-16 -2.00 0.00"]
+  expect asked_at(each(0.01, 3.30), lines) == ["weight 3.30 3.30"]
+}
+
+type Cents = Int where -4 <= it <= 6
+
+test "the list asks for just the rows that were large enough without the amount, and adds up" (
+  fees: [Cents; 4],
+  credit: Cents,
+  smallest: Cents,
+) {
+  var charge = sample_charge()
+  for at, fee in fees {
+    charge.surcharges.push(BilledSurcharge { name: "{at}", amount: Money.units(fee) })
+  }
+
+  lines = [charge, sample_adjustment(credit: -Money.units(credit.abs()))]
+  at_least = Money.units(max(smallest, 1))
+  (all, listed) = (rows_at(0, lines), rows_at(at_least, lines))
+  large = all.filter(row => row.disputed >= at_least)
+  expect listed.filter(row => row.disputed != 0) == large
+  expect listed.is_empty() == large.is_empty()
+  if listed.first() is some(first) {
+    over = first.parcel_billed - first.parcel_expected
+    expect listed.sum(row => row.difference) == over
+    needed = if large.sum(row => row.difference) == over { large } else { all }
+    expect listed.map(row => row.cause) == needed.map(row => row.cause)
+  }
 }
