@@ -63,6 +63,21 @@ fn totals(audit: Audit) -> Text {
   unicode.format_table(rows, [:left, :right, :right, :right])
 }
 
+// A parcel that's held back is held back whole, so none of it has been let go.
+fn let_go_note(audit: Audit) -> Text {
+  var let_go: Money = 0
+  for case in audit.cases {
+    if case.verdict is :disputed(found) | :too_small(found) {
+      for finding in found.findings {
+        if finding.is_let_go(audit.at_least) { let_go += finding.open }
+      }
+    }
+  }
+
+  if let_go == 0 { return "" }
+  "\n{money_text(let_go)} was let go in all, in differences under {money_text(audit.at_least)}.\n"
+}
+
 fn parcel_name(case: Case) -> Text {
   "{case.parcel.shipment.tracking} sent {case.parcel.shipment.sent}"
 }
@@ -107,6 +122,7 @@ pub fn render(audit: Audit) -> Text {
   credits = audit.strays.filter(line => line.gives_back()).map(line => stray_row(line))
   others = audit.strays.filter(line => not line.gives_back()).map(line => stray_row(line))
   totals(audit)
+    + let_go_note(audit)
     + section("Parcels to check by hand", undecided)
     + section("Lines that fit more than one parcel, and whose they're assumed to be", assumed)
     + section(

@@ -3,8 +3,8 @@ import ./samples {
 }
 import ./shipments { Shipment }
 
-fn summary_of(lines: [Line]) -> Text {
-  render(audit.run(sample_contract(), [sample_shipment()], lines))
+fn summary_of(lines: [Line], at_least: Money = 0) -> Text {
+  render(audit.run(sample_contract(), [sample_shipment()], lines, at_least))
 }
 
 test "every parcel and every billed cent is in one row, and what's undecided is listed" {
@@ -96,7 +96,37 @@ test "the parcels that are too small have a row, and needn't be checked by hand"
     No shipment                   12.00
     Total                    13  213.21
 
+    2.93 was let go in all, in differences under 3.00.
+
     """)
 
   expect summary.contains("1Z005 sent 2026-10-07  6.00 is held") and not summary.contains("1Z010")
+}
+
+test "nothing is said of letting go if nothing was let go" {
+  expect render(sample_audit(at_least: 0.68)) == render(sample_audit())
+}
+
+// It's 3.30 too much for the weight, and 0.01 for the fuel.
+fn heavy_and_rounded() -> Line {
+  Line { ..sample_charge(), weight: 8, freight: 20, discount: -5, fuel: 1.51 }
+}
+
+test "what's let go counts the small differences of a disputed parcel" {
+  expect summary_of([heavy_and_rounded()], at_least: 1) == """
+              parcels  billed  over contract
+    Disputed        1   16.51           3.31
+    Total           1   16.51
+
+    0.01 was let go in all, in differences under 1.00.
+
+    """
+}
+
+test "it counts what's left after the credits, and nothing of a parcel that's held back" {
+  credit = sample_adjustment(credit: -2.50)
+  expect summary_of([heavy_and_rounded(), credit], at_least: 1).contains("\n0.81 was let go")
+
+  held = [heavy_and_rounded(), Line { ..credit, tracking: "", credit: -3.30 }]
+  expect summary_of(held, at_least: 1) == summary_of(held)
 }
