@@ -32,8 +32,22 @@ some columns of the example's:
   the rate, the discount, the fuel or a duplicate charge.
 - `difference` is the sum of the five columns before it. A parcel's differences add up to its
   `parcel_billed` minus its `parcel_expected`.
-- `disputed` is what to ask for, after the parcel's credits and undercharges.
+- `disputed` is what to ask for, after the parcel's credits and undercharges. It's 0.00 for a
+  difference that's let go.
 - `assumed` names any invoice with a line that was only assumed to be this parcel's.
+
+## Letting small differences go
+With `--at-least AMOUNT`, such as `--at-least 1` or `--at-least 2.50`, a difference is let go if its
+`disputed` amount would be less than that. Each difference counts alone, and one of just that amount
+stays. AMOUNT is from 0 to 10,000,000, and 0 is the same as leaving the option out.
+
+- A parcel with nothing left to ask for is off the list, and the summary counts it as `Too small`. So is
+  one that would be held back, and you needn't check it by hand.
+- A parcel that's still disputed keeps rows that add up to its overcharge. So **what's let go there stays
+  on the list, with 0.00 in `disputed`.** The rows that ask for nothing are left off only if together
+  they cancel out, as 1Z003's surcharge and credit do above.
+- The summary says how much was let go in all. Its `over contract` column still has each parcel's whole
+  overcharge. A parcel that stays held back is held back whole, and none of it counts as let go.
 
 ## The files
 They're CSV in UTF-8, with a header row, and example/ has one of each. Columns may come in any
@@ -125,7 +139,9 @@ lowers no parcel's bill. To settle it, write the right number on its line. If it
 as a rebate, write `account` as its number, in any case of letters, and it holds nothing back.
 
 **A loose credit of any other amount only gets a warning** in the summary, so check those by hand. That
-goes for a part of a refund, and for one line that refunds several parcels.
+goes for a part of a refund, and for one line that refunds several parcels. The amounts that it's matched
+against are those without `--at-least`. So one line that refunds several rows of a parcel, but not what
+you let go, only gets the warning too.
 
 ## Limits
 - A ship date that's the very day of a record is taken for that record's. If an earlier parcel with

@@ -9,16 +9,21 @@ import ./dispute_list
 import ./sheet { InvalidInput, Sheet }
 import ./shipments
 import ./summary
+import ./units { TypedFee }
 
 // Reprices shipped parcels from a contract, and lists what the carrier has overcharged.
 data Options {
   contract: cli.File,   // holds services.csv, rates.csv, zones.csv, fuel.csv and surcharges.csv
   shipments: cli.File,  // your shipment records
+  at_least: TypedFee?,  // don't ask for a difference of less than this, such as 1 or 2.50
   bills: BillFiles,     // every bill since the first shipment, so that no credit is missed
 }
 
 Options is cli.Cli {
-  contract as "--contract FOLDER", shipments as "--shipments FILE", bills as "BILL"
+  contract as "--contract FOLDER",
+  shipments as "--shipments FILE",
+  at_least as "--at-least AMOUNT",
+  bills as "BILL"
 }
 
 type BillFiles = List<cli.File> where it.size > 0
@@ -30,9 +35,10 @@ fn read_table(folder: cli.File, name: Str) -> Sheet {
 }
 
 fn audit_files(options: Options) -> Audit {
-  // The audit gets all that was read, from as many bills as were named.
-  claim before audit.run(_, sent, billed) {
-    (any shipments.parse(_) returned found { identical(found, sent) })
+  // The audit gets all that was read, from as many bills as were named, and the amount.
+  claim before audit.run(_, sent, billed, at_least) {
+    at_least == (options.at_least?.amount else 0)
+      and (any shipments.parse(_) returned found { identical(found, sent) })
       and any bills.parse(files) returned found {
         files.size == options.bills.size and identical(found, billed)
       }
@@ -48,7 +54,7 @@ fn audit_files(options: Options) -> Audit {
 
   records = shipments.parse(read_sheet(options.shipments.path(), options.shipments.text()))
   lines = bills.parse(options.bills.map(file => read_sheet(file.path(), file.text())))
-  audit.run(terms, records, lines)
+  audit.run(terms, records, lines, options.at_least?.amount else 0)
 }
 
 fn report_error(exit_code: u8, message: Str) -> u8 {
@@ -58,7 +64,7 @@ fn report_error(exit_code: u8, message: Str) -> u8 {
 fn main() -> u8 {
   // If it exits with 0, it has printed the audit's dispute list and nothing else, or its help.
   claim if result == 0 {
-    cli.read<Options> failed _ or any audit.run(_, _, _) returned audited {
+    cli.read<Options> failed _ or any audit.run(_, _, _, _) returned audited {
       any dispute_list.render(listed) returned list {
         identical(listed, audited) and io.printed() == list.bytes
       }
@@ -67,7 +73,7 @@ fn main() -> u8 {
 
   // Nor does it exit with 0 unless the summary, with its warnings, was written too.
   claim if result == 0 {
-    cli.read<Options> failed _ or any audit.run(_, _, _) returned audited {
+    cli.read<Options> failed _ or any audit.run(_, _, _, _) returned audited {
       any summary.render(summed) returned text {
         identical(summed, audited) and Stderr.write(text.bytes) returned :done
       }

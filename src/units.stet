@@ -5,6 +5,22 @@ pub type Money = Decimal(2)
 pub type Amount = Money where -10_000_000 <= it <= 10_000_000, "must be within 10,000,000 of 0"
 pub type Fee = Money where 0 <= it <= 10_000_000, "must be from 0 to 10,000,000"
 
+// An amount on the command line. A plain Fee there could have an exponent, unlike one in a column.
+pub data TypedFee { amount: Fee }
+
+pub TypedFee is Shown {
+  fn text(self) -> Text { @amount.text() }
+}
+
+pub TypedFee is FromText {
+  misfit = "must be an amount from 0 to 10,000,000, such as 1 or 2.50"
+
+  fn read(text: Str) -> TypedFee? {
+    if text.has('e') or text.has('E') { return none }
+    TypedFee { amount: try Fee.of(try Money.read(text)) }
+  }
+}
+
 pub type Weight = Decimal(3)
 pub type StatedWeight = Weight where 0 < it <= 1_000_000, "must be above 0, and at most 1,000,000"
 
