@@ -171,22 +171,32 @@ command += [f"bills/{name}" for name in sorted(os.listdir("bills"))]
 run = subprocess.run(command, capture_output=True, encoding="utf-8-sig", timeout=120)
 assert run.returncode == 0, run.stderr
 
-disputed, unexplained = {}, {}
-for row in csv.DictReader(run.stdout.splitlines()):
-    key = (row["tracking"], row["sent"])
-    parts = sum(Decimal(row[part]) for part in ["freight", "discount", "surcharges", "fuel", "credit"])
-    assert parts == Decimal(row["difference"]), row
-    unexplained.setdefault(key, Decimal(row["parcel_billed"]) - Decimal(row["parcel_expected"]))
-    unexplained[key] -= parts
-    if Decimal(row["disputed"]):
-        assert key not in disputed, row
-        disputed[key] = (row["cause"], Decimal(row["disputed"]) * 100)
 
-assert not any(unexplained.values())
+def read_disputes(text):
+    """Checks that the list adds up, and returns each parcel's cause and cents."""
+    disputed, unexplained = {}, {}
+    for row in csv.DictReader(text.splitlines()):
+        key = (row["tracking"], row["sent"])
+        parts = sum(Decimal(row[part]) for part in ["freight", "discount", "surcharges", "fuel", "credit"])
+        assert parts == Decimal(row["difference"]), row
+        unexplained.setdefault(key, Decimal(row["parcel_billed"]) - Decimal(row["parcel_expected"]))
+        unexplained[key] -= parts
+        if Decimal(row["disputed"]):
+            assert key not in disputed, row
+            disputed[key] = (row["cause"], Decimal(row["disputed"]) * 100)
+
+    assert not any(unexplained.values())
+    return disputed
+
+
+def read_summary(text):
+    return [[line.replace(",", "").split() for line in part.splitlines()] for part in text.split("\n\n")]
+
+
+disputed = read_disputes(run.stdout)
 assert disputed == owed, sorted(disputed.items() ^ owed.items())[:10]
 
-totals, *sections = [[line.replace(",", "").split() for line in part.splitlines()]
-                     for part in run.stderr.split("\n\n")]
+totals, *sections = read_summary(run.stderr)
 all_billed = sum(Decimal(amount.split("=")[-1] or 0)
                  for lines in bills.values() for line in lines
                  for cell in line[7:] for amount in cell.split(";"))
@@ -206,3 +216,23 @@ for listed, column, names, others in [(by_hand, 0, ["AIR", "HELD", "LATE"], [key
     assert sorted(row[column] for row in listed) == wanted, names
 
 print(f"{len(owed)} of {PARCELS} parcels are disputed, each for the right cause and amount")
+
+# The same year with --at-least. A parcel has one cause in dispute, so it stays or is let go whole.
+AT_LEAST = 300
+run = subprocess.run(command + ["--at-least", dollars(AT_LEAST)],
+                     capture_output=True, encoding="utf-8-sig", timeout=120)
+assert run.returncode == 0, run.stderr
+large = {key: found for key, found in owed.items() if found[1] >= AT_LEAST}
+assert read_disputes(run.stdout) == large
+
+still_held = [tracking for tracking, cents in held if cents >= AT_LEAST]
+overcharges = [left for _, left in owed.values()] + [cents for _, cents in held] + [25] * ODD
+small = [cents for cents in overcharges if cents < AT_LEAST]
+new_totals, let_go, by_hand, *others = read_summary(run.stderr)
+assert new_totals[-1] == totals[-1] and others == sections[1:]
+assert [row[2::2] for row in new_totals if row[0] == "Too"] == [[str(len(small)), dollars(sum(small))]]
+assert let_go[0][0] == dollars(sum(small)), let_go
+assert sorted(row[0] for row in by_hand[1:]) == sorted(
+    [f"{name}{n}" for name in ["AIR", "LATE"] for n in range(ODD)] + still_held)
+
+print(f"{len(large)} of them are disputed for {dollars(AT_LEAST)} or more")
