@@ -186,29 +186,34 @@ are handed to the CSV writer. They cover every run that finishes, and don't rule
 - **The loose credits.** No parcel is disputed while a loose credit fits it by the rule above. A
   parcel is held back only for such a credit, for one with its own number that's in doubt, or else for a
   later pickup. A loose credit is under no parcel, so it changes no parcel's billed or expected amount.
-- **The verdict.** A parcel that has a price and a charge is disputed or held back just when its
-  lines add up to more than that price.
+- **The verdict.** A parcel that has a price and a charge is disputed, held back or too small just
+  when its lines add up to more than that price. It's too small just when each of its differences would
+  also ask for less than `--at-least`.
 - **The list.** It has rows for each disputed parcel, and for no other. A parcel's `difference`
-  column and its `disputed` column each add up to all that was billed under it, less its credits and
-  its price. A row's `difference` is the sum of its five parts, and its `disputed` is 0 or else no
-  more than that. If an audit exits with 0, it wrote the summary, and the list's text is all that it
-  wrote to standard output.
+  column adds up to all that was billed under it, less its credits and its price. So does its `disputed`
+  column, less what was let go. A row's `difference` is the sum of its five parts, and its `disputed` is
+  0 or else no more than that. If an audit exits with 0, it wrote the summary, and the list's text is all
+  that it wrote to standard output.
+- **What's let go.** No row asks for less than `--at-least`, unless it asks for nothing. A parcel that's
+  disputed without the option, with a row for that amount or more, is disputed with it, and that row is
+  the same.
 
 These are only tested:
 - Reading the files, including each row's days, the spelling of names and the mistakes that stop the
-  audit.
+  audit, and reading the amount of `--at-least`.
 - Which cause is blamed, and how a difference is split among causes and columns. So it's proved that
   a credit under a parcel comes off the amount, and only tested that it comes off the right cause.
   Likewise a loose credit is matched against the rows' amounts as they were split. That the split goes
   by the rows in force is only tested too.
+- That rows which ask for nothing are left off when they cancel out.
 - Turning the rows into CSV text, and their `reference`, `invoices` and `assumed` columns.
 - The whole summary, including that it lists each parcel that's held back or can't be priced, with the
-  reason, and each line that fits no shipment.
+  reason, and each line that fits no shipment, that its totals add up, and how much was let go.
 
 The ranges of amounts, weights and sides are checked as a file is read, and overflow is checked as
 the program runs. test/year.py checks the built program's list and summary against a made-up year of
-bills with known mistakes. test/loose_credits.py checks and times a year of 200,000 parcels with 5,000
-loose credits, and test/dated_rates.py 200,000 under 20,000 dated rates. The program hasn't been tried
-on a real carrier's bills.
+bills with known mistakes, with and without `--at-least`. test/loose_credits.py checks and times a year
+of 200,000 parcels with 5,000 loose credits, and test/dated_rates.py 200,000 under 20,000 dated rates.
+The program hasn't been tried on a real carrier's bills.
 
 A million parcels took about 12 seconds and 2.2 GB of memory.

@@ -195,6 +195,13 @@ fn find_later_pickup(contract: Contract, parcel: Parcel, billed: Money) -> Doubt
 fn judge(contract: Contract, parcel: Parcel, loose: LooseCredits, at_least: Money) -> Verdict {
   claim fits(result, contract, parcel, loose.all, at_least)
 
+  // The amount has no say in how the overcharge is split among its causes.
+  claim if result is :disputed(found) | :held(found, _) | :too_small(found) {
+    pricing.quote(contract, parcel.shipment) returns priced
+      and compare(contract, priced, parcel.lines) returns _
+      and found == compare(contract, priced, parcel.lines)
+  }
+
   // A dispute counts all of the parcel's credits, and is never made while one is in doubt.
   claim if result is :disputed(comparison) {
     open_cents(comparison.findings) == billed_cents(parcel.lines) - comparison.expected.units
@@ -228,6 +235,20 @@ fn judge(contract: Contract, parcel: Parcel, loose: LooseCredits, at_least: Mone
   }
 
   :disputed(comparison)
+}
+
+// If a disputed parcel has a difference of the amount or more, the amount leaves its verdict alone.
+pub proof fn keeps_large_disputes(
+  contract: Contract,
+  parcel: Parcel,
+  loose: LooseCredits,
+  at_least: Money,
+) {
+  claim if judge(contract, parcel, loose, 0) returns :disputed(found)
+      and judge(contract, parcel, loose, at_least) returns verdict
+      and any finding in found.findings { finding.open >= at_least } {
+    verdict == :disputed(found)
+  }
 }
 
 pub data Case { parcel: Parcel, verdict: Verdict }
@@ -268,6 +289,11 @@ pub fn run(contract: Contract, shipments: [Shipment], lines: [Line], at_least: M
   claim every case in result.cases {
     matching.is_gathered_from(case.parcel, shipments, lines)
       and fits(case.verdict, contract, case.parcel, loose_among(lines, shipments), at_least)
+  }
+
+  // That verdict is the one that `keeps_large_disputes` is about.
+  claim every case in result.cases {
+    case.verdict == judge(contract, case.parcel, loose_credits.collect(shipments, lines), at_least)
   }
 
   claim every line in result.strays { matching.is_stray(line, shipments, lines) }

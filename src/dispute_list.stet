@@ -57,14 +57,41 @@ fn row_for(parcel: Parcel, comparison: Comparison, finding: Finding, at_least: M
 fn rows_for(case: Case, at_least: Money) -> List<Row> {
   claim are_rows_for(result, case, at_least)
 
+  // The carrier is never asked for a difference of less than the amount.
+  claim every row in result { row.disputed == 0 or row.disputed >= at_least }
+
   :disputed(comparison) = case.verdict else return []
   var rows = comparison.findings.map(finding => row_for(case.parcel, comparison, finding, at_least))
+  prove rows.sum(row => row.disputed.units)
+    == comparison.findings.sum(finding => if finding.open < at_least {
+      0
+    } else {
+      finding.open.units
+    })
 
-  // A parcel's rows have to add up to its overcharge. So those that are let go are left off only if
-  // they cancel out, and otherwise they stay and ask for nothing.
-  left_off = rows.sum(row => if row.disputed < at_least { row.difference } else { 0 })
-  if left_off == 0 { rows.retain(row => row.disputed >= at_least) }
+  prove are_rows_for(rows, case, at_least)
+  leave_off_small(edit rows, at_least)
   rows
+}
+
+// A parcel's rows have to add up to its overcharge. So those that are let go are left off only if
+// they cancel out, and otherwise they stay and ask for nothing.
+fn leave_off_small(edit rows: List<Row>, at_least: Money) {
+  proved require every row in rows { row.disputed == 0 or row.disputed >= at_least }
+  claim rows.sum(row => row.difference.units) == (old rows).sum(row => row.difference.units)
+  claim rows.sum(row => row.disputed.units) == (old rows).sum(row => row.disputed.units)
+  claim every row in rows { (old rows).has(row) }
+  claim every row in old rows { row.disputed < at_least or rows.has(row) }
+
+  small = rows.sum(row => if row.disputed < at_least { row.difference } else { 0 })
+  proof filter_sum(rows, row => row.disputed >= at_least, row => row.difference.units)
+  proof filter_sum(rows, row => row.disputed >= at_least, row => row.disputed.units)
+  prove small.units
+    == rows.sum(row => if row.disputed < at_least { row.difference.units } else { 0 })
+  prove rows.sum(row => row.difference.units)
+    == small.units
+      + rows.sum(row => if row.disputed >= at_least { row.difference.units } else { 0 })
+  if small == 0 { rows.retain(row => row.disputed >= at_least) }
 }
 
 spec fn small_cents(comparison: Comparison, at_least: Money) -> Int {
@@ -96,9 +123,10 @@ spec fn adds_up(row: Row) -> Bool {
   row.difference.units == parts and 0 <= row.disputed.units <= max(parts, 0)
 }
 
-// For a case that audit.run made, the list asks for just what was billed over the contract's price.
-// It leaves out only a parcel that has no price or no charge, has a credit in doubt, is held back
-// by a loose credit that fits it, or is billed within the price for a charge's later ship date.
+// For a case that audit.run made with nothing let go, the list asks for just what was billed over
+// the contract's price. It leaves out only a parcel that has no price or no charge, has a credit in
+// doubt, is held back by a loose credit that fits it, or is billed within the price for a charge's
+// later ship date.
 pub proof fn asks_for_the_overcharge(contract: Contract, case: Case, loose: [Line]) {
   require fits(case.verdict, contract, case.parcel, loose, 0)
   claim if rows_for(case, 0) returns rows {
@@ -113,6 +141,15 @@ pub proof fn asks_for_the_overcharge(contract: Contract, case: Case, loose: [Lin
             } else {
               0
             }
+  }
+}
+
+// A row that asks for the amount or more without it is on the list with it, just as it was.
+pub proof fn keeps_large_rows(case: Case, at_least: Money) {
+  claim if rows_for(case, 0) returns plain and rows_for(case, at_least) returns rows {
+    every row in plain {
+      if row.disputed >= at_least { rows.has(row) }
+    }
   }
 }
 
