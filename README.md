@@ -177,34 +177,37 @@ are handed to the CSV writer. They cover every run that finishes, and don't rule
 - **The lines.** Each shipment is judged once. Each billed line is in just one place: under the
   shipment that the rules above give it, or among those that fit none. It's never under one that was
   sent after the line's date, or that has another number.
-- **The credits.** A line is a credit if its fuel, a surcharge, its lump sum, or its freight after
-  the discount is negative. An overcharge is held back if a credit with its number, dated on or
-  after the day it was sent, went elsewhere and is in doubt. It's in doubt if it has no ship date,
-  has one that could be this parcel's, fits no shipment, or is no older than a line that was assumed
-  to be this parcel's. So no parcel is disputed unless each line that lowered the bill under its
-  number was taken off its own bill, or has a date that rules it out.
-- **The loose credits.** No parcel is disputed while a loose credit fits it by the rule above. A
-  parcel is held back only for such a credit, for one with its own number that's in doubt, or else for a
-  later pickup. A loose credit is under no parcel, so it changes no parcel's billed or expected amount.
-- **The verdict.** A parcel that has a price and a charge is disputed, held back or too small just
-  when its lines add up to more than that price. It's too small just when each of its differences would
-  also ask for less than `--at-least`.
+- **The credits.** No parcel is disputed unless each line that lowered the bill under its number was
+  taken off its own bill, or has a date that rules it out. Nor is it disputed while a credit is in doubt.
+  A credit is a line whose fuel, surcharge, lump sum, or freight after the discount is negative. It's in
+  doubt if it has the parcel's number, is dated on or after the day sent, isn't under that parcel, and:
+  - has no ship date, or one that could be this parcel's,
+  - or fits no shipment,
+  - or is no older than a line that was assumed to be this parcel's.
+- **The loose credits.** No parcel is disputed while a loose credit fits it by the rule above. A loose
+  credit is under no parcel, so it changes no parcel's billed or expected amount.
+- **The verdict.** A parcel that has a price and a charge is overcharged just when its lines add up to
+  more than that price. An overcharged parcel is too small if each of its differences would ask for less
+  than `--at-least`. If not, it's held back for a credit in doubt, a loose credit that fits, or a later
+  pickup whose price covers its bill. With none of those, it's disputed.
 - **The list.** It has rows for each disputed parcel, and for no other. A parcel's `difference`
   column adds up to all that was billed under it, less its credits and its price. So does its `disputed`
   column, less what was let go. A row's `difference` is the sum of its five parts, and its `disputed` is
   0 or else no more than that. If an audit exits with 0, it wrote the summary, and the list's text is all
   that it wrote to standard output.
-- **What's let go.** No row asks for less than `--at-least`, unless it asks for nothing. A parcel that's
-  disputed without the option, with a row for that amount or more, is disputed with it, and that row is
-  the same.
+- **What's let go.** No row asks for less than `--at-least`, unless it asks for nothing. If a row asks
+  for that amount or more without the option, it's on the list with the option too, unchanged.
 
-These are only tested:
+**How an overcharge is split among its causes is only tested.** It's proved that a credit under a parcel
+comes off that parcel's total, but not that it comes off the right cause. The split also decides which
+loose credits fit, what's let go and which parcels are too small. So with `--at-least`, it isn't proved
+that a parcel leaves the list once the carrier has paid all that you asked for. REVIEWS.md has cases
+in which a refunded cause is asked for again.
+
+These are only tested too:
 - Reading the files, including each row's days, the spelling of names and the mistakes that stop the
   audit, and reading the amount of `--at-least`.
-- Which cause is blamed, and how a difference is split among causes and columns. So it's proved that
-  a credit under a parcel comes off the amount, and only tested that it comes off the right cause.
-  Likewise a loose credit is matched against the rows' amounts as they were split. That the split goes
-  by the rows in force is only tested too.
+- Which cause is blamed, how its cost is split among the columns, and that both go by the rows in force.
 - That rows which ask for nothing are left off when they cancel out.
 - Turning the rows into CSV text, and their `reference`, `invoices` and `assumed` columns.
 - The whole summary, including that it lists each parcel that's held back or can't be priced, with the
