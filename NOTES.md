@@ -1,10 +1,6 @@
 # Notes
 
 ## Open questions
-- The ticket for `--at-least` leaves a small difference off the list. But if its parcel is still
-  disputed for a larger one, the parcel's rows would then no longer add up, against rule 1. So there the
-  small row stays, with 0.00 in `disputed`. Does the carrier take such a row for a claim? If so, may
-  rule 1 give way?
 - With `--at-least`, a parcel may ask for 3.30 and 4.40, and let 0.01 go. A loose credit of 7.70 is then
   neither its whole overcharge nor one row, so it only gets the warning. Should it hold the parcel back?
   For now it doesn't, since that would break rule 13.
@@ -31,6 +27,7 @@
 
 ## Other rules
 - An overcharge that isn't let go stays in the list, run after run, until a bill credits it.
+- A row with 0.00 in `disputed` is no claim, so one that's let go stays where rule 1 needs it.
 - A parcel that stays held back under `--at-least` is held back whole. Its small differences are in the
   amount that's held back, and don't count as let go.
 - A line that's only assumed to be a parcel's is listed in the summary even if that parcel is too small.
