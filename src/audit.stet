@@ -2,19 +2,14 @@
 import time { Date }
 import ./bills { Line, Source, billed_cents, net_total }
 import ./contract { Contract }
+import ./findings { Finding, difference_cents, is_within_cost, open_cents, settle }
 import ./loose_credits { LooseCredits, is_loose, loose_among, may_refund }
 import ./matching { Parcel }
 import ./pricing { Quote, Unpriced, cents, contract_cents }
 import ./refunds
 import ./shipments { Shipment }
-import ./tracing { Difference, explained_cents }
+import ./tracing
 import ./units { Money }
-
-// `open` is what's left of the difference after the parcel's credits and undercharges.
-pub data Finding { difference: Difference, open: Money }
-
-// `at_least` is the smallest amount that's worth asking for.
-pub fn Finding.is_let_go(self, at_least: Money) -> Bool { @open < at_least }
 
 pub type Comparison {
   pub readonly billed: Money,
@@ -28,16 +23,6 @@ pub type Comparison {
   // No cause is blamed for more than it cost.
   claim every finding in @findings { is_within_cost(finding) }
 
-spec fn difference_cents(findings: [Finding]) -> Int {
-  findings.sum(finding => cents(finding.difference.effect))
-}
-
-spec fn open_cents(findings: [Finding]) -> Int { findings.sum(finding => finding.open.units) }
-
-spec fn is_within_cost(finding: Finding) -> Bool {
-  0 <= finding.open.units <= max(cents(finding.difference.effect), 0)
-}
-
 pub fn Comparison.open(self) -> Money { @findings.sum(finding => finding.open) }
 
 fn compare(contract: Contract, quote: Quote, lines: [Line]) -> Comparison {
@@ -45,27 +30,6 @@ fn compare(contract: Contract, quote: Quote, lines: [Line]) -> Comparison {
 
   findings = settle(refunds.likeliest_owed_first(tracing.explain(contract, quote, lines)))
   Comparison { billed: net_total(lines), expected: quote.price.total(), findings }
-}
-
-// Shares the net overcharge among its causes, in order.
-fn settle(differences: [Difference]) -> List<Finding> {
-  claim difference_cents(result) == explained_cents(differences)
-  claim open_cents(result) == max(explained_cents(differences), 0)
-  claim every finding in result { is_within_cost(finding) }
-
-  net = differences.sum(difference => difference.effect.total())
-  var findings = List<Finding>(), left = max(net, 0)
-  for done, difference in differences {
-    invariant open_cents(findings) + left.units == max(explained_cents(differences), 0)
-    invariant 0 <= left.units <= max(explained_cents(differences), 0)
-    invariant left == 0 or open_cents(findings) >= explained_cents(differences[..done])
-
-    open = min(left, max(difference.effect.total(), 0))
-    left -= open
-    findings.push(Finding { difference, open })
-  }
-
-  findings
 }
 
 // Why an overcharge may not be one.

@@ -1,9 +1,10 @@
 // The spreadsheet to send to the carrier, with the differences of each disputed parcel.
 import csv
 import time { Date }
-import ./audit { Audit, Case, Comparison, Finding, fits, may_be_priced_later, may_refund_any }
+import ./audit { Audit, Case, Comparison, fits, may_be_priced_later, may_refund_any }
 import ./bills { Line, billed_cents, invoice_list }
 import ./contract { Contract }
+import ./findings { Finding }
 import ./matching { Parcel }
 import ./pricing { contract_cents }
 import ./units { Money }
