@@ -787,3 +787,24 @@ test "the amount is written as in the files, and is from 0 to 10,000,000" with s
     expect run_command("--help").stdout.contains("--at-least AMOUNT")
   })
 }
+
+test "a row that's refunded column by column isn't asked for again" with scenarios {
+  with_tool(() => {
+    ended = audit_rows(
+      ["A,2026-12-01,ground,10001,1,,,,", "B,2026-12-01,ground,10001,1,,,,"],
+      [
+        "W1,2026-12-04,charge,A,2026-12-01,15,5,32.00,-8.00,residential=4.00,3.50,",
+        "W1,2026-12-04,charge,B,2026-12-01,8,8,28.00,-7.00,,2.63,",
+        "W2,2026-12-11,adjustment,A,2026-12-01,,,-15.00,5.00,,-1.25,",
+        "W2,2026-12-11,adjustment,B,2026-12-01,1,,-7.00,3.00,,-0.50,",
+      ],
+      each("--at-least 1", ""),
+    )
+
+    expect listed_rows(ended) == [
+      "A,2026-12-01,,W1; W2,20.25,9.00,zone,2,5,8.00,-2.00,0.00,0.75,0.00,6.75,6.75,",
+      "A,2026-12-01,,W1; W2,20.25,9.00,surcharge: residential,0.00,4.00,0.00,0.00,4.00,0.50,0.00,4.50,4.50,",
+      "B,2026-12-01,,W1; W2,19.13,9.00,zone,2,8,12.00,-3.00,0.00,1.13,0.00,10.13,10.13,",
+    ]
+  })
+}
