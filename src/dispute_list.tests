@@ -1,8 +1,9 @@
 import ./bills { BilledSurcharge, Line }
 import ./samples {
-  sample_adjustment, sample_audit, sample_charge, sample_contract, sample_shipment,
+  day, sample_adjustment, sample_audit, sample_charge, sample_contract, sample_shipment,
 }
 import ./shipments { Shipment }
+import ./units { Weight }
 
 test "the list has the disputed parcels, and none that's credited or held back" {
   expect csv.rows(render(sample_audit()), ',').map(cells => cells.join(",")) == [
@@ -108,5 +109,170 @@ test "the list asks for just the rows that were large enough without the amount,
     expect listed.sum(row => row.difference) == over
     needed = if large.sum(row => row.difference) == over { large } else { all }
     expect listed.map(row => row.cause) == needed.map(row => row.cause)
+  }
+}
+
+// The tests below send a drawn parcel's list to a carrier, which answers it.
+table Bracket | weight: Weight | prices: [Money; 3] {
+  lightest    | 1              | [9, 11, 13]
+  light       | 4              | [12, 16, 20]
+  medium      | 8              | [16, 20, 28]
+  heavy       | 15             | [24, 32, 44]
+}
+
+table Zone | code: Str {
+  near     | "2"
+  middle   | "5"
+  far      | "8"
+}
+
+table FuelError | amount: Money {
+  right         | 0
+  cent_low      | -0.01
+  cent_high     | 0.01
+  high          | 0.35
+}
+
+type Twist = plain | charged_twice | signature_left_off | partly_credited
+
+// The record has the lower of the two brackets and zones, and the charge has the higher.
+data Drawn {
+  brackets: (Bracket, Bracket),
+  zones: (Zone, Zone),
+  is_december: Bool,
+  is_dear: Bool,
+  has_low_discount: Bool,
+  is_residential: Bool,
+  has_address_fee: Bool,
+  fuel_error: FuelError,
+  twist: Twist,
+}
+
+data Rated { bracket: Bracket, zone: Zone }
+
+fn Drawn.right(self) -> Rated {
+  Rated {
+    bracket: Bracket.all[min(Int(@brackets.0), Int(@brackets.1))],
+    zone: Zone.all[min(Int(@zones.0), Int(@zones.1))],
+  }
+}
+
+fn Drawn.billed(self) -> Rated {
+  Rated {
+    bracket: Bracket.all[max(Int(@brackets.0), Int(@brackets.1))],
+    zone: Zone.all[max(Int(@zones.0), Int(@zones.1))],
+  }
+}
+
+fn Drawn.sent(self) -> Str {
+  if @is_december { "12-01" } else { "10-05" }
+}
+
+fn Drawn.charge(self, rated: Rated) -> Line {
+  freight = rated.bracket.prices[Int(rated.zone)] + if @is_dear { 1.20 } else { 0 }
+  discount = -min(freight.div(if @has_low_discount { 10 } else { 4 }, :half_up), freight - 8)
+  var surcharges = List<BilledSurcharge>(), fueled = freight + discount
+  if @has_address_fee {
+    surcharges.push(BilledSurcharge { name: "address", amount: 2.50 })
+  }
+
+  if @is_residential {
+    surcharges.push(BilledSurcharge { name: "residential", amount: 4 })
+    fueled += 4
+  }
+
+  Line {
+    ..sample_charge("12-04", @sent()),
+    weight: rated.bracket.weight,
+    zone: rated.zone.code,
+    freight,
+    discount,
+    surcharges,
+    fuel: fueled.div(if @is_december { 8 } else { 10 }, :half_up) + @fuel_error.amount,
+  }
+}
+
+// Lists the rows that ask for something, once the carrier has given those answers.
+fn Drawn.asked(self, answers: [Line] = [], at_least: Money = 0) -> List<Row> {
+  record = Shipment {
+    ..sample_shipment(sent: @sent()),
+    weight: @right().bracket.weight,
+    zone: @right().zone.code,
+    surcharges: if @twist == :signature_left_off { ["signature"] } else { [] },
+  }
+
+  var lines: List<Line> = [@charge(@billed())]
+  if @twist == :charged_twice { lines.push(@charge(@billed())) }
+  if @twist == :partly_credited { lines.push(sample_adjustment("12-11", -1.07)) }
+  case = audit.run(sample_contract(), [record], lines + answers, at_least).cases[0]
+  rows_for(case, at_least).filter(row => row.disputed > 0)
+}
+
+// Gives back what those rows ask for, in their own columns.
+fn Drawn.refund(self, rows: [Row]) -> Line {
+  var line = sample_adjustment("12-18")
+  for row in rows {
+    line.freight -= row.freight
+    line.discount -= row.discount
+    line.fuel -= row.fuel - (row.difference - row.disputed)
+    for fee in @charge(@billed()).surcharges {
+      if row.cause == "surcharge: {fee.name}" or row.cause.starts_with("duplicate") {
+        line.surcharges.push(BilledSurcharge { name: fee.name, amount: -fee.amount })
+      }
+    }
+  }
+
+  line
+}
+
+type Layout = one_line | two_lines | line_per_column
+
+fn laid_out(line: Line, layout: Layout) -> List<Line> {
+  blank = Line { ..line, freight: 0, discount: 0, surcharges: [], fuel: 0 }
+  match layout {
+    :one_line => [line]
+    :two_lines => [
+      Line { ..line, surcharges: [], fuel: 0 },
+      Line { ..line, freight: 0, discount: 0 },
+    ]
+    :line_per_column => [
+      Line { ..blank, freight: line.freight },
+      Line { ..blank, discount: line.discount },
+      Line { ..blank, surcharges: line.surcharges },
+      Line { ..blank, fuel: line.fuel },
+    ]
+  }
+}
+
+fn claims(rows: [Row]) -> List<(Text, Money)> {
+  rows.map(row => (row.cause, row.disputed)).sorted()
+}
+
+// What a refund gives as the weight and the zone.
+type Statement = nothing | what_it_pays | all_that_is_right
+
+fn Drawn.stating(self, statement: Statement, paid: Row, refund: Line) -> Line {
+  if statement == :nothing { return refund }
+  is_all = statement == :all_that_is_right
+  Line {
+    ..refund,
+    weight: (if is_all or paid.cause == "weight" { @right() } else { @billed() }).bracket.weight,
+    zone: (if is_all or paid.cause == "zone" { @right() } else { @billed() }).zone.code,
+  }
+}
+
+test "a refund of any one row's amounts pays that row, and leaves the others as they were" (
+  drawn: Drawn,
+  statement: Statement,
+  layout: Layout,
+) {
+  before = drawn.asked()
+  for paid in before.filter(row => row.disputed == row.difference) {
+    after = drawn.asked(laid_out(drawn.stating(statement, paid, drawn.refund([paid])), layout))
+
+    // Nothing says which was paid of two rows that have the same amounts.
+    twins = before.filter(row => drawn.refund([row]) == drawn.refund([paid]))
+    readings = if statement == :what_it_pays { [copy paid] } else { twins }
+    expect readings.map(gone => claims(before.filter(row => row != gone))).has(claims(after))
   }
 }
