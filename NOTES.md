@@ -37,10 +37,14 @@
   cent. Of the other causes, one that matches what's left stays open, or else several of the first 12
   that add up to it. Otherwise what's left goes to the causes in order: weight, zone, rate, discount,
   surcharges, fuel and duplicates.
-- A refund of freight that states no weight or zone corrects the cause that the rate table prices at
-  just that refund, or whose removal gives the freight that's left. If none does, as when a weight is
-  only partly refunded, the last stated weight and zone are still blamed for what's left, beside a
-  rate that's too low.
+- A refund of freight that pays no row, and states no weight or zone, corrects the cause that the rate
+  table prices at just that refund, or whose removal gives the freight that's left. If none does, as when
+  a weight is only partly refunded, the last stated weight and zone are still blamed for what's left,
+  beside a rate that's too low.
+- A row that's refunded column by column leaves the list. If the same mistake is billed again later, it
+  may be blamed on the rate.
+- If the weight's row and another have the same amounts, a refund that states a lower weight pays the
+  weight.
 - A parcel whose total is right isn't disputed, even if its parts are wrong.
 - Two records can't share a tracking number and a day, and an invoice can't be in two files with the
   same date. Either stops the audit.

@@ -127,6 +127,12 @@ If a credit might be for another parcel with the same number, that parcel's over
 and the summary names the credit. To settle it, put the right record's day in `shipped`, on the credit
 and on any line that was assumed to be that parcel's.
 
+## Which rows a refund pays
+A refund under a parcel's number is compared with the parcel's rows as they stood just before it, without
+`--at-least`. The rows that it pays aren't asked for again, and the others stay as they were.
+- **A refund of just one row's amounts, column by column,** pays that row. It may take several lines, and
+  may state the right weight or zone.
+
 ## A credit with no usable number
 A line is a *loose credit* if its total is negative, and its tracking number is blank or is in no
 shipment record. It holds back every parcel that would otherwise be disputed, if all of these are true:
@@ -158,8 +164,14 @@ you let go, only gets the warning too.
   no row. It then only gets the summary's warning, and the parcel stays disputed.
 - Two identical rows in one bill are a double charge, so rows that were pasted in twice are disputed
   as duplicates.
-- If a refund doesn't say what it corrects, the amount left in dispute is exact, but its cause is
-  inferred. NOTES.md says how.
+- **If a refund can be read in more than one way, what it says counts for more than what its amount
+  matches.** So it's first taken for a whole charge or all of a charge's freight, if the parcel was charged
+  twice. Next it's for a weight or zone that it states and the rate table bears out, or a surcharge that it
+  names. Only then does it go by its amount, and of equal rows it pays the first. If the carrier meant
+  another reading, the parcel's total is still right, but a paid row may be asked for in place of an unpaid
+  one.
+- If a refund fits no rows, the total that's left is exact too, but its causes are inferred. NOTES.md says
+  how.
 
 ## What's proved, and what's tested
 The proofs begin with the tables, shipments and lines as they were read, and end with the rows that

@@ -2,13 +2,12 @@
 import time { Date }
 import ./bills { Line, Source, billed_cents, net_total }
 import ./contract { Contract }
-import ./findings { Finding, difference_cents, is_within_cost, open_cents, settle }
+import ./findings { Finding, difference_cents, is_within_cost, open_cents }
 import ./loose_credits { LooseCredits, is_loose, loose_among, may_refund }
 import ./matching { Parcel }
+import ./payments
 import ./pricing { Quote, Unpriced, cents, contract_cents }
-import ./refunds
 import ./shipments { Shipment }
-import ./tracing
 import ./units { Money }
 
 pub type Comparison {
@@ -28,7 +27,7 @@ pub fn Comparison.open(self) -> Money { @findings.sum(finding => finding.open) }
 fn compare(contract: Contract, quote: Quote, lines: [Line]) -> Comparison {
   claim result.billed.units == billed_cents(lines) and result.expected.units == cents(quote.price)
 
-  findings = settle(refunds.likeliest_owed_first(tracing.explain(contract, quote, lines)))
+  findings = payments.findings_of(contract, quote, lines)
   Comparison { billed: net_total(lines), expected: quote.price.total(), findings }
 }
 

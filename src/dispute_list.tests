@@ -276,3 +276,40 @@ test "a refund of any one row's amounts pays that row, and leaves the others as 
     expect readings.map(gone => claims(before.filter(row => row != gone))).has(claims(after))
   }
 }
+
+// It's 4 lb to zone 5, billed as 15 lb in zone 8. That's 13.20 too much for the weight, and 9.90
+// for the zone.
+fn heavy_and_far() -> Line {
+  Line { ..sample_charge(), weight: 15, zone: "8", freight: 44, discount: -11, fuel: 3.30 }
+}
+
+fn freight_refund(freight: Money) -> Line {
+  discount = freight.div(4, :half_up)
+  Line {
+    ..sample_adjustment(),
+    freight: -freight,
+    discount,
+    fuel: (discount - freight).div(10, :half_up),
+  }
+}
+
+fn later_fee(name: Str, amount: Money) -> Line {
+  Line { ..sample_adjustment("10-23"), surcharges: [BilledSurcharge { name, amount }] }
+}
+
+test "a row that was paid stays paid, whatever is billed or credited later" {
+  paid = [heavy_and_far(), freight_refund(16)]
+  expect asked_at(0, paid) == ["zone 9.90 9.90"]
+  expect asked_at(0, paid + [later_fee("signature", 6)])
+    == ["zone 9.90 9.90", "surcharge: signature 6.00 6.00"]
+  expect asked_at(0, paid + [sample_adjustment("10-23", -1)])
+    == ["zone 9.90 8.90", "credit on 10-23 -1.00 0.00"]
+}
+
+test "a weight that the table bears out counts for more than a row that the refund matches" {
+  // In zone 8, the weight costs just what the zone's row asks for.
+  charge = Line { ..heavy_and_far(), weight: 8, freight: 28, discount: -7, fuel: 2.10 }
+  expect asked_at(0, [charge]) == ["weight 3.30 3.30", "zone 6.60 6.60"]
+  expect asked_at(0, [charge, freight_refund(8)]) == ["weight 3.30 3.30"]
+  expect asked_at(0, [charge, Line { ..freight_refund(8), weight: 4 }]) == ["zone 3.30 3.30"]
+}

@@ -8,26 +8,43 @@ const max_combined = 12
 // From the likeliest to be still owed, to the least.
 type Standing = owed | unknown | refunded | lowers_bill
 
-// Puts the causes in the order that what's left of the overcharge should go to them.
-pub fn likeliest_owed_first(differences: [Difference]) -> List<Difference> {
+// Puts the causes in the order that what's left of the overcharge should go to them. `paid` has the
+// rows that are known to be refunded, and the credits that did it.
+pub fn likeliest_owed_first(differences: [Difference], paid: [Difference]) -> List<Difference> {
   claim explained_cents(result) == explained_cents(differences)
 
-  standings = infer(differences.map(difference => difference.effect.total()))
+  costs = differences.map(difference => difference.effect.total())
+  standings = infer(costs, positions_besides(paid, differences))
   var ranked = List<(Standing, Difference)>()
   for at, difference in differences { ranked.push((standings[at], difference)) }
   ranked.sort_by(((standing, _)) => Int(standing))
   ranked.map(((_, difference)) => difference)
 }
 
-fn infer(costs: [Money]) -> List<Standing> {
-  var standings = costs.map(cost => if cost < 0 { Standing.lowers_bill } else { Standing.unknown })
-  var unmatched = List.filled_by(costs.size, at => at).filter(at => costs[at] >= 0)
+// A later line may have changed a row's amounts since it was paid, and then it goes by its label.
+fn positions_besides(paid: [Difference], differences: [Difference]) -> List<Int> {
+  var others = List.filled_by(differences.size, at => at)
+  for row in paid {
+    found = others.find_where(at => differences[at] == row)
+      else others.find_where(at => differences[at].cause.label() == row.cause.label())
+      else continue
+    others.remove(found)
+  }
+
+  others
+}
+
+fn infer(costs: [Money], in_doubt: [Int]) -> List<Standing> {
+  var standings = costs.map(cost => if cost < 0 { Standing.lowers_bill } else { Standing.refunded })
+  var unmatched = in_doubt.filter(at => costs[at] >= 0)
 
   // A credit that matches a cause to the cent refunds it, but not a second of the same size.
-  for credit in costs.filter(cost => cost < 0) {
-    matched = unmatched.find_where(at => costs[at] == -credit) else continue
-    standings[unmatched.remove(matched)] = :refunded
+  for credit in in_doubt.filter(at => costs[at] < 0) {
+    matched = unmatched.find_where(at => costs[at] == -costs[credit]) else continue
+    unmatched.remove(matched)
   }
+
+  for at in unmatched { standings[at] = :unknown }
 
   // The other credits may each cover several causes, or part of one, so go by what's left.
   left = costs.sum()

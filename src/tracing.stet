@@ -4,7 +4,6 @@ import time { Date }
 import ./bills { Line, billed_cents, itemized_cents }
 import ./contract { Contract, Service }
 import ./pricing { Price, Quote, Surcharges, cents }
-import ./reversals
 import ./units { Money, Weight, weight_text }
 
 // The input that differed.
@@ -32,6 +31,8 @@ pub fn Cause.describe(self) -> (Text, Text, Text) {
   }
 }
 
+pub fn Cause.label(self) -> Text { @describe().0 }
+
 // `effect` is what the cause added to each part of the price.
 pub data Difference { cause: Cause, effect: Price }
 
@@ -44,7 +45,7 @@ pub fn explain(contract: Contract, quote: Quote, lines: [Line]) -> List<Differen
   // The differences add up to the billed cents minus the expected cents.
   claim explained_cents(result) == billed_cents(lines) - cents(quote.price)
 
-  (singles, duplicates) = split_duplicates(reversals.strike_out(lines))
+  (singles, duplicates) = split_duplicates(lines)
   reprice(contract, quote, singles) + duplicates + lump_sums(singles)
 }
 
@@ -146,7 +147,7 @@ fn Rating.price(self, service: Service, day: Date) -> Money? {
 // repeat the wrong ones, so each change in the freight is checked against the rate table.
 fn rated_by(service: Service, quote: Quote, lines: [Line]) -> Rating {
   right = Rating { weight: quote.weight, zone: quote.zone }
-  var rating = right, freight: Money = 0, rate_error: Money = 0
+  var rating = right, freight: Money = 0, rate_error: Money = 0, named = List<Rating>()
   for line in lines {
     if line.freight == 0 { continue }
     freight += line.freight
@@ -160,7 +161,7 @@ fn rated_by(service: Service, quote: Quote, lines: [Line]) -> Rating {
     // The line either leaves a wrong rate as it was, or puts it right.
     prices = [freight - rate_error, freight]
     if not prices.any(price => rating.price(service, quote.day) == price) {
-      named = named_ratings(rating, right, lines)
+      if named.first() != rating { named = named_ratings(rating, right, lines) }
       fitting =
         prices.flat_map(price => named.filter(other => other.price(service, quote.day) == price))
       if fitting.first() is some(other) { rating = other }
@@ -177,6 +178,24 @@ fn named_ratings(stated: Rating, right: Rating, lines: [Line]) -> List<Rating> {
   weights = Set.of([stated.weight, right.weight] + lines.filter_map(line => line.weight)).keys()
   zones = Set.of([stated.zone, right.zone] + lines.filter_map(line => line.zone)).keys()
   zones.flat_map(zone => weights.map(weight => Rating { weight, zone }))
+}
+
+// If the line states a new weight or zone, and refunds just the freight that the table says that
+// saves, returns the labels of the inputs that it changes.
+pub fn corrected_by(contract: Contract, quote: Quote, earlier: [Line], line: Line) -> List<Text>? {
+  if line.weight is none and line.zone is none { return none }
+  service = contract.services.get(quote.service) else panic("the quote is from this contract")
+  (singles, _) = split_duplicates(earlier)
+  was = rated_by(service, quote, singles)
+  now = Rating { weight: line.weight else was.weight, zone: line.zone else was.zone }
+  from = was.price(service, quote.day) else net_itemized(singles).freight
+  to = try now.price(service, quote.day)
+  if to >= from { return none }
+
+  var causes = List<Text>()
+  if now.weight != was.weight { causes.push(Cause.weight(was.weight, now.weight).label()) }
+  if now.zone != was.zone { causes.push(Cause.zone(was.zone, now.zone).label()) }
+  if line.freight == to - from { causes } else { none }
 }
 
 data ComparedFee { name: Text, expected: Money, billed: Money, bears_fuel: Bool? }

@@ -1,11 +1,14 @@
 import ./bills { BilledSurcharge }
+import ./payments
+import ./reversals
 import ./samples { sample_adjustment, sample_charge, sample_contract, sample_shipment }
 import ./shipments { Shipment }
 
 fn explained(lines: [Line], surcharges: List<Text> = []) -> List<(Cause, Price)> {
   terms = sample_contract()
   quote = pricing.quote(terms, Shipment { ..sample_shipment(), surcharges })
-  explain(terms, quote, lines).map(difference => (difference.cause, difference.effect))
+  explain(terms, quote, reversals.strike_out(lines))
+    .map(difference => (difference.cause, difference.effect))
 }
 
 // The sample parcel has a discount of 25%, and fuel at 10%.
@@ -296,8 +299,7 @@ fn blamed_and_wrong(fates: [Fate]) -> (List<Text>, List<Text>) {
     }
   }
 
-  blamed =
-    explained(lines).map(((cause, _)) => cause.describe().0.trim_suffix(": residential").text())
+  blamed = causes_in(lines).map(cause => cause.label().trim_suffix(": residential").text())
   (blamed, Input.all.filter(input => wrong.has(input)).map(input => input.name.text()))
 }
 
@@ -399,7 +401,12 @@ fn play(history: History) -> (View, List<Line>) {
   (view, lines)
 }
 
-fn causes_in(lines: [Line]) -> List<Cause> { explained(lines).map(((cause, _)) => cause) }
+// These are the list's, so a refund may have been taken as a payment and not traced.
+fn causes_in(lines: [Line]) -> List<Cause> {
+  terms = sample_contract()
+  payments.findings_of(terms, pricing.quote(terms, sample_shipment()), lines)
+    .map(finding => finding.difference.cause)
+}
 
 test "what's wrong in the end is blamed, however the carrier writes its corrections" (
   history: History,

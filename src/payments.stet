@@ -1,0 +1,129 @@
+// The carrier answers the list that it was sent. So each refund is compared with the parcel's rows
+// as they stood before it, and if it pays some of them, the others stay as they were.
+import ./bills { Line, billed_cents, invoice_list }
+import ./contract { Contract }
+import ./findings { Finding, difference_cents, is_within_cost, open_cents, settle }
+import ./pricing { Price, Quote, cents }
+import ./readings { Reading, Run, may_be_part_of_refund }
+import ./refunds
+import ./reversals
+import ./tracing { Difference, explained_cents }
+import ./units { Money }
+
+// Takes one parcel's lines, oldest first.
+pub fn findings_of(contract: Contract, quote: Quote, lines: [Line]) -> List<Finding> {
+  claim difference_cents(result) == billed_cents(lines) - cents(quote.price)
+  claim open_cents(result) == max(billed_cents(lines) - cents(quote.price), 0)
+  claim every finding in result { is_within_cost(finding) }
+
+  standing = reversals.strike_out(lines)
+  var ledger = Ledger {}, run = Run()
+  for done, line in standing {
+    invariant ledger.cents() == billed_cents(standing[..done])
+
+    if may_be_part_of_refund(line) {
+      ledger.add_refund(contract, quote, edit run, line)
+    } else {
+      ledger.add(line)
+      run = Run()
+    }
+  }
+
+  ledger.findings(contract, quote)
+}
+
+// The rows that a refund paid, and its own. Its columns are set aside and not traced, since that
+// would price the other rows anew.
+data Payment { rows: List<Difference>, set_aside: List<Difference> = [] }
+
+// A parcel's lines so far. If they end with a payment, `owed` has the rows that it left, in order.
+type Ledger { traced: List<Line> = [], payments: List<Payment> = [], owed: List<Difference> = [] }
+
+spec fn Ledger.cents(self) -> Int {
+  billed_cents(@traced) + @payments.sum(payment => explained_cents(payment.set_aside))
+}
+
+fn Ledger.add(edit self, take line: Line) {
+  @traced.push(line)
+  @owed.clear()
+}
+
+fn Ledger.findings(self, contract: Contract, quote: Quote) -> List<Finding> {
+  claim difference_cents(result) == @cents() - cents(quote.price)
+  claim open_cents(result) == max(@cents() - cents(quote.price), 0)
+  claim every finding in result { is_within_cost(finding) }
+
+  var differences = tracing.explain(contract, quote, @traced), paid = List<Difference>()
+  for payment in @payments {
+    differences.extend(payment.set_aside)
+
+    // Rows that were refunded column by column leave the list.
+    if total_effect(payment.rows) == Price {}
+        and without(payment.rows, differences) is some(others) {
+      differences = others
+    } else {
+      paid.extend(payment.rows)
+    }
+  }
+
+  others = without(@owed, refunds.likeliest_owed_first(differences, paid))
+    else panic("a payment changes no other row")
+  settle(@owed + others)
+}
+
+fn total_effect(differences: [Difference]) -> Price {
+  claim cents(result) == explained_cents(differences)
+
+  var total = Price {}
+  for difference in differences { total = total.plus(difference.effect) }
+  total
+}
+
+fn without(unwanted: [Difference], differences: [Difference]) -> List<Difference>? {
+  claim if result is some(others) {
+    explained_cents(others) == explained_cents(differences) - explained_cents(unwanted)
+  }
+
+  var others = copy differences
+  for difference in unwanted { others.remove(try others.find(difference)) }
+  others
+}
+
+fn Ledger.add_refund(edit self, contract: Contract, quote: Quote, edit run: Run, line: Line) {
+  claim @cents() == (old self).cents() + billed_cents([line])
+
+  corrected = tracing.corrected_by(contract, quote, @traced, line) else []
+  run.add(line, corrected, @findings(contract, quote))
+  found = run.readings()
+  @add(line)
+  first = found.first() else return
+
+  // If tracing its columns does as well, the rate table can go on to explain later lines.
+  if not found.any(reading => @agrees_with(reading, contract, quote)) { @pay(first) }
+  run = Run()
+}
+
+// Whether the trace has none of the rows that the reading pays, and asks for the same as it does.
+fn Ledger.agrees_with(self, reading: Reading, contract: Contract, quote: Quote) -> Bool {
+  var paid = copy self
+  paid.pay(reading)
+  traced = @findings(contract, quote)
+  asks(traced) == asks(paid.findings(contract, quote))
+    and not traced.any(row => reading.paid.any(gone => gone.cause.label() == row.label()))
+}
+
+fn asks(rows: [Finding]) -> List<(Text, Money)> {
+  rows.filter(row => row.open > 0).map(row => (row.label(), row.open))
+}
+
+// Takes the last lines as a payment.
+fn Ledger.pay(edit self, reading: Reading) {
+  claim @cents() == (old self).cents()
+
+  @owed = reading.owed
+  refund = @traced.split_off(@traced.size - reading.line_count)
+  var effect = Price {}
+  for line in refund { effect = effect.plus(line.amounts()) }
+  credit = Difference { cause: :credit(invoice_list(refund)), effect }
+  @payments.push(Payment { rows: reading.paid + [credit], set_aside: [credit] })
+}
