@@ -808,3 +808,37 @@ test "a row that's refunded column by column isn't asked for again" with scenari
     ]
   })
 }
+
+test "a parcel is too small once one sum has paid all that was asked for" with scenarios {
+  with_tool(() => {
+    ended = audit_rows(
+      ["A,2026-10-05,ground,10001,4,,,,"],
+      [
+        "W1,2026-10-09,charge,A,2026-10-05,15,8,44.00,-11.00,residential=4.00; signature=6.00,3.69,",
+        "W2,2026-10-16,adjustment,A,2026-10-05,,,,,,,-26.40",
+      ],
+      "--at-least 7",
+    )
+
+    expect listed_rows(ended) == []
+    expect ended.stderr.contains("Too small") and ended.stderr.contains("10.39 was let go")
+  })
+}
+
+test "a loose credit for a parcel's two largest rows holds it back" with scenarios {
+  with_tool(() => {
+    ended = audit_rows(
+      ["A,2026-10-05,ground,10001,4,,,,", "B,2026-10-05,ground,10001,4,,,,"],
+      [
+        "W1,2026-10-09,charge,A,2026-10-05,4,5,16.00,-4.00,residential=4.00,1.61,",
+        "W1,2026-10-09,charge,B,2026-10-05,4,8,20.00,-5.00,,1.50,",
+        "W2,2026-10-16,adjustment,,,,,,,,,-7.70",
+      ],
+      each("--at-least 1", ""),
+    )
+
+    expect listed_rows(ended)
+      == ["B,2026-10-05,,W1,16.50,9.90,zone,2,8,8.00,-2.00,0.00,0.60,0.00,6.60,6.60,"]
+    expect ended.stderr.contains("7.71 is held back")
+  })
+}
