@@ -2,7 +2,7 @@
 import time { Date }
 import ./bills { Line, Source, billed_cents, net_total }
 import ./contract { Contract }
-import ./findings { Finding, difference_cents, is_within_cost, open_cents }
+import ./findings { Finding, asked_cents, difference_cents, is_within_cost, open_cents }
 import ./loose_credits { LooseCredits, is_loose, loose_among, may_refund }
 import ./matching { Parcel }
 import ./payments
@@ -97,6 +97,18 @@ spec fn asks_nothing(comparison: Comparison, at_least: Money) -> Bool {
 pub spec fn may_refund_any(credit: Line, shipment: Shipment, comparison: Comparison) -> Bool {
   may_refund(credit, comparison.billed.units - comparison.expected.units, shipment.sent)
     or any finding in comparison.findings { may_refund(credit, finding.open.units, shipment.sent) }
+}
+
+// A loose credit of all that the list asked for fits its parcel, whatever was let go.
+pub proof fn fits_what_was_asked(
+  credit: Line,
+  shipment: Shipment,
+  comparison: Comparison,
+  at_least: Money,
+) {
+  require not asks_nothing(comparison, at_least)
+  require may_refund(credit, asked_cents(comparison.findings, at_least), shipment.sent)
+  claim may_refund_any(credit, shipment, comparison)
 }
 
 spec fn has_no_credit_in_doubt(parcel: Parcel, comparison: Comparison, loose: [Line]) -> Bool {

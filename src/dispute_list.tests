@@ -313,3 +313,42 @@ test "a weight that the table bears out counts for more than a row that the refu
   expect asked_at(0, [charge, freight_refund(8)]) == ["weight 3.30 3.30"]
   expect asked_at(0, [charge, Line { ..freight_refund(8), weight: 4 }]) == ["zone 3.30 3.30"]
 }
+
+type Form = one_sum | sum_per_row | in_columns(Layout) | columns_per_row
+
+fn Drawn.payment(self, rows: [Row], form: Form) -> List<Line> {
+  match form {
+    :one_sum => [sample_adjustment("12-18", -rows.sum(row => row.disputed))]
+    :sum_per_row => rows.map(row => sample_adjustment("12-18", -row.disputed))
+    :in_columns(layout) => laid_out(@refund(rows), layout)
+    :columns_per_row => rows.map(row => @refund([row]))
+  }
+}
+
+test "once the carrier pays just what the list asked for, with any amount, the parcel leaves it" (
+  drawn: Drawn,
+  form: Form,
+  is_last_row_first: Bool,
+) {
+  all = drawn.asked()
+  for at_least in all.map(row => row.disputed) {
+    var asked = drawn.asked(at_least: at_least)
+    if is_last_row_first { asked.reverse() }
+
+    // No columns add up to a row that a credit or an undercharge has cut by more than a cent.
+    is_whole = asked.all(row => row.difference - row.disputed <= 0.01)
+    payment = drawn.payment(asked, if is_whole or form is :sum_per_row { form } else { :one_sum })
+    expect claims(drawn.asked(payment, at_least)) == []
+    expect claims(drawn.asked(payment)) == claims(all.filter(row => row.disputed < at_least))
+  }
+}
+
+test "nor is a parcel disputed if the payment of what its list asked for has no number" (
+  drawn: Drawn,
+) {
+  for at_least in drawn.asked().map(row => row.disputed) {
+    payment = drawn.payment(drawn.asked(at_least: at_least), :one_sum)
+    loose = payment.map(line => Line { ..line, tracking: "" })
+    expect claims(drawn.asked(loose, at_least)) == [] and claims(drawn.asked(loose)) == []
+  }
+}

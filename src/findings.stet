@@ -41,3 +41,7 @@ pub fn settle(differences: [Difference]) -> List<Finding> {
 
   findings
 }
+
+pub spec fn asked_cents(findings: [Finding], at_least: Money) -> Int {
+  findings.sum(finding => if finding.open >= at_least { finding.open.units } else { 0 })
+}
