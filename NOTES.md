@@ -24,6 +24,9 @@
 12. The carrier is never asked for a difference of less than the amount of `--at-least`.
 13. Whatever is disputed for that amount or more without the option is disputed with it, for the same
     cause and amount. With 0, every answer is as it is without the option.
+14. Once the carrier pays, under a parcel's number, just what the list asked for it, with any
+    `--at-least`, that parcel leaves the list. README.md gives the limit for a refund that can be read
+    in more than one way.
 
 ## Other rules
 - An overcharge that isn't let go stays in the list, run after run, until a bill credits it.
@@ -33,16 +36,16 @@
 - A line that's only assumed to be a parcel's is listed in the summary even if that parcel is too small.
 - An undercharge offsets an overcharge within one parcel, but not between parcels.
 - If weight and zone are both wrong, weight is priced first, in the right zone, and zone takes the rest.
-- The cause that a lump sum refunds is inferred. A credit refunds one cause that it matches to the
-  cent. Of the other causes, one that matches what's left stays open, or else several of the first 12
-  that add up to it. Otherwise what's left goes to the causes in order: weight, zone, rate, discount,
-  surcharges, fuel and duplicates.
+- If a lump sum pays no rows, the cause that it refunds is inferred. A credit refunds one cause whose
+  cost it matches to the cent. Of the other causes, one that matches what's left stays open, or else
+  several of the first 12 that add up to it. Otherwise what's left goes to the causes in order: weight,
+  zone, rate, discount, surcharges, fuel and duplicates.
 - A refund of freight that pays no row, and states no weight or zone, corrects the cause that the rate
   table prices at just that refund, or whose removal gives the freight that's left. If none does, as when
   a weight is only partly refunded, the last stated weight and zone are still blamed for what's left,
   beside a rate that's too low.
 - A row that's refunded column by column leaves the list. If the same mistake is billed again later, it
-  may be blamed on the rate.
+  may be blamed on the rate. One that's paid in any other way may stay at 0.00, beside its credit.
 - If the weight's row and another have the same amounts, a refund that states a lower weight pays the
   weight.
 - A parcel whose total is right isn't disputed, even if its parts are wrong.

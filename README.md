@@ -132,6 +132,9 @@ A refund under a parcel's number is compared with the parcel's rows as they stoo
 `--at-least`. The rows that it pays aren't asked for again, and the others stay as they were.
 - **A refund of just one row's amounts, column by column,** pays that row. It may take several lines, and
   may state the right weight or zone.
+- **A credit of just what one row asks for, or the two largest together, or the three largest, and so on,**
+  pays those rows. So once the carrier pays all that you asked for, with any `--at-least`, the parcel leaves
+  the list. The credit may come in parts, unless a part pays some row by itself.
 
 ## A credit with no usable number
 A line is a *loose credit* if its total is negative, and its tracking number is blank or is in no
@@ -166,10 +169,11 @@ you let go, only gets the warning too.
   as duplicates.
 - **If a refund can be read in more than one way, what it says counts for more than what its amount
   matches.** So it's first taken for a whole charge or all of a charge's freight, if the parcel was charged
-  twice. Next it's for a weight or zone that it states and the rate table bears out, or a surcharge that it
-  names. Only then does it go by its amount, and of equal rows it pays the first. If the carrier meant
-  another reading, the parcel's total is still right, but a paid row may be asked for in place of an unpaid
-  one.
+  twice. Next it's for a weight or zone that it states and the rate table bears out, a surcharge that it
+  names, or the freight, discount or fuel that it gives back, if the parcel has a row for that. Only then
+  does it go by its amount, and of equal rows it pays the first. If the carrier meant another reading, the
+  parcel's total is still right, but a paid row may be asked for in place of an unpaid one, or of one that
+  you let go.
 - If a refund fits no rows, the total that's left is exact too, but its causes are inferred. NOTES.md says
   how.
 
@@ -212,9 +216,9 @@ are handed to the CSV writer. They cover every run that finishes, and don't rule
 
 **How an overcharge is split among its causes is only tested.** It's proved that a credit under a parcel
 comes off that parcel's total, but not that it comes off the right cause. The split also decides which
-loose credits fit, what's let go and which parcels are too small. So with `--at-least`, it isn't proved
-that a parcel leaves the list once the carrier has paid all that you asked for. REVIEWS.md has cases
-in which a refunded cause is asked for again.
+loose credits fit, what's let go and which parcels are too small. So it's only tested that a refund leaves
+the other rows as they were, and that a parcel leaves the list once the carrier has paid, under its number,
+all that you asked for with `--at-least`.
 
 These are only tested too:
 - Reading the files, including each row's days, the spelling of names and the mistakes that stop the

@@ -85,6 +85,27 @@ data UndueFee { dollars: Dollars, refunded_by: CreditNumber? }
 
 fn cost_of(fee: UndueFee) -> Money { Money.units(fee.dollars * 100) }
 
+// Credits that add up to the largest rows are for those rows, whatever the carrier meant. A later
+// credit for one of them then fits nothing.
+fn pay_largest_before_another(charge: Line, credits: [Money]) -> Bool {
+  for from in 0..credits.size {
+    asked = left_open(charge, credits[..from]).map(((_, open)) => open).sorted()
+    for to in from + 1..credits.size {
+      for count in 2..=asked.size {
+        if asked.last_items(count).sum() == credits[from..to].sum() { return true }
+      }
+    }
+  }
+
+  false
+}
+
+test "a credit that matches the two largest rows is for them, though three others add up to it too" {
+  charge = heavy_with([("address", 9), ("remote", 8), ("gift", 7), ("sunday", 6.70)])
+  expect left_open(charge, [17])
+    == [("surcharge: gift", 7), ("surcharge: sunday", 6.70), ("weight", 3.30)]
+}
+
 test "lump sums that refund whole causes leave whole causes in dispute" (drawn: [UndueFee?; 6]) {
   fees = drawn.filter_map(fee => fee)
   var charge = sample_charge()
@@ -93,15 +114,19 @@ test "lump sums that refund whole causes leave whole causes in dispute" (drawn: 
   }
 
   refunds = fees.filter(fee => fee.refunded_by is not none).group_by(fee => fee.refunded_by else 0)
-  asked = left_open(charge, refunds.map((_, group) => group.sum(fee => cost_of(fee))))
+  credits = refunds.map((_, group) => group.sum(fee => cost_of(fee)))
+  asked = left_open(charge, credits)
   owed = fees.filter(fee => fee.refunded_by is none).map(fee => cost_of(fee))
   expect asked.sum(((_, open)) => open) == owed.sum()
+
+  is_one_each = refunds.all((_, group) => group.size == 1)
+  if not is_one_each and pay_largest_before_another(charge, credits) { return }
   for (cause, open) in asked {
     expect charge.surcharges.any(fee => cause == "surcharge: {fee.name}" and open == fee.amount)
   }
 
   // With a credit for each, the only doubt is between causes that cost the same.
-  if refunds.all((_, group) => group.size == 1) {
+  if is_one_each {
     expect asked.map(((_, open)) => open).sorted() == owed.sorted()
   }
 }

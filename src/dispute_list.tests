@@ -352,3 +352,53 @@ test "nor is a parcel disputed if the payment of what its list asked for has no 
     expect claims(drawn.asked(loose, at_least)) == [] and claims(drawn.asked(loose)) == []
   }
 }
+
+// Its rows ask for 13.20, 9.90, 5.00 and 2.99, since its fuel is a cent low.
+fn with_four_rows() -> Line {
+  surcharges = later_fee("address", 5).surcharges + later_fee("gift", 3).surcharges
+  Line { ..heavy_and_far(), surcharges, fuel: 3.29 }
+}
+
+fn left_after(answers: [Line]) -> List<(Text, Money)> {
+  claims(rows_at(0, [with_four_rows()] + answers).filter(row => row.disputed > 0))
+}
+
+test "the largest rows may be paid in parts, or in a column that isn't theirs" {
+  answers: List<Line> = each(
+    [sample_adjustment(credit: -10), sample_adjustment("10-23", -13.10)],
+    [Line { ..sample_adjustment(), freight: -23.10 }],
+    [later_fee("goodwill", -23.10)],
+  )
+
+  expect left_after(answers) == [("surcharge: address", 5), ("surcharge: gift", 2.99)]
+}
+
+test "rows that one sum has paid stay paid after another credit" {
+  expect left_after([sample_adjustment(credit: -23.10), sample_adjustment("10-23", -1)])
+    == [("surcharge: address", 5), ("surcharge: gift", 1.99)]
+}
+
+test "a refund isn't taken for a row that its total matches, if its columns are another's" {
+  expect left_after([later_fee("address", -2.99)])
+    == [("surcharge: address", 2.01), ("surcharge: gift", 2.99), ("weight", 13.20), ("zone", 9.90)]
+
+  // The table prices the weight at 24.00 in zone 8, which comes to 19.80.
+  charge = Line { ..heavy_and_far(), surcharges: later_fee("address", 19.80).surcharges }
+  expect asked_at(0, [charge, freight_refund(24)])
+    == ["zone 3.30 3.30", "surcharge: address 19.80 19.80"]
+}
+
+test "nor is the first part of a refund, if the rest is on the same invoice" {
+  // The freight and the discount of the weight's row come to 12.00.
+  charge = Line { ..heavy_and_far(), freight: 58.55, discount: -14.64, fuel: 4.39 }
+  expect asked_at(0, [charge]) == ["weight 13.20 13.20", "zone 9.90 9.90", "rate 12.00 12.00"]
+  expect asked_at(0, [charge] + laid_out(freight_refund(16), :two_lines))
+    == ["zone 9.90 9.90", "rate 12.00 12.00"]
+}
+
+test "a lump sum that pays a row leaves the others as they were, whatever weight it gives" {
+  // The table would bear out 15 lb, which the charge doesn't state.
+  charge = Line { ..heavy_and_far(), weight: none, surcharges: later_fee("address", 5).surcharges }
+  rows = rows_at(0, [charge, Line { ..sample_adjustment(credit: -5), weight: 15 }])
+  expect claims(rows.filter(row => row.disputed > 0)) == [("rate", 19.80), ("zone", 3.30)]
+}

@@ -22,7 +22,7 @@ pub fn findings_of(contract: Contract, quote: Quote, lines: [Line]) -> List<Find
     invariant ledger.cents() == billed_cents(standing[..done])
 
     if may_be_part_of_refund(line) {
-      ledger.add_refund(contract, quote, edit run, line)
+      ledger.add_refund(contract, quote, edit run, line, standing.get(done + 1))
     } else {
       ledger.add(line)
       run = Run()
@@ -89,18 +89,30 @@ fn without(unwanted: [Difference], differences: [Difference]) -> List<Difference
   others
 }
 
-fn Ledger.add_refund(edit self, contract: Contract, quote: Quote, edit run: Run, line: Line) {
+fn Ledger.add_refund(
+  edit self,
+  contract: Contract,
+  quote: Quote,
+  edit run: Run,
+  line: Line,
+  next: Line?,
+) {
   claim @cents() == (old self).cents() + billed_cents([line])
 
   corrected = tracing.corrected_by(contract, quote, @traced, line) else []
-  run.add(line, corrected, @findings(contract, quote))
+  run.add(line, next, corrected, @findings(contract, quote))
   found = run.readings()
   @add(line)
   first = found.first() else return
 
   // If tracing its columns does as well, the rate table can go on to explain later lines.
-  if not found.any(reading => @agrees_with(reading, contract, quote)) { @pay(first) }
-  run = Run()
+  if not are_lump_sums(@traced.last_items(first.line_count))
+      and found.any(reading => @agrees_with(reading, contract, quote)) {
+    run.pass_over(first)
+  } else {
+    @pay(first)
+    run = Run()
+  }
 }
 
 // Whether the trace has none of the rows that the reading pays, and asks for the same as it does.
@@ -116,12 +128,24 @@ fn asks(rows: [Finding]) -> List<(Text, Money)> {
   rows.filter(row => row.open > 0).map(row => (row.label(), row.open))
 }
 
+fn are_lump_sums(lines: [Line]) -> Bool {
+  lines.all(line => line.itemized() == Price {} and line.surcharges.is_empty())
+}
+
 // Takes the last lines as a payment.
 fn Ledger.pay(edit self, reading: Reading) {
   claim @cents() == (old self).cents()
 
   @owed = reading.owed
   refund = @traced.split_off(@traced.size - reading.line_count)
+
+  // Lump sums keep their places among the credits. A weight or zone on one could move the blame.
+  if are_lump_sums(refund) {
+    @payments.push(Payment { rows: reading.paid + tracing.lump_sums(refund) })
+    @traced.extend(refund.map(line => Line { ..line, weight: none, zone: none }))
+    return
+  }
+
   var effect = Price {}
   for line in refund { effect = effect.plus(line.amounts()) }
   credit = Difference { cause: :credit(invoice_list(refund)), effect }

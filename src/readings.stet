@@ -3,18 +3,28 @@ import ./bills { Line }
 import ./findings { Finding }
 import ./pricing { Price }
 import ./tracing { Cause, Difference }
-import ./units { Weight }
+import ./units { Money, Weight }
 
 // A refund may take several lines, and the one with its discount alone raises the bill.
 pub fn may_be_part_of_refund(line: Line) -> Bool {
   not line.charges_freight() and (line.total() <= 0 or line.total() == line.discount)
 }
 
+// Whether the next line may have the rest of this one's columns.
+fn may_go_on(line: Line, next: Line?) -> Bool {
+  next is some(rest)
+    and may_be_part_of_refund(rest)
+    and rest.source.invoice == line.source.invoice
+    and rest.credit == 0
+    and line.credit == 0
+}
+
 data Part {
   amounts: Price,
   weight: Weight?,
   named: List<Text>,    // The labels of the causes that it says it's for.
-  rows: List<Finding>,  // What was asked for just before it.
+  rows: List<Finding>,  // What was asked for just before it, if a refund may begin with it.
+  is_unfinished: Bool,
 }
 
 // A parcel's latest lines, which may be the parts of one refund.
@@ -23,28 +33,46 @@ pub type Run { parts: List<Part> = [] }
 pub fn Run.new() -> Run { Run {} }
 
 // `corrected` has the labels of the weight or zone that the line puts right.
-pub fn Run.add(edit self, line: Line, corrected: [Text], listed: [Finding]) {
+pub fn Run.add(edit self, line: Line, next: Line?, corrected: [Text], listed: [Finding]) {
   fees = line.surcharges.filter(fee => fee.amount < 0)
   @parts.push(Part {
     amounts: line.amounts(),
     weight: line.weight,
     named: corrected + fees.map(fee => Cause.surcharge(fee.name, 0, 0).label()),
     rows: listed.filter(row => row.open > 0),
+    is_unfinished: may_go_on(line, next),
   })
+}
+
+fn Run.is_unfinished(self) -> Bool { @parts.last() is some(last) and last.is_unfinished }
+
+// The reading's lines can't begin another refund, but may be in the middle of a longer one.
+pub fn Run.pass_over(edit self, reading: Reading) {
+  if not @is_unfinished() {
+    @parts.clear()
+    return
+  }
+
+  for edit part in @parts.last_items(reading.line_count) { part.rows.clear() }
 }
 
 // The last `line_count` lines pay the rows in `paid`, and leave those in `owed` still asked for.
 pub data Reading { line_count: Int, paid: List<Difference>, owed: List<Difference> }
 
-// Returns the readings that are equally likely, in the order of the list. They take as many lines
-// as they can.
+// Returns the readings that are equally likely, in the order of the list. One that fits column by
+// column takes as many lines as it can. One that only fits by its total takes as few, but all that
+// go together on an invoice.
 pub fn Run.readings(self) -> List<Reading> {
   var best = List<Reading>(), refund = Refund {}
   for at, part in reverse @parts {
     refund.amounts = refund.amounts.plus(part.amounts)
     refund.named.extend(part.named)
 
-    groups = refund.groups_in(part.rows)
+    var groups = refund.groups_in(part.rows, (effect, _) => effect.plus(refund.amounts) == Price {})
+    if groups.is_empty() and not @is_unfinished() and (best.is_empty() or part.is_unfinished) {
+      groups = refund.groups_in(part.rows, (_, asked) => asked == -refund.amounts.total())
+    }
+
     if groups.is_empty() { continue }
     best = groups.map(group => reading_of(@parts.size - at, group, part.rows))
     if best.any(reading => pays_weight_over(part.weight, reading)) {
@@ -77,11 +105,19 @@ fn reading_of(line_count: Int, group: [Int], rows: [Finding]) -> Reading {
 // Some lines taken together.
 type Refund { amounts: Price = Price {}, named: Set<Text> = Set() }
 
-// Returns the positions of the rows in each group that it may pay.
-fn Refund.groups_in(self, rows: [Finding]) -> List<List<Int>> {
+// Tries each row alone, and the two largest, the three largest and so on. `fits` is given their
+// columns and what they ask for. Returns the positions of the rows in each group that it may pay.
+fn Refund.groups_in(self, rows: [Finding], fits: fn(Price, Money) -> Bool) -> List<List<Int>> {
   var groups = List<List<Int>>()
   for at, row in rows {
-    if row.difference.effect.plus(@amounts) == Price {} { groups.push([at]) }
+    if fits(row.difference.effect, row.open) { groups.push([at]) }
+  }
+
+  largest = List.filled_by(rows.size, at => at).sorted_by(at => -rows[at].open)
+  var effect = Price {}, asked: Money = 0
+  for rank, at in largest {
+    (effect, asked) = (effect.plus(rows[at].difference.effect), asked + rows[at].open)
+    if rank > 0 and fits(effect, asked) { groups.push(largest[..=rank]) }
   }
 
   groups.filter(group => not @is_for_others(group.map(at => rows[at]), rows))
@@ -90,5 +126,16 @@ fn Refund.groups_in(self, rows: [Finding]) -> List<List<Int>> {
 // What a refund says it's for counts for more than what its amount happens to match.
 fn Refund.is_for_others(self, group: [Finding], rows: [Finding]) -> Bool {
   if group.any(row => row.difference.cause is :duplicate(_)) { return false }  // It has every part.
-  rows.any(row => @named.has(row.label()) and not group.has(row))
+  rows.any(row => @names(row.difference.cause) and not group.has(row))
+    or (@amounts.freight < 0 and has_freight(rows) and not has_freight(group))
 }
+
+fn Refund.names(self, cause: Cause) -> Bool {
+  match cause {
+    :discount(_, _) => @amounts.freight == 0 and @amounts.discount < 0
+    :fuel(_, _) => @amounts.fuel == @amounts.total()
+    else => @named.has(cause.label())
+  }
+}
+
+fn has_freight(rows: [Finding]) -> Bool { rows.any(row => row.difference.effect.freight > 0) }

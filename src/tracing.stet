@@ -65,7 +65,7 @@ fn split_duplicates(lines: [Line]) -> (List<Line>, List<Difference>) {
   (singles, duplicates)
 }
 
-fn lump_sums(lines: [Line]) -> List<Difference> {
+pub fn lump_sums(lines: [Line]) -> List<Difference> {
   claim explained_cents(result) == billed_cents(lines) - itemized_cents(lines)
 
   lines.filter(line => line.credit != 0).map(line => {
