@@ -1,9 +1,7 @@
 # Notes
 
 ## Open questions
-- With `--at-least`, a parcel may ask for 3.30 and 4.40, and let 0.01 go. A loose credit of 7.70 is then
-  neither its whole overcharge nor one row, so it only gets the warning. Should it hold the parcel back?
-  For now it doesn't, since that would break rule 13.
+None.
 
 ## Rules that must always hold
 1. The explained differences for a parcel add up to its billed cents minus its expected cents.

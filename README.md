@@ -139,7 +139,8 @@ A refund under a parcel's number is compared with the parcel's rows as they stoo
 ## A credit with no usable number
 A line is a *loose credit* if its total is negative, and its tracking number is blank or is in no
 shipment record. It holds back every parcel that would otherwise be disputed, if all of these are true:
-- It gives back, to the cent, the parcel's whole overcharge or the `disputed` amount of one of its rows.
+- It gives back, to the cent, the parcel's whole overcharge, the `disputed` amount of one of its rows, or
+  that of its two largest rows together, its three largest, and so on.
 - The parcel was sent on or before the line's date.
 - If the line gives a ship date, the parcel was sent on that day or in the 7 days before.
 
@@ -149,8 +150,7 @@ as a rebate, write `account` as its number, in any case of letters, and it holds
 
 **A loose credit of any other amount only gets a warning** in the summary, so check those by hand. That
 goes for a part of a refund, and for one line that refunds several parcels. The amounts that it's matched
-against are those without `--at-least`. So one line that refunds several rows of a parcel, but not what
-you let go, only gets the warning too.
+against are those without `--at-least`.
 
 ## Limits
 - A ship date that's the very day of a record is taken for that record's. If an earlier parcel with
@@ -200,8 +200,9 @@ are handed to the CSV writer. They cover every run that finishes, and don't rule
   - has no ship date, or one that could be this parcel's,
   - or fits no shipment,
   - or is no older than a line that was assumed to be this parcel's.
-- **The loose credits.** No parcel is disputed while a loose credit fits it by the rule above. A loose
-  credit is under no parcel, so it changes no parcel's billed or expected amount.
+- **The loose credits.** No parcel is disputed while a loose credit fits it by the rule above. That
+  includes one for just what the list asks for that parcel, with any `--at-least`. A loose credit is under
+  no parcel, so it changes no parcel's billed or expected amount.
 - **The verdict.** A parcel that has a price and a charge is overcharged just when its lines add up to
   more than that price. An overcharged parcel is too small if each of its differences would ask for less
   than `--at-least`. If not, it's held back for a credit in doubt, a loose credit that fits, or a later

@@ -2,7 +2,10 @@
 import time { Date }
 import ./bills { Line, Source, billed_cents, net_total }
 import ./contract { Contract }
-import ./findings { Finding, asked_cents, difference_cents, is_within_cost, open_cents }
+import ./findings {
+  Finding, difference_cents, is_within_cost, open_cents, with_larger, cents_with_larger,
+  asked_cents, asks_for_the_largest,
+}
 import ./loose_credits { LooseCredits, is_loose, loose_among, may_refund }
 import ./matching { Parcel }
 import ./payments
@@ -93,10 +96,14 @@ spec fn asks_nothing(comparison: Comparison, at_least: Money) -> Bool {
   every finding in comparison.findings { finding.open.units < at_least.units }
 }
 
-// The credit may refund the parcel's whole overcharge, or what one of its rows asks for.
+// The credit may refund the parcel's whole overcharge, what one of its rows asks for, or what its
+// largest rows ask for together.
 pub spec fn may_refund_any(credit: Line, shipment: Shipment, comparison: Comparison) -> Bool {
   may_refund(credit, comparison.billed.units - comparison.expected.units, shipment.sent)
-    or any finding in comparison.findings { may_refund(credit, finding.open.units, shipment.sent) }
+    or any at, finding in comparison.findings {
+      may_refund(credit, finding.open.units, shipment.sent)
+        or may_refund(credit, cents_with_larger(comparison.findings, at), shipment.sent)
+    }
 }
 
 // A loose credit of all that the list asked for fits its parcel, whatever was let go.
@@ -109,6 +116,8 @@ pub proof fn fits_what_was_asked(
   require not asks_nothing(comparison, at_least)
   require may_refund(credit, asked_cents(comparison.findings, at_least), shipment.sent)
   claim may_refund_any(credit, shipment, comparison)
+
+  asks_for_the_largest(comparison.findings, at_least)
 }
 
 spec fn has_no_credit_in_doubt(parcel: Parcel, comparison: Comparison, loose: [Line]) -> Bool {
@@ -203,6 +212,11 @@ fn judge(contract: Contract, parcel: Parcel, loose: LooseCredits, at_least: Mone
 
   for finding in comparison.findings {
     if loose.find(finding.open, sent) is some(credit) { return :held(comparison, :credit(credit)) }
+  }
+
+  for at in 0..comparison.findings.size {
+    together = with_larger(comparison.findings, at)
+    if loose.find(together, sent) is some(credit) { return :held(comparison, :credit(credit)) }
   }
 
   if find_later_pickup(contract, parcel, comparison.billed) is some(doubt) {

@@ -42,6 +42,65 @@ pub fn settle(differences: [Difference]) -> List<Finding> {
   findings
 }
 
+// What that row and all the larger ones ask for together. Of equal rows, the earlier counts as
+// larger.
+pub spec fn cents_with_larger(findings: [Finding], at: Int) -> Int {
+  row = findings.get(at) else return 0
+  own = row.open.units
+  findings[..=at].sum(finding => if finding.open.units >= own { finding.open.units } else { 0 })
+    + findings[at + 1..].sum(finding => if finding.open.units > own {
+      finding.open.units
+    } else {
+      0
+    })
+}
+
+pub fn with_larger(findings: [Finding], at: Int) -> Money {
+  claim result.units == cents_with_larger(findings, at)
+
+  own = findings[at].open
+  findings[..=at].sum(finding => if finding.open >= own { finding.open } else { 0 })
+    + findings[at + 1..].sum(finding => if finding.open > own { finding.open } else { 0 })
+}
+
 pub spec fn asked_cents(findings: [Finding], at_least: Money) -> Int {
   findings.sum(finding => if finding.open >= at_least { finding.open.units } else { 0 })
+}
+
+// Whatever is let go, what's left is one row together with all the larger ones.
+pub proof fn asks_for_the_largest(findings: [Finding], at_least: Money) {
+  require any finding in findings { finding.open >= at_least }
+  claim any at in 0..findings.size {
+    cents_with_larger(findings, at) == asked_cents(findings, at_least)
+  }
+
+  at = last_smallest(findings, at_least)
+  prove findings == findings[..=at] + findings[at + 1..]
+  prove asked_cents(findings, at_least)
+    == asked_cents(findings[..=at], at_least) + asked_cents(findings[at + 1..], at_least)
+  prove cents_with_larger(findings, at) == asked_cents(findings, at_least)
+}
+
+// The position of the last of the smallest rows that aren't let go, or -1 if all are.
+spec fn last_smallest(findings: [Finding], at_least: Money) -> Int {
+  claim -1 <= result < findings.size
+  claim result < 0 or findings[result].open >= at_least
+  claim every at, finding in findings {
+    if finding.open >= at_least {
+      result >= 0
+        and if at <= result {
+          finding.open >= findings[result].open
+        } else {
+          finding.open > findings[result].open
+        }
+    }
+  }
+
+  last = findings.last() else return -1
+  earlier = last_smallest(findings[..findings.size - 1], at_least)
+  if last.open >= at_least and (earlier < 0 or last.open <= findings[earlier].open) {
+    findings.size - 1
+  } else {
+    earlier
+  }
 }

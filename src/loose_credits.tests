@@ -130,3 +130,14 @@ test "loose credits hold back just the parcels that they fit, and change nothing
     }
   }
 }
+
+test "a loose credit for several rows has to be for the largest, and fit by its dates" {
+  // With these, the rows ask for 2.00, 1.00, 1.00, 0.50 and 0.25.
+  fees: List<(Str, Money)> = [("a", 0.25), ("b", 2), ("c", 1)]
+  surcharges = fees.map(((name, amount)) => BilledSurcharge { name, amount })
+  more = Line { ..sample_adjustment(), surcharges }
+  (refund, is_held): (Money, Bool) =
+    each((3, true), (4, true), (4.50, true), (2.50, false), (1.50, false), (4.25, false))
+  expect is_held_after([more, credit_of(refund)]) == is_held
+  expect not is_held_after([more, credit_of(refund, date: "10-04")])
+}
