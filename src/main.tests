@@ -842,3 +842,21 @@ test "a loose credit for a parcel's two largest rows holds it back" with scenari
     expect ended.stderr.contains("7.71 is held back")
   })
 }
+
+test "a weight that's corrected by a lump sum isn't asked for again" with scenarios {
+  with_tool(() => {
+    ended = audit_rows(
+      ["A,2026-10-05,ground,60601,4,,,,"],
+      [
+        "W1,2026-10-09,charge,A,2026-10-05,15,8,44.00,-11.00,residential=4.00,3.70,",
+        "W2,2026-10-16,adjustment,A,2026-10-05,4,8,,,,,-19.80",
+      ],
+      each("--at-least 1", ""),
+    )
+
+    expect listed_rows(ended) == [
+      "A,2026-10-05,,W1; W2,20.90,13.20,zone,5,8,4.00,-1.00,0.00,0.30,0.00,3.30,3.30,",
+      "A,2026-10-05,,W1; W2,20.90,13.20,surcharge: residential,0.00,4.00,0.00,0.00,4.00,0.40,0.00,4.40,4.40,",
+    ]
+  })
+}
