@@ -402,3 +402,29 @@ test "a lump sum that pays a row leaves the others as they were, whatever weight
   rows = rows_at(0, [charge, Line { ..sample_adjustment(credit: -5), weight: 15 }])
   expect claims(rows.filter(row => row.disputed > 0)) == [("rate", 19.80), ("zone", 3.30)]
 }
+
+test "a new weight or zone counts the same, whether its saving comes in columns or in one sum" (
+  parcel: Drawn,
+) {
+  // The saving is the contract's.
+  drawn = Drawn { ..parcel, is_dear: false, has_low_discount: false, twist: :plain }
+  (right, billed) = (drawn.right(), drawn.billed())
+  for bracket in Bracket.all[Int(right.bracket)..=Int(billed.bracket)] {
+    for zone in Zone.all[Int(right.zone)..=Int(billed.zone)] {
+      change = drawn.charge(Rated { bracket, zone }).amounts().minus(drawn.charge(billed).amounts())
+      stated = Line { ..sample_adjustment("12-18"), weight: bracket.weight, zone: zone.code }
+      in_columns = Line {
+        ..stated,
+        freight: change.freight,
+        discount: change.discount,
+        fuel: change.fuel,
+      }
+
+      left = claims(drawn.asked([Line { ..stated, credit: change.total() }]))
+      expect left == claims(drawn.asked([in_columns]))
+      expect left.all(((cause, _)) => {
+        (cause != "weight" or bracket != right.bracket) and (cause != "zone" or zone != right.zone)
+      })
+    }
+  }
+}
