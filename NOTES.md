@@ -57,6 +57,8 @@ None.
   all of its freight, with or without its adjustments. What was taken back isn't blamed. The same
   refund made twice while both charges stand counts as one on each.
 - A weight or zone on a line with no freight is blamed only if the rate table bears it out.
+- What a new weight or zone saves may have its fuel rounded with the surcharges that were due, or with
+  those that were billed.
 - A billed surcharge that the contract doesn't list for the day sent is disputed in full.
 - A list price below the service's minimum for that day counts as the minimum.
 - `due_with` goes by the other surcharge's row for the same day. If it has none, it makes nothing due.

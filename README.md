@@ -135,6 +135,8 @@ A refund under a parcel's number is compared with the parcel's rows as they stoo
 - **A credit of just what one row asks for, or the two largest together, or the three largest, and so on,**
   pays those rows. So once the carrier pays all that you asked for, with any `--at-least`, the parcel leaves
   the list. The credit may come in parts, unless a part pays some row by itself.
+- **A lump sum that states a new weight or zone,** and is just what the contract says that saves, corrects
+  that weight or zone as it would column by column.
 
 ## A credit with no usable number
 A line is a *loose credit* if its total is negative, and its tracking number is blank or is in no

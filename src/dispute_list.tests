@@ -428,3 +428,14 @@ test "a new weight or zone counts the same, whether its saving comes in columns 
     }
   }
 }
+
+test "a lump sum that isn't just the saving corrects nothing, whatever weight it gives" {
+  lump_sum = Line { ..sample_adjustment(credit: each(-19.79, -19.81)), weight: 4, zone: "8" }
+  expect left_after([lump_sum]) == left_after([Line { ..lump_sum, weight: none, zone: none }])
+}
+
+test "one that is corrects a weight that was off the table too" {
+  charge = Line { ..heavy_and_far(), weight: 90, freight: 140, discount: -35, fuel: 10.50 }
+  expect asked_at(0, [charge, Line { ..sample_adjustment(credit: -99), weight: 4 }])
+    == ["zone 3.30 3.30"]
+}

@@ -99,13 +99,16 @@ fn Ledger.add_refund(
 ) {
   claim @cents() == (old self).cents() + billed_cents([line])
 
-  corrected = tracing.corrected_by(contract, quote, @traced, line) else []
-  run.add(line, next, corrected, @findings(contract, quote))
+  correction = tracing.correction_by(contract, quote, @traced, line)
+  run.add(line, next, correction?.causes else [], @findings(contract, quote))
   found = run.readings()
-  @add(line)
-  first = found.first() else return
+  first = found.first() else {
+    @add(correction?.in_columns else line)
+    return
+  }
 
   // If tracing its columns does as well, the rate table can go on to explain later lines.
+  @add(line)
   if not are_lump_sums(@traced.last_items(first.line_count))
       and found.any(reading => @agrees_with(reading, contract, quote)) {
     run.pass_over(first)

@@ -109,11 +109,7 @@ fn reprice(contract: Contract, quote: Quote, lines: [Line]) -> List<Difference> 
 
   // The contract can't say if a surcharge that isn't in force bears fuel, so the bill decides.
   fees = compare_surcharges(contract, quote, lines)
-  var widest = quote.surcharges
-  for fee in fees {
-    widest.add(fee.billed - fee.expected, fee.bears_fuel else true)
-  }
-
+  widest = as_billed(quote, fees)
   unlisted_bears_fuel = terms.with_fuel(billed.freight, billed.discount, widest).fuel == billed.fuel
 
   var surcharges = quote.surcharges
@@ -180,9 +176,13 @@ fn named_ratings(stated: Rating, right: Rating, lines: [Line]) -> List<Rating> {
   zones.flat_map(zone => weights.map(weight => Rating { weight, zone }))
 }
 
-// If the line states a new weight or zone, and refunds just the freight that the table says that
-// saves, returns the labels of the inputs that it changes.
-pub fn corrected_by(contract: Contract, quote: Quote, earlier: [Line], line: Line) -> List<Text>? {
+// `causes` are the labels of the inputs that it changes, and `in_columns` has no lump sum for them.
+pub data Correction { causes: List<Text>, in_columns: Line }
+
+// Whether the line states a new weight or zone, and refunds just what the contract says that saves.
+pub fn correction_by(contract: Contract, quote: Quote, earlier: [Line], line: Line) -> Correction? {
+  claim if result is some(found) { billed_cents([found.in_columns]) == billed_cents([line]) }
+
   if line.weight is none and line.zone is none { return none }
   service = contract.services.get(quote.service) else panic("the quote is from this contract")
   (singles, _) = split_duplicates(earlier)
@@ -195,7 +195,28 @@ pub fn corrected_by(contract: Contract, quote: Quote, earlier: [Line], line: Lin
   var causes = List<Text>()
   if now.weight != was.weight { causes.push(Cause.weight(was.weight, now.weight).label()) }
   if now.zone != was.zone { causes.push(Cause.zone(was.zone, now.zone).label()) }
-  if line.freight == to - from { causes } else { none }
+  if line.freight == to - from { return Correction { causes, in_columns: line } }
+  if line.freight != 0 { return none }
+
+  // The fuel may round another way beside the surcharges that were billed.
+  for surcharges in [
+    quote.surcharges,
+    as_billed(quote, compare_surcharges(contract, quote, singles)),
+  ] {
+    change = quote.terms.price(to, surcharges).minus(quote.terms.price(from, surcharges))
+    if line.credit != change.total() { continue }
+    in_columns = Line {
+      ..line,
+      freight: change.freight,
+      discount: line.discount + change.discount,
+      fuel: line.fuel + change.fuel,
+      credit: 0,
+    }
+
+    return Correction { causes, in_columns }
+  }
+
+  none
 }
 
 data ComparedFee { name: Text, expected: Money, billed: Money, bears_fuel: Bool? }
@@ -218,4 +239,14 @@ fn compare_surcharges(contract: Contract, quote: Quote, lines: [Line]) -> List<C
 
     ComparedFee { name, expected, billed, bears_fuel: listed?.bears_fuel }
   })
+}
+
+// The billed surcharges, as if fuel were charged on those that the contract doesn't list.
+fn as_billed(quote: Quote, fees: [ComparedFee]) -> Surcharges {
+  var surcharges = quote.surcharges
+  for fee in fees {
+    surcharges.add(fee.billed - fee.expected, fee.bears_fuel else true)
+  }
+
+  surcharges
 }
