@@ -860,3 +860,51 @@ test "a weight that's corrected by a lump sum isn't asked for again" with scenar
     ]
   })
 }
+
+// The example's surcharges, under other headings.
+fn write_surcharges(headings: Str) {
+  write_file(
+    "contract/surcharges.csv",
+    """
+      name,amount,fuel,over_weight,over_length,{headings}
+      residential,4.00,yes,,,,,
+      signature,6.00,no,,,,,
+      handling,20.00,yes,50,48,,,
+      peak,2.00,yes,,,2026-12-07,2026-12-27,all
+      peak handling,5.00,no,,,2026-12-07,2026-12-27,handling
+      """,
+  )
+}
+
+test "a contract's heading may have a space or a hyphen for its underscore" with scenarios {
+  with_tool(() => {
+    write_surcharges("First Day,last day,due-with")
+    ended = audit_rows(
+      ["A,2026-10-05,ground,10001,4,,,,", "B,2026-12-08,ground,10001,4,,,,"],
+      [
+        "W1,2026-10-09,charge,A,2026-10-05,4,2,12.00,-3.00,peak=2.00,1.10,",
+        "W2,2026-12-11,charge,B,2026-12-08,4,2,12.00,-3.00,peak=2.00,1.38,",
+      ],
+    )
+
+    expect listed_rows(ended) == [
+      "A,2026-10-05,,W1,12.10,9.90,surcharge: peak,0.00,2.00,0.00,0.00,2.00,0.20,0.00,2.20,2.20,",
+    ]
+    expect not ended.stderr.contains("ignored")
+  })
+}
+
+test "the summary names a column of the contract that's ignored, with its file" with scenarios {
+  with_tool(() => {
+    write_file("contract/zones.csv", "prefix,zone,frist_day\n1,2,2026-01-05\n6,5,2026-01-05\n")
+    ended = audit_rows(
+      ["A,2026-10-05,ground,10001,4,,,,"],
+      ["W41,2026-10-09,charge,A,2026-10-05,4,5,16.00,-4.00,,1.20,"],
+    )
+
+    expect listed_rows(ended) == [zone_row("A", "2026-10-05")]
+    expect ended.stderr.ends_with(
+      "ignored. Check that none is misspelled:\n  contract/zones.csv  frist_day\n"
+    )
+  })
+}
