@@ -908,3 +908,30 @@ test "the summary names a column of the contract that's ignored, with its file" 
     )
   })
 }
+
+// Every heading of the example's contract is tried.
+test "a changed heading in the contract is read as before, or else the user is told"
+    with scenarios {
+  (file, contents) = each(example.filter(((name, _)) => name.starts_with("contract/")))
+  (header, rows) = contents.utf8_lossy().cut('\n')
+  headings = header.split(',').map(heading => heading.text())
+  with_tool(() => {
+    right = run_command(all_bills)
+    for at, heading in headings {
+      alike = ["_", " ", "-", "\u{a0}"].map(gap => " {heading.replace("_", gap).upper_ascii()}")
+      for changed in alike + ["{heading}s", "My {heading}"] {
+        var spelled = copy headings
+        spelled[at] = changed
+        write_file(file, "{spelled.join(",")}\n{rows else ""}")
+        ended = run_command(all_bills)
+        if alike.has(changed) {
+          expect ended == right
+        } else if ended.exit_code == 0 {
+          expect ended.stderr.contains("  {file}  {changed}\n")
+        } else {
+          expect ended.exit_code == 1 and ended.stderr.starts_with("parcel-audit: {file}, line ")
+        }
+      }
+    }
+  })
+}
