@@ -76,4 +76,5 @@ None.
   prefix that's listed twice for one day, even with other lengths.
 - Of two rows whose days overlap, the mistake is given at the one that's further down its file.
 - A row of fuel.csv needs both of its days.
+- A file of the contract that has one column twice, as `first day` and `first_day`, stops the audit.
 - In the list, a cell that a spreadsheet would round or run as a formula begins with '.

@@ -54,6 +54,10 @@ They're CSV in UTF-8, with a header row, and example/ has one of each. Columns m
 order, and others are ignored. Dates look like 2026-10-05, and amounts like 1234.50. Use any units,
 as long as they're the same throughout.
 
+In the contract's files, a space or a hyphen within a heading is read as an underscore, so `first day` is
+`first_day`. **The summary names each column of those files that's ignored,** unless its heading is blank,
+since a misspelled one could change your prices.
+
 | File | Columns (*those in italics may be left blank*) |
 |-|-|
 | shipments | tracking, sent, service, *postal_code*, weight, *length*, *width*, *height*, *surcharges* (the ones that you ordered, as in `residential; signature`). You may add *reference*, and *zone* to override the zone chart. |
@@ -224,13 +228,14 @@ the other rows as they were, and that a parcel leaves the list once the carrier 
 all that you asked for with `--at-least`.
 
 These are only tested too:
-- Reading the files, including each row's days, the spelling of names and the mistakes that stop the
-  audit, and reading the amount of `--at-least`.
+- Reading the files, including each row's days, the spelling of names and headings and the mistakes that
+  stop the audit, and reading the amount of `--at-least`.
 - Which cause is blamed, how its cost is split among the columns, and that both go by the rows in force.
 - That rows which ask for nothing are left off when they cancel out.
 - Turning the rows into CSV text, and their `reference`, `invoices` and `assumed` columns.
 - The whole summary, including that it lists each parcel that's held back or can't be priced, with the
-  reason, and each line that fits no shipment, that its totals add up, and how much was let go.
+  reason, each line that fits no shipment and each ignored column, that its totals add up, and how much
+  was let go.
 
 The ranges of amounts, weights and sides are checked as a file is read, and overflow is checked as
 the program runs. test/year.py checks the built program's list and summary against a made-up year of

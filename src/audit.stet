@@ -10,6 +10,7 @@ import ./loose_credits { LooseCredits, is_loose, loose_among, may_refund }
 import ./matching { Parcel }
 import ./payments
 import ./pricing { Quote, Unpriced, cents, contract_cents }
+import ./sheet { IgnoredColumn }
 import ./shipments { Shipment }
 import ./units { Money }
 
@@ -243,7 +244,12 @@ pub proof fn keeps_large_disputes(
 pub data Case { parcel: Parcel, verdict: Verdict }
 
 // `cases` has one for each shipment, and `strays` are the lines that fit none. Both go by date.
-pub data Audit { cases: List<Case>, strays: List<Line>, at_least: Money }
+pub data Audit {
+  cases: List<Case>,
+  strays: List<Line>,
+  at_least: Money,
+  ignored_columns: List<IgnoredColumn>,
+}
 
 spec fn parcels_of(cases: [Case]) -> [Parcel] { cases.map(case => case.parcel) }
 
@@ -355,5 +361,5 @@ pub fn run(contract: Contract, shipments: [Shipment], lines: [Line], at_least: M
     matching.refunds_are_placed(case.parcel, parcels, strays, shipments, lines)
   }
 
-  Audit { cases, strays: gathered.strays, at_least }
+  Audit { cases, strays: gathered.strays, at_least, ignored_columns: contract.ignored_columns }
 }

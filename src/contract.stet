@@ -4,7 +4,9 @@ part same_rows
 import csv
 import time { Date }
 import ./rate_table { RateTable }
-import ./sheet { Filled, Sheet, code_key, each_row, list_items, name_key, zone_key }
+import ./sheet {
+  Filled, IgnoredColumn, Sheet, code_key, each_contract_row, list_items, name_key, zone_key,
+}
 import ./timeline { Overlap, Period, Row, Timeline, is_in_force, period_of }
 import ./units { Fee, Money, Percent, Side, StatedWeight, Weight }
 
@@ -42,6 +44,7 @@ pub type Contract {
   pub readonly services: Map<Text, Service> = Map(),
   pub readonly surcharges: Map<Text, Timeline<Surcharge>> = Map(),
   zones_by_prefix: Map<Text, Timeline<Area>> = Map(),
+  pub readonly ignored_columns: List<IgnoredColumn> = [],
 }
 
 pub fn Service.tariff(self, day: Date) -> Tariff? {
@@ -196,7 +199,7 @@ data ServiceRow {
 ServiceRow is csv.Csv
 
 fn Contract.add_services(edit self, file: Sheet) {
-  each_row<ServiceRow>(file, date_columns, (row, line) => {
+  ignored = each_contract_row<ServiceRow>(file, date_columns, (row, line) => {
     if row.divisor is none and row.bulky_over is not none {
       fail file.invalid(line, "bulky_over needs a divisor")
     }
@@ -211,6 +214,8 @@ fn Contract.add_services(edit self, file: Sheet) {
       fail file.invalid(line, "{name} is listed twice{shared_days(period, overlap)}")
     }
   })
+
+  @ignored_columns.append(ignored)
 }
 
 data RateRow {
@@ -226,7 +231,7 @@ RateRow is csv.Csv
 
 fn Contract.add_rates(edit self, file: Sheet) {
   var tables = Map<(Text, Text), Map<Weight, Timeline<Fee>>>()
-  each_row<RateRow>(file, date_columns, (row, line) => {
+  ignored = each_contract_row<RateRow>(file, date_columns, (row, line) => {
     name = name_key(row.service)
     if not @services.has(name) {
       fail file.invalid(line, "{row.service} isn't in the table of services")
@@ -241,6 +246,8 @@ fn Contract.add_rates(edit self, file: Sheet) {
     }
   })
 
+  @ignored_columns.append(ignored)
+
   for (name, zone), brackets in tables {
     edit service = @services.get(name) else panic("each row's service was found")
     service.rates_by_zone[zone] = RateTable(brackets)
@@ -251,7 +258,7 @@ data ZoneRow { prefix: Filled, zone: Filled, lengths: Text = "", first_day: Date
 ZoneRow is csv.Csv
 
 fn Contract.add_zones(edit self, file: Sheet) {
-  each_row<ZoneRow>(file, ["lengths"] + date_columns, (row, line) => {
+  ignored = each_contract_row<ZoneRow>(file, ["lengths"] + date_columns, (row, line) => {
     lengths = list_items(row.lengths).map(item => {
       parse_length(item)
         else fail file.invalid(line, "lengths: must be whole numbers of 1 or more, like 5; 10")
@@ -265,6 +272,8 @@ fn Contract.add_zones(edit self, file: Sheet) {
       fail file.invalid(line, "{prefix} is listed twice{shared_days(period, overlap)}")
     }
   })
+
+  @ignored_columns.append(ignored)
 }
 
 fn parse_length(item: Str) -> Int? {
@@ -276,7 +285,7 @@ data FuelRow { service: Filled, first_day: Date, last_day: Date, percent: Percen
 FuelRow is csv.Csv
 
 fn Contract.add_fuel(edit self, file: Sheet) {
-  each_row<FuelRow>(file, [], (row, line) => {
+  ignored = each_contract_row<FuelRow>(file, [], (row, line) => {
     edit service = @services.get(name_key(row.service))
       else fail file.invalid(line, "{row.service} isn't in the table of services")
     period = read_period(file, line, row.first_day, row.last_day)
@@ -284,6 +293,8 @@ fn Contract.add_fuel(edit self, file: Sheet) {
       fail file.invalid(line, "these days overlap an earlier row's")
     }
   })
+
+  @ignored_columns.append(ignored)
 }
 
 data SurchargeRow {
@@ -301,7 +312,7 @@ SurchargeRow is csv.Csv
 
 fn Contract.add_surcharges(edit self, file: Sheet) {
   var references = List<(Int, Text)>(), dependents = Set<Text>()
-  each_row<SurchargeRow>(file, ["due_with"] + date_columns, (row, line) => {
+  ignored = each_contract_row<SurchargeRow>(file, ["due_with"] + date_columns, (row, line) => {
     surcharge = Surcharge {
       amount: row.amount,
       bears_fuel: row.fuel,
@@ -320,6 +331,8 @@ fn Contract.add_surcharges(edit self, file: Sheet) {
     if surcharge.due_with is not none { dependents.add(name) }
     if surcharge.due_with is some(:surcharge(other)) { references.push((line, other)) }
   })
+
+  @ignored_columns.append(ignored)
 
   // A row may name a surcharge that's further down the file.
   for (line, other) in references {

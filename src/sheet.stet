@@ -23,10 +23,46 @@ pub fn each_row<T: csv.Csv + Owned>(
   optional: [Str],
   handle: fn(T, Int) fails InvalidInput,
 ) {
+  _ = read_rows<T>(sheet, optional, heading => name_key(heading), handle)
+}
+
+pub data IgnoredColumn { file: Text, heading: Text }
+
+// The same for a file of the contract, where an optional column that's missed would change prices.
+// So a heading may have a space or a hyphen for an underscore, and the unused columns are returned.
+pub fn each_contract_row<T: csv.Csv + Owned>(
+  sheet: Sheet,
+  optional: [Str],
+  handle: fn(T, Int) fails InvalidInput,
+) -> List<IgnoredColumn> {
+  read_rows<T>(sheet, optional, heading => contract_column<T>(heading), handle)
+}
+
+// Other headings keep their spelling, so that two which differ don't become the same.
+fn contract_column<T: csv.Csv>(heading: Str) -> Text {
+  name = name_key(heading)
+  joined = unicode.split_where(name, c => c.is_space() or c == '-').join("_")
+  if csv.column_names<T>().has(joined) { joined } else { name }
+}
+
+fn read_rows<T: csv.Csv + Owned>(
+  sheet: Sheet,
+  optional: [Str],
+  column_of: fn(Str) -> Text,
+  handle: fn(T, Int) fails InvalidInput,
+) -> List<IgnoredColumn> {
+  var ignored = List<IgnoredColumn>()
   options = csv.RecordOptions { allow_missing: optional, trim_cells: true }
   {
     var reader = csv.named_reader(sheet.text, ',')
-    reader.rename_columns(name => name_key(name))
+    for heading in reader.names {
+      name = column_of(heading)
+      if not name.is_empty() and not csv.column_names<T>().has(name) {
+        ignored.push(IgnoredColumn { file: sheet.name, heading })
+      }
+    }
+
+    reader.rename_columns(heading => column_of(heading))
     for column in csv.column_names<T>() {
       if not reader.names.has(column) and not optional.has(column) {
         fail sheet.invalid(1, "there's no column named {column}")
@@ -44,6 +80,8 @@ pub fn each_row<T: csv.Csv + Owned>(
       InvalidInput(e) => e
     }
   }
+
+  ignored
 }
 
 // A cell that has to be filled in.

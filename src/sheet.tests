@@ -36,3 +36,30 @@ test "a cell can't hide in a second column of the same name, or beyond the last"
 expect code_key("1z 999 aa1") == "1Z999AA1"
 expect zone_key("005") == "5" and zone_key("ak") == "AK"
 expect list_items("Residential; signature;") == ["residential", "signature"]
+
+data Dated { first_day: Int? }
+Dated is csv.Csv
+
+fn ignored_in(header: Str) -> List<Text> {
+  each_contract_row<Dated>(Sheet { name: "x.csv", text: header }, ["first_day"], (_, _) => {})
+    .map(column => column.heading)
+}
+
+test "a contract's unused headings are returned as they're written, unless they're blank" {
+  expect ignored_in("My Note,,first-day, ,my-note,\u{200b},first  day")
+    == ["My Note", "my-note", "first  day"]
+}
+
+test "two spellings of one of the contract's columns are two columns with the same name" {
+  expect ignored_in("first_day,first day") fails InvalidInput { line: 1, .. }
+}
+
+test "a space in another file's heading isn't an underscore" {
+  var found = List<Int?>()
+  each_row<Dated>(
+    Sheet { name: "x.csv", text: "first day\n1" },
+    ["first_day"],
+    (row, _) => found.push(row.first_day),
+  )
+  expect found == [none]
+}

@@ -2,6 +2,7 @@
 import unicode
 import ./audit { Audit, Case, Doubt, Verdict }
 import ./bills { Line, net_total }
+import ./sheet { IgnoredColumn }
 import ./units { Money }
 
 table Group      | label: Str {
@@ -107,6 +108,8 @@ fn stray_row(line: Line) -> List<Text> {
   line_row(line, if line.tracking.is_empty() { "no number" } else { line.tracking })
 }
 
+fn column_row(column: IgnoredColumn) -> List<Text> { ["", column.file, column.heading] }
+
 fn section(heading: Str, rows: [List<Text>]) -> Text {
   if rows.is_empty() { return "" }
   "\n{heading}:\n{unicode.format_table(rows, [:left, :left, :left, :right])}"
@@ -121,8 +124,10 @@ pub fn render(audit: Audit) -> Text {
 
   credits = audit.strays.filter(line => line.gives_back()).map(line => stray_row(line))
   others = audit.strays.filter(line => not line.gives_back()).map(line => stray_row(line))
+  ignored = audit.ignored_columns.map(column => column_row(column))
   totals(audit)
     + let_go_note(audit)
+    + section("Columns of the contract that are ignored. Check that none is misspelled", ignored)
     + section("Parcels to check by hand", undecided)
     + section("Lines that fit more than one parcel, and whose they're assumed to be", assumed)
     + section(
