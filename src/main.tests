@@ -935,3 +935,30 @@ test "a changed heading in the contract is read as before, or else the user is t
     }
   })
 }
+
+test "a later pickup is held back if its bill is up to 0.05 over a higher price" with scenarios {
+  with_tool(() => {
+    ended = audit_rows(
+      [
+        "P1,2026-10-05,ground,10001,4,,,,",
+        "P2,2026-12-05,ground,10001,4,,,,",
+        "P3,2027-01-02,ground,10001,4,,,,",
+        "P4,2027-01-02,ground,10001,4,,,,",
+      ],
+      [
+        "W41,2026-10-09,charge,P1,2026-10-06,4,2,12.00,-3.00,,0.91,",
+        "W50,2026-12-11,charge,P2,2026-12-07,4,2,12.00,-3.00,peak=2.00,1.39,",
+        "W1,2027-01-08,charge,P3,2027-01-04,4,2,12.60,-3.15,,1.23,",
+        "W1,2027-01-08,charge,P4,2027-01-04,4,2,12.60,-3.15,,1.24,",
+      ],
+    )
+
+    expect listed_rows(ended) == [
+      "P1,2026-10-05,,W41,9.91,9.90,fuel,0.90,0.91,0.00,0.00,0.00,0.01,0.00,0.01,0.01,",
+      "P4,2027-01-02,,W1,10.69,10.13,rate,12.00,12.60,0.60,-0.15,0.00,0.05,0.00,0.50,0.50,",
+      "P4,2027-01-02,,W1,10.69,10.13,fuel,1.18,1.24,0.00,0.00,0.00,0.06,0.00,0.06,0.06,",
+    ]
+
+    expect ended.stderr.contains("2.26 is held back")
+  })
+}
