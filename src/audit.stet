@@ -326,6 +326,19 @@ pub fn run(contract: Contract, shipments: [Shipment], lines: [Line], at_least: M
     }
   }
 
+  // A rise that was due on that date isn't disputed because of a few cents of rounding.
+  claim every case in result.cases {
+    every line in case.parcel.lines {
+      if case.verdict is :disputed(comparison)
+          and line.kind == :charge
+          and line.shipped is some(day)
+          and cents_on(day, contract, case.parcel.shipment) is some(price)
+          and price > comparison.expected.units {
+        billed_cents(case.parcel.lines) - price > 5
+      }
+    }
+  }
+
   // A loose credit is on no parcel's bill.
   claim every case in result.cases {
     every line in case.parcel.lines { not is_loose(line, shipments) }
