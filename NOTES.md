@@ -18,7 +18,7 @@ None.
 10. Adding, changing or removing rows that aren't in force on the day a parcel was sent never changes
     its expected price.
 11. No parcel is disputed if its bill is within the contract's price for the ship date on one of its
-    charges.
+    charges, or up to 0.05 over it where that's higher than the price for the day sent.
 12. The carrier is never asked for a difference of less than the amount of `--at-least`.
 13. Whatever is disputed for that amount or more without the option is disputed with it, for the same
     cause and amount. With 0, every answer is as it is without the option.

@@ -111,10 +111,10 @@ record lists a surcharge that isn't in force. The summary says if the row exists
 
 ## A parcel that's picked up after a change
 The carrier prices by its own ship date. So a parcel that would otherwise be disputed is held back if
-one of its charges gives a later ship date than your record, and the contract's price for that date is
-at least the parcel's billed total after credits. That goes for a change in fuel too. If the bill is
-higher still, or that date has no price, it's disputed by the day sent. An adjustment's ship date
-doesn't count.
+one of its charges gives a later ship date than your record, the contract's price for that date is
+higher, and the parcel's billed total after credits is no more than 0.05 over that price. That goes for a
+change in fuel too. If the bill is higher still, or that date has no price, it's disputed by the day sent.
+An adjustment's ship date doesn't count.
 
 The summary gives that ship date and its price, unless it has a credit in doubt to name first. To
 settle it, correct `sent` in your record.
@@ -195,7 +195,7 @@ are handed to the CSV writer. They cover every run that finishes, and don't rule
 - **The dates.** No service, bracket, prefix or surcharge has two rows for one day. Two contracts with
   the same rows in force on the day that a parcel was sent give it the same price, or both give none.
 - **The later pickups.** No parcel is disputed if its bill is within the contract's price for the ship
-  date on one of its charges.
+  date on one of its charges, or up to 0.05 over it where that's higher than for the day sent.
 - **The lines.** Each shipment is judged once. Each billed line is in just one place: under the
   shipment that the rules above give it, or among those that fit none. It's never under one that was
   sent after the line's date, or that has another number.
@@ -212,7 +212,7 @@ are handed to the CSV writer. They cover every run that finishes, and don't rule
 - **The verdict.** A parcel that has a price and a charge is overcharged just when its lines add up to
   more than that price. An overcharged parcel is too small if each of its differences would ask for less
   than `--at-least`. If not, it's held back for a credit in doubt, a loose credit that fits, or a later
-  pickup whose price covers its bill. With none of those, it's disputed.
+  pickup by the rule above. With none of those, it's disputed.
 - **The list.** It has rows for each disputed parcel, and for no other. A parcel's `difference`
   column adds up to all that was billed under it, less its credits and its price. So does its `disputed`
   column, less what was let go. A row's `difference` is the sum of its five parts, and its `disputed` is

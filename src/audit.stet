@@ -38,7 +38,7 @@ fn compare(contract: Contract, quote: Quote, lines: [Line]) -> Comparison {
 // Why an overcharge may not be one.
 pub type Doubt =
   | credit(Source)                         // That credit may have been meant for it.
-  | later_pickup(day: Date, price: Money)  // The bill is within the price for the carrier's date.
+  | later_pickup(day: Date, price: Money)  // The price for the carrier's date explains the bill.
 
 pub type Verdict =
   | disputed(Comparison)
@@ -139,13 +139,17 @@ spec fn cents_on(day: Date, contract: Contract, shipment: Shipment) -> Int? {
   contract_cents(contract, Shipment { ..shipment, sent: day })
 }
 
-// The line is a charge with a later ship date, whose price is at least the parcel's whole bill.
+// The line is a charge with a later ship date, whose price is at least the parcel's whole bill, or
+// is a rise and within 5 cents of it.
 spec fn excuses_bill(line: Line, contract: Contract, parcel: Parcel) -> Bool {
   line.kind == :charge
     and line.shipped is some(day)
     and day > parcel.shipment.sent
     and cents_on(day, contract, parcel.shipment) is some(price)
-    and price >= billed_cents(parcel.lines)
+    and (price >= billed_cents(parcel.lines)
+      or (contract_cents(contract, parcel.shipment) is some(first)
+        and price > first
+        and price + 5 >= billed_cents(parcel.lines)))
 }
 
 pub spec fn may_be_priced_later(contract: Contract, parcel: Parcel) -> Bool {
@@ -157,9 +161,15 @@ spec fn is_later_price(day: Date, price: Money, contract: Contract, parcel: Parc
     and any line in parcel.lines { line.shipped == day and excuses_bill(line, contract, parcel) }
 }
 
+// How far a bill may be over a later ship date's higher price, since the carrier rounds its own
+// way.
+const rounding_allowance: Money = 0.05
+
 // The carrier prices by its own ship date, which may come after a change in the contract.
-fn find_later_pickup(contract: Contract, parcel: Parcel, billed: Money) -> Doubt? {
-  proved require billed.units == billed_cents(parcel.lines)
+fn find_later_pickup(contract: Contract, parcel: Parcel, comparison: Comparison) -> Doubt? {
+  proved require comparison.billed.units == billed_cents(parcel.lines)
+  proved require contract_cents(contract, parcel.shipment) == comparison.expected.units
+  proved require comparison.billed > comparison.expected
   claim match result {
     none => not may_be_priced_later(contract, parcel)
     some(doubt) =>
@@ -171,7 +181,10 @@ fn find_later_pickup(contract: Contract, parcel: Parcel, billed: Money) -> Doubt
     if line.kind != :charge or day <= parcel.shipment.sent { continue }
     redated = Shipment { ..copy parcel.shipment, sent: day }
     later = pricing.quote(contract, redated) catch _ { continue }
-    if billed <= later.price.total() { return :later_pickup(day, later.price.total()) }
+    price = later.price.total()
+    if price > comparison.expected and comparison.billed <= price + rounding_allowance {
+      return :later_pickup(day, price)
+    }
   }
 
   none
@@ -220,7 +233,7 @@ fn judge(contract: Contract, parcel: Parcel, loose: LooseCredits, at_least: Mone
     if loose.find(together, sent) is some(credit) { return :held(comparison, :credit(credit)) }
   }
 
-  if find_later_pickup(contract, parcel, comparison.billed) is some(doubt) {
+  if find_later_pickup(contract, parcel, comparison) is some(doubt) {
     return :held(comparison, doubt)
   }
 

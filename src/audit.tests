@@ -297,13 +297,21 @@ fn verdict_near_rise(lines: [Line], sent: Str = "11-28", at_least: Money = 0) ->
 
 fn picked_up(shipped: Str, fuel: Money) -> Line { Line { ..sample_charge("12-04", shipped), fuel } }
 
-test "a bill is held back up to the price for its later ship date, and not a cent beyond" {
+test "a bill is held back up to 0.05 over a higher price for its later ship date, and no further" {
   expect verdict_near_rise([picked_up("12-01", 1.19)]) is :undercharged(_)
   expect verdict_near_rise([picked_up("12-01", 1.20)]) is :settled
-  expect verdict_near_rise([picked_up("12-01", each(1.21, 1.50))]) is :held(_, doubt)
+  expect verdict_near_rise([picked_up("12-01", each(1.21, 1.50, 1.51, 1.55))]) is :held(_, doubt)
     and doubt == :later_pickup(day("12-01"), 13.50)
-  expect verdict_near_rise([picked_up("12-01", 1.51)]) is :disputed(found) and found.open() == 0.31
-  expect verdict_near_rise([picked_up("11-30", 1.50)]) is :disputed(_)
+  expect verdict_near_rise([picked_up("12-01", 1.56)]) is :disputed(found) and found.open() == 0.36
+  expect verdict_near_rise([picked_up("11-30", each(1.21, 1.50))]) is :disputed(_)
+}
+
+test "nothing is allowed over a later price that's lower" {
+  var tables = samples.sample_tables()
+  tables.fuel.text = tables.fuel.text.replace(",12.5", ",9.9")
+  records = [sample_shipment(sent: "11-28")]
+  expect run(contract.parse(tables), records, [picked_up("12-01", 1.21)]).cases[0].verdict
+    is :disputed(_)
 }
 
 test "correcting the day sent settles it" {

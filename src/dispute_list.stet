@@ -126,8 +126,8 @@ spec fn adds_up(row: Row) -> Bool {
 
 // For a case that audit.run made with nothing let go, the list asks for just what was billed over
 // the contract's price. It leaves out only a parcel that has no price or no charge, has a credit in
-// doubt, is held back by a loose credit that fits it, or is billed within the price for a charge's
-// later ship date.
+// doubt, is held back by a loose credit that fits it, or has a bill that the price for a charge's
+// later ship date explains.
 pub proof fn asks_for_the_overcharge(contract: Contract, case: Case, loose: [Line]) {
   require fits(case.verdict, contract, case.parcel, loose, 0)
   claim if rows_for(case, 0) returns rows {

@@ -617,14 +617,14 @@ test "so is one that's picked up after a change in fuel, if that day has a price
       ],
     )
 
-    expect listed_rows(ended) == [
-      "F2,2026-10-09,,W42,10.09,9.90,fuel,0.90,1.09,0.00,0.00,0.00,0.19,0.00,0.19,0.19,",
-      "F3,2026-10-16,,W43,10.17,10.08,fuel,1.08,1.17,0.00,0.00,0.00,0.09,0.00,0.09,0.09,",
-    ]
+    expect listed_rows(ended)
+      == ["F3,2026-10-16,,W43,10.17,10.08,fuel,1.08,1.17,0.00,0.00,0.00,0.09,0.00,0.09,0.09,"]
 
-    expect ended.stderr.ends_with(
-      "F1 sent 2026-10-09  0.18 is held back, since the carrier's ship date is 2026-10-12, when its price is 10.08\n"
-    )
+    expect ended.stderr.ends_with("""
+        F1 sent 2026-10-09  0.18 is held back, since the carrier's ship date is 2026-10-12, when its price is 10.08
+        F2 sent 2026-10-09  0.19 is held back, since the carrier's ship date is 2026-10-12, when its price is 10.08
+
+      """)
   })
 }
 
