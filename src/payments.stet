@@ -141,16 +141,29 @@ fn Ledger.pay(edit self, reading: Reading) {
 
   @owed = reading.owed
   refund = @traced.split_off(@traced.size - reading.line_count)
+  prove billed_cents(old @traced) == billed_cents(@traced) + billed_cents(refund)
 
   // Lump sums keep their places among the credits. A weight or zone on one could move the blame.
   if are_lump_sums(refund) {
     @payments.push(Payment { rows: reading.paid + tracing.lump_sums(refund) })
-    @traced.extend(refund.map(line => Line { ..line, weight: none, zone: none }))
+    @traced.append(without_ratings(refund))
     return
   }
 
-  var effect = Price {}
-  for line in refund { effect = effect.plus(line.amounts()) }
-  credit = Difference { cause: :credit(invoice_list(refund)), effect }
+  credit = Difference { cause: :credit(invoice_list(refund)), effect: net_amounts(refund) }
   @payments.push(Payment { rows: reading.paid + [credit], set_aside: [credit] })
+}
+
+fn without_ratings(lines: [Line]) -> List<Line> {
+  claim billed_cents(result) == billed_cents(lines)
+
+  lines.map(line => Line { ..line, weight: none, zone: none })
+}
+
+fn net_amounts(lines: [Line]) -> Price {
+  claim cents(result) == billed_cents(lines)
+
+  var net = Price {}
+  for line in lines { net = net.plus(line.amounts()) }
+  net
 }
