@@ -370,9 +370,6 @@ pub fn run(contract: Contract, shipments: [Shipment], lines: [Line], at_least: M
   }
 
   prove parcels_of(cases) == parcels
-  prove every parcel in parcels { shipments.has(parcel.shipment) } by {
-    prove matching.parcels_for(parcels, parcel.shipment) > 0
-  }
 
   prove every case in cases {
     every line in lines {

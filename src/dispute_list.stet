@@ -85,8 +85,6 @@ fn leave_off_small(edit rows: List<Row>, at_least: Money) {
   claim every row in old rows { row.disputed < at_least or rows.has(row) }
 
   small = rows.sum(row => if row.disputed < at_least { row.difference } else { 0 })
-  proof filter_sum(rows, row => row.disputed >= at_least, row => row.difference.units)
-  proof filter_sum(rows, row => row.disputed >= at_least, row => row.disputed.units)
   prove small.units
     == rows.sum(row => if row.disputed < at_least { row.difference.units } else { 0 })
   prove rows.sum(row => row.difference.units)

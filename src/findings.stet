@@ -76,8 +76,6 @@ pub proof fn asks_for_the_largest(findings: [Finding], at_least: Money) {
 
   at = last_smallest(findings, at_least)
   prove findings == findings[..=at] + findings[at + 1..]
-  prove asked_cents(findings, at_least)
-    == asked_cents(findings[..=at], at_least) + asked_cents(findings[at + 1..], at_least)
   prove cents_with_larger(findings, at) == asked_cents(findings, at_least)
 }
 

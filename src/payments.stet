@@ -141,7 +141,6 @@ fn Ledger.pay(edit self, reading: Reading) {
 
   @owed = reading.owed
   refund = @traced.split_off(@traced.size - reading.line_count)
-  prove billed_cents(old @traced) == billed_cents(@traced) + billed_cents(refund)
 
   // Lump sums keep their places among the credits. A weight or zone on one could move the blame.
   if are_lump_sums(refund) {
