@@ -44,8 +44,9 @@ None.
   beside a rate that's too low.
 - A row that's refunded column by column leaves the list. If the same mistake is billed again later, it
   may be blamed on the rate. One that's paid in any other way may stay at 0.00, beside its credit.
-- If the weight's row and another have the same amounts, a refund that states a lower weight pays the
-  weight.
+- Of rows that have the same amounts, a refund pays the weight if it states a lower weight, or else one that
+  asked for just that much. If that leaves several, it pays the one that the rate table or a surcharge's
+  name points to, or else the first.
 - A parcel whose total is right isn't disputed, even if its parts are wrong.
 - Two records can't share a tracking number and a day, and an invoice can't be in two files with the
   same date. Either stops the audit.

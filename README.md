@@ -177,7 +177,7 @@ against are those without `--at-least`.
   matches.** So it's first taken for a whole charge or all of a charge's freight, if the parcel was charged
   twice. Next it's for a weight or zone that it states and the rate table bears out, a surcharge that it
   names, or the freight, discount or fuel that it gives back, if the parcel has a row for that. Only then
-  does it go by its amount, and of equal rows it pays the first. If the carrier meant another reading, the
+  does it go by its amount, and of equal rows it may pay either. If the carrier meant another reading, the
   parcel's total is still right, but a paid row may be asked for in place of an unpaid one, or of one that
   you let go.
 - If a refund fits no rows, the total that's left is exact too, but its causes are inferred. NOTES.md says

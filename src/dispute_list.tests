@@ -306,6 +306,18 @@ test "a row that was paid stays paid, whatever is billed or credited later" {
     == ["zone 9.90 8.90", "credit on 10-23 -1.00 0.00"]
 }
 
+test "of two rows with the same amounts, a refund pays the one that asked for all of them" {
+  record = Shipment { ..sample_shipment(), weight: 8, zone: "2" }
+  charge = Line { ..sample_charge(), weight: 15, freight: 32, discount: -8, fuel: 2.40 }
+  lines = [charge, sample_adjustment(credit: -1), freight_refund(8)]
+  asked = List.filled_by(2, more => {
+    rows = rows_for(audit.run(sample_contract(), [record], lines[..2 + more]).cases[0], 0)
+    claims(rows.filter(row => row.disputed > 0))
+  })
+
+  expect asked == [[("weight", 6.60), ("zone", 5.60)], [("zone", 5.60)]]
+}
+
 test "a weight that the table bears out counts for more than a row that the refund matches" {
   // In zone 8, the weight costs just what the zone's row asks for.
   charge = Line { ..heavy_and_far(), weight: 8, freight: 28, discount: -7, fuel: 2.10 }

@@ -56,8 +56,9 @@ pub fn Run.pass_over(edit self, reading: Reading) {
   for edit part in @parts.last_items(reading.line_count) { part.rows.clear() }
 }
 
-// The last `line_count` lines pay the rows in `paid`, and leave those in `owed` still asked for.
-pub data Reading { line_count: Int, paid: List<Difference>, owed: List<Difference> }
+// The last `line_count` lines pay the rows in `paid`, which `asked` for that much, and leave those
+// in `owed`.
+pub data Reading { line_count: Int, paid: List<Difference>, asked: Money, owed: List<Difference> }
 
 // Returns the readings that are equally likely, in the order of the list. One that fits column by
 // column takes as many lines as it can. One that only fits by its total takes as few, but all that
@@ -75,12 +76,15 @@ pub fn Run.readings(self) -> List<Reading> {
 
     if groups.is_empty() { continue }
     best = groups.map(group => reading_of(@parts.size - at, group, part.rows))
-    if best.any(reading => pays_weight_over(part.weight, reading)) {
-      best.retain(reading => pays_weight_over(part.weight, reading))
-    }
+    prefer(edit best, reading => pays_weight_over(part.weight, reading))
+    prefer(edit best, reading => reading.asked == -refund.amounts.total())
   }
 
   best
+}
+
+fn prefer(edit readings: List<Reading>, is_likelier: fn(Reading) -> Bool) {
+  if readings.any(is_likelier) { readings.retain(is_likelier) }
 }
 
 // Of rows that have the same amounts, a refund that states a lower weight is for the weight.
@@ -90,10 +94,11 @@ fn pays_weight_over(stated: Weight?, reading: Reading) -> Bool {
 }
 
 fn reading_of(line_count: Int, group: [Int], rows: [Finding]) -> Reading {
-  var reading = Reading { line_count, paid: [], owed: [] }
+  var reading = Reading { line_count, paid: [], asked: 0, owed: [] }
   for at, row in rows {
     if group.has(at) {
       reading.paid.push(row.difference)
+      reading.asked += row.open
     } else {
       reading.owed.push(row.difference)
     }
