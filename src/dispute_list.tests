@@ -408,6 +408,13 @@ test "nor is the first part of a refund, if the rest is on the same invoice" {
     == ["zone 9.90 9.90", "rate 12.00 12.00"]
 }
 
+test "nor is the last part of a duplicate's reversal" {
+  // Once the freight is taken back, the doubled surcharge asks for as much as that part gives back.
+  charge = Line { ..heavy_and_far(), surcharges: later_fee("signature", 3.30).surcharges }
+  reversal = Line { ..freight_refund(44), surcharges: later_fee("signature", -3.30).surcharges }
+  expect asked_at(0, [charge, charge] + laid_out(reversal, :two_lines)) == asked_at(0, [charge])
+}
+
 test "a lump sum that pays a row leaves the others as they were, whatever weight it gives" {
   // The table would bear out 15 lb, which the charge doesn't state.
   charge = Line { ..heavy_and_far(), weight: none, surcharges: later_fee("address", 5).surcharges }

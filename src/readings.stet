@@ -46,6 +46,13 @@ pub fn Run.add(edit self, line: Line, next: Line?, corrected: [Text], listed: [F
 
 fn Run.is_unfinished(self) -> Bool { @parts.last() is some(last) and last.is_unfinished }
 
+// The parts from there on have all of a refund's columns, so their total means something.
+fn Run.is_whole_from(self, start: Int) -> Bool {
+  is_cut =
+    @parts.get(start - 1) is some(before) and before.is_unfinished and not before.rows.is_empty()
+  not is_cut and not @is_unfinished()
+}
+
 // The reading's lines can't begin another refund, but may be in the middle of a longer one.
 pub fn Run.pass_over(edit self, reading: Reading) {
   if not @is_unfinished() {
@@ -70,7 +77,7 @@ pub fn Run.readings(self) -> List<Reading> {
     refund.named.extend(part.named)
 
     var groups = refund.groups_in(part.rows, (effect, _) => effect.plus(refund.amounts) == Price {})
-    if groups.is_empty() and not @is_unfinished() and (best.is_empty() or part.is_unfinished) {
+    if groups.is_empty() and @is_whole_from(at) and (best.is_empty() or part.is_unfinished) {
       groups = refund.groups_in(part.rows, (_, asked) => asked == -refund.amounts.total())
     }
 
