@@ -355,6 +355,25 @@ test "once the carrier pays just what the list asked for, with any amount, the p
   }
 }
 
+test "rows that are paid before a duplicate's reversal stay paid, though that's a cent short" {
+  (bracket, zone, is_december) =
+    each((Bracket.heavy, Zone.near, false), (Bracket.light, Zone.middle, true))
+  drawn = Drawn {
+    brackets: (:lightest, bracket),
+    zones: (:near, zone),
+    is_december,
+    is_dear: true,
+    has_low_discount: is_december,
+    is_residential: false,
+    has_address_fee: false,
+    fuel_error: :cent_low,
+    twist: :charged_twice,
+  }
+
+  payment = drawn.payment(drawn.asked(at_least: 3), :columns_per_row)
+  expect claims(drawn.asked(payment)) == claims(drawn.asked().filter(row => row.disputed < 3))
+}
+
 test "nor is a parcel disputed if the payment of what its list asked for has no number" (
   drawn: Drawn,
 ) {

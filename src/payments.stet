@@ -127,8 +127,8 @@ fn Ledger.agrees_with(self, reading: Reading, contract: Contract, quote: Quote) 
     and not traced.any(row => reading.paid.any(gone => gone.cause.label() == row.label()))
 }
 
-fn asks(rows: [Finding]) -> List<(Text, Money)> {
-  rows.filter(row => row.open > 0).map(row => (row.label(), row.open))
+fn asks(rows: [Finding]) -> List<(Text, Price, Money)> {
+  rows.filter(row => row.open > 0).map(row => (row.label(), row.difference.effect, row.open))
 }
 
 fn are_lump_sums(lines: [Line]) -> Bool {

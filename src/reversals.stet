@@ -57,6 +57,7 @@ fn strike_each(lines: [Line], reach: Reach) -> List<Line> {
     for extent in Extent.all {
       reversed = find_reversed(standing, extent, reach) else continue
       strike(edit standing, reversed, extent)
+      move_to_end(edit standing, reversed)
       charges_left -= 1
       break
     }
@@ -140,4 +141,19 @@ fn strike(edit lines: List<Line>, positions: [Int], extent: Extent) {
 
     lines[at] = extent.struck_from(lines[at])
   }
+}
+
+// What's left of a struck charge goes beside its reversal, so that it doesn't change the rows that
+// the refunds in between are compared with.
+fn move_to_end(edit lines: List<Line>, positions: [Int]) {
+  claim billed_cents(lines) == billed_cents(old lines)
+
+  var moved = List<Line>()
+  for at in positions {
+    invariant billed_cents(lines) + billed_cents(moved) == billed_cents(old lines)
+
+    moved.insert(0, lines.remove(at))
+  }
+
+  lines.append(moved)
 }
