@@ -355,22 +355,26 @@ test "once the carrier pays just what the list asked for, with any amount, the p
   }
 }
 
-test "rows that are paid before a duplicate's reversal stay paid, though that's a cent short" {
-  (bracket, zone, is_december) =
-    each((Bracket.heavy, Zone.near, false), (Bracket.light, Zone.middle, true))
+test "rows that are paid beside a duplicate's reversal stay paid, though that's a cent short" {
+  (bracket, zone, is_december, is_dear) = each(
+    (Bracket.heavy, Zone.near, false, true),
+    (Bracket.light, Zone.middle, true, true),
+    (Bracket.light, Zone.far, false, false),
+  )
   drawn = Drawn {
     brackets: (:lightest, bracket),
     zones: (:near, zone),
     is_december,
-    is_dear: true,
-    has_low_discount: is_december,
-    is_residential: false,
+    is_dear,
+    has_low_discount: bracket == :light,
+    is_residential: not is_dear,
     has_address_fee: false,
     fuel_error: :cent_low,
     twist: :charged_twice,
   }
 
-  payment = drawn.payment(drawn.asked(at_least: 3), :columns_per_row)
+  asked = drawn.asked(at_least: 3)
+  payment = drawn.payment(each(asked, asked.reversed()), :columns_per_row)
   expect claims(drawn.asked(payment)) == claims(drawn.asked().filter(row => row.disputed < 3))
 }
 
@@ -432,6 +436,16 @@ test "nor is the last part of a duplicate's reversal" {
   charge = Line { ..heavy_and_far(), surcharges: later_fee("signature", 3.30).surcharges }
   reversal = Line { ..freight_refund(44), surcharges: later_fee("signature", -3.30).surcharges }
   expect asked_at(0, [charge, charge] + laid_out(reversal, :two_lines)) == asked_at(0, [charge])
+}
+
+test "nor does any other part of that reversal, or of its charge, count by its total" {
+  // With 7.70, the charge comes to as much as its freight. With 3.85, its other parts come
+  // to -3.85.
+  fee: Money = each(7.70, 3.85)
+  charge = Line { ..heavy_and_far(), surcharges: later_fee("signature", fee).surcharges }
+  reversal = Line { ..freight_refund(44), surcharges: later_fee("signature", -fee).surcharges }
+  lines = [charge, charge] + laid_out(reversal, :line_per_column)
+  expect asked_at(0, lines) == asked_at(0, [charge])
 }
 
 test "a lump sum that pays a row leaves the others as they were, whatever weight it gives" {

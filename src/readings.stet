@@ -5,13 +5,16 @@ import ./pricing { Price }
 import ./tracing { Cause, Difference }
 import ./units { Money, Weight }
 
-// A refund may take several lines, and the one with its discount alone raises the bill.
+// A refund may take several lines, and the one with its discount alone raises the bill. What's left
+// of a charge or its reversal, once their freight is struck out, is no refund.
 pub fn may_be_part_of_refund(line: Line) -> Bool {
-  not line.charges_freight() and (line.total() <= 0 or line.total() == line.discount)
+  if line.kind == :charge and (line.freight > 0 or line.discount < 0) { return false }
+  if line.freight == 0 and line.discount > 0 { return line.total() == line.discount }
+  line.total() <= 0
 }
 
 // Whether the next line may have the rest of this one's columns.
-fn may_go_on(line: Line, next: Line?) -> Bool {
+pub fn may_go_on(line: Line, next: Line?) -> Bool {
   next is some(rest)
     and may_be_part_of_refund(rest)
     and rest.source.invoice == line.source.invoice

@@ -1,6 +1,7 @@
 // Where a parcel was charged more than once, finds the charges that the carrier took back. What
 // was wrong with those isn't to be blamed, and the charge that replaced them is no duplicate.
 import ./bills { Line, billed_cents }
+import ./readings { may_go_on }
 import ./units { Money }
 
 // How much of a billing a reversal takes back. Its other parts may stand, or be refunded on other
@@ -54,7 +55,11 @@ fn strike_each(lines: [Line], reach: Reach) -> List<Line> {
     may_reverse = charges_left > 1 and not refunds_a_surcharge(line, standing)
     standing.push(line)
     if not may_reverse { continue }
+
+    // The total of a refund's first line means nothing, if its fuel is still to come.
+    is_cut = line.freight < 0 and line.fuel == 0 and may_go_on(line, lines.get(done + 1))
     for extent in Extent.all {
+      if is_cut and extent == :everything { continue }
       reversed = find_reversed(standing, extent, reach) else continue
       strike(edit standing, reversed, extent)
       move_to_end(edit standing, reversed)
