@@ -21,11 +21,12 @@ pub fn findings_of(contract: Contract, quote: Quote, lines: [Line]) -> List<Find
   for done, line in standing {
     invariant ledger.cents() == billed_cents(standing[..done])
 
+    next = standing.get(done + 1)
     if may_be_part_of_refund(line) {
-      ledger.add_refund(contract, quote, edit run, line, standing.get(done + 1))
+      ledger.add_refund(contract, quote, edit run, line, next)
     } else {
       ledger.add(line)
-      run = Run()
+      run = Run.after(line, next)
     }
   }
 

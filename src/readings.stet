@@ -5,12 +5,11 @@ import ./pricing { Price }
 import ./tracing { Cause, Difference }
 import ./units { Money, Weight }
 
-// A refund may take several lines, and the one with its discount alone raises the bill. What's left
-// of a charge or its reversal, once their freight is struck out, is no refund.
+// A refund may take several lines, and the one with its discount alone raises the bill.
 pub fn may_be_part_of_refund(line: Line) -> Bool {
-  if line.kind == :charge and (line.freight > 0 or line.discount < 0) { return false }
-  if line.freight == 0 and line.discount > 0 { return line.total() == line.discount }
-  line.total() <= 0
+  not line.charges_freight()
+    and not line.is_struck
+    and (line.total() <= 0 or line.total() == line.discount)
 }
 
 // Whether the next line may have the rest of this one's columns.
@@ -31,9 +30,14 @@ data Part {
 }
 
 // A parcel's latest lines, which may be the parts of one refund.
-pub type Run { parts: List<Part> = [] }
+pub type Run { parts: List<Part> = [], begins_in_reversal: Bool = false }
 
 pub fn Run.new() -> Run { Run {} }
+
+// Begins after a line that's no refund. If that was struck, the rest of its reversal may be next.
+pub fn Run.after(line: Line, next: Line?) -> Run {
+  Run { begins_in_reversal: line.is_struck and may_go_on(line, next) }
+}
 
 // `corrected` has the labels of the weight or zone that the line puts right.
 pub fn Run.add(edit self, line: Line, next: Line?, corrected: [Text], listed: [Finding]) {
@@ -51,15 +55,19 @@ fn Run.is_unfinished(self) -> Bool { @parts.last() is some(last) and last.is_unf
 
 // The parts from there on have all of a refund's columns, so their total means something.
 fn Run.is_whole_from(self, start: Int) -> Bool {
-  is_cut =
-    @parts.get(start - 1) is some(before) and before.is_unfinished and not before.rows.is_empty()
+  is_cut = if @parts.get(start - 1) is some(before) {
+    before.is_unfinished and not before.rows.is_empty()
+  } else {
+    @begins_in_reversal
+  }
+
   not is_cut and not @is_unfinished()
 }
 
 // The reading's lines can't begin another refund, but may be in the middle of a longer one.
 pub fn Run.pass_over(edit self, reading: Reading) {
   if not @is_unfinished() {
-    @parts.clear()
+    self = Run()
     return
   }
 

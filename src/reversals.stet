@@ -32,7 +32,7 @@ fn Extent.struck_from(self, line: Line) -> Line {
       kind: line.kind,
       tracking: line.tracking,
     }
-    :freight => Line { ..line, weight: none, zone: none, freight: 0 }
+    :freight => Line { ..line, weight: none, zone: none, freight: 0, is_struck: true }
   }
 }
 

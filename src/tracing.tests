@@ -438,6 +438,23 @@ test "nothing is blamed on a billing that was taken back, however it's reversed"
   expect causes_in(old_lines + lines[..at] + refunds + lines[at..]) == view.mistakes()
 }
 
+test "nor is an adjustment that was taken back with it read as a refund of the new billing" {
+  again = View { scale: :light, is_far: true, is_dear: false, has_fee: true }
+  steps: [Step?; 5] = [
+    Step { change: :reweigh(:light), label: :original, is_split: false },
+    Step { change: :rezone, label: :previous, is_split: true },
+    Step { change: :reweigh(:medium), label: :previous, is_split: true },
+    none,
+    none,
+  ]
+
+  first = View { ..again, scale: :heavy, has_fee: false }
+  (view, lines) = play(History { first, is_split: false, steps })
+  reversal = correction(view.charge(), sample_adjustment(), sample_adjustment())
+  expect causes_in(lines + [again.charge()] + laid_out(reversal, is_split: true))
+    == again.mistakes()
+}
+
 test "a duplicate stays in the blame when both charges are put right" (
   view: View,
   is_labeled: Bool,
