@@ -17,11 +17,17 @@ pub fn findings_of(contract: Contract, quote: Quote, lines: [Line]) -> List<Find
   claim every finding in result { is_within_cost(finding) }
 
   standing = reversals.strike_out(lines)
+
+  // Most parcels have no refund, and this spares them a copy of each line.
+  if not standing.any(line => may_be_part_of_refund(line)) {
+    return Ledger { traced: standing }.findings(contract, quote)
+  }
+
   var ledger = Ledger {}, run = Run()
   for done, line in standing {
     invariant ledger.cents() == billed_cents(standing[..done])
 
-    next = standing.get(done + 1)
+    next: read Line? = standing.get(done + 1)
     if may_be_part_of_refund(line) {
       ledger.add_refund(contract, quote, edit run, line, next)
     } else {
@@ -67,8 +73,9 @@ fn Ledger.findings(self, contract: Contract, quote: Quote) -> List<Finding> {
     }
   }
 
-  others = without(@owed, refunds.likeliest_owed_first(differences, paid))
-    else panic("a payment changes no other row")
+  ranked = refunds.likeliest_owed_first(differences, paid)
+  if @owed.is_empty() { return settle(ranked) }
+  others = without(@owed, ranked) else panic("a payment changes no other row")
   settle(@owed + others)
 }
 
@@ -96,7 +103,7 @@ fn Ledger.add_refund(
   quote: Quote,
   edit run: Run,
   line: Line,
-  next: Line?,
+  next: read Line?,
 ) {
   claim @cents() == (old self).cents() + billed_cents([line])
 

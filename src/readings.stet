@@ -13,7 +13,7 @@ pub fn may_be_part_of_refund(line: Line) -> Bool {
 }
 
 // Whether the next line may have the rest of this one's columns.
-pub fn may_go_on(line: Line, next: Line?) -> Bool {
+pub fn may_go_on(line: Line, next: read Line?) -> Bool {
   next is some(rest)
     and may_be_part_of_refund(rest)
     and rest.source.invoice == line.source.invoice
@@ -35,12 +35,12 @@ pub type Run { parts: List<Part> = [], begins_in_reversal: Bool = false }
 pub fn Run.new() -> Run { Run {} }
 
 // Begins after a line that's no refund. If that was struck, the rest of its reversal may be next.
-pub fn Run.after(line: Line, next: Line?) -> Run {
+pub fn Run.after(line: Line, next: read Line?) -> Run {
   Run { begins_in_reversal: line.is_struck and may_go_on(line, next) }
 }
 
 // `corrected` has the labels of the weight or zone that the line puts right.
-pub fn Run.add(edit self, line: Line, next: Line?, corrected: [Text], listed: [Finding]) {
+pub fn Run.add(edit self, line: Line, next: read Line?, corrected: [Text], listed: [Finding]) {
   fees = line.surcharges.filter(fee => fee.amount < 0)
   @parts.push(Part {
     amounts: line.amounts(),
