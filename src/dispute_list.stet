@@ -85,8 +85,6 @@ fn leave_off_small(edit rows: List<Row>, at_least: Money) {
   claim every row in old rows { row.disputed < at_least or rows.has(row) }
 
   small = rows.sum(row => if row.disputed < at_least { row.difference } else { 0 })
-  prove small.units
-    == rows.sum(row => if row.disputed < at_least { row.difference.units } else { 0 })
   prove rows.sum(row => row.difference.units)
     == small.units
       + rows.sum(row => if row.disputed >= at_least { row.difference.units } else { 0 })

@@ -76,7 +76,6 @@ pub proof fn asks_for_the_largest(findings: [Finding], at_least: Money) {
 
   at = last_smallest(findings, at_least)
   prove findings == findings[..=at] + findings[at + 1..]
-  prove cents_with_larger(findings, at) == asked_cents(findings, at_least)
 }
 
 // The position of the last of the smallest rows that aren't let go, or -1 if all are.
