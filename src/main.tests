@@ -5,7 +5,7 @@ import server/scenarios { CommandResult, run_command, start_command, write_file 
 import ./samples { sample_audit }
 
 pub const example = embed "../example/"
-const inputs = "--contract contract --shipments shipments.csv"
+pub const inputs = "--contract contract --shipments shipments.csv"
 pub const all_bills = "{inputs} bills/week41.csv bills/week47.csv bills/week01.csv"
 
 pub fn with_tool(scene: fn()) {
@@ -81,14 +81,17 @@ pub const rising_rates = """
   ground,5,10,20.00,,2027-01-03
   """
 
+pub fn write_bill(name: Str, billed: [Str]) {
+  header = "invoice,date,kind,tracking,shipped,weight,zone,freight,discount,surcharges,fuel,credit"
+  write_file(name, "{header}\n{billed.join("\n")}")
+}
+
 // Audits these records and billed lines in place of the example's, under the machine's contract.
-pub fn audit_rows(records: [Str], billed: [Str], options: Str = "") -> CommandResult {
-  record_header = "tracking,sent,service,postal_code,weight,length,width,height,surcharges"
-  bill_header =
-    "invoice,date,kind,tracking,shipped,weight,zone,freight,discount,surcharges,fuel,credit"
-  write_file("shipments.csv", "{record_header}\n{records.join("\n")}")
-  write_file("b.csv", "{bill_header}\n{billed.join("\n")}")
-  run_command("{inputs} {options} b.csv")
+pub fn audit_rows(records: [Str], billed: [Str], more_args: Str = "") -> CommandResult {
+  header = "tracking,sent,service,postal_code,weight,length,width,height,surcharges"
+  write_file("shipments.csv", "{header}\n{records.join("\n")}")
+  write_bill("b.csv", billed)
+  run_command("{inputs} {more_args} b.csv")
 }
 
 pub fn listed_rows(ended: CommandResult) -> List<Text> {
@@ -182,5 +185,19 @@ test "a damaged file is audited or refused with its line" (which: u8, position: 
     } else {
       expect ended.exit_code == 0 and ended.stderr.contains("Total")
     }
+  })
+}
+
+test "an invoice that's in two bills stops the audit" with scenarios {
+  with_plain_contract(() => {
+    write_bill("b2.csv", ["W1,2026-10-09,charge,A1,2026-10-05,4,2,12.00,-3.00,,0.90,"])
+
+    ended = audit_rows(
+      light_parcels(1),
+      ["W1,2026-10-09,charge,A1,2026-10-05,4,2,12.00,-3.00,,0.90,"],
+      "b2.csv",
+    )
+
+    expect ended == refusal(1, "b.csv, line 2: invoice W1 was already read from b2.csv")
   })
 }

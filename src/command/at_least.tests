@@ -136,3 +136,25 @@ test "the amount is written as in the files, and is from 0 to 10,000,000" with s
     expect run_command("--help").stdout.contains("--at-least AMOUNT")
   })
 }
+
+test "what asks for nothing stays on the list unless it cancels out" with scenarios {
+  with_plain_contract(() => {
+    ended = audit_rows(
+      light_parcels(2),
+      [
+        "W1,2026-10-09,charge,A1,2026-10-05,8,2,16.00,-4.00,,1.21,",
+        "W1,2026-10-09,charge,A2,2026-10-05,8,2,16.00,-4.00,residential=4.00,1.60,",
+        "W2,2026-10-16,adjustment,A2,,,,,,,,-4.40",
+      ],
+      "--at-least 1",
+    )
+
+    expect listed_rows(ended) == [
+      "A1,2026-10-05,,W1,13.21,9.90,weight,4,8,4.00,-1.00,0.00,0.30,0.00,3.30,3.30,",
+      "A1,2026-10-05,,W1,13.21,9.90,fuel,1.20,1.21,0.00,0.00,0.00,0.01,0.00,0.01,0.00,",
+      "A2,2026-10-05,,W1; W2,13.20,9.90,weight,4,8,4.00,-1.00,0.00,0.30,0.00,3.30,3.30,",
+    ]
+
+    expect ended.stderr.contains("0.01 was let go")
+  })
+}
