@@ -1,5 +1,6 @@
 import time
 import ./bills { BilledSurcharge }
+import ./tracing { Cause }
 import ./samples { day, sample_adjustment, sample_charge, sample_contract, sample_shipment }
 
 fn verdict_on(lines: [Line], at_least: Money = 0) -> Verdict {
@@ -42,25 +43,25 @@ test "a credit goes to the cause that it matches" {
 test "a credit that covers all causes but one leaves that one in dispute" {
   wrong_fuel_too = Line { ..overcharge(), fuel: 2.40 }
   expect verdict_on([wrong_fuel_too, sample_adjustment(credit: -7.70)]) is :disputed(comparison)
-    and comparison.findings[0].difference.cause is :fuel(_, _)
+    and comparison.findings[0].difference.cause == :fuel
     and comparison.findings.map(finding => finding.open) == [0.50, 0, 0, 0]
 }
 
 test "a cause that a credit matches counts as refunded, even if it matches what's left too" {
   lines = [overcharge(), sample_adjustment(credit: -3.30), sample_adjustment(credit: -1.10)]
   expect verdict_on(lines) is :disputed(comparison)
-    and comparison.findings[0].difference.cause is :surcharge(_, _, _)
+    and comparison.findings[0].difference.cause == :surcharge("residential")
     and comparison.findings[0].open == 3.30
 }
 
 // Lists the causes that are disputed after some lump sums, with what's asked for each.
-fn left_open(charge: Line, credits: [Money]) -> List<(Text, Money)> {
+fn left_open(charge: Line, credits: [Money]) -> List<(Cause, Money)> {
   lines = [charge] + credits.map(credit => sample_adjustment(credit: -credit))
   :disputed(comparison) = verdict_on(lines) else return []
   comparison.findings
     .filter(finding => finding.open > 0)
-    .map(finding => (finding.difference.cause.describe().0, finding.open))
-    .sorted()
+    .map(finding => (finding.difference.cause, finding.open))
+    .sorted_by(((cause, _)) => "{cause}")
 }
 
 // It's 3.30 too much for the weight, and has these surcharges, which bear no fuel.
@@ -71,12 +72,12 @@ fn heavy_with(fees: [(Str, Money)]) -> Line {
 
 test "a credit refunds only one of two causes that cost the same" {
   charge = heavy_with([("address", 4), ("remote", 4), ("gift", 1)])
-  expect left_open(charge, [3.30, 4]) == [("surcharge: gift", 1), ("surcharge: remote", 4)]
+  expect left_open(charge, [3.30, 4]) == [(:surcharge("gift"), 1), (:surcharge("remote"), 4)]
 }
 
 test "a credit for two causes leaves the other two in dispute" {
   charge = heavy_with([("address", 18), ("remote", 4), ("gift", 1)])
-  expect left_open(charge, [21.30]) == [("surcharge: gift", 1), ("surcharge: remote", 4)]
+  expect left_open(charge, [21.30]) == [(:surcharge("gift"), 1), (:surcharge("remote"), 4)]
 }
 
 type Dollars = Int where 1 <= it <= 12
@@ -103,7 +104,7 @@ fn pay_largest_before_another(charge: Line, credits: [Money]) -> Bool {
 test "a credit that matches the two largest rows is for them, though three others add up to it too" {
   charge = heavy_with([("address", 9), ("remote", 8), ("gift", 7), ("sunday", 6.70)])
   expect left_open(charge, [17])
-    == [("surcharge: gift", 7), ("surcharge: sunday", 6.70), ("weight", 3.30)]
+    == [(:surcharge("gift"), 7), (:surcharge("sunday"), 6.70), (:weight, 3.30)]
 }
 
 test "lump sums that refund whole causes leave whole causes in dispute" (drawn: [UndueFee?; 6]) {
@@ -122,7 +123,7 @@ test "lump sums that refund whole causes leave whole causes in dispute" (drawn: 
   is_one_each = refunds.all((_, group) => group.size == 1)
   if not is_one_each and pay_largest_before_another(charge, credits) { return }
   for (cause, open) in asked {
-    expect charge.surcharges.any(fee => cause == "surcharge: {fee.name}" and open == fee.amount)
+    expect charge.surcharges.any(fee => cause == :surcharge(fee.name) and open == fee.amount)
   }
 
   // With a credit for each, the only doubt is between causes that cost the same.

@@ -7,7 +7,8 @@ import ./contract { Contract }
 import ./findings { Finding }
 import ./matching { Parcel }
 import ./pricing { contract_cents }
-import ./units { Money }
+import ./tracing { Cause, Values }
+import ./units { Money, weight_text }
 
 data Row {
   tracking: Text,
@@ -31,8 +32,30 @@ data Row {
 
 Row is csv.Csv
 
+fn cause_text(cause: Cause) -> Text {
+  match cause {
+    :weight => "weight"
+    :zone => "zone"
+    :rate => "rate"
+    :discount => "discount"
+    :surcharge(name) => "surcharge: {name}"
+    :fuel => "fuel"
+    :duplicate(invoice) => "duplicate on {invoice}"
+    :credit(invoice) => "credit on {invoice}"
+  }
+}
+
+fn values_text(values: Values) -> (Text, Text) {
+  match values {
+    :weights(expected, billed) => (weight_text(expected), weight_text(billed))
+    :zones(expected, billed) => (expected, billed)
+    :amounts(expected, billed) => ("{expected}", "{billed}")
+    :neither => ("", "")
+  }
+}
+
 fn row_for(parcel: Parcel, comparison: Comparison, finding: Finding, at_least: Money) -> Row {
-  (cause, expected, billed) = finding.difference.cause.describe()
+  (expected, billed) = values_text(finding.difference.values)
   effect = finding.difference.effect
   Row {
     tracking: parcel.shipment.tracking,
@@ -41,7 +64,7 @@ fn row_for(parcel: Parcel, comparison: Comparison, finding: Finding, at_least: M
     invoices: invoice_list(parcel.lines),
     parcel_billed: comparison.billed,
     parcel_expected: comparison.expected,
-    cause,
+    cause: cause_text(finding.difference.cause),
     expected,
     billed,
     freight: effect.freight,

@@ -6,8 +6,6 @@ import ./units { Money }
 // `open` is what's left of the difference after the parcel's credits and undercharges.
 pub data Finding { difference: Difference, open: Money }
 
-pub fn Finding.label(self) -> Text { @difference.cause.label() }
-
 // `at_least` is the smallest amount that's worth asking for.
 pub fn Finding.is_let_go(self, at_least: Money) -> Bool { @open < at_least }
 

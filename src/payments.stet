@@ -7,7 +7,7 @@ import ./pricing { Price, Quote, cents }
 import ./readings { Reading, Run, may_be_part_of_refund }
 import ./refunds
 import ./reversals
-import ./tracing { Difference, explained_cents }
+import ./tracing { Cause, Difference, explained_cents }
 import ./units { Money }
 
 // Takes one parcel's lines, oldest first.
@@ -132,11 +132,13 @@ fn Ledger.agrees_with(self, reading: Reading, contract: Contract, quote: Quote) 
   paid.pay(reading)
   traced = @findings(contract, quote)
   asks(traced) == asks(paid.findings(contract, quote))
-    and not traced.any(row => reading.paid.any(gone => gone.cause.label() == row.label()))
+    and not traced.any(row => reading.paid.any(gone => gone.cause == row.difference.cause))
 }
 
-fn asks(rows: [Finding]) -> List<(Text, Price, Money)> {
-  rows.filter(row => row.open > 0).map(row => (row.label(), row.difference.effect, row.open))
+fn asks(rows: [Finding]) -> List<(Cause, Price, Money)> {
+  rows
+    .filter(row => row.open > 0)
+    .map(row => (row.difference.cause, row.difference.effect, row.open))
 }
 
 fn are_lump_sums(lines: [Line]) -> Bool {

@@ -24,7 +24,7 @@ pub fn may_go_on(line: Line, next: read Line?) -> Bool {
 data Part {
   amounts: Price,
   weight: Weight?,
-  named: List<Text>,    // The labels of the causes that it says it's for.
+  named: List<Cause>,   // The causes that it says it's for.
   rows: List<Finding>,  // What was asked for just before it, if a refund may begin with it.
   is_unfinished: Bool,
 }
@@ -39,13 +39,13 @@ pub fn Run.after(line: Line, next: read Line?) -> Run {
   Run { begins_in_reversal: line.is_struck and may_go_on(line, next) }
 }
 
-// `corrected` has the labels of the weight or zone that the line puts right.
-pub fn Run.add(edit self, line: Line, next: read Line?, corrected: [Text], listed: [Finding]) {
+// `corrected` has the weight or zone that the line puts right.
+pub fn Run.add(edit self, line: Line, next: read Line?, corrected: [Cause], listed: [Finding]) {
   fees = line.surcharges.filter(fee => fee.amount < 0)
   @parts.push(Part {
     amounts: line.amounts(),
     weight: line.weight,
-    named: corrected + fees.map(fee => Cause.surcharge(fee.name, 0, 0).label()),
+    named: corrected + fees.map(fee => Cause.surcharge(fee.name)),
     rows: listed.filter(row => row.open > 0),
     is_unfinished: may_go_on(line, next),
   })
@@ -108,7 +108,7 @@ fn prefer(edit readings: List<Reading>, is_likelier: fn(Reading) -> Bool) {
 // Of rows that have the same amounts, a refund that states a lower weight is for the weight.
 fn pays_weight_over(stated: Weight?, reading: Reading) -> Bool {
   stated is some(weight)
-    and reading.paid.any(row => row.cause is :weight(_, billed) and billed > weight)
+    and reading.paid.any(row => row.values is :weights(_, billed) and billed > weight)
 }
 
 fn reading_of(line_count: Int, group: [Int], rows: [Finding]) -> Reading {
@@ -126,7 +126,7 @@ fn reading_of(line_count: Int, group: [Int], rows: [Finding]) -> Reading {
 }
 
 // Some lines taken together.
-type Refund { amounts: Price = Price {}, named: Set<Text> = Set() }
+type Refund { amounts: Price = Price {}, named: Set<Cause> = Set() }
 
 // Tries each row alone, and the two largest, the three largest and so on. `fits` is given their
 // columns and what they ask for. Returns the positions of the rows in each group that it may pay.
@@ -155,9 +155,9 @@ fn Refund.is_for_others(self, group: [Finding], rows: [Finding]) -> Bool {
 
 fn Refund.names(self, cause: Cause) -> Bool {
   match cause {
-    :discount(_, _) => @amounts.freight == 0 and @amounts.discount < 0
-    :fuel(_, _) => @amounts.fuel == @amounts.total()
-    else => @named.has(cause.label())
+    :discount => @amounts.freight == 0 and @amounts.discount < 0
+    :fuel => @amounts.fuel == @amounts.total()
+    else => @named.has(cause)
   }
 }
 

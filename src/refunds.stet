@@ -21,12 +21,12 @@ pub fn likeliest_owed_first(differences: [Difference], paid: [Difference]) -> Li
   ranked.map(((_, difference)) => difference)
 }
 
-// A later line may have changed a row's amounts since it was paid, and then it goes by its label.
+// A later line may have changed a row's amounts since it was paid, and then it goes by its cause.
 fn positions_besides(paid: [Difference], differences: [Difference]) -> List<Int> {
   var others = List.filled_by(differences.size, at => at)
   for row in paid {
     found = others.find_where(at => differences[at] == row)
-      else others.find_where(at => differences[at].cause.label() == row.cause.label())
+      else others.find_where(at => differences[at].cause == row.cause)
       else continue
     others.remove(found)
   }

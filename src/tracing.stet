@@ -4,37 +4,28 @@ import time { Date }
 import ./bills { Line, billed_cents, itemized_cents }
 import ./contract { Contract, Service }
 import ./pricing { Price, Quote, Surcharges, cents }
-import ./units { Money, Weight, weight_text }
+import ./units { Money, Weight }
 
 // The input that differed.
 pub type Cause =
-  | weight(expected: Weight, billed: Weight)
-  | zone(expected: Text, billed: Text)
-  | rate(expected: Money, billed: Money)
-  | discount(expected: Money, billed: Money)
-  | surcharge(name: Text, expected: Money, billed: Money)
-  | fuel(expected: Money, billed: Money)
+  | weight
+  | zone
+  | rate
+  | discount
+  | surcharge(name: Text)
+  | fuel
   | duplicate(invoice: Text)
   | credit(invoice: Text)
 
-// Returns the input's name, what it should have been, and what was billed.
-pub fn Cause.describe(self) -> (Text, Text, Text) {
-  match self {
-    :weight(expected, billed) => ("weight", weight_text(expected), weight_text(billed))
-    :zone(expected, billed) => ("zone", expected, billed)
-    :rate(expected, billed) => ("rate", "{expected}", "{billed}")
-    :discount(expected, billed) => ("discount", "{expected}", "{billed}")
-    :surcharge(name, expected, billed) => ("surcharge: {name}", "{expected}", "{billed}")
-    :fuel(expected, billed) => ("fuel", "{expected}", "{billed}")
-    :duplicate(invoice) => ("duplicate on {invoice}", "", "")
-    :credit(invoice) => ("credit on {invoice}", "", "")
-  }
-}
-
-pub fn Cause.label(self) -> Text { @describe().0 }
+// What that input should have been, and what was billed. A duplicate or a credit has neither.
+pub type Values =
+  | weights(expected: Weight, billed: Weight)
+  | zones(expected: Text, billed: Text)
+  | amounts(expected: Money, billed: Money)
+  | neither
 
 // `effect` is what the cause added to each part of the price.
-pub data Difference { cause: Cause, effect: Price }
+pub data Difference { cause: Cause, values: Values = :neither, effect: Price }
 
 pub spec fn explained_cents(differences: [Difference]) -> Int {
   differences.sum(difference => cents(difference.effect))
@@ -76,13 +67,13 @@ pub fn lump_sums(lines: [Line]) -> List<Difference> {
 // The way from one price to another.
 type Trail { price: Price, differences: List<Difference> = [] }
 
-fn Trail.step(edit self, take cause: Cause, next: Price) {
+fn Trail.step(edit self, take cause: Cause, take values: Values, next: Price) {
   claim @price == next
   claim explained_cents(@differences) - cents(@price)
     == explained_cents(old @differences) - cents(old @price)
 
   if next != @price {
-    @differences.push(Difference { cause, effect: next.minus(@price) })
+    @differences.push(Difference { cause, values, effect: next.minus(@price) })
   }
 
   @price = next
@@ -99,11 +90,16 @@ fn reprice(contract: Contract, quote: Quote, lines: [Line]) -> List<Difference> 
   // If the carrier's weight or zone is off the table, its own freight says what that cost.
   by_weight = service.list_price(quote.zone, weight, quote.day) else billed.freight
   by_zone = service.list_price(zone, weight, quote.day) else billed.freight
-  trail.step(:weight(quote.weight, weight), terms.price(by_weight, quote.surcharges))
-  trail.step(:zone(quote.zone, zone), terms.price(by_zone, quote.surcharges))
-  trail.step(:rate(by_zone, billed.freight), terms.price(billed.freight, quote.surcharges))
+  trail.step(:weight, :weights(quote.weight, weight), terms.price(by_weight, quote.surcharges))
+  trail.step(:zone, :zones(quote.zone, zone), terms.price(by_zone, quote.surcharges))
   trail.step(
-    :discount(terms.discount_on(billed.freight), billed.discount),
+    :rate,
+    :amounts(by_zone, billed.freight),
+    terms.price(billed.freight, quote.surcharges),
+  )
+  trail.step(
+    :discount,
+    :amounts(terms.discount_on(billed.freight), billed.discount),
     terms.with_fuel(billed.freight, billed.discount, quote.surcharges),
   )
 
@@ -116,12 +112,13 @@ fn reprice(contract: Contract, quote: Quote, lines: [Line]) -> List<Difference> 
   for fee in fees {
     surcharges.add(fee.billed - fee.expected, fee.bears_fuel else unlisted_bears_fuel)
     trail.step(
-      :surcharge(fee.name, fee.expected, fee.billed),
+      :surcharge(fee.name),
+      :amounts(fee.expected, fee.billed),
       terms.with_fuel(billed.freight, billed.discount, surcharges),
     )
   }
 
-  trail.step(:fuel(trail.price.fuel, billed.fuel), billed)
+  trail.step(:fuel, :amounts(trail.price.fuel, billed.fuel), billed)
   trail.differences
 }
 
@@ -176,8 +173,8 @@ fn named_ratings(stated: Rating, right: Rating, lines: [Line]) -> List<Rating> {
   zones.flat_map(zone => weights.map(weight => Rating { weight, zone }))
 }
 
-// `causes` are the labels of the inputs that it changes, and `in_columns` has no lump sum for them.
-pub data Correction { causes: List<Text>, in_columns: Line }
+// `causes` are the inputs that it changes, and `in_columns` has no lump sum for them.
+pub data Correction { causes: List<Cause>, in_columns: Line }
 
 // Whether the line states a new weight or zone, and refunds just what the contract says that saves.
 pub fn correction_by(contract: Contract, quote: Quote, earlier: [Line], line: Line) -> Correction? {
@@ -192,9 +189,9 @@ pub fn correction_by(contract: Contract, quote: Quote, earlier: [Line], line: Li
   to = try now.price(service, quote.day)
   if to >= from { return none }
 
-  var causes = List<Text>()
-  if now.weight != was.weight { causes.push(Cause.weight(was.weight, now.weight).label()) }
-  if now.zone != was.zone { causes.push(Cause.zone(was.zone, now.zone).label()) }
+  var causes = List<Cause>()
+  if now.weight != was.weight { causes.push(:weight) }
+  if now.zone != was.zone { causes.push(:zone) }
   if line.freight == to - from { return Correction { causes, in_columns: line } }
   if line.freight != 0 { return none }
 

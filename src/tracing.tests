@@ -4,11 +4,11 @@ import ./reversals
 import ./samples { sample_adjustment, sample_charge, sample_contract, sample_shipment }
 import ./shipments { Shipment }
 
-fn explained(lines: [Line], surcharges: List<Text> = []) -> List<(Cause, Price)> {
+fn explained(lines: [Line], surcharges: List<Text> = []) -> List<(Cause, Values, Price)> {
   terms = sample_contract()
   quote = pricing.quote(terms, Shipment { ..sample_shipment(), surcharges })
   explain(terms, quote, reversals.strike_out(lines))
-    .map(difference => (difference.cause, difference.effect))
+    .map(difference => (difference.cause, difference.values, difference.effect))
 }
 
 // The sample parcel has a discount of 25%, and fuel at 10%.
@@ -37,106 +37,109 @@ test "a right price has nothing to explain, whatever weight and zone are printed
 
 test "a wrong weight flows through the discount and the fuel" {
   expect explained([charge_at(8, "5", 20)])
-    == [(:weight(4, 8), Price { freight: 4.00, discount: -1.00, fuel: 0.30 })]
+    == [(:weight, :weights(4, 8), Price { freight: 4.00, discount: -1.00, fuel: 0.30 })]
 }
 
 test "weight is priced in the right zone, and zone takes the rest" {
   expect explained([charge_at(8, "8", 28)])
-    == [(:weight(4, 8), flowing_from(4)), (:zone("5", "8"), flowing_from(8))]
+    == [(:weight, :weights(4, 8), flowing_from(4)), (:zone, :zones("5", "8"), flowing_from(8))]
 }
 
 test "a weight or a zone that's off the table is still the cause" {
-  expect explained([charge_at(90, "5", 116)]) == [(:weight(4, 90), flowing_from(100))]
-  expect explained([charge_at(4, "7", 20)]) == [(:zone("5", "7"), flowing_from(4))]
+  expect explained([charge_at(90, "5", 116)]) == [(:weight, :weights(4, 90), flowing_from(100))]
+  expect explained([charge_at(4, "7", 20)]) == [(:zone, :zones("5", "7"), flowing_from(4))]
 }
 
 test "a later reweighing replaces the first weight" {
   reweighed = with_freight(Line { ..sample_adjustment(), weight: 15 }, 16)
-  expect explained([sample_charge(), reweighed]) == [(:weight(4, 15), flowing_from(16))]
+  expect explained([sample_charge(), reweighed]) == [(:weight, :weights(4, 15), flowing_from(16))]
 }
 
 test "a refunded zone isn't blamed, though the refund doesn't name it" {
   refund = with_freight(sample_adjustment(), -12)
-  expect explained([charge_at(15, "8", 44), refund]) == [(:weight(4, 15), flowing_from(16))]
+  expect explained([charge_at(15, "8", 44), refund])
+    == [(:weight, :weights(4, 15), flowing_from(16))]
 }
 
 test "nor is a refunded weight" {
   refund = with_freight(sample_adjustment(), -24)
-  expect explained([charge_at(15, "8", 44), refund]) == [(:zone("5", "8"), flowing_from(4))]
+  expect explained([charge_at(15, "8", 44), refund]) == [(:zone, :zones("5", "8"), flowing_from(4))]
 }
 
 test "a rate, a discount or fuel may be wrong by itself" {
-  expect explained([charge_at(4, "5", 18)]) == [(:rate(16, 18), flowing_from(2))]
+  expect explained([charge_at(4, "5", 18)]) == [(:rate, :amounts(16, 18), flowing_from(2))]
   expect explained([Line { ..sample_charge(), discount: 0, fuel: 1.60 }])
-    == [(:discount(-4, 0), Price { discount: 4.00, fuel: 0.40 })]
+    == [(:discount, :amounts(-4, 0), Price { discount: 4.00, fuel: 0.40 })]
   expect explained([Line { ..sample_charge(), fuel: 1.50 }])
-    == [(:fuel(1.20, 1.50), Price { fuel: 0.30 })]
+    == [(:fuel, :amounts(1.20, 1.50), Price { fuel: 0.30 })]
 }
 
 test "a surcharge may be undue, too high or left off" {
   expect explained([charge_with("residential", 4, 1.60)])
-    == [(:surcharge("residential", 0, 4), Price { surcharges: 4.00, fuel: 0.40 })]
+    == [(:surcharge("residential"), :amounts(0, 4), Price { surcharges: 4.00, fuel: 0.40 })]
   expect explained([charge_with("signature", 7, 1.20)], ["signature"])
-    == [(:surcharge("signature", 6, 7), Price { surcharges: 1.00 })]
+    == [(:surcharge("signature"), :amounts(6, 7), Price { surcharges: 1.00 })]
   expect explained([sample_charge()], ["residential"])
-    == [(:surcharge("residential", 4, 0), Price { surcharges: -4.00, fuel: -0.40 })]
+    == [(:surcharge("residential"), :amounts(4, 0), Price { surcharges: -4.00, fuel: -0.40 })]
 }
 
 test "a surcharge that the contract doesn't list takes the fuel that was charged on it" {
   fuel: Money = each(0.00, 1.80)
   expect explained([charge_with("address", 18, 1.20 + fuel)])
-    == [(:surcharge("address", 0, 18), Price { surcharges: 18.00, fuel })]
+    == [(:surcharge("address"), :amounts(0, 18), Price { surcharges: 18.00, fuel })]
 }
 
 test "an unlisted surcharge takes its fuel beside a listed one that bears none" {
   var charge = charge_with("address", 18, 3.00)
   charge.surcharges.push(BilledSurcharge { name: "signature", amount: 6 })
   expect explained([charge]) == [
-    (:surcharge("address", 0, 18), Price { surcharges: 18.00, fuel: 1.80 }),
-    (:surcharge("signature", 0, 6), Price { surcharges: 6.00 }),
+    (:surcharge("address"), :amounts(0, 18), Price { surcharges: 18.00, fuel: 1.80 }),
+    (:surcharge("signature"), :amounts(0, 6), Price { surcharges: 6.00 }),
   ]
 }
 
 test "a lump-sum credit stands beside what it refunds" {
-  expect explained([charge_at(8, "5", 20), sample_adjustment("10-16", -3.30)])
-    == [(:weight(4, 8), flowing_from(4)), (:credit("10-16"), Price { credit: -3.30 })]
+  expect explained([charge_at(8, "5", 20), sample_adjustment("10-16", -3.30)]) == [
+    (:weight, :weights(4, 8), flowing_from(4)),
+    (:credit("10-16"), :neither, Price { credit: -3.30 }),
+  ]
 }
 
 test "a second charge for the freight is a duplicate, until it's reversed" {
   twice = [sample_charge("10-09"), sample_charge("10-16")]
-  expect explained(twice) == [(:duplicate("10-16"), flowing_from(16))]
+  expect explained(twice) == [(:duplicate("10-16"), :neither, flowing_from(16))]
   expect explained(twice + [with_freight(sample_adjustment("10-23"), -16)]).is_empty()
 }
 
 test "a charge that's reversed and billed again is judged by the new bill" {
   (reversal, again) = (with_freight(sample_adjustment(), -44), charge_at(8, "5", 20))
   later = if each(true, false) { [reversal, again] } else { [again, reversal] }
-  expect explained([charge_at(15, "8", 44)] + later) == [(:weight(4, 8), flowing_from(4))]
+  expect explained([charge_at(15, "8", 44)] + later) == [(:weight, :weights(4, 8), flowing_from(4))]
 }
 
 test "a charge that's refunded as a lump sum and billed again is judged by the new bill" {
   lines = [charge_at(15, "5", 32), sample_adjustment(credit: -26.40), charge_at(8, "5", 20)]
-  expect explained(lines) == [(:weight(4, 8), flowing_from(4))]
+  expect explained(lines) == [(:weight, :weights(4, 8), flowing_from(4))]
 }
 
 test "a charge that's reversed on two lines and billed again is judged by the new bill" {
   reversal = laid_out(with_freight(sample_adjustment(), -32), is_split: true)
   expect explained([charge_at(15, "5", 32)] + reversal + [charge_at(4, "8", 20)])
-    == [(:zone("5", "8"), flowing_from(4))]
+    == [(:zone, :zones("5", "8"), flowing_from(4))]
 }
 
 test "so is one that's reversed together with its reweighing" {
   reweighed = with_freight(Line { ..sample_adjustment(), weight: 15 }, 16)
   reversal = with_freight(sample_adjustment(), -32)
   expect explained([sample_charge(), reweighed, charge_at(4, "8", 20), reversal])
-    == [(:zone("5", "8"), flowing_from(4))]
+    == [(:zone, :zones("5", "8"), flowing_from(4))]
 }
 
 test "so is one whose freight is reversed, while its surcharge stands" {
   var first = charge_at(15, "5", 32)
   first.surcharges.push(BilledSurcharge { name: "signature", amount: 6 })
   lines = [first, with_freight(sample_adjustment(), -32), charge_at(4, "8", 20)]
-  expect explained(lines, ["signature"]) == [(:zone("5", "8"), flowing_from(4))]
+  expect explained(lines, ["signature"]) == [(:zone, :zones("5", "8"), flowing_from(4))]
 }
 
 test "a refunded reweighing that cost as much as the charge doesn't hide a later reversal" {
@@ -145,32 +148,34 @@ test "a refunded reweighing that cost as much as the charge doesn't hide a later
   refund = with_freight(sample_adjustment(), -16)
   later = [sample_adjustment(credit: -14.85), charge_at(4, "8", 20)]
   expect explained([sample_charge(), reweighed, rerated, refund] + later)
-    == [(:zone("5", "8"), flowing_from(4))]
+    == [(:zone, :zones("5", "8"), flowing_from(4))]
 }
 
 test "a refund on each of two charges isn't a reversal, though they add up to one" {
   (heavy, refund) = (charge_at(15, "5", 32), with_freight(sample_adjustment(), -16))
-  expect explained([heavy, heavy, refund, refund])
-    == [(:rate(16, 0), flowing_from(-16)), (:duplicate("10-09"), flowing_from(32))]
+  expect explained([heavy, heavy, refund, refund]) == [
+    (:rate, :amounts(16, 0), flowing_from(-16)),
+    (:duplicate("10-09"), :neither, flowing_from(32)),
+  ]
 }
 
 test "a duplicate may be reversed after the parcel is reweighed" {
   reweighed = with_freight(Line { ..sample_adjustment(), weight: 8 }, 4)
   reversal = each(with_freight(sample_adjustment(), -16), sample_adjustment(credit: -13.20))
   expect explained([sample_charge(), sample_charge("10-16"), reweighed, reversal])
-    == [(:weight(4, 8), flowing_from(4))]
+    == [(:weight, :weights(4, 8), flowing_from(4))]
 }
 
 test "a refunded surcharge isn't blamed when a duplicate costs the same" {
   fee = BilledSurcharge { name: "address", amount: -12 }
   refund = Line { ..sample_adjustment("10-23"), surcharges: [fee], fuel: -1.20 }
   expect explained([charge_with("address", 12, 2.40), sample_charge("10-16"), refund])
-    == [(:duplicate("10-16"), flowing_from(16))]
+    == [(:duplicate("10-16"), :neither, flowing_from(16))]
 }
 
 test "a reversed charge isn't blamed when it's billed again as an adjustment" {
   later = [with_freight(sample_adjustment(), -32), with_freight(sample_adjustment(), 18)]
-  expect explained([charge_at(15, "5", 32)] + later) == [(:rate(16, 18), flowing_from(2))]
+  expect explained([charge_at(15, "5", 32)] + later) == [(:rate, :amounts(16, 18), flowing_from(2))]
 }
 
 test "a refunded surcharge isn't blamed when a new one costs the same" {
@@ -178,25 +183,27 @@ test "a refunded surcharge isn't blamed when a new one costs the same" {
   fee = Line { ..charge_with("address", 4, 0.40), kind: :adjustment }
   later = [refund, fee].map(line => Line { ..line, freight: 0, discount: 0 })
   expect explained([charge_with("residential", 4, 1.60)] + later)
-    == [(:surcharge("address", 0, 4), Price { surcharges: 4.00, fuel: 0.40 })]
+    == [(:surcharge("address"), :amounts(0, 4), Price { surcharges: 4.00, fuel: 0.40 })]
 }
 
 test "a refunded zone isn't blamed when a reweighing costs the same" {
   refund = with_freight(Line { ..sample_adjustment(), zone: "5" }, -4)
   reweighed = with_freight(Line { ..sample_adjustment(), weight: 8 }, 4)
-  expect explained([charge_at(4, "8", 20), refund, reweighed]) == [(:weight(4, 8), flowing_from(4))]
+  expect explained([charge_at(4, "8", 20), refund, reweighed])
+    == [(:weight, :weights(4, 8), flowing_from(4))]
 }
 
 test "a reweighing that's taken back isn't blamed, whichever weight the refund gives" {
   reweighed = with_freight(Line { ..sample_adjustment(), weight: 15 }, 12)
   weight: Weight? = each(none, 8, 15)
   refund = with_freight(Line { ..sample_adjustment(), weight }, -12)
-  expect explained([charge_at(8, "5", 20), reweighed, refund]) == [(:weight(4, 8), flowing_from(4))]
+  expect explained([charge_at(8, "5", 20), reweighed, refund])
+    == [(:weight, :weights(4, 8), flowing_from(4))]
 }
 
 test "a charge that states no weight or zone is blamed on its rate" {
   unstated = Line { ..charge_at(4, "5", 20), weight: none, zone: none }
-  expect explained([unstated]) == [(:rate(16, 20), flowing_from(4))]
+  expect explained([unstated]) == [(:rate, :amounts(16, 20), flowing_from(4))]
 }
 
 test "a refunded reweighing isn't blamed when it cost as much as the charge" {
@@ -204,7 +211,7 @@ test "a refunded reweighing isn't blamed when it cost as much as the charge" {
   rerated = with_freight(sample_adjustment(), 2)
   refund = with_freight(Line { ..sample_adjustment(), weight: 4 }, -16)
   expect explained([sample_charge(), reweighed, rerated, refund])
-    == [(:rate(16, 18), flowing_from(2))]
+    == [(:rate, :amounts(16, 18), flowing_from(2))]
 }
 
 test "a refunded reweighing isn't blamed when its fuel is refunded on a line of its own" {
@@ -212,12 +219,12 @@ test "a refunded reweighing isn't blamed when its fuel is refunded on a line of 
   refund = Line { ..sample_adjustment(), freight: -12, discount: 3 }
   fuel_refund = Line { ..sample_adjustment(), fuel: -0.90 }
   expect explained([charge_at(8, "5", 20), reweighed, refund, fuel_refund])
-    == [(:weight(4, 8), flowing_from(4))]
+    == [(:weight, :weights(4, 8), flowing_from(4))]
 }
 
 test "a refunded weight isn't blamed when the rate is wrong too" {
   refund = with_freight(sample_adjustment(), -16)
-  expect explained([charge_at(15, "5", 34), refund]) == [(:rate(16, 18), flowing_from(2))]
+  expect explained([charge_at(15, "5", 34), refund]) == [(:rate, :amounts(16, 18), flowing_from(2))]
 }
 
 test "a refunded reweighing isn't blamed when the zone changed in between" {
@@ -225,14 +232,15 @@ test "a refunded reweighing isn't blamed when the zone changed in between" {
   later = [(heavy, 24), (sample_adjustment(), -12), (heavy, 12), (heavy, -24)].map(
     ((line, freight)) => with_freight(line, Money.units(freight * 100))
   )
-  expect explained([charge_at(4, "8", 20)] + later) == [(:zone("5", "8"), flowing_from(4))]
+  expect explained([charge_at(4, "8", 20)] + later) == [(:zone, :zones("5", "8"), flowing_from(4))]
 }
 
 test "a line with no freight doesn't move the blame, whatever weight and zone it gives" {
   credit = Line { ..sample_adjustment(credit: -5), weight: 4, zone: each("5", "0") }
-  expect explained([charge_at(15, "5", 32), credit])[0] == (:weight(4, 15), flowing_from(16))
+  expect explained([charge_at(15, "5", 32), credit])[0]
+    == (:weight, :weights(4, 15), flowing_from(16))
   expect explained([charge_at(4, "5", 18), Line { ..credit, weight: 15 }])[0]
-    == (:rate(16, 18), flowing_from(2))
+    == (:rate, :amounts(16, 18), flowing_from(2))
 }
 
 test "a charge may have its fuel on a line of its own" {
@@ -243,6 +251,15 @@ test "a charge may have its fuel on a line of its own" {
 // A carrier that gets any of its inputs wrong, and bills the change whenever it alters one.
 type Input = weight | zone | rate | discount | surcharge | fuel
 type Fate = right | billed | added_later | billed_and_refunded | added_and_refunded
+
+table cause_of(input: Input) -> Cause {
+  :weight    => :weight
+  :zone      => :zone
+  :rate      => :rate
+  :discount  => :discount
+  :surcharge => :surcharge("residential")
+  :fuel      => :fuel
+}
 
 fn bill_with(wrong: [Input]) -> Line {
   (is_heavy, is_far) = (wrong.has(:weight), wrong.has(:zone))
@@ -281,7 +298,7 @@ fn adjustment(before: [Input], after: [Input]) -> Line {
   }
 }
 
-fn blamed_and_wrong(fates: [Fate]) -> (List<Text>, List<Text>) {
+fn blamed_and_wrong(fates: [Fate]) -> (List<Cause>, List<Cause>) {
   var wrong = Input.all.filter(input => fates[Int(input)] is :billed | :billed_and_refunded)
   var lines: List<Line> = [bill_with(wrong)]
   for input in Input.all {
@@ -299,8 +316,8 @@ fn blamed_and_wrong(fates: [Fate]) -> (List<Text>, List<Text>) {
     }
   }
 
-  blamed = causes_in(lines).map(cause => cause.label().trim_suffix(": residential").text())
-  (blamed, Input.all.filter(input => wrong.has(input)).map(input => input.name.text()))
+  blamed = causes_in(lines).map(((cause, _)) => cause)
+  (blamed, Input.all.filter(input => wrong.has(input)).map(input => cause_of(input)))
 }
 
 test "the inputs that are still wrong are blamed, and none that was refunded" {
@@ -342,12 +359,12 @@ fn View.charge(self) -> Line {
   line
 }
 
-fn View.mistakes(self) -> List<Cause> {
-  var causes = List<Cause>()
-  if @scale != :light { causes.push(:weight(4, @scale.weight)) }
-  if @is_far { causes.push(:zone("5", "8")) }
-  if @is_dear { causes.push(:rate(@listed(), @listed() + 1.20)) }
-  if @has_fee { causes.push(:surcharge("signature", 0, 6)) }
+fn View.mistakes(self) -> List<(Cause, Values)> {
+  var causes = List<(Cause, Values)>()
+  if @scale != :light { causes.push((:weight, :weights(4, @scale.weight))) }
+  if @is_far { causes.push((:zone, :zones("5", "8"))) }
+  if @is_dear { causes.push((:rate, :amounts(@listed(), @listed() + 1.20))) }
+  if @has_fee { causes.push((:surcharge("signature"), :amounts(0, 6))) }
   causes
 }
 
@@ -402,10 +419,10 @@ fn play(history: History) -> (View, List<Line>) {
 }
 
 // These are the list's, so a refund may have been taken as a payment and not traced.
-fn causes_in(lines: [Line]) -> List<Cause> {
+fn causes_in(lines: [Line]) -> List<(Cause, Values)> {
   terms = sample_contract()
   payments.findings_of(terms, pricing.quote(terms, sample_shipment()), lines)
-    .map(finding => finding.difference.cause)
+    .map(finding => (finding.difference.cause, finding.difference.values))
 }
 
 test "what's wrong in the end is blamed, however the carrier writes its corrections" (
@@ -462,7 +479,7 @@ test "a duplicate stays in the blame when both charges are put right" (
   label = if is_labeled { sample_charge() } else { sample_adjustment() }
   refund = correction(view.charge(), sample_charge(), label)
   causes = causes_in([view.charge(), view.charge(), refund, refund])
-  expect causes.has(:duplicate("10-09"))
+  expect causes.has((:duplicate("10-09"), :neither))
 }
 
 test "a surcharge that's out of its season counts as one that the contract doesn't list" {
@@ -472,6 +489,11 @@ test "a surcharge that's out of its season counts as one that the contract doesn
   terms = contract.parse(tables)
   fuel: Money = each(0.00, 0.20)
   billed = charge_with("peak", 2, 1.20 + fuel)
-  expect explain(terms, pricing.quote(terms, sample_shipment()), [billed])
-    == [Difference { cause: :surcharge("peak", 0, 2), effect: Price { surcharges: 2.00, fuel } }]
+  expect explain(terms, pricing.quote(terms, sample_shipment()), [billed]) == [
+    Difference {
+      cause: :surcharge("peak"),
+      values: :amounts(0, 2),
+      effect: Price { surcharges: 2.00, fuel },
+    },
+  ]
 }
