@@ -3,8 +3,8 @@ import time { Date }
 import ./bills { Line, Source, billed_cents, net_total }
 import ./contract { Contract }
 import ./findings {
-  Finding, difference_cents, is_within_cost, open_cents, with_larger, cents_with_larger,
-  asked_cents, asks_for_the_largest,
+  Finding, difference_cents, is_within_cost, disputed_cents, with_larger, cents_with_larger,
+  cents_not_let_go, asks_for_the_largest,
 }
 import ./loose_credits { LooseCredits, is_loose, loose_among, may_refund }
 import ./matching { Parcel }
@@ -21,12 +21,12 @@ pub type Comparison {
 }
   // The explained differences add up to the billed cents minus the expected cents.
   claim difference_cents(@findings) == @billed.units - @expected.units
-  // If the carrier refunds what's open, it has been paid the contract's price, and no less.
-  claim open_cents(@findings) == max(@billed.units - @expected.units, 0)
+  // If the carrier refunds what's disputed, it has been paid the contract's price, and no less.
+  claim disputed_cents(@findings) == max(@billed.units - @expected.units, 0)
   // No cause is blamed for more than it cost.
   claim every finding in @findings { is_within_cost(finding) }
 
-pub fn Comparison.open(self) -> Money { @findings.sum(finding => finding.open) }
+pub fn Comparison.disputed(self) -> Money { @findings.sum(finding => finding.disputed) }
 
 fn compare(contract: Contract, quote: Quote, lines: [Line]) -> Comparison {
   claim result.billed.units == billed_cents(lines) and result.expected.units == cents(quote.price)
@@ -94,15 +94,15 @@ spec fn compares(comparison: Comparison, billed: Int, expected: Int) -> Bool {
 
 // Each difference counts alone, so two small ones don't make a large one.
 spec fn asks_nothing(comparison: Comparison, at_least: Money) -> Bool {
-  every finding in comparison.findings { finding.open.units < at_least.units }
+  every finding in comparison.findings { finding.disputed.units < at_least.units }
 }
 
-// The credit may refund the parcel's whole overcharge, what one of its rows asks for, or what its
-// largest rows ask for together.
+// The credit may refund the parcel's whole overcharge, what's disputed for one of its findings,
+// or for its largest findings together.
 pub spec fn may_refund_any(credit: Line, shipment: Shipment, comparison: Comparison) -> Bool {
   may_refund(credit, comparison.billed.units - comparison.expected.units, shipment.sent)
     or any at, finding in comparison.findings {
-      may_refund(credit, finding.open.units, shipment.sent)
+      may_refund(credit, finding.disputed.units, shipment.sent)
         or may_refund(credit, cents_with_larger(comparison.findings, at), shipment.sent)
     }
 }
@@ -115,7 +115,7 @@ pub proof fn fits_what_was_asked(
   at_least: Money,
 ) {
   require not asks_nothing(comparison, at_least)
-  require may_refund(credit, asked_cents(comparison.findings, at_least), shipment.sent)
+  require may_refund(credit, cents_not_let_go(comparison.findings, at_least), shipment.sent)
   claim may_refund_any(credit, shipment, comparison)
 
   asks_for_the_largest(comparison.findings, at_least)
@@ -202,8 +202,8 @@ fn judge(contract: Contract, parcel: Parcel, loose: LooseCredits, at_least: Mone
 
   // A dispute counts all of the parcel's credits, and is never made while one is in doubt.
   claim if result is :disputed(comparison) {
-    open_cents(comparison.findings) == billed_cents(parcel.lines) - comparison.expected.units
-      and open_cents(comparison.findings) > 0
+    disputed_cents(comparison.findings) == billed_cents(parcel.lines) - comparison.expected.units
+      and disputed_cents(comparison.findings) > 0
       and parcel.doubtful_credit is none
   }
 
@@ -225,7 +225,9 @@ fn judge(contract: Contract, parcel: Parcel, loose: LooseCredits, at_least: Mone
   }
 
   for finding in comparison.findings {
-    if loose.find(finding.open, sent) is some(credit) { return :held(comparison, :credit(credit)) }
+    if loose.find(finding.disputed, sent) is some(credit) {
+      return :held(comparison, :credit(credit))
+    }
   }
 
   for at in 0..comparison.findings.size {
@@ -249,7 +251,7 @@ pub proof fn keeps_large_disputes(
 ) {
   claim if judge(contract, parcel, loose, 0) returns :disputed(found)
       and judge(contract, parcel, loose, at_least) returns verdict
-      and any finding in found.findings { finding.open >= at_least } {
+      and any finding in found.findings { finding.disputed >= at_least } {
     verdict == :disputed(found)
   }
 }

@@ -24,7 +24,7 @@ fn overcharge(date: Str = "10-09", shipped: Str = "10-05") -> Line {
 fn disputed_after(credit: Money) -> List<(Money, Money)> {
   :disputed(comparison) =
     verdict_on([overcharge(), sample_adjustment(credit: credit)]) else return []
-  comparison.findings.map(finding => (finding.difference.effect.total(), finding.open))
+  comparison.findings.map(finding => (finding.difference.effect.total(), finding.disputed))
 }
 
 test "only what hasn't been credited is disputed" {
@@ -44,23 +44,23 @@ test "a credit that covers all causes but one leaves that one in dispute" {
   wrong_fuel_too = Line { ..overcharge(), fuel: 2.40 }
   expect verdict_on([wrong_fuel_too, sample_adjustment(credit: -7.70)]) is :disputed(comparison)
     and comparison.findings[0].difference.cause == :fuel
-    and comparison.findings.map(finding => finding.open) == [0.50, 0, 0, 0]
+    and comparison.findings.map(finding => finding.disputed) == [0.50, 0, 0, 0]
 }
 
 test "a cause that a credit matches counts as refunded, even if it matches what's left too" {
   lines = [overcharge(), sample_adjustment(credit: -3.30), sample_adjustment(credit: -1.10)]
   expect verdict_on(lines) is :disputed(comparison)
     and comparison.findings[0].difference.cause == :surcharge("residential")
-    and comparison.findings[0].open == 3.30
+    and comparison.findings[0].disputed == 3.30
 }
 
 // Lists the causes that are disputed after some lump sums, with what's asked for each.
-fn left_open(charge: Line, credits: [Money]) -> List<(Cause, Money)> {
+fn left_disputed(charge: Line, credits: [Money]) -> List<(Cause, Money)> {
   lines = [charge] + credits.map(credit => sample_adjustment(credit: -credit))
   :disputed(comparison) = verdict_on(lines) else return []
   comparison.findings
-    .filter(finding => finding.open > 0)
-    .map(finding => (finding.difference.cause, finding.open))
+    .filter(finding => finding.disputed > 0)
+    .map(finding => (finding.difference.cause, finding.disputed))
     .sorted_by(((cause, _)) => "{cause}")
 }
 
@@ -72,12 +72,12 @@ fn heavy_with(fees: [(Str, Money)]) -> Line {
 
 test "a credit refunds only one of two causes that cost the same" {
   charge = heavy_with([("address", 4), ("remote", 4), ("gift", 1)])
-  expect left_open(charge, [3.30, 4]) == [(:surcharge("gift"), 1), (:surcharge("remote"), 4)]
+  expect left_disputed(charge, [3.30, 4]) == [(:surcharge("gift"), 1), (:surcharge("remote"), 4)]
 }
 
 test "a credit for two causes leaves the other two in dispute" {
   charge = heavy_with([("address", 18), ("remote", 4), ("gift", 1)])
-  expect left_open(charge, [21.30]) == [(:surcharge("gift"), 1), (:surcharge("remote"), 4)]
+  expect left_disputed(charge, [21.30]) == [(:surcharge("gift"), 1), (:surcharge("remote"), 4)]
 }
 
 type Dollars = Int where 1 <= it <= 12
@@ -90,7 +90,7 @@ fn cost_of(fee: UndueFee) -> Money { Money.units(fee.dollars * 100) }
 // credit for one of them then fits nothing.
 fn pay_largest_before_another(charge: Line, credits: [Money]) -> Bool {
   for from in 0..credits.size {
-    asked = left_open(charge, credits[..from]).map(((_, open)) => open).sorted()
+    asked = left_disputed(charge, credits[..from]).map(((_, disputed)) => disputed).sorted()
     for to in from + 1..credits.size {
       for count in 2..=asked.size {
         if asked.last_items(count).sum() == credits[from..to].sum() { return true }
@@ -103,7 +103,7 @@ fn pay_largest_before_another(charge: Line, credits: [Money]) -> Bool {
 
 test "a credit that matches the two largest rows is for them, though three others add up to it too" {
   charge = heavy_with([("address", 9), ("remote", 8), ("gift", 7), ("sunday", 6.70)])
-  expect left_open(charge, [17])
+  expect left_disputed(charge, [17])
     == [(:surcharge("gift"), 7), (:surcharge("sunday"), 6.70), (:weight, 3.30)]
 }
 
@@ -116,19 +116,19 @@ test "lump sums that refund whole causes leave whole causes in dispute" (drawn: 
 
   refunds = fees.filter(fee => fee.refunded_by is not none).group_by(fee => fee.refunded_by else 0)
   credits = refunds.map((_, group) => group.sum(fee => cost_of(fee)))
-  asked = left_open(charge, credits)
+  asked = left_disputed(charge, credits)
   owed = fees.filter(fee => fee.refunded_by is none).map(fee => cost_of(fee))
-  expect asked.sum(((_, open)) => open) == owed.sum()
+  expect asked.sum(((_, disputed)) => disputed) == owed.sum()
 
   is_one_each = refunds.all((_, group) => group.size == 1)
   if not is_one_each and pay_largest_before_another(charge, credits) { return }
-  for (cause, open) in asked {
-    expect charge.surcharges.any(fee => cause == :surcharge(fee.name) and open == fee.amount)
+  for (cause, disputed) in asked {
+    expect charge.surcharges.any(fee => cause == :surcharge(fee.name) and disputed == fee.amount)
   }
 
   // With a credit for each, the only doubt is between causes that cost the same.
   if is_one_each {
-    expect asked.map(((_, open)) => open).sorted() == owed.sorted()
+    expect asked.map(((_, disputed)) => disputed).sorted() == owed.sorted()
   }
 }
 
@@ -152,7 +152,8 @@ test "a parcel isn't judged without its charge and its price" {
 
 test "a parcel is judged however many lines it has" {
   fees = List.filled(200, Line { ..sample_adjustment(), fuel: 0.01 })
-  expect verdict_on([sample_charge()] + fees) is :disputed(comparison) and comparison.open() == 2.00
+  expect verdict_on([sample_charge()] + fees) is :disputed(comparison)
+    and comparison.disputed() == 2.00
 }
 
 fn audit_reused(lines: [Line]) -> Audit {
@@ -249,7 +250,7 @@ test "the carrier is never asked for what it has refunded, however it labels its
     + Use.all.map(use => sample_charge(use.charged, use.shipped))
   var disputed: Money = 0
   for case in audit_reused(lines).cases {
-    if case.verdict is :disputed(comparison) { disputed += comparison.open() }
+    if case.verdict is :disputed(comparison) { disputed += comparison.disputed() }
   }
 
   owed = mistakes.filter(mistake => mistake.refund == :unpaid).sum(mistake => Money(mistake.excess))
@@ -284,7 +285,7 @@ test "what one line has refunded isn't asked for again, though the line lost its
   refund.date = days_on(delay)
   refund.shipped = pickup.map(days => days_on(days))
   expect verdict_on([overcharge(), refund]) is :held(found, :credit(credit))
-    and found.open() == 7.70
+    and found.disputed() == 7.70
     and credit == refund.source
 }
 
@@ -303,7 +304,8 @@ test "a bill is held back up to 0.05 over a higher price for its later ship date
   expect verdict_near_rise([picked_up("12-01", 1.20)]) is :settled
   expect verdict_near_rise([picked_up("12-01", each(1.21, 1.50, 1.51, 1.55))]) is :held(_, doubt)
     and doubt == :later_pickup(day("12-01"), 13.50)
-  expect verdict_near_rise([picked_up("12-01", 1.56)]) is :disputed(found) and found.open() == 0.36
+  expect verdict_near_rise([picked_up("12-01", 1.56)]) is :disputed(found)
+    and found.disputed() == 0.36
   expect verdict_near_rise([picked_up("11-30", each(1.21, 1.50))]) is :disputed(_)
 }
 
@@ -339,7 +341,7 @@ test "a credit in doubt is named before a later ship date" {
 test "a parcel is too small unless one of its differences is large enough by itself" {
   expect verdict_on([overcharge()], at_least: 4.40) == verdict_on([overcharge()])
   expect verdict_on([overcharge()], at_least: each(4.41, 7.70, 10_000_000)) is :too_small(found)
-    and found.open() == 7.70
+    and found.disputed() == 7.70
 }
 
 test "a difference counts by what's left of it after the credits" {
@@ -364,5 +366,5 @@ test "a parcel that's too small isn't held back, whatever the doubt" {
 test "a loose credit for a small difference still holds back a parcel that has a large one" {
   loose = Line { ..sample_adjustment(credit: -3.30), tracking: "" }
   expect verdict_on([overcharge(), loose], at_least: 4) is :held(found, :credit(_))
-    and found.open() == 7.70
+    and found.disputed() == 7.70
 }

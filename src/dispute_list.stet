@@ -73,7 +73,7 @@ fn row_for(parcel: Parcel, comparison: Comparison, finding: Finding, at_least: M
     fuel: effect.fuel,
     credit: effect.credit,
     difference: effect.total(),
-    disputed: if finding.is_let_go(at_least) { 0 } else { finding.open },
+    disputed: if finding.is_let_go(at_least) { 0 } else { finding.disputed },
     assumed: invoice_list(parcel.assumed),
   }
 }
@@ -87,10 +87,10 @@ fn rows_for(case: Case, at_least: Money) -> List<Row> {
   :disputed(comparison) = case.verdict else return []
   var rows = comparison.findings.map(finding => row_for(case.parcel, comparison, finding, at_least))
   prove rows.sum(row => row.disputed.units)
-    == comparison.findings.sum(finding => if finding.open < at_least {
+    == comparison.findings.sum(finding => if finding.disputed < at_least {
       0
     } else {
-      finding.open.units
+      finding.disputed.units
     })
 
   prove are_rows_for(rows, case, at_least)
@@ -115,7 +115,11 @@ fn leave_off_small(edit rows: List<Row>, at_least: Money) {
 }
 
 spec fn small_cents(comparison: Comparison, at_least: Money) -> Int {
-  comparison.findings.sum(finding => if finding.open < at_least { finding.open.units } else { 0 })
+  comparison.findings.sum(finding => if finding.disputed < at_least {
+    finding.disputed.units
+  } else {
+    0
+  })
 }
 
 // A disputed parcel's rows name it, add up to its overcharge, and ask for all of that but the small

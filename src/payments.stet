@@ -1,8 +1,8 @@
-// The carrier answers the list that it was sent. So each refund is compared with the parcel's rows
-// as they stood before it, and if it pays some of them, the others stay as they were.
+// The carrier answers the list that it was sent. So each refund is compared with the parcel's
+// findings as they stood before it, and if it pays some of them, the others stay as they were.
 import ./bills { Line, billed_cents, invoice_list }
 import ./contract { Contract }
-import ./findings { Finding, difference_cents, is_within_cost, open_cents, settle }
+import ./findings { Finding, difference_cents, is_within_cost, disputed_cents, settle }
 import ./pricing { Price, Quote, cents }
 import ./readings { Reading, Run, may_be_part_of_refund }
 import ./refunds
@@ -13,7 +13,7 @@ import ./units { Money }
 // Takes one parcel's lines, oldest first.
 pub fn findings_of(contract: Contract, quote: Quote, lines: [Line]) -> List<Finding> {
   claim difference_cents(result) == billed_cents(lines) - cents(quote.price)
-  claim open_cents(result) == max(billed_cents(lines) - cents(quote.price), 0)
+  claim disputed_cents(result) == max(billed_cents(lines) - cents(quote.price), 0)
   claim every finding in result { is_within_cost(finding) }
 
   standing = reversals.strike_out(lines)
@@ -39,11 +39,12 @@ pub fn findings_of(contract: Contract, quote: Quote, lines: [Line]) -> List<Find
   ledger.findings(contract, quote)
 }
 
-// The rows that a refund paid, and its own. Its columns are set aside and not traced, since that
-// would price the other rows anew.
-data Payment { rows: List<Difference>, set_aside: List<Difference> = [] }
+// The differences that a refund paid, and its own. Its columns are set aside and not traced, since
+// that would price the other findings anew.
+data Payment { differences: List<Difference>, set_aside: List<Difference> = [] }
 
-// A parcel's lines so far. If they end with a payment, `owed` has the rows that it left, in order.
+// A parcel's lines so far. If they end with a payment, `owed` has the findings that it left, in
+// order.
 type Ledger { traced: List<Line> = [], payments: List<Payment> = [], owed: List<Difference> = [] }
 
 spec fn Ledger.cents(self) -> Int {
@@ -57,25 +58,25 @@ fn Ledger.add(edit self, take line: Line) {
 
 fn Ledger.findings(self, contract: Contract, quote: Quote) -> List<Finding> {
   claim difference_cents(result) == @cents() - cents(quote.price)
-  claim open_cents(result) == max(@cents() - cents(quote.price), 0)
+  claim disputed_cents(result) == max(@cents() - cents(quote.price), 0)
   claim every finding in result { is_within_cost(finding) }
 
   var differences = tracing.explain(contract, quote, @traced), paid = List<Difference>()
   for payment in @payments {
     differences.extend(payment.set_aside)
 
-    // Rows that were refunded column by column leave the list.
-    if total_effect(payment.rows) == Price {}
-        and without(payment.rows, differences) is some(others) {
+    // Findings that were refunded column by column leave the list.
+    if total_effect(payment.differences) == Price {}
+        and without(payment.differences, differences) is some(others) {
       differences = others
     } else {
-      paid.extend(payment.rows)
+      paid.extend(payment.differences)
     }
   }
 
   ranked = refunds.likeliest_owed_first(differences, paid)
   if @owed.is_empty() { return settle(ranked) }
-  others = without(@owed, ranked) else panic("a payment changes no other row")
+  others = without(@owed, ranked) else panic("a payment changes no other finding")
   settle(@owed + others)
 }
 
@@ -126,19 +127,20 @@ fn Ledger.add_refund(
   }
 }
 
-// Whether the trace has none of the rows that the reading pays, and asks for the same as it does.
+// Whether the trace has none of the findings that the reading pays, and disputes the same as it
+// does.
 fn Ledger.agrees_with(self, reading: Reading, contract: Contract, quote: Quote) -> Bool {
   var paid = copy self
   paid.pay(reading)
   traced = @findings(contract, quote)
-  asks(traced) == asks(paid.findings(contract, quote))
-    and not traced.any(row => reading.paid.any(gone => gone.cause == row.difference.cause))
+  in_dispute(traced) == in_dispute(paid.findings(contract, quote))
+    and not traced.any(finding => reading.paid.any(gone => gone.cause == finding.difference.cause))
 }
 
-fn asks(rows: [Finding]) -> List<(Cause, Price, Money)> {
-  rows
-    .filter(row => row.open > 0)
-    .map(row => (row.difference.cause, row.difference.effect, row.open))
+fn in_dispute(findings: [Finding]) -> List<(Cause, Price, Money)> {
+  findings
+    .filter(finding => finding.disputed > 0)
+    .map(finding => (finding.difference.cause, finding.difference.effect, finding.disputed))
 }
 
 fn are_lump_sums(lines: [Line]) -> Bool {
@@ -154,13 +156,13 @@ fn Ledger.pay(edit self, reading: Reading) {
 
   // Lump sums keep their places among the credits. A weight or zone on one could move the blame.
   if are_lump_sums(refund) {
-    @payments.push(Payment { rows: reading.paid + tracing.lump_sums(refund) })
+    @payments.push(Payment { differences: reading.paid + tracing.lump_sums(refund) })
     @traced.append(without_ratings(refund))
     return
   }
 
   credit = Difference { cause: :credit(invoice_list(refund)), effect: net_amounts(refund) }
-  @payments.push(Payment { rows: reading.paid + [credit], set_aside: [credit] })
+  @payments.push(Payment { differences: reading.paid + [credit], set_aside: [credit] })
 }
 
 fn without_ratings(lines: [Line]) -> List<Line> {

@@ -1,4 +1,4 @@
-// Finds the rows of a parcel's list that a refund may be paying.
+// Finds the findings that a refund may be paying.
 import ./bills { Line }
 import ./findings { Finding }
 import ./pricing { Price }
@@ -24,8 +24,8 @@ pub fn may_go_on(line: Line, next: read Line?) -> Bool {
 data Part {
   amounts: Price,
   weight: Weight?,
-  named: List<Cause>,   // The causes that it says it's for.
-  rows: List<Finding>,  // What was asked for just before it, if a refund may begin with it.
+  named: List<Cause>,       // The causes that it says it's for.
+  findings: List<Finding>,  // What was disputed just before it, if a refund may begin with it.
   is_unfinished: Bool,
 }
 
@@ -46,7 +46,7 @@ pub fn Run.add(edit self, line: Line, next: read Line?, corrected: [Cause], list
     amounts: line.amounts(),
     weight: line.weight,
     named: corrected + fees.map(fee => Cause.surcharge(fee.name)),
-    rows: listed.filter(row => row.open > 0),
+    findings: listed.filter(finding => finding.disputed > 0),
     is_unfinished: may_go_on(line, next),
   })
 }
@@ -56,7 +56,7 @@ fn Run.is_unfinished(self) -> Bool { @parts.last() is some(last) and last.is_unf
 // The parts from there on have all of a refund's columns, so their total means something.
 fn Run.is_whole_from(self, start: Int) -> Bool {
   is_cut = if @parts.get(start - 1) is some(before) {
-    before.is_unfinished and not before.rows.is_empty()
+    before.is_unfinished and not before.findings.is_empty()
   } else {
     @begins_in_reversal
   }
@@ -71,12 +71,17 @@ pub fn Run.pass_over(edit self, reading: Reading) {
     return
   }
 
-  for edit part in @parts.last_items(reading.line_count) { part.rows.clear() }
+  for edit part in @parts.last_items(reading.line_count) { part.findings.clear() }
 }
 
-// The last `line_count` lines pay the rows in `paid`, which `asked` for that much, and leave those
-// in `owed`.
-pub data Reading { line_count: Int, paid: List<Difference>, asked: Money, owed: List<Difference> }
+// The last `line_count` lines pay the findings in `paid`, for which that much was `disputed`, and
+// leave those in `owed`.
+pub data Reading {
+  line_count: Int,
+  paid: List<Difference>,
+  disputed: Money,
+  owed: List<Difference>,
+}
 
 // Returns the readings that are equally likely, in the order of the list. One that fits column by
 // column takes as many lines as it can. One that only fits by its total takes as few, but all that
@@ -87,15 +92,16 @@ pub fn Run.readings(self) -> List<Reading> {
     refund.amounts = refund.amounts.plus(part.amounts)
     refund.named.extend(part.named)
 
-    var groups = refund.groups_in(part.rows, (effect, _) => effect.plus(refund.amounts) == Price {})
+    var groups =
+      refund.groups_in(part.findings, (effect, _) => effect.plus(refund.amounts) == Price {})
     if groups.is_empty() and @is_whole_from(at) and (best.is_empty() or part.is_unfinished) {
-      groups = refund.groups_in(part.rows, (_, asked) => asked == -refund.amounts.total())
+      groups = refund.groups_in(part.findings, (_, disputed) => disputed == -refund.amounts.total())
     }
 
     if groups.is_empty() { continue }
-    best = groups.map(group => reading_of(@parts.size - at, group, part.rows))
+    best = groups.map(group => reading_of(@parts.size - at, group, part.findings))
     prefer(edit best, reading => pays_weight_over(part.weight, reading))
-    prefer(edit best, reading => reading.asked == -refund.amounts.total())
+    prefer(edit best, reading => reading.disputed == -refund.amounts.total())
   }
 
   best
@@ -105,20 +111,20 @@ fn prefer(edit readings: List<Reading>, is_likelier: fn(Reading) -> Bool) {
   if readings.any(is_likelier) { readings.retain(is_likelier) }
 }
 
-// Of rows that have the same amounts, a refund that states a lower weight is for the weight.
+// Of findings that have the same amounts, a refund that states a lower weight is for the weight.
 fn pays_weight_over(stated: Weight?, reading: Reading) -> Bool {
   stated is some(weight)
-    and reading.paid.any(row => row.values is :weights(_, billed) and billed > weight)
+    and reading.paid.any(finding => finding.values is :weights(_, billed) and billed > weight)
 }
 
-fn reading_of(line_count: Int, group: [Int], rows: [Finding]) -> Reading {
-  var reading = Reading { line_count, paid: [], asked: 0, owed: [] }
-  for at, row in rows {
+fn reading_of(line_count: Int, group: [Int], findings: [Finding]) -> Reading {
+  var reading = Reading { line_count, paid: [], disputed: 0, owed: [] }
+  for at, finding in findings {
     if group.has(at) {
-      reading.paid.push(row.difference)
-      reading.asked += row.open
+      reading.paid.push(finding.difference)
+      reading.disputed += finding.disputed
     } else {
-      reading.owed.push(row.difference)
+      reading.owed.push(finding.difference)
     }
   }
 
@@ -128,29 +134,32 @@ fn reading_of(line_count: Int, group: [Int], rows: [Finding]) -> Reading {
 // Some lines taken together.
 type Refund { amounts: Price = Price {}, named: Set<Cause> = Set() }
 
-// Tries each row alone, and the two largest, the three largest and so on. `fits` is given their
-// columns and what they ask for. Returns the positions of the rows in each group that it may pay.
-fn Refund.groups_in(self, rows: [Finding], fits: fn(Price, Money) -> Bool) -> List<List<Int>> {
+// Tries each finding alone, and the two largest, the three largest and so on. `fits` is given their
+// columns and what's disputed for them. Returns the positions of the findings in each group that it
+// may pay.
+fn Refund.groups_in(self, findings: [Finding], fits: fn(Price, Money) -> Bool) -> List<List<Int>> {
   var groups = List<List<Int>>()
-  for at, row in rows {
-    if fits(row.difference.effect, row.open) { groups.push([at]) }
+  for at, finding in findings {
+    if fits(finding.difference.effect, finding.disputed) { groups.push([at]) }
   }
 
-  largest = List.filled_by(rows.size, at => at).sorted_by(at => -rows[at].open)
-  var effect = Price {}, asked: Money = 0
+  largest = List.filled_by(findings.size, at => at).sorted_by(at => -findings[at].disputed)
+  var effect = Price {}, disputed: Money = 0
   for rank, at in largest {
-    (effect, asked) = (effect.plus(rows[at].difference.effect), asked + rows[at].open)
-    if rank > 0 and fits(effect, asked) { groups.push(largest[..=rank]) }
+    (effect, disputed) =
+      (effect.plus(findings[at].difference.effect), disputed + findings[at].disputed)
+    if rank > 0 and fits(effect, disputed) { groups.push(largest[..=rank]) }
   }
 
-  groups.filter(group => not @is_for_others(group.map(at => rows[at]), rows))
+  groups.filter(group => not @is_for_others(group.map(at => findings[at]), findings))
 }
 
 // What a refund says it's for counts for more than what its amount happens to match.
-fn Refund.is_for_others(self, group: [Finding], rows: [Finding]) -> Bool {
-  if group.any(row => row.difference.cause is :duplicate(_)) { return false }  // It has every part.
-  rows.any(row => @names(row.difference.cause) and not group.has(row))
-    or (@amounts.freight < 0 and has_freight(rows) and not has_freight(group))
+fn Refund.is_for_others(self, group: [Finding], findings: [Finding]) -> Bool {
+  // It has every part.
+  if group.any(finding => finding.difference.cause is :duplicate(_)) { return false }
+  findings.any(finding => @names(finding.difference.cause) and not group.has(finding))
+    or (@amounts.freight < 0 and has_freight(findings) and not has_freight(group))
 }
 
 fn Refund.names(self, cause: Cause) -> Bool {
@@ -161,4 +170,6 @@ fn Refund.names(self, cause: Cause) -> Bool {
   }
 }
 
-fn has_freight(rows: [Finding]) -> Bool { rows.any(row => row.difference.effect.freight > 0) }
+fn has_freight(findings: [Finding]) -> Bool {
+  findings.any(finding => finding.difference.effect.freight > 0)
+}

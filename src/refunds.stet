@@ -9,7 +9,7 @@ const max_combined = 12
 type Standing = owed | unknown | refunded | lowers_bill
 
 // Puts the causes in the order that what's left of the overcharge should go to them. `paid` has the
-// rows that are known to be refunded, and the credits that did it.
+// differences that are known to be refunded, and the credits that did it.
 pub fn likeliest_owed_first(differences: [Difference], paid: [Difference]) -> List<Difference> {
   claim explained_cents(result) == explained_cents(differences)
 
@@ -21,12 +21,13 @@ pub fn likeliest_owed_first(differences: [Difference], paid: [Difference]) -> Li
   ranked.map(((_, difference)) => difference)
 }
 
-// A later line may have changed a row's amounts since it was paid, and then it goes by its cause.
+// A later line may have changed a difference's amounts since it was paid, and then it goes by its
+// cause.
 fn positions_besides(paid: [Difference], differences: [Difference]) -> List<Int> {
   var others = List.filled_by(differences.size, at => at)
-  for row in paid {
-    found = others.find_where(at => differences[at] == row)
-      else others.find_where(at => differences[at].cause == row.cause)
+  for refunded in paid {
+    found = others.find_where(at => differences[at] == refunded)
+      else others.find_where(at => differences[at].cause == refunded.cause)
       else continue
     others.remove(found)
   }

@@ -70,7 +70,7 @@ fn let_go_note(audit: Audit) -> Text {
   for case in audit.cases {
     if case.verdict is :disputed(found) | :too_small(found) {
       for finding in found.findings {
-        if finding.is_let_go(audit.at_least) { let_go += finding.open }
+        if finding.is_let_go(audit.at_least) { let_go += finding.disputed }
       }
     }
   }
@@ -93,7 +93,7 @@ fn doubt_text(doubt: Doubt) -> Text {
 
 fn undecided_reason(case: Case) -> Text? {
   match case.verdict {
-    :held(found, doubt) => "{money_text(found.open())} is held back, since {doubt_text(doubt)}"
+    :held(found, doubt) => "{money_text(found.disputed())} is held back, since {doubt_text(doubt)}"
     :unpriced(reason) => reason.describe()
     :charge_missing => "the bills have adjustments for it, but not its charge"
     :disputed(_) | :too_small(_) | :undercharged(_) | :settled | :unbilled => none
