@@ -1,6 +1,6 @@
 // Decides what to do about each parcel.
 import time { Date }
-import ./bills { Line, Source, billed_cents, net_total }
+import ./bills { Line, Source, billed_cents, net_amounts }
 import ./contract { Contract }
 import ./findings {
   Finding, difference_cents, is_within_cost, disputed_cents, with_larger, cents_with_larger,
@@ -32,7 +32,7 @@ fn compare(contract: Contract, quote: Quote, lines: [Line]) -> Comparison {
   claim result.billed.units == billed_cents(lines) and result.expected.units == cents(quote.price)
 
   findings = payments.findings_of(contract, quote, lines)
-  Comparison { billed: net_total(lines), expected: quote.price.total(), findings }
+  Comparison { billed: net_amounts(lines).total(), expected: quote.price.total(), findings }
 }
 
 // Why an overcharge may not be one.

@@ -1,7 +1,7 @@
 // The carrier's billed lines.
 import csv
 import time { Date }
-import ./pricing { Price }
+import ./pricing { Price, cents, sum_prices }
 import ./sheet { Filled, Sheet, code_key, each_row, list_items, name_key, zone_key }
 import ./units { Amount, Money, Weight }
 
@@ -47,12 +47,11 @@ pub fn Line.total(self) -> Money { @amounts().total() }
 
 pub fn Line.charges_freight(self) -> Bool { @kind == :charge and @freight > 0 }
 
-pub fn net_total(lines: [Line]) -> Money {
-  claim result.units == billed_cents(lines)
+pub fn net_amounts(lines: [Line]) -> Price {
+  claim cents(result) == billed_cents(lines)
+  claim cents(result) - result.credit.units == itemized_cents(lines)
 
-  var total: Money = 0
-  for line in lines { total += line.total() }
-  total
+  sum_prices(lines, line => line.amounts())
 }
 
 pub spec fn billed_cents(lines: [Line]) -> Int {

@@ -1,9 +1,9 @@
 // The carrier answers the list that it was sent. So each refund is compared with the parcel's
 // findings as they stood before it, and if it pays some of them, the others stay as they were.
-import ./bills { Line, billed_cents, invoice_list }
+import ./bills { Line, billed_cents, invoice_list, net_amounts }
 import ./contract { Contract }
 import ./findings { Finding, difference_cents, is_within_cost, disputed_cents, settle }
-import ./pricing { Price, Quote, cents }
+import ./pricing { Price, Quote, cents, sum_prices }
 import ./readings { Reading, Run, may_be_part_of_refund }
 import ./refunds
 import ./reversals
@@ -66,7 +66,7 @@ fn Ledger.findings(self, contract: Contract, quote: Quote) -> List<Finding> {
     differences.extend(payment.set_aside)
 
     // Findings that were refunded column by column leave the list.
-    if total_effect(payment.differences) == Price {}
+    if sum_prices(payment.differences, difference => difference.effect) == Price {}
         and without(payment.differences, differences) is some(others) {
       differences = others
     } else {
@@ -78,14 +78,6 @@ fn Ledger.findings(self, contract: Contract, quote: Quote) -> List<Finding> {
   if @owed.is_empty() { return settle(ranked) }
   others = without(@owed, ranked) else panic("a payment changes no other finding")
   settle(@owed + others)
-}
-
-fn total_effect(differences: [Difference]) -> Price {
-  claim cents(result) == explained_cents(differences)
-
-  var total = Price {}
-  for difference in differences { total = total.plus(difference.effect) }
-  total
 }
 
 fn without(unwanted: [Difference], differences: [Difference]) -> List<Difference>? {
@@ -169,12 +161,4 @@ fn without_ratings(lines: [Line]) -> List<Line> {
   claim billed_cents(result) == billed_cents(lines)
 
   lines.map(line => Line { ..line, weight: none, zone: none })
-}
-
-fn net_amounts(lines: [Line]) -> Price {
-  claim cents(result) == billed_cents(lines)
-
-  var net = Price {}
-  for line in lines { net = net.plus(line.amounts()) }
-  net
 }

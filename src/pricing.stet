@@ -44,6 +44,15 @@ pub spec fn cents(price: Price) -> Int {
     + price.credit.units
 }
 
+pub fn sum_prices<T>(items: [T], price_of: fn(T) -> Price) -> Price {
+  claim cents(result) == items.sum(item => cents(price_of(item)))
+  claim result.credit.units == items.sum(item => price_of(item).credit.units)
+
+  var sum = Price {}
+  for item in items { sum = sum.plus(price_of(item)) }
+  sum
+}
+
 // What turns a list price into a full price, for one service on one day.
 pub data Terms { discount: Percent, minimum: Fee, fuel: Percent }
 

@@ -1,7 +1,7 @@
 // Tells the user where every billed cent went, and lists what the audit couldn't decide.
 import unicode
 import ./audit { Audit, Case, Doubt, Verdict }
-import ./bills { Line, net_total }
+import ./bills { Line, net_amounts }
 import ./sheet { IgnoredColumn }
 import ./units { Money }
 
@@ -40,13 +40,13 @@ fn money_text(amount: Money) -> Text { amount.text().with_commas() }
 
 fn totals(audit: Audit) -> Text {
   var rows: List<List<Text>> = [["", "parcels", "billed", "over contract"]]
-  var all_billed = net_total(audit.strays)
+  var all_billed = net_amounts(audit.strays).total()
   for group in Group.all {
     var count = 0, billed: Money = 0, over: Money? = none
     for case in audit.cases {
       if group_of(case.verdict) != group { continue }
       count += 1
-      billed += net_total(case.parcel.lines)
+      billed += net_amounts(case.parcel.lines).total()
       if excess(case.verdict) is some(amount) { over = (over else 0) + amount }
     }
 
@@ -57,7 +57,7 @@ fn totals(audit: Audit) -> Text {
   }
 
   if not audit.strays.is_empty() {
-    rows.push(["No shipment", "", money_text(net_total(audit.strays))])
+    rows.push(["No shipment", "", money_text(net_amounts(audit.strays).total())])
   }
 
   rows.push(["Total", audit.cases.size.with_commas(), money_text(all_billed)])

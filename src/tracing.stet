@@ -1,7 +1,7 @@
 // Explains the gap between a parcel's expected price and its bill. It starts from the contract's
 // price, swaps in the carrier's inputs one at a time, and records what each swap costs.
 import time { Date }
-import ./bills { Line, billed_cents, itemized_cents }
+import ./bills { Line, billed_cents, itemized_cents, net_amounts }
 import ./contract { Contract, Service }
 import ./pricing { Price, Quote, Surcharges, cents }
 import ./units { Money, Weight }
@@ -83,7 +83,7 @@ fn reprice(contract: Contract, quote: Quote, lines: [Line]) -> List<Difference> 
   claim explained_cents(result) == itemized_cents(lines) - cents(quote.price)
 
   service = contract.services.get(quote.service) else panic("the quote is from this contract")
-  (terms, billed) = (quote.terms, net_itemized(lines))
+  (terms, billed) = (quote.terms, Price { ..net_amounts(lines), credit: 0 })
   Rating { weight, zone } = rated_by(service, quote, lines)
   var trail = Trail { price: quote.price }
 
@@ -120,14 +120,6 @@ fn reprice(contract: Contract, quote: Quote, lines: [Line]) -> List<Difference> 
 
   trail.step(:fuel, :amounts(trail.price.fuel, billed.fuel), billed)
   trail.differences
-}
-
-fn net_itemized(lines: [Line]) -> Price {
-  claim cents(result) == itemized_cents(lines)
-
-  var net = Price {}
-  for line in lines { net = net.plus(line.itemized()) }
-  net
 }
 
 data Rating { weight: Weight, zone: Text }
@@ -185,7 +177,7 @@ pub fn correction_by(contract: Contract, quote: Quote, earlier: [Line], line: Li
   (singles, _) = split_duplicates(earlier)
   was = rated_by(service, quote, singles)
   now = Rating { weight: line.weight else was.weight, zone: line.zone else was.zone }
-  from = was.price(service, quote.day) else net_itemized(singles).freight
+  from = was.price(service, quote.day) else net_amounts(singles).freight
   to = try now.price(service, quote.day)
   if to >= from { return none }
 
