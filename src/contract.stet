@@ -5,7 +5,8 @@ import csv
 import time { Date }
 import ./rate_table { RateTable }
 import ./sheet {
-  Filled, IgnoredColumn, Sheet, code_key, each_contract_row, list_items, name_key, zone_key,
+  Filled, IgnoredColumn, Sheet, code_key, each_contract_row, ignored_columns, list_items, name_key,
+  zone_key,
 }
 import ./timeline { Overlap, Period, Row, Timeline, is_in_force, period_of }
 import ./units { Fee, Money, Percent, Side, StatedWeight, Weight }
@@ -170,6 +171,11 @@ pub fn parse(tables: Tables) -> Contract {
   contract.add_zones(tables.zones)
   contract.add_fuel(tables.fuel)
   contract.add_surcharges(tables.surcharges)
+  contract.ignored_columns = ignored_columns<ServiceRow>(tables.services)
+    + ignored_columns<RateRow>(tables.rates)
+    + ignored_columns<ZoneRow>(tables.zones)
+    + ignored_columns<FuelRow>(tables.fuel)
+    + ignored_columns<SurchargeRow>(tables.surcharges)
   contract
 }
 
@@ -199,7 +205,7 @@ data ServiceRow {
 ServiceRow is csv.Csv
 
 fn Contract.add_services(edit self, file: Sheet) {
-  ignored = each_contract_row<ServiceRow>(file, date_columns, (row, line) => {
+  each_contract_row<ServiceRow>(file, date_columns, (row, line) => {
     if row.divisor is none and row.bulky_over is not none {
       fail file.invalid(line, "bulky_over needs a divisor")
     }
@@ -214,8 +220,6 @@ fn Contract.add_services(edit self, file: Sheet) {
       fail file.invalid(line, "{name} is listed twice{shared_days(period, overlap)}")
     }
   })
-
-  @ignored_columns.append(ignored)
 }
 
 data RateRow {
@@ -231,7 +235,7 @@ RateRow is csv.Csv
 
 fn Contract.add_rates(edit self, file: Sheet) {
   var tables = Map<(Text, Text), Map<Weight, Timeline<Fee>>>()
-  ignored = each_contract_row<RateRow>(file, date_columns, (row, line) => {
+  each_contract_row<RateRow>(file, date_columns, (row, line) => {
     name = name_key(row.service)
     if not @services.has(name) {
       fail file.invalid(line, "{row.service} isn't in the table of services")
@@ -246,8 +250,6 @@ fn Contract.add_rates(edit self, file: Sheet) {
     }
   })
 
-  @ignored_columns.append(ignored)
-
   for (name, zone), brackets in tables {
     edit service = @services.get(name) else panic("each row's service was found")
     service.rates_by_zone[zone] = RateTable(brackets)
@@ -258,7 +260,7 @@ data ZoneRow { prefix: Filled, zone: Filled, lengths: Text = "", first_day: Date
 ZoneRow is csv.Csv
 
 fn Contract.add_zones(edit self, file: Sheet) {
-  ignored = each_contract_row<ZoneRow>(file, ["lengths"] + date_columns, (row, line) => {
+  each_contract_row<ZoneRow>(file, ["lengths"] + date_columns, (row, line) => {
     lengths = list_items(row.lengths).map(item => {
       parse_length(item)
         else fail file.invalid(line, "lengths: must be whole numbers of 1 or more, like 5; 10")
@@ -272,8 +274,6 @@ fn Contract.add_zones(edit self, file: Sheet) {
       fail file.invalid(line, "{prefix} is listed twice{shared_days(period, overlap)}")
     }
   })
-
-  @ignored_columns.append(ignored)
 }
 
 fn parse_length(item: Str) -> Int? {
@@ -285,7 +285,7 @@ data FuelRow { service: Filled, first_day: Date, last_day: Date, percent: Percen
 FuelRow is csv.Csv
 
 fn Contract.add_fuel(edit self, file: Sheet) {
-  ignored = each_contract_row<FuelRow>(file, [], (row, line) => {
+  each_contract_row<FuelRow>(file, [], (row, line) => {
     edit service = @services.get(name_key(row.service))
       else fail file.invalid(line, "{row.service} isn't in the table of services")
     period = read_period(file, line, row.first_day, row.last_day)
@@ -293,8 +293,6 @@ fn Contract.add_fuel(edit self, file: Sheet) {
       fail file.invalid(line, "these days overlap an earlier row's")
     }
   })
-
-  @ignored_columns.append(ignored)
 }
 
 data SurchargeRow {
@@ -312,7 +310,7 @@ SurchargeRow is csv.Csv
 
 fn Contract.add_surcharges(edit self, file: Sheet) {
   var references = List<(Int, Text)>(), dependents = Set<Text>()
-  ignored = each_contract_row<SurchargeRow>(file, ["due_with"] + date_columns, (row, line) => {
+  each_contract_row<SurchargeRow>(file, ["due_with"] + date_columns, (row, line) => {
     surcharge = Surcharge {
       amount: row.amount,
       bears_fuel: row.fuel,
@@ -331,8 +329,6 @@ fn Contract.add_surcharges(edit self, file: Sheet) {
     if surcharge.due_with is not none { dependents.add(name) }
     if surcharge.due_with is some(:surcharge(other)) { references.push((line, other)) }
   })
-
-  @ignored_columns.append(ignored)
 
   // A row may name a surcharge that's further down the file.
   for (line, other) in references {

@@ -16,6 +16,10 @@ pub fn Sheet.invalid(self, line: Int, take problem: Text) -> InvalidInput {
   InvalidInput { file: @name, line, problem }
 }
 
+fn Sheet.malformed(self, error: csv.ParseError) -> InvalidInput {
+  @invalid(error.line, "{error.kind.message()}")
+}
+
 // Passes each row to `handle`, with its line number. A column has to be there even if its cells
 // may be empty, so that a misspelled heading can't hide money. `optional` lists the exceptions.
 pub fn each_row<T: csv.Csv + Owned>(
@@ -23,19 +27,30 @@ pub fn each_row<T: csv.Csv + Owned>(
   optional: [Str],
   handle: fn(T, Int) fails InvalidInput,
 ) {
-  _ = read_rows<T>(sheet, optional, heading => name_key(heading), handle)
+  read_rows<T>(sheet, optional, heading => name_key(heading), handle)
 }
 
-pub data IgnoredColumn { file: Text, heading: Text }
-
 // The same for a file of the contract, where an optional column that's missed would change prices.
-// So a heading may have a space or a hyphen for an underscore, and the unused columns are returned.
+// So a heading may have a space or a hyphen for an underscore.
 pub fn each_contract_row<T: csv.Csv + Owned>(
   sheet: Sheet,
   optional: [Str],
   handle: fn(T, Int) fails InvalidInput,
-) -> List<IgnoredColumn> {
+) {
   read_rows<T>(sheet, optional, heading => contract_column<T>(heading), handle)
+}
+
+pub data IgnoredColumn { file: Text, heading: Text }
+
+// The columns that `each_contract_row` doesn't use, unless their headings are blank.
+pub fn ignored_columns<T: csv.Csv>(sheet: Sheet) -> List<IgnoredColumn> {
+  reader = csv.named_reader(sheet.text, ',') catch e { fail sheet.malformed(e) }
+  unused = reader.names.filter(heading => {
+    name = contract_column<T>(heading)
+    not name.is_empty() and not csv.column_names<T>().has(name)
+  })
+
+  unused.map(heading => IgnoredColumn { file: sheet.name, heading })
 }
 
 // Other headings keep their spelling, so that two which differ don't become the same.
@@ -50,18 +65,10 @@ fn read_rows<T: csv.Csv + Owned>(
   optional: [Str],
   column_of: fn(Str) -> Text,
   handle: fn(T, Int) fails InvalidInput,
-) -> List<IgnoredColumn> {
-  var ignored = List<IgnoredColumn>()
+) {
   options = csv.RecordOptions { allow_missing: optional, trim_cells: true }
   {
     var reader = csv.named_reader(sheet.text, ',')
-    for heading in reader.names {
-      name = column_of(heading)
-      if not name.is_empty() and not csv.column_names<T>().has(name) {
-        ignored.push(IgnoredColumn { file: sheet.name, heading })
-      }
-    }
-
     reader.rename_columns(heading => column_of(heading))
     for column in csv.column_names<T>() {
       if not reader.names.has(column) and not optional.has(column) {
@@ -75,13 +82,11 @@ fn read_rows<T: csv.Csv + Owned>(
     }
   } catch failure {
     fail match failure {
-      csv.ParseError(e) => sheet.invalid(e.line, "{e.kind.message()}")
+      csv.ParseError(e) => sheet.malformed(e)
       csv.RecordError(e) => sheet.invalid(e.line, "{e.column}: {e.message}")
       InvalidInput(e) => e
     }
   }
-
-  ignored
 }
 
 // A cell that has to be filled in.

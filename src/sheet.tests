@@ -41,8 +41,9 @@ data Dated { first_day: Int? }
 Dated is csv.Csv
 
 fn ignored_in(header: Str) -> List<Text> {
-  each_contract_row<Dated>(Sheet { name: "x.csv", text: header }, ["first_day"], (_, _) => {})
-    .map(column => column.heading)
+  file = Sheet { name: "x.csv", text: header }
+  each_contract_row<Dated>(file, ["first_day"], (_, _) => {})
+  ignored_columns<Dated>(file).map(column => column.heading)
 }
 
 test "a contract's unused headings are returned as they're written, unless they're blank" {
