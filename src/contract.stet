@@ -58,9 +58,9 @@ pub fn Service.tariff(self, day: Date) -> Tariff? {
 // weight.
 pub fn Service.list_price(self, zone: Str, weight: Weight, day: Date) -> Money? {
   // It's the price in that zone's table, or the minimum if that's more.
-  claim if @tariff(day) is some(terms)
+  claim if @tariff(day) is some(tariff)
       and @rates_by_zone.get(zone)?.price(weight, day) is some(listed) {
-    result is some(found) and found.units == max(listed.units, terms.minimum.units)
+    result is some(found) and found.units == max(listed.units, tariff.minimum.units)
   } else {
     result is none
   }

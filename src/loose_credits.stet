@@ -23,28 +23,28 @@ pub spec fn loose_among(lines: [Line], shipments: [Shipment]) -> [Line] {
   lines.filter(line => is_loose(line, shipments))
 }
 
-// `shipped` is a day number.
-data Terms { refund: Money, shipped: Int? }
+// What a loose credit is looked up by. `shipped` is a day number.
+data CreditKey { refund: Money, shipped: Int? }
 
-spec fn has_terms(credit: Line, terms: Terms) -> Bool {
-  billed_cents([credit]) == -terms.refund.units and match credit.shipped {
-    none => terms.shipped is none
-    some(day) => terms.shipped is some(number) and number == day.day_number()
+spec fn has_key(credit: Line, key: CreditKey) -> Bool {
+  billed_cents([credit]) == -key.refund.units and match credit.shipped {
+    none => key.shipped is none
+    some(day) => key.shipped is some(number) and number == day.day_number()
   }
 }
 
-fn terms_of(credit: Line) -> Terms {
-  claim has_terms(credit, result)
+fn key_of(credit: Line) -> CreditKey {
+  claim has_key(credit, result)
 
-  Terms { refund: -credit.total(), shipped: credit.shipped.map(day => Int(day.day_number())) }
+  CreditKey { refund: -credit.total(), shipped: credit.shipped.map(day => Int(day.day_number())) }
 }
 
-// Of the credits with the same terms, the latest fits every parcel that any of them does. So a
+// Of the credits with the same key, the latest fits every parcel that any of them does. So a
 // parcel takes a few lookups, however many credits there are.
-pub type LooseCredits { pub readonly all: List<Line>, latest: Map<Terms, Line> }
-  claim every terms, credit in @latest { @all.has(credit) and has_terms(credit, terms) }
+pub type LooseCredits { pub readonly all: List<Line>, latest: Map<CreditKey, Line> }
+  claim every key, credit in @latest { @all.has(credit) and has_key(credit, key) }
   claim every credit in @all {
-    any terms, kept in @latest { has_terms(credit, terms) and credit.date <= kept.date }
+    any key, kept in @latest { has_key(credit, key) and credit.date <= kept.date }
   }
 
 pub fn collect(shipments: [Shipment], lines: [Line]) -> LooseCredits {
@@ -63,14 +63,14 @@ pub fn collect(shipments: [Shipment], lines: [Line]) -> LooseCredits {
 
   // Ties go by place, so that the order of the bills doesn't change which credit is named.
   oldest_first = all.sorted_by(line => (line.date, line.source.file[..], line.source.line))
-  var latest = Map<Terms, Line>()
+  var latest = Map<CreditKey, Line>()
   for done, credit in oldest_first {
-    invariant every terms, kept in latest { all.has(kept) and has_terms(kept, terms) }
+    invariant every key, kept in latest { all.has(kept) and has_key(kept, key) }
     invariant every earlier in oldest_first[..done] {
-      any terms, kept in latest { has_terms(earlier, terms) and earlier.date <= kept.date }
+      any key, kept in latest { has_key(earlier, key) and earlier.date <= kept.date }
     }
 
-    latest[terms_of(credit)] = credit
+    latest[key_of(credit)] = credit
   }
 
   LooseCredits { all, latest }
@@ -93,13 +93,13 @@ pub fn LooseCredits.find(self, refund: Money, sent: Date) -> Source? {
       }
     }
 
-    if @latest_since(sent, Terms { refund, shipped }) is some(source) { return source }
+    if @latest_since(sent, CreditKey { refund, shipped }) is some(source) { return source }
   }
 
-  @latest_since(sent, Terms { refund, shipped: none })
+  @latest_since(sent, CreditKey { refund, shipped: none })
 }
 
-fn LooseCredits.latest_since(self, sent: Date, terms: Terms) -> Source? {
-  credit = try @latest.get(terms)
+fn LooseCredits.latest_since(self, sent: Date, key: CreditKey) -> Source? {
+  credit = try @latest.get(key)
   if sent <= credit.date { credit.source } else { none }
 }

@@ -4,7 +4,7 @@ import io
 import system
 import ./audit { Audit }
 import ./bills
-import ./contract { Tables }
+import ./contract { Contract, Tables }
 import ./dispute_list
 import ./sheet { InvalidInput, Sheet }
 import ./shipments
@@ -34,6 +34,16 @@ fn read_table(folder: cli.File, name: Str) -> Sheet {
   read_sheet("{folder.path()}/{name}", "{folder.text().trim_suffix("/")}/{name}")
 }
 
+fn read_contract(folder: cli.File) -> Contract {
+  contract.parse(Tables {
+    services: read_table(folder, "services.csv"),
+    rates: read_table(folder, "rates.csv"),
+    zones: read_table(folder, "zones.csv"),
+    fuel: read_table(folder, "fuel.csv"),
+    surcharges: read_table(folder, "surcharges.csv"),
+  })
+}
+
 fn audit_files(options: Options) -> Audit {
   // The audit gets all that was read, from as many bills as were named, and the amount.
   claim before audit.run(_, sent, billed, at_least) {
@@ -44,17 +54,10 @@ fn audit_files(options: Options) -> Audit {
       }
   }
 
-  terms = contract.parse(Tables {
-    services: read_table(options.contract, "services.csv"),
-    rates: read_table(options.contract, "rates.csv"),
-    zones: read_table(options.contract, "zones.csv"),
-    fuel: read_table(options.contract, "fuel.csv"),
-    surcharges: read_table(options.contract, "surcharges.csv"),
-  })
-
+  contract = read_contract(options.contract)
   records = shipments.parse(read_sheet(options.shipments.path(), options.shipments.text()))
   lines = bills.parse(options.bills.map(file => read_sheet(file.path(), file.text())))
-  audit.run(terms, records, lines, options.at_least?.amount else 0)
+  audit.run(contract, records, lines, options.at_least?.amount else 0)
 }
 
 fn report_error(exit_code: u8, message: Str) -> u8 {

@@ -107,15 +107,15 @@ test "a parcel is priced by the longest prefix that allows its postal code's len
   header = "tracking,sent,service,postal_code,weight,length,width,height,surcharges"
   text = "{header}\nA1,2026-10-05,ground,{typed.map(symbol => symbol.text).join("")},4,,,,"
   shipment = shipments.parse(Sheet { name: "shipments.csv", text })[0]
-  terms = contract.parse(tables)
-  outcome = ("priced in zone {quote(terms, shipment).zone}") catch reason { reason.describe() }
+  contract = contract.parse(tables)
+  outcome = ("priced in zone {quote(contract, shipment).zone}") catch reason { reason.describe() }
   expect outcome.contains(expected)
-  expect quote(terms, Shipment { ..shipment, zone: "2" }).zone == "2"
+  expect quote(contract, Shipment { ..shipment, zone: "2" }).zone == "2"
 }
 
 fn reason_under(tables: contract.Tables, shipment: Shipment) -> Text {
-  terms = contract.parse(tables)
-  _ = quote(terms, shipment) catch reason { return reason.describe() }
+  contract = contract.parse(tables)
+  _ = quote(contract, shipment) catch reason { return reason.describe() }
   "priced"
 }
 
@@ -157,7 +157,7 @@ fn with_surcharges(rows: [Str]) -> Contract {
 }
 
 test "a surcharge has the amount, the fuel and the limits of its row in force" {
-  terms = with_surcharges(["heavy,5,no,3,,2026-10-07,,", "heavy,4,yes,3.5,,,2026-10-05,"])
+  contract = with_surcharges(["heavy,5,no,3,,2026-10-07,,", "heavy,4,yes,3.5,,,2026-10-05,"])
   (sent, weight, surcharges, fuel): (Str, units.StatedWeight, Money, Money) = each(
     ("10-05", 3.5, 0, 1.20),
     ("10-05", 4, 4, 1.60),
@@ -165,24 +165,25 @@ test "a surcharge has the amount, the fuel and the limits of its row in force" {
     ("10-07", 3.5, 5, 1.20),
   )
 
-  expect quote(terms, Shipment { ..sample_shipment(sent: sent), weight }).price
+  expect quote(contract, Shipment { ..sample_shipment(sent: sent), weight }).price
     == Price { freight: 16.00, discount: -4.00, surcharges, fuel }
 }
 
 test "a row for other days doesn't change the order of the surcharges that are due" {
-  terms = with_surcharges(["a,1,yes,1,,,2026-10-04,", "b,1,yes,1,,,,", "a,1,yes,1,,2026-10-05,,"])
-  expect quote(terms, sample_shipment()).surcharge_names == ["b", "a"]
+  contract =
+    with_surcharges(["a,1,yes,1,,,2026-10-04,", "b,1,yes,1,,,,", "a,1,yes,1,,2026-10-05,,"])
+  expect quote(contract, sample_shipment()).surcharge_names == ["b", "a"]
 }
 
 test "a fee that's due with all is charged once on every parcel of its season" {
-  terms = with_surcharges(["peak,1,no,{each("", "3", "50")},,2026-10-05,,{each("all", "ALL")}"])
+  contract = with_surcharges(["peak,1,no,{each("", "3", "50")},,2026-10-05,,{each("all", "ALL")}"])
   surcharges: List<Text> = each([], ["peak"])
-  expect quote(terms, Shipment { ..sample_shipment(), surcharges }).price.surcharges == 1
-  expect quote(terms, sample_shipment(sent: "10-04")).price.surcharges == 0
+  expect quote(contract, Shipment { ..sample_shipment(), surcharges }).price.surcharges == 1
+  expect quote(contract, sample_shipment(sent: "10-04")).price.surcharges == 0
 }
 
 test "a fee is due with another by the record or by that one's limits, and by its own too" {
-  terms = with_surcharges(["peak,1,no,30,,,,Handling", "handling,20,no,50,48,,2026-10-05,"])
+  contract = with_surcharges(["peak,1,no,30,,,,Handling", "handling,20,no,50,48,,2026-10-05,"])
   parcel = sample_shipment()
   long = Sides { length: 49, width: 1, height: 1 }
   (shipment, due): (Shipment, Money) = each(
@@ -195,5 +196,5 @@ test "a fee is due with another by the record or by that one's limits, and by it
     (Shipment { ..parcel, weight: 51, surcharges: ["peak", "handling"] }, 21),
   )
 
-  expect quote(terms, shipment).price.surcharges == due
+  expect quote(contract, shipment).price.surcharges == due
 }

@@ -5,9 +5,9 @@ import ./samples { sample_adjustment, sample_charge, sample_contract, sample_shi
 import ./shipments { Shipment }
 
 fn explained(lines: [Line], surcharges: List<Text> = []) -> List<(Cause, Values, Price)> {
-  terms = sample_contract()
-  quote = pricing.quote(terms, Shipment { ..sample_shipment(), surcharges })
-  explain(terms, quote, reversals.strike_out(lines))
+  contract = sample_contract()
+  quote = pricing.quote(contract, Shipment { ..sample_shipment(), surcharges })
+  explain(contract, quote, reversals.strike_out(lines))
     .map(difference => (difference.cause, difference.values, difference.effect))
 }
 
@@ -420,8 +420,8 @@ fn play(history: History) -> (View, List<Line>) {
 
 // These are the list's, so a refund may have been taken as a payment and not traced.
 fn causes_in(lines: [Line]) -> List<(Cause, Values)> {
-  terms = sample_contract()
-  payments.findings_of(terms, pricing.quote(terms, sample_shipment()), lines)
+  contract = sample_contract()
+  payments.findings_of(contract, pricing.quote(contract, sample_shipment()), lines)
     .map(finding => (finding.difference.cause, finding.difference.values))
 }
 
@@ -486,10 +486,10 @@ test "a surcharge that's out of its season counts as one that the contract doesn
   var tables = samples.sample_tables()
   tables.surcharges.text =
     "name,amount,fuel,over_weight,over_length,last_day\npeak,2,{each("yes", "no")},1,,2026-10-04"
-  terms = contract.parse(tables)
+  contract = contract.parse(tables)
   fuel: Money = each(0.00, 0.20)
   billed = charge_with("peak", 2, 1.20 + fuel)
-  expect explain(terms, pricing.quote(terms, sample_shipment()), [billed]) == [
+  expect explain(contract, pricing.quote(contract, sample_shipment()), [billed]) == [
     Difference {
       cause: :surcharge("peak"),
       values: :amounts(0, 2),
