@@ -2,6 +2,7 @@
 // findings as they stood before it, and if it pays some of them, the others stay as they were.
 import ./bills { Line, billed_cents, invoice_list, net_amounts }
 import ./contract { Contract }
+import ./corrections { correction_by }
 import ./findings { Finding, difference_cents, is_within_cost, disputed_cents, settle }
 import ./pricing { Price, Quote, cents, sum_prices }
 import ./readings { Reading, Run, may_be_part_of_refund }
@@ -100,7 +101,7 @@ fn Ledger.add_refund(
 ) {
   claim @cents() == (old self).cents() + billed_cents([line])
 
-  correction = tracing.correction_by(contract, quote, @traced, line)
+  correction = correction_by(contract, quote, @traced, line)
   run.add(line, next, correction?.causes else [], @findings(contract, quote))
   found = run.readings()
   first = found.first() else {

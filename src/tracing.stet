@@ -1,9 +1,9 @@
 // Explains the gap between a parcel's expected price and its bill. It starts from the contract's
 // price, swaps in the carrier's inputs one at a time, and records what each swap costs.
-import time { Date }
 import ./bills { Line, billed_cents, itemized_cents, net_amounts }
-import ./contract { Contract, Service }
+import ./contract { Contract }
 import ./pricing { Price, Quote, Surcharges, cents }
+import ./ratings { Rating, rated_by }
 import ./units { Money, Weight }
 
 // The input that differed.
@@ -41,7 +41,7 @@ pub fn explain(contract: Contract, quote: Quote, lines: [Line]) -> List<Differen
 }
 
 // A first billing may take several lines, so only a second charge for freight is a duplicate.
-fn split_duplicates(lines: [Line]) -> (List<Line>, List<Difference>) {
+pub fn split_duplicates(lines: [Line]) -> (List<Line>, List<Difference>) {
   claim billed_cents(result.0) + explained_cents(result.1) == billed_cents(lines)
 
   var singles = List<Line>(), duplicates = List<Difference>()
@@ -122,92 +122,6 @@ fn reprice(contract: Contract, quote: Quote, lines: [Line]) -> List<Difference> 
   trail.differences
 }
 
-data Rating { weight: Weight, zone: Text }
-
-fn Rating.price(self, service: Service, day: Date) -> Money? {
-  service.list_price(@zone, @weight, day)
-}
-
-// Returns the weight and zone that the freight was billed by. A refund may leave them out, or
-// repeat the wrong ones, so each change in the freight is checked against the rate table.
-fn rated_by(service: Service, quote: Quote, lines: [Line]) -> Rating {
-  right = Rating { weight: quote.weight, zone: quote.zone }
-  var rating = right, freight: Money = 0, rate_error: Money = 0, named = List<Rating>()
-  for line in lines {
-    if line.freight == 0 { continue }
-    freight += line.freight
-    if freight == 0 {
-      (rating, rate_error) = (right, 0)
-      continue
-    }
-
-    rating = Rating { weight: line.weight else rating.weight, zone: line.zone else rating.zone }
-
-    // The line either leaves a wrong rate as it was, or puts it right.
-    prices = [freight - rate_error, freight]
-    if not prices.any(price => rating.price(service, quote.day) == price) {
-      if named.first() != rating { named = named_ratings(rating, right, lines) }
-      fitting =
-        prices.flat_map(price => named.filter(other => other.price(service, quote.day) == price))
-      if fitting.first() is some(other) { rating = other }
-    }
-
-    rate_error = freight - (rating.price(service, quote.day) else freight)
-  }
-
-  if freight == quote.price.freight { right } else { rating }
-}
-
-// Each pairing of a weight and a zone that the bills or the contract give, likeliest first.
-fn named_ratings(stated: Rating, right: Rating, lines: [Line]) -> List<Rating> {
-  weights = Set.of([stated.weight, right.weight] + lines.filter_map(line => line.weight)).keys()
-  zones = Set.of([stated.zone, right.zone] + lines.filter_map(line => line.zone)).keys()
-  zones.flat_map(zone => weights.map(weight => Rating { weight, zone }))
-}
-
-// `causes` are the inputs that it changes, and `in_columns` has no lump sum for them.
-pub data Correction { causes: List<Cause>, in_columns: Line }
-
-// Whether the line states a new weight or zone, and refunds just what the contract says that saves.
-pub fn correction_by(contract: Contract, quote: Quote, earlier: [Line], line: Line) -> Correction? {
-  claim if result is some(found) { billed_cents([found.in_columns]) == billed_cents([line]) }
-
-  if line.weight is none and line.zone is none { return none }
-  service = contract.services.get(quote.service) else panic("the quote is from this contract")
-  (singles, _) = split_duplicates(earlier)
-  was = rated_by(service, quote, singles)
-  now = Rating { weight: line.weight else was.weight, zone: line.zone else was.zone }
-  from = was.price(service, quote.day) else net_amounts(singles).freight
-  to = try now.price(service, quote.day)
-  if to >= from { return none }
-
-  var causes = List<Cause>()
-  if now.weight != was.weight { causes.push(:weight) }
-  if now.zone != was.zone { causes.push(:zone) }
-  if line.freight == to - from { return Correction { causes, in_columns: line } }
-  if line.freight != 0 { return none }
-
-  // The fuel may round another way beside the surcharges that were billed.
-  for surcharges in [
-    quote.surcharges,
-    as_billed(quote, compare_surcharges(contract, quote, singles)),
-  ] {
-    change = quote.terms.price(to, surcharges).minus(quote.terms.price(from, surcharges))
-    if line.credit != change.total() { continue }
-    in_columns = Line {
-      ..line,
-      freight: change.freight,
-      discount: line.discount + change.discount,
-      fuel: line.fuel + change.fuel,
-      credit: 0,
-    }
-
-    return Correction { causes, in_columns }
-  }
-
-  none
-}
-
 data ComparedFee { name: Text, expected: Money, billed: Money, bears_fuel: Bool? }
 
 // Lists each surcharge that's due or was billed.
@@ -231,6 +145,10 @@ fn compare_surcharges(contract: Contract, quote: Quote, lines: [Line]) -> List<C
 }
 
 // The billed surcharges, as if fuel were charged on those that the contract doesn't list.
+pub fn billed_surcharges(contract: Contract, quote: Quote, lines: [Line]) -> Surcharges {
+  as_billed(quote, compare_surcharges(contract, quote, lines))
+}
+
 fn as_billed(quote: Quote, fees: [ComparedFee]) -> Surcharges {
   var surcharges = quote.surcharges
   for fee in fees {
