@@ -8,7 +8,7 @@ import ./findings {
 }
 import ./loose_credits { LooseCredits, is_loose, loose_among, may_refund }
 import ./matching { Parcel }
-import ./payments
+import ./refunds as payments
 import ./pricing { Quote, Unpriced, cents, contract_cents }
 import ./sheet { IgnoredColumn }
 import ./shipments { Shipment }

@@ -39,13 +39,17 @@ pub fn Run.after(line: Line, next: read Line?) -> Run {
   Run { begins_in_reversal: line.is_struck and may_go_on(line, next) }
 }
 
-// `corrected` has the weight or zone that the line puts right.
-pub fn Run.add(edit self, line: Line, next: read Line?, corrected: [Cause], listed: [Finding]) {
-  fees = line.surcharges.filter(fee => fee.amount < 0)
+pub fn Run.add(
+  edit self,
+  line: Line,
+  next: read Line?,
+  take named: List<Cause>,
+  listed: [Finding],
+) {
   @parts.push(Part {
     amounts: line.amounts(),
     weight: line.weight,
-    named: corrected + fees.map(fee => Cause.surcharge(fee.name)),
+    named,
     findings: listed.filter(finding => finding.disputed > 0),
     is_unfinished: may_go_on(line, next),
   })

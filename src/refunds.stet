@@ -1,70 +1,90 @@
-// A lump sum doesn't say which causes it refunds, so this infers them from the amounts.
-import ./tracing { Difference, explained_cents }
-import ./units { Money }
+// Settles what a parcel's refunds mean. A refund may fit several readings, and what it says counts
+// for more than what its amount matches. So they're tried in README.md's order:
+//
+// 1. It takes back a whole charge, or all of its freight, if there's another (reversals.stet).
+// 2. It's for what it says: a weight or zone that the rate table bears out (corrections.stet), a
+//    surcharge that it names, or the column that it's in. That rules out the findings that step 3
+//    could otherwise match.
+// 3. It pays the findings whose amounts it matches, column by column or else in total
+//    (readings.stet).
+// 4. It pays none. Its columns are traced with the other lines (tracing.stet), and what a lump sum
+//    is for is inferred (inference.stet).
+//
+// The carrier answers the list that it was sent. So steps 2 and 3 compare each refund with the
+// findings as they stood just before it, which a Ledger gives.
+import ./bills { Line, billed_cents }
+import ./contract { Contract }
+import ./corrections { Correction, correction_by }
+import ./findings { Finding, difference_cents, disputed_cents, is_within_cost }
+import ./ledger { Ledger }
+import ./pricing { Quote, cents }
+import ./readings { Reading, Run, may_be_part_of_refund }
+import ./reversals
+import ./tracing { Cause }
 
-// Each one more doubles the search for causes that add up.
-const max_combined = 12
+// Takes one parcel's lines, oldest first.
+pub fn findings_of(contract: Contract, quote: Quote, lines: [Line]) -> List<Finding> {
+  claim difference_cents(result) == billed_cents(lines) - cents(quote.price)
+  claim disputed_cents(result) == max(billed_cents(lines) - cents(quote.price), 0)
+  claim every finding in result { is_within_cost(finding) }
 
-// From the likeliest to be still owed, to the least.
-type Standing = owed | unknown | refunded | lowers_bill
+  standing = reversals.strike_out(lines)  // Step 1.
+  var ledger = Ledger(), run = Run()
+  for done, line in standing {
+    invariant ledger.cents() == billed_cents(standing[..done])
 
-// Puts the causes in the order that what's left of the overcharge should go to them. `paid` has the
-// differences that are known to be refunded, and the credits that did it.
-pub fn likeliest_owed_first(differences: [Difference], paid: [Difference]) -> List<Difference> {
-  claim explained_cents(result) == explained_cents(differences)
+    next: read Line? = standing.get(done + 1)
+    if not may_be_part_of_refund(line) {
+      ledger.add(line)
+      run = Run.after(line, next)
+      continue
+    }
 
-  costs = differences.map(difference => difference.effect.total())
-  standings = infer(costs, positions_besides(paid, differences))
-  var ranked = List<(Standing, Difference)>()
-  for at, difference in differences { ranked.push((standings[at], difference)) }
-  ranked.sort_by(((standing, _)) => Int(standing))
-  ranked.map(((_, difference)) => difference)
-}
-
-// A later line may have changed a difference's amounts since it was paid, and then it goes by its
-// cause.
-fn positions_besides(paid: [Difference], differences: [Difference]) -> List<Int> {
-  var others = List.filled_by(differences.size, at => at)
-  for refunded in paid {
-    found = others.find_where(at => differences[at] == refunded)
-      else others.find_where(at => differences[at].cause == refunded.cause)
-      else continue
-    others.remove(found)
+    correction = correction_by(contract, quote, ledger.traced, line)  // Step 2.
+    run.add(line, next, named_causes(line, correction), ledger.findings(contract, quote))
+    readings = run.readings()  // Step 3.
+    match meaning_of(contract, quote, ledger, line, correction, readings) {
+      :payment(reading) => {
+        ledger.add(line)
+        ledger.pay(reading)
+        run = Run()
+      }
+      :traced_payment(reading) => {
+        ledger.add(line)
+        run.pass_over(reading)
+      }
+      :correction(in_columns) => ledger.add(in_columns)
+      :unmatched => ledger.add(line)
+    }
   }
 
-  others
+  ledger.findings(contract, quote)  // Step 4.
 }
 
-fn infer(costs: [Money], in_doubt: [Int]) -> List<Standing> {
-  var standings = costs.map(cost => if cost < 0 { Standing.lowers_bill } else { Standing.refunded })
-  var unmatched = in_doubt.filter(at => costs[at] >= 0)
-
-  // A credit that matches a cause to the cent refunds it, but not a second of the same size.
-  for credit in in_doubt.filter(at => costs[at] < 0) {
-    matched = unmatched.find_where(at => costs[at] == -costs[credit]) else continue
-    unmatched.remove(matched)
-  }
-
-  for at in unmatched { standings[at] = :unknown }
-
-  // The other credits may each cover several causes, or part of one, so go by what's left.
-  left = costs.sum()
-  owed: List<Int> = if unmatched.first_where(at => costs[at] == left) is some(only) {
-    [only]
-  } else {
-    adding_up_to(left, unmatched.first_items(max_combined), costs) else []
-  }
-
-  for at in owed { standings[at] = :owed }
-  standings
+fn named_causes(line: Line, correction: Correction?) -> List<Cause> {
+  refunded = line.surcharges.filter(fee => fee.amount < 0)
+  (correction?.causes else []) + refunded.map(fee => Cause.surcharge(fee.name))
 }
 
-// Picks some of the positions, the earlier the better, whose costs add up to the total.
-fn adding_up_to(total: Money, positions: [Int], costs: [Money]) -> List<Int>? {
-  if total == 0 { return [] }
-  if total < 0 { return none }
-  first = try positions.first()
-  others = adding_up_to(total - costs[first], positions[1..], costs)
-    else return adding_up_to(total, positions[1..], costs)
-  [first] + others
+// What one line of a refund comes to.
+type Meaning =
+  | payment(Reading)              // It ends a refund that pays some findings, and leaves the rest.
+  | traced_payment(Reading)       // Tracing it does as well, and can go on to explain later lines.
+  | correction(in_columns: Line)  // It pays no finding, but puts a weight or zone right.
+  | unmatched                     // It's left for step 4, unless a later line completes it.
+
+fn meaning_of(
+  contract: Contract,
+  quote: Quote,
+  ledger: Ledger,
+  line: Line,
+  correction: Correction?,
+  readings: [Reading],
+) -> Meaning {
+  if readings.first() is some(likeliest) {
+    is_traceable = readings.any(reading => ledger.tracing_agrees(contract, quote, line, reading))
+    return if is_traceable { :traced_payment(likeliest) } else { :payment(likeliest) }
+  }
+
+  if correction is some(found) { :correction(found.in_columns) } else { :unmatched }
 }

@@ -1,5 +1,5 @@
 import ./bills { BilledSurcharge }
-import ./payments
+import ./refunds as payments
 import ./reversals
 import ./samples { sample_adjustment, sample_charge, sample_contract, sample_shipment }
 import ./shipments { Shipment }
