@@ -31,8 +31,7 @@ pub data Line {
   discount: Money = 0,
   surcharges: List<BilledSurcharge> = [],
   fuel: Money = 0,
-  credit: Money = 0,        // A lump sum, for which the carrier doesn't say what it corrects.
-  is_struck: Bool = false,  // Its freight canceled out in a reversal, and has been taken off.
+  credit: Money = 0,  // A lump sum, for which the carrier doesn't say what it corrects.
 }
 
 // All but the lump sum.

@@ -1,25 +1,10 @@
 // Finds the findings that a refund may be paying.
 import ./bills { Line }
+import ./entries { Entry }
 import ./findings { Finding }
 import ./pricing { Price }
 import ./tracing { Cause, Difference }
 import ./units { Money, Weight }
-
-// A refund may take several lines, and the one with its discount alone raises the bill.
-pub fn may_be_part_of_refund(line: Line) -> Bool {
-  not line.charges_freight()
-    and not line.is_struck
-    and (line.total() <= 0 or line.total() == line.discount)
-}
-
-// Whether the next line may have the rest of this one's columns.
-pub fn may_go_on(line: Line, next: read Line?) -> Bool {
-  next is some(rest)
-    and may_be_part_of_refund(rest)
-    and rest.source.invoice == line.source.invoice
-    and rest.credit == 0
-    and line.credit == 0
-}
 
 data Part {
   amounts: Price,
@@ -35,23 +20,17 @@ pub type Run { parts: List<Part> = [], begins_in_reversal: Bool = false }
 pub fn Run.new() -> Run { Run {} }
 
 // Begins after a line that's no refund. If that was struck, the rest of its reversal may be next.
-pub fn Run.after(line: Line, next: read Line?) -> Run {
-  Run { begins_in_reversal: line.is_struck and may_go_on(line, next) }
+pub fn Run.after(entry: Entry, goes_on: Bool) -> Run {
+  Run { begins_in_reversal: entry.is_remnant and goes_on }
 }
 
-pub fn Run.add(
-  edit self,
-  line: Line,
-  next: read Line?,
-  take named: List<Cause>,
-  listed: [Finding],
-) {
+pub fn Run.add(edit self, line: Line, goes_on: Bool, take named: List<Cause>, listed: [Finding]) {
   @parts.push(Part {
     amounts: line.amounts(),
     weight: line.weight,
     named,
     findings: listed.filter(finding => finding.disputed > 0),
-    is_unfinished: may_go_on(line, next),
+    is_unfinished: goes_on,
   })
 }
 

@@ -15,10 +15,11 @@
 import ./bills { Line, billed_cents }
 import ./contract { Contract }
 import ./corrections { Correction, correction_by }
+import ./entries { entered_cents, may_go_on }
 import ./findings { Finding, difference_cents, disputed_cents, is_within_cost }
 import ./ledger { Ledger }
 import ./pricing { Quote, cents }
-import ./readings { Reading, Run, may_be_part_of_refund }
+import ./readings { Reading, Run }
 import ./reversals
 import ./tracing { Cause }
 
@@ -28,20 +29,21 @@ pub fn findings_of(contract: Contract, quote: Quote, lines: [Line]) -> List<Find
   claim disputed_cents(result) == max(billed_cents(lines) - cents(quote.price), 0)
   claim every finding in result { is_within_cost(finding) }
 
-  standing = reversals.strike_out(lines)  // Step 1.
+  entries = reversals.strike_out(lines)  // Step 1.
   var ledger = Ledger(), run = Run()
-  for done, line in standing {
-    invariant ledger.cents() == billed_cents(standing[..done])
+  for done, entry in entries {
+    invariant ledger.cents() == entered_cents(entries[..done])
 
-    next: read Line? = standing.get(done + 1)
-    if not may_be_part_of_refund(line) {
+    line = entry.line
+    goes_on = may_go_on(entries, done)
+    if not entry.may_be_part_of_refund() {
       ledger.add(line)
-      run = Run.after(line, next)
+      run = Run.after(entry, goes_on)
       continue
     }
 
     correction = correction_by(contract, quote, ledger.traced, line)  // Step 2.
-    run.add(line, next, named_causes(line, correction), ledger.findings(contract, quote))
+    run.add(line, goes_on, named_causes(line, correction), ledger.findings(contract, quote))
     readings = run.readings()  // Step 3.
     match meaning_of(contract, quote, ledger, line, correction, readings) {
       :payment(reading) => {

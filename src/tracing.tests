@@ -7,7 +7,7 @@ import ./shipments { Shipment }
 fn explained(lines: [Line], surcharges: List<Text> = []) -> List<(Cause, Values, Price)> {
   contract = sample_contract()
   quote = pricing.quote(contract, Shipment { ..sample_shipment(), surcharges })
-  explain(contract, quote, reversals.strike_out(lines))
+  explain(contract, quote, reversals.strike_out(lines).map(entry => entry.line))
     .map(difference => (difference.cause, difference.values, difference.effect))
 }
 
