@@ -1,4 +1,5 @@
-// Finds the findings that a refund may be paying.
+// Matches a refund with the findings that it may be paying. A refund may take several lines, and
+// nothing says where it begins, so each of a parcel's latest lines is tried as its first.
 import ./bills { Line }
 import ./entries { Entry }
 import ./findings { Finding }
@@ -6,146 +7,146 @@ import ./pricing { Price }
 import ./tracing { Cause, Difference }
 import ./units { Money, Weight }
 
-data Part {
-  amounts: Price,
-  weight: Weight?,
-  named: List<Cause>,       // The causes that it says it's for.
-  findings: List<Finding>,  // What was disputed just before it, if a refund may begin with it.
-  is_unfinished: Bool,
-}
-
-// A parcel's latest lines, which may be the parts of one refund.
-pub type Run { parts: List<Part> = [], begins_in_reversal: Bool = false }
-
-pub fn Run.new() -> Run { Run {} }
-
-// Begins after a line that's no refund. If that was struck, the rest of its reversal may be next.
-pub fn Run.after(entry: Entry, goes_on: Bool) -> Run {
-  Run { begins_in_reversal: entry.is_remnant and goes_on }
-}
-
-pub fn Run.add(edit self, line: Line, goes_on: Bool, take named: List<Cause>, listed: [Finding]) {
-  @parts.push(Part {
-    amounts: line.amounts(),
-    weight: line.weight,
-    named,
-    findings: listed.filter(finding => finding.disputed > 0),
-    is_unfinished: goes_on,
-  })
-}
-
-fn Run.is_unfinished(self) -> Bool { @parts.last() is some(last) and last.is_unfinished }
-
-// The parts from there on have all of a refund's columns, so their total means something.
-fn Run.is_whole_from(self, start: Int) -> Bool {
-  is_cut = if @parts.get(start - 1) is some(before) {
-    before.is_unfinished and not before.findings.is_empty()
-  } else {
-    @begins_in_reversal
-  }
-
-  not is_cut and not @is_unfinished()
-}
-
-// The reading's lines can't begin another refund, but may be in the middle of a longer one.
-pub fn Run.pass_over(edit self, reading: Reading) {
-  if not @is_unfinished() {
-    self = Run()
-    return
-  }
-
-  for edit part in @parts.last_items(reading.line_count) { part.findings.clear() }
-}
-
-// The last `line_count` lines pay the findings in `paid`, for which that much was `disputed`, and
-// leave those in `owed`.
+// The last `line_count` lines pay the differences in `paid`, and leave those in `owed`.
 pub data Reading {
   line_count: Int,
   paid: List<Difference>,
-  disputed: Money,
+  disputed: Money,  // This is for those that are paid.
   owed: List<Difference>,
 }
 
-// Returns the readings that are equally likely, in the order of the list. One that fits column by
-// column takes as many lines as it can. One that only fits by its total takes as few, but all that
-// go together on an invoice.
-pub fn Run.readings(self) -> List<Reading> {
-  var best = List<Reading>(), refund = Refund {}
-  for at, part in reverse @parts {
-    refund.amounts = refund.amounts.plus(part.amounts)
-    refund.named.extend(part.named)
+// The lines from some line through the latest, taken as one refund.
+type Candidate {
+  findings: List<Finding>,  // Those that were disputed just before its first line.
+  weight: Weight?,          // The one that its first line states.
+  begins_midway: Bool,      // The line before it may have some of its columns.
+  first_line_goes_on: Bool,
+  line_count: Int = 0,
+  amounts: Price = Price {},
+  named: Set<Cause> = Set(),  // The causes that its lines say they're for.
+}
 
-    var groups =
-      refund.groups_in(part.findings, (effect, _) => effect.plus(refund.amounts) == Price {})
-    if groups.is_empty() and @is_whole_from(at) and (best.is_empty() or part.is_unfinished) {
-      groups = refund.groups_in(part.findings, (_, disputed) => disputed == -refund.amounts.total())
+// The refunds that a parcel's latest line may end.
+pub type Candidates {
+  longest_first: List<Candidate> = [],
+  last_line_goes_on: Bool = false,
+  next_begins_midway: Bool = false,
+}
+
+pub fn Candidates.new() -> Candidates { Candidates {} }
+
+// Starts again after an entry that's no refund. After a remnant, the rest of its reversal may be
+// next.
+pub fn Candidates.after(entry: Entry, goes_on: Bool) -> Candidates {
+  Candidates { next_begins_midway: entry.is_remnant and goes_on }
+}
+
+// The line lengthens each candidate, and begins one if anything was disputed just `before` it.
+pub fn Candidates.add(
+  edit self,
+  line: Line,
+  goes_on: Bool,
+  named: [Cause],
+  take before: List<Finding>,
+) {
+  before.retain(finding => finding.disputed > 0)
+  begins_one = not before.is_empty()
+  if begins_one {
+    @longest_first.push(Candidate {
+      findings: before,
+      weight: line.weight,
+      begins_midway: @next_begins_midway,
+      first_line_goes_on: goes_on,
+    })
+  }
+
+  amounts = line.amounts()
+  for edit candidate in @longest_first {
+    candidate.line_count += 1
+    candidate.amounts = candidate.amounts.plus(amounts)
+    candidate.named.extend(named)
+  }
+
+  @last_line_goes_on = goes_on
+  @next_begins_midway = begins_one and goes_on
+}
+
+// The reading's lines are spoken for, so no other refund begins among them. If they go on, they may
+// still be the middle of one that began earlier.
+pub fn Candidates.keep_around(edit self, reading: Reading) {
+  goes_on = @last_line_goes_on
+  @longest_first.retain(candidate => goes_on and candidate.line_count > reading.line_count)
+  @next_begins_midway = false
+}
+
+// Returns the readings that are equally likely, in the order of the list. They all take the same
+// lines.
+pub fn Candidates.readings(self) -> List<Reading> {
+  var best = List<Reading>()
+  for _, candidate in reverse @longest_first {
+    // A match column by column takes as many lines as it can.
+    var groups = candidate.groups_by_columns()
+    if groups.is_empty() and @may_go_by_total(candidate, has_shorter_match: not best.is_empty()) {
+      groups = candidate.groups_by_total()
     }
 
-    if groups.is_empty() { continue }
-    best = groups.map(group => reading_of(@parts.size - at, group, part.findings))
-    prefer(edit best, reading => pays_weight_over(part.weight, reading))
-    prefer(edit best, reading => reading.disputed == -refund.amounts.total())
+    if not groups.is_empty() { best = candidate.likeliest_of(groups) }
   }
 
   best
 }
 
-fn prefer(edit readings: List<Reading>, is_likelier: fn(Reading) -> Bool) {
-  if readings.any(is_likelier) { readings.retain(is_likelier) }
+fn Candidates.may_go_by_total(self, candidate: Candidate, has_shorter_match: Bool) -> Bool {
+  // A total means nothing if some of the refund's columns are left out of it.
+  if candidate.begins_midway or @last_line_goes_on { return false }
+
+  // Lines that go together on an invoice count together, whatever the later ones match alone.
+  if candidate.first_line_goes_on { return true }
+
+  // Otherwise a match in total takes as few lines as it can.
+  not has_shorter_match
 }
 
-// Of findings that have the same amounts, a refund that states a lower weight is for the weight.
-fn pays_weight_over(stated: Weight?, reading: Reading) -> Bool {
-  stated is some(weight)
-    and reading.paid.any(finding => finding.values is :weights(_, billed) and billed > weight)
+// The positions of some findings that are paid together.
+type Group = List<Int>
+
+fn Candidate.groups_by_columns(self) -> List<Group> {
+  @groups_where((effect, _) => effect.plus(@amounts) == Price {})
 }
 
-fn reading_of(line_count: Int, group: [Int], findings: [Finding]) -> Reading {
-  var reading = Reading { line_count, paid: [], disputed: 0, owed: [] }
-  for at, finding in findings {
-    if group.has(at) {
-      reading.paid.push(finding.difference)
-      reading.disputed += finding.disputed
-    } else {
-      reading.owed.push(finding.difference)
-    }
-  }
-
-  reading
+fn Candidate.groups_by_total(self) -> List<Group> {
+  total = @amounts.total()
+  @groups_where((_, disputed) => disputed == -total)
 }
-
-// Some lines taken together.
-type Refund { amounts: Price = Price {}, named: Set<Cause> = Set() }
 
 // Tries each finding alone, and the two largest, the three largest and so on. `fits` is given their
-// columns and what's disputed for them. Returns the positions of the findings in each group that it
-// may pay.
-fn Refund.groups_in(self, findings: [Finding], fits: fn(Price, Money) -> Bool) -> List<List<Int>> {
-  var groups = List<List<Int>>()
-  for at, finding in findings {
+// columns and what's disputed for them.
+fn Candidate.groups_where(self, fits: fn(Price, Money) -> Bool) -> List<Group> {
+  var groups = List<Group>()
+  for at, finding in @findings {
     if fits(finding.difference.effect, finding.disputed) { groups.push([at]) }
   }
 
-  largest = List.filled_by(findings.size, at => at).sorted_by(at => -findings[at].disputed)
+  largest = List.filled_by(@findings.size, at => at).sorted_by(at => -@findings[at].disputed)
   var effect = Price {}, disputed: Money = 0
   for rank, at in largest {
-    (effect, disputed) =
-      (effect.plus(findings[at].difference.effect), disputed + findings[at].disputed)
+    effect = effect.plus(@findings[at].difference.effect)
+    disputed += @findings[at].disputed
     if rank > 0 and fits(effect, disputed) { groups.push(largest[..=rank]) }
   }
 
-  groups.filter(group => not @is_for_others(group.map(at => findings[at]), findings))
+  groups.filter(group => not @is_for_others(group.map(at => @findings[at])))
 }
 
 // What a refund says it's for counts for more than what its amount happens to match.
-fn Refund.is_for_others(self, group: [Finding], findings: [Finding]) -> Bool {
-  // It has every part.
-  if group.any(finding => finding.difference.cause is :duplicate(_)) { return false }
-  findings.any(finding => @names(finding.difference.cause) and not group.has(finding))
-    or (@amounts.freight < 0 and has_freight(findings) and not has_freight(group))
+fn Candidate.is_for_others(self, matched: [Finding]) -> Bool {
+  // A duplicate has every part of a price, so nothing rules it out.
+  if matched.any(finding => finding.difference.cause is :duplicate(_)) { return false }
+  @findings.any(finding => @names(finding.difference.cause) and not matched.has(finding))
+    or (@amounts.freight < 0 and has_freight(@findings) and not has_freight(matched))
 }
 
-fn Refund.names(self, cause: Cause) -> Bool {
+fn Candidate.names(self, cause: Cause) -> Bool {
   match cause {
     :discount => @amounts.freight == 0 and @amounts.discount < 0
     :fuel => @amounts.fuel == @amounts.total()
@@ -155,4 +156,36 @@ fn Refund.names(self, cause: Cause) -> Bool {
 
 fn has_freight(findings: [Finding]) -> Bool {
   findings.any(finding => finding.difference.effect.freight > 0)
+}
+
+// Of groups that have the same amounts, a refund that states a lower weight pays the weight, and
+// otherwise one for which just that much is disputed.
+fn Candidate.likeliest_of(self, groups: [Group]) -> List<Reading> {
+  var readings = groups.map(group => @reading_of(group))
+  prefer(edit readings, reading => @lowers_weight_in(reading))
+  prefer(edit readings, reading => reading.disputed == -@amounts.total())
+  readings
+}
+
+fn prefer(edit readings: List<Reading>, is_likelier: fn(Reading) -> Bool) {
+  if readings.any(is_likelier) { readings.retain(is_likelier) }
+}
+
+fn Candidate.lowers_weight_in(self, reading: Reading) -> Bool {
+  @weight is some(stated)
+    and reading.paid.any(paid => paid.values is :weights(_, billed) and billed > stated)
+}
+
+fn Candidate.reading_of(self, group: Group) -> Reading {
+  var reading = Reading { line_count: @line_count, paid: [], disputed: 0, owed: [] }
+  for at, finding in @findings {
+    if group.has(at) {
+      reading.paid.push(finding.difference)
+      reading.disputed += finding.disputed
+    } else {
+      reading.owed.push(finding.difference)
+    }
+  }
+
+  reading
 }

@@ -19,7 +19,7 @@ import ./entries { entered_cents, may_go_on }
 import ./findings { Finding, difference_cents, disputed_cents, is_within_cost }
 import ./ledger { Ledger }
 import ./pricing { Quote, cents }
-import ./readings { Reading, Run }
+import ./readings { Candidates, Reading }
 import ./reversals
 import ./tracing { Cause }
 
@@ -30,7 +30,7 @@ pub fn findings_of(contract: Contract, quote: Quote, lines: [Line]) -> List<Find
   claim every finding in result { is_within_cost(finding) }
 
   entries = reversals.strike_out(lines)  // Step 1.
-  var ledger = Ledger(), run = Run()
+  var ledger = Ledger(), candidates = Candidates()
   for done, entry in entries {
     invariant ledger.cents() == entered_cents(entries[..done])
 
@@ -38,22 +38,24 @@ pub fn findings_of(contract: Contract, quote: Quote, lines: [Line]) -> List<Find
     goes_on = may_go_on(entries, done)
     if not entry.may_be_part_of_refund() {
       ledger.add(line)
-      run = Run.after(entry, goes_on)
+      candidates = Candidates.after(entry, goes_on)
       continue
     }
 
     correction = correction_by(contract, quote, ledger.traced, line)  // Step 2.
-    run.add(line, goes_on, named_causes(line, correction), ledger.findings(contract, quote))
-    readings = run.readings()  // Step 3.
+    named = named_causes(line, correction)
+
+    candidates.add(line, goes_on, named, ledger.findings(contract, quote))
+    readings = candidates.readings()  // Step 3.
     match meaning_of(contract, quote, ledger, line, correction, readings) {
       :payment(reading) => {
         ledger.add(line)
         ledger.pay(reading)
-        run = Run()
+        candidates = Candidates()
       }
       :traced_payment(reading) => {
         ledger.add(line)
-        run.pass_over(reading)
+        candidates.keep_around(reading)
       }
       :correction(in_columns) => ledger.add(in_columns)
       :unmatched => ledger.add(line)
