@@ -161,6 +161,25 @@ spec fn is_later_price(day: Date, price: Money, contract: Contract, parcel: Parc
     and any line in parcel.lines { line.shipped == day and excuses_bill(line, contract, parcel) }
 }
 
+fn find_loose_credit(loose: LooseCredits, shipment: Shipment, comparison: Comparison) -> Source? {
+  claim match result {
+    none => every credit in loose.all { not may_refund_any(credit, shipment, comparison) }
+    some(source) => any credit in loose.all {
+      credit.source == source and may_refund_any(credit, shipment, comparison)
+    }
+  }
+
+  var refunds = [comparison.billed - comparison.expected]
+    + comparison.findings.map(finding => finding.disputed)
+    + with_larger(comparison.findings).map(largest => largest.disputed)
+  refunds.dedup()  // With one finding, all three are the same.
+  for refund in refunds {
+    if loose.find(refund, shipment.sent) is some(source) { return source }
+  }
+
+  none
+}
+
 // How far a bill may be over a later ship date's higher price, since the carrier rounds its own
 // way.
 const rounding_allowance: Money = 0.05
@@ -217,23 +236,8 @@ fn judge(contract: Contract, parcel: Parcel, loose: LooseCredits, at_least: Mone
     return :too_small(comparison)
   }
 
-  if parcel.doubtful_credit is some(credit) { return :held(comparison, :credit(credit)) }
-
-  sent = parcel.shipment.sent
-  if loose.find(comparison.billed - comparison.expected, sent) is some(credit) {
-    return :held(comparison, :credit(credit))
-  }
-
-  for finding in comparison.findings {
-    if loose.find(finding.disputed, sent) is some(credit) {
-      return :held(comparison, :credit(credit))
-    }
-  }
-
-  for at in 0..comparison.findings.size {
-    together = with_larger(comparison.findings, at)
-    if loose.find(together, sent) is some(credit) { return :held(comparison, :credit(credit)) }
-  }
+  credit = parcel.doubtful_credit else find_loose_credit(loose, parcel.shipment, comparison)
+  if credit is some(source) { return :held(comparison, :credit(source)) }
 
   if find_later_pickup(contract, parcel, comparison) is some(doubt) {
     return :held(comparison, doubt)

@@ -1,5 +1,7 @@
 // How much to dispute of each of a parcel's differences.
-import ./pricing { cents }
+part findings_proofs
+
+import ./pricing { Price, cents }
 import ./tracing { Difference, explained_cents }
 import ./units { Money }
 
@@ -59,49 +61,32 @@ pub spec fn cents_with_larger(findings: [Finding], at: Int) -> Int {
     })
 }
 
-pub fn with_larger(findings: [Finding], at: Int) -> Money {
-  claim result.units == cents_with_larger(findings, at)
+// Some of the largest findings, added up.
+pub data Largest { count: Int = 0, effect: Price = Price {}, disputed: Money = 0 }
 
-  own = findings[at].disputed
-  findings[..=at].sum(finding => if finding.disputed >= own { finding.disputed } else { 0 })
-    + findings[at + 1..].sum(finding => if finding.disputed > own { finding.disputed } else { 0 })
-}
+// Gives each finding together with all the larger ones, in the order of the findings.
+pub fn with_larger(findings: [Finding]) -> List<Largest> {
+  claim result.size == findings.size
+  claim every at, largest in result { largest.disputed.units == cents_with_larger(findings, at) }
 
-pub spec fn cents_not_let_go(findings: [Finding], at_least: Money) -> Int {
-  findings.sum(finding => if finding.disputed >= at_least { finding.disputed.units } else { 0 })
-}
-
-// Whatever is let go, what's left is one finding together with all the larger ones.
-pub proof fn asks_for_the_largest(findings: [Finding], at_least: Money) {
-  require any finding in findings { finding.disputed >= at_least }
-  claim any at in 0..findings.size {
-    cents_with_larger(findings, at) == cents_not_let_go(findings, at_least)
-  }
-
-  at = last_smallest(findings, at_least)
-  prove findings == findings[..=at] + findings[at + 1..]
-}
-
-// The position of the last of the smallest findings that aren't let go, or -1 if all are.
-spec fn last_smallest(findings: [Finding], at_least: Money) -> Int {
-  claim -1 <= result < findings.size
-  claim result < 0 or findings[result].disputed >= at_least
-  claim every at, finding in findings {
-    if finding.disputed >= at_least {
-      result >= 0
-        and if at <= result {
-          finding.disputed >= findings[result].disputed
-        } else {
-          finding.disputed > findings[result].disputed
-        }
+  var order = List.filled_by(findings.size, at => at)
+  spec positions = order
+  order.sort_by(at => (-findings[at].disputed.units, at))
+  var sums = List.filled(findings.size, Largest {}), sum = Largest {}
+  for rank, at in order {
+    invariant sums.size == findings.size
+    invariant sum.disputed.units == order[..rank].sum(other => cents_of(findings, other))
+    invariant every done in order[..rank] {
+      sums[done].disputed.units == cents_with_larger(findings, done)
     }
+
+    proof sums_by_rank(findings, positions, order, rank)
+    sum.count += 1
+    sum.effect = sum.effect.plus(findings[at].difference.effect)
+    sum.disputed += findings[at].disputed
+    sums[at] = sum
   }
 
-  last = findings.last() else return -1
-  earlier = last_smallest(findings[..findings.size - 1], at_least)
-  if last.disputed >= at_least and (earlier < 0 or last.disputed <= findings[earlier].disputed) {
-    findings.size - 1
-  } else {
-    earlier
-  }
+  prove every at in 0..findings.size { order.has(positions[at]) }
+  sums
 }

@@ -2,7 +2,7 @@
 // nothing says where it begins, so each of a parcel's latest lines is tried as its first.
 import ./bills { Line }
 import ./entries { Entry }
-import ./findings { Finding }
+import ./findings { Finding, Largest, with_larger }
 import ./pricing { Price }
 import ./tracing { Cause, Difference }
 import ./units { Money, Weight }
@@ -17,9 +17,10 @@ pub data Reading {
 
 // The lines from some line through the latest, taken as one refund.
 type Candidate {
-  findings: List<Finding>,  // Those that were disputed just before its first line.
-  weight: Weight?,          // The one that its first line states.
-  begins_midway: Bool,      // The line before it may have some of its columns.
+  findings: List<Finding>,     // Those that were disputed just before its first line.
+  with_larger: List<Largest>,  // It has one for each of them.
+  weight: Weight?,             // The one that its first line states.
+  begins_midway: Bool,         // The line before it may have some of its columns.
   first_line_goes_on: Bool,
   line_count: Int = 0,
   amounts: Price = Price {},
@@ -53,6 +54,7 @@ pub fn Candidates.add(
   begins_one = not before.is_empty()
   if begins_one {
     @longest_first.push(Candidate {
+      with_larger: with_larger(before),
       findings: before,
       weight: line.weight,
       begins_midway: @next_begins_midway,
@@ -127,12 +129,11 @@ fn Candidate.groups_where(self, fits: fn(Price, Money) -> Bool) -> List<Group> {
     if fits(finding.difference.effect, finding.disputed) { groups.push([at]) }
   }
 
-  largest = List.filled_by(@findings.size, at => at).sorted_by(at => -@findings[at].disputed)
-  var effect = Price {}, disputed: Money = 0
-  for rank, at in largest {
-    effect = effect.plus(@findings[at].difference.effect)
-    disputed += @findings[at].disputed
-    if rank > 0 and fits(effect, disputed) { groups.push(largest[..=rank]) }
+  for largest in @with_larger {
+    if largest.count > 1 and fits(largest.effect, largest.disputed) {
+      positions = List.filled_by(@findings.size, at => at)
+      groups.push(positions.filter(at => @with_larger[at].count <= largest.count))
+    }
   }
 
   groups.filter(group => not @is_for_others(group.map(at => @findings[at])))
