@@ -1,4 +1,6 @@
 // Decides what to do about each parcel.
+part audit_rules, audit_proofs
+
 import time { Date }
 import ./bills { Line, Source, billed_cents, net_amounts }
 import ./contract { Contract }
@@ -8,8 +10,8 @@ import ./findings {
 }
 import ./loose_credits { LooseCredits, is_loose, loose_among, may_refund }
 import ./matching { Parcel }
-import ./refunds as payments
 import ./pricing { Quote, Unpriced, cents, contract_cents }
+import ./refunds
 import ./sheet { IgnoredColumn }
 import ./shipments { Shipment }
 import ./units { Money }
@@ -31,7 +33,7 @@ pub fn Comparison.disputed(self) -> Money { @findings.sum(finding => finding.dis
 fn compare(contract: Contract, quote: Quote, lines: [Line]) -> Comparison {
   claim result.billed.units == billed_cents(lines) and result.expected.units == cents(quote.price)
 
-  findings = payments.findings_of(contract, quote, lines)
+  findings = refunds.findings_of(contract, quote, lines)
   Comparison { billed: net_amounts(lines).total(), expected: quote.price.total(), findings }
 }
 
@@ -50,117 +52,6 @@ pub type Verdict =
   | charge_missing  // There are adjustments, but not the charge that they adjust.
   | unbilled
 
-// Just one kind of verdict fits each parcel, so an overcharge can't get one that hides it.
-// `loose` has the bills' loose credits.
-pub spec fn fits(
-  verdict: Verdict,
-  contract: Contract,
-  parcel: Parcel,
-  loose: [Line],
-  at_least: Money,
-) -> Bool {
-  opaque
-  expected = contract_cents(contract, parcel.shipment) else return verdict is :unpriced(_)
-  if parcel.lines.size == 0 { return verdict is :unbilled }
-  if every line in parcel.lines { line.kind == :adjustment } { return verdict is :charge_missing }
-
-  billed = billed_cents(parcel.lines)
-  match verdict {
-    :disputed(found) => billed > expected
-      and compares(found, billed, expected)
-      and not asks_nothing(found, at_least)
-      and has_no_credit_in_doubt(parcel, found, loose)
-      and not may_be_priced_later(contract, parcel)
-    :held(found, :credit(source)) => billed > expected
-      and compares(found, billed, expected)
-      and not asks_nothing(found, at_least)
-      and is_held_by(source, parcel, found, loose)
-    :held(found, :later_pickup(day, price)) => billed > expected
-      and compares(found, billed, expected)
-      and not asks_nothing(found, at_least)
-      and has_no_credit_in_doubt(parcel, found, loose)
-      and is_later_price(day, price, contract, parcel)
-    :undercharged(found) => billed < expected and compares(found, billed, expected)
-    :settled => billed == expected
-    :too_small(found) =>
-      billed > expected and compares(found, billed, expected) and asks_nothing(found, at_least)
-    :unpriced(_) | :charge_missing | :unbilled => false
-  }
-}
-
-spec fn compares(comparison: Comparison, billed: Int, expected: Int) -> Bool {
-  comparison.billed.units == billed and comparison.expected.units == expected
-}
-
-// Each difference counts alone, so two small ones don't make a large one.
-spec fn asks_nothing(comparison: Comparison, at_least: Money) -> Bool {
-  every finding in comparison.findings { finding.disputed.units < at_least.units }
-}
-
-// The credit may refund the parcel's whole overcharge, what's disputed for one of its findings,
-// or for its largest findings together.
-pub spec fn may_refund_any(credit: Line, shipment: Shipment, comparison: Comparison) -> Bool {
-  may_refund(credit, comparison.billed.units - comparison.expected.units, shipment.sent)
-    or any at, finding in comparison.findings {
-      may_refund(credit, finding.disputed.units, shipment.sent)
-        or may_refund(credit, cents_with_larger(comparison.findings, at), shipment.sent)
-    }
-}
-
-// A loose credit of all that the list asked for fits its parcel, whatever was let go.
-pub proof fn fits_what_was_asked(
-  credit: Line,
-  shipment: Shipment,
-  comparison: Comparison,
-  at_least: Money,
-) {
-  require not asks_nothing(comparison, at_least)
-  require may_refund(credit, cents_not_let_go(comparison.findings, at_least), shipment.sent)
-  claim may_refund_any(credit, shipment, comparison)
-
-  asks_for_the_largest(comparison.findings, at_least)
-}
-
-spec fn has_no_credit_in_doubt(parcel: Parcel, comparison: Comparison, loose: [Line]) -> Bool {
-  parcel.doubtful_credit is none
-    and every credit in loose { not may_refund_any(credit, parcel.shipment, comparison) }
-}
-
-// A credit with the parcel's own number is named before a loose one.
-spec fn is_held_by(source: Source, parcel: Parcel, comparison: Comparison, loose: [Line]) -> Bool {
-  if parcel.doubtful_credit is some(own) { return source == own }
-  any credit in loose {
-    credit.source == source and may_refund_any(credit, parcel.shipment, comparison)
-  }
-}
-
-// The contract's price for the shipment, had it been sent on that day.
-spec fn cents_on(day: Date, contract: Contract, shipment: Shipment) -> Int? {
-  contract_cents(contract, Shipment { ..shipment, sent: day })
-}
-
-// The line is a charge with a later ship date, whose price is at least the parcel's whole bill, or
-// is a rise and within 5 cents of it.
-spec fn excuses_bill(line: Line, contract: Contract, parcel: Parcel) -> Bool {
-  line.kind == :charge
-    and line.shipped is some(day)
-    and day > parcel.shipment.sent
-    and cents_on(day, contract, parcel.shipment) is some(price)
-    and (price >= billed_cents(parcel.lines)
-      or (contract_cents(contract, parcel.shipment) is some(first)
-        and price > first
-        and price + 5 >= billed_cents(parcel.lines)))
-}
-
-pub spec fn may_be_priced_later(contract: Contract, parcel: Parcel) -> Bool {
-  any line in parcel.lines { excuses_bill(line, contract, parcel) }
-}
-
-spec fn is_later_price(day: Date, price: Money, contract: Contract, parcel: Parcel) -> Bool {
-  cents_on(day, contract, parcel.shipment) == price.units
-    and any line in parcel.lines { line.shipped == day and excuses_bill(line, contract, parcel) }
-}
-
 fn find_loose_credit(loose: LooseCredits, shipment: Shipment, comparison: Comparison) -> Source? {
   claim match result {
     none => every credit in loose.all { not may_refund_any(credit, shipment, comparison) }
@@ -169,12 +60,12 @@ fn find_loose_credit(loose: LooseCredits, shipment: Shipment, comparison: Compar
     }
   }
 
-  var refunds = [comparison.billed - comparison.expected]
+  var amounts = [comparison.billed - comparison.expected]
     + comparison.findings.map(finding => finding.disputed)
     + with_larger(comparison.findings).map(largest => largest.disputed)
-  refunds.dedup()  // With one finding, all three are the same.
-  for refund in refunds {
-    if loose.find(refund, shipment.sent) is some(source) { return source }
+  amounts.dedup()  // With one finding, all three are the same.
+  for amount in amounts {
+    if loose.find(amount, shipment.sent) is some(source) { return source }
   }
 
   none
@@ -219,13 +110,6 @@ fn judge(contract: Contract, parcel: Parcel, loose: LooseCredits, at_least: Mone
       and found == compare(contract, priced, parcel.lines)
   }
 
-  // A dispute counts all of the parcel's credits, and is never made while one is in doubt.
-  claim if result is :disputed(comparison) {
-    disputed_cents(comparison.findings) == billed_cents(parcel.lines) - comparison.expected.units
-      and disputed_cents(comparison.findings) > 0
-      and parcel.doubtful_credit is none
-  }
-
   quote = pricing.quote(contract, parcel.shipment) catch reason { return :unpriced(reason) }
   if parcel.lines.is_empty() { return :unbilled }
   if not parcel.lines.any(line => line.kind == :charge) { return :charge_missing }
@@ -246,20 +130,6 @@ fn judge(contract: Contract, parcel: Parcel, loose: LooseCredits, at_least: Mone
   :disputed(comparison)
 }
 
-// If a disputed parcel has a difference of the amount or more, the amount leaves its verdict alone.
-pub proof fn keeps_large_disputes(
-  contract: Contract,
-  parcel: Parcel,
-  loose: LooseCredits,
-  at_least: Money,
-) {
-  claim if judge(contract, parcel, loose, 0) returns :disputed(found)
-      and judge(contract, parcel, loose, at_least) returns verdict
-      and any finding in found.findings { finding.disputed >= at_least } {
-    verdict == :disputed(found)
-  }
-}
-
 pub data Case { parcel: Parcel, verdict: Verdict }
 
 // `cases` has one for each shipment, and `strays` are the lines that fit none. Both go by date.
@@ -268,21 +138,6 @@ pub data Audit {
   strays: List<Line>,
   at_least: Money,
   ignored_columns: List<IgnoredColumn>,
-}
-
-spec fn parcels_of(cases: [Case]) -> [Parcel] { cases.map(case => case.parcel) }
-
-// The refund was taken off this parcel's bill, or else gave a ship date that rules this parcel out
-// and was taken off another's.
-spec fn is_accounted_for(
-  refund: Line,
-  parcel: Parcel,
-  cases: [Case],
-  shipments: [Shipment],
-) -> Bool {
-  parcel.lines.has(refund)
-    or (matching.rules_out(refund, parcel.shipment, shipments)
-      and any other in cases { other.parcel.lines.has(refund) })
 }
 
 pub fn run(contract: Contract, shipments: [Shipment], lines: [Line], at_least: Money = 0) -> Audit {
@@ -313,50 +168,16 @@ pub fn run(contract: Contract, shipments: [Shipment], lines: [Line], at_least: M
   claim every line in result.strays { matching.is_stray(line, shipments, lines) }
 
   // No dispute is made while money that came back under its number is unaccounted for.
-  claim every case in result.cases {
-    every line in lines {
-      if case.verdict is :disputed(_)
-          and line.tracking == case.parcel.shipment.tracking
-          and line.date >= case.parcel.shipment.sent
-          and billed_cents([line]) < 0 {
-        is_accounted_for(line, case.parcel, result.cases, shipments)
-      }
-    }
-  }
+  claim every case in result.cases { accounts_for_refunds(case, result.cases, shipments, lines) }
 
   // Nor is one made while a loose credit may have refunded it.
-  claim every case in result.cases {
-    every line in lines {
-      if case.verdict is :disputed(comparison) and is_loose(line, shipments) {
-        not may_refund_any(line, case.parcel.shipment, comparison)
-      }
-    }
-  }
+  claim every case in result.cases { heeds_loose_credits(case, shipments, lines) }
 
   // Nor if the bill is within the contract's price for the ship date on one of its charges.
-  claim every case in result.cases {
-    every line in case.parcel.lines {
-      if case.verdict is :disputed(_)
-          and line.kind == :charge
-          and line.shipped is some(day)
-          and cents_on(day, contract, case.parcel.shipment) is some(price) {
-        billed_cents(case.parcel.lines) > price
-      }
-    }
-  }
+  claim every case in result.cases { heeds_ship_dates(case, contract) }
 
   // A rise that was due on that date isn't disputed because of a few cents of rounding.
-  claim every case in result.cases {
-    every line in case.parcel.lines {
-      if case.verdict is :disputed(comparison)
-          and line.kind == :charge
-          and line.shipped is some(day)
-          and cents_on(day, contract, case.parcel.shipment) is some(price)
-          and price > comparison.expected.units {
-        billed_cents(case.parcel.lines) - price > 5
-      }
-    }
-  }
+  claim every case in result.cases { allows_for_rounding(case, contract) }
 
   // A loose credit is on no parcel's bill.
   claim every case in result.cases {
@@ -376,19 +197,7 @@ pub fn run(contract: Contract, shipments: [Shipment], lines: [Line], at_least: M
   }
 
   prove parcels_of(cases) == parcels
-
-  prove every case in cases {
-    every line in lines {
-      if case.verdict is :disputed(_)
-          and line.tracking == case.parcel.shipment.tracking
-          and line.date >= case.parcel.shipment.sent
-          and billed_cents([line]) < 0 {
-        is_accounted_for(line, case.parcel, cases, shipments)
-      }
-    }
-  } by {
-    matching.refunds_are_placed(case.parcel, parcels, strays, shipments, lines)
-  }
+  proof refunds_are_accounted_for(contract, cases, strays, shipments, lines, loose.all, at_least)
 
   Audit { cases, strays: gathered.strays, at_least, ignored_columns: contract.ignored_columns }
 }

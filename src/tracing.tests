@@ -1,5 +1,5 @@
 import ./bills { BilledSurcharge }
-import ./refunds as payments
+import ./refunds
 import ./reversals
 import ./samples { sample_adjustment, sample_charge, sample_contract, sample_shipment }
 import ./shipments { Shipment }
@@ -421,7 +421,7 @@ fn play(history: History) -> (View, List<Line>) {
 // These are the list's, so a refund may have been taken as a payment and not traced.
 fn causes_in(lines: [Line]) -> List<(Cause, Values)> {
   contract = sample_contract()
-  payments.findings_of(contract, pricing.quote(contract, sample_shipment()), lines)
+  refunds.findings_of(contract, pricing.quote(contract, sample_shipment()), lines)
     .map(finding => (finding.difference.cause, finding.difference.values))
 }
 
