@@ -1,24 +1,16 @@
 import time
 import ./bills { BilledSurcharge }
 import ./tracing { Cause }
-import ./samples { day, sample_adjustment, sample_charge, sample_contract, sample_shipment }
+import ./samples {
+  day, heavy_charge, sample_adjustment, sample_charge, sample_contract, sample_shipment,
+}
 
 fn verdict_on(lines: [Line], at_least: Money = 0) -> Verdict {
   run(sample_contract(), [sample_shipment()], lines, at_least).cases[0].verdict
 }
 
 // It's 3.30 too much for the weight, and 4.40 for the surcharge.
-fn overcharge(date: Str = "10-09", shipped: Str = "10-05") -> Line {
-  surcharges: List<BilledSurcharge> = [BilledSurcharge { name: "residential", amount: 4 }]
-  Line {
-    ..sample_charge(date, shipped),
-    weight: 8,
-    freight: 20,
-    discount: -5,
-    surcharges,
-    fuel: 1.90,
-  }
-}
+fn overcharge() -> Line { heavy_charge(fuel: 1.90, fees: [("residential", 4)]) }
 
 // Lists each difference's cost, and how much of it is disputed.
 fn disputed_after(credit: Money) -> List<(Money, Money)> {
@@ -64,19 +56,13 @@ fn left_disputed(charge: Line, credits: [Money]) -> List<(Cause, Money)> {
     .sorted_by(((cause, _)) => "{cause}")
 }
 
-// It's 3.30 too much for the weight, and has these surcharges, which bear no fuel.
-fn heavy_with(fees: [(Str, Money)]) -> Line {
-  surcharges = fees.map(((name, amount)) => BilledSurcharge { name, amount })
-  Line { ..overcharge(), surcharges, fuel: 1.50 }
-}
-
 test "a credit refunds only one of two causes that cost the same" {
-  charge = heavy_with([("address", 4), ("remote", 4), ("gift", 1)])
+  charge = heavy_charge(fees: [("address", 4), ("remote", 4), ("gift", 1)])
   expect left_disputed(charge, [3.30, 4]) == [(:surcharge("gift"), 1), (:surcharge("remote"), 4)]
 }
 
 test "a credit for two causes leaves the other two in dispute" {
-  charge = heavy_with([("address", 18), ("remote", 4), ("gift", 1)])
+  charge = heavy_charge(fees: [("address", 18), ("remote", 4), ("gift", 1)])
   expect left_disputed(charge, [21.30]) == [(:surcharge("gift"), 1), (:surcharge("remote"), 4)]
 }
 
@@ -102,7 +88,7 @@ fn pay_largest_before_another(charge: Line, credits: [Money]) -> Bool {
 }
 
 test "a credit that matches the two largest rows is for them, though three others add up to it too" {
-  charge = heavy_with([("address", 9), ("remote", 8), ("gift", 7), ("sunday", 6.70)])
+  charge = heavy_charge(fees: [("address", 9), ("remote", 8), ("gift", 7), ("sunday", 6.70)])
   expect left_disputed(charge, [17])
     == [(:surcharge("gift"), 7), (:surcharge("sunday"), 6.70), (:weight, 3.30)]
 }

@@ -1,9 +1,10 @@
 import ./bills { BilledSurcharge, Line }
+import ./carrier { Bracket, Layout, View, Zone, laid_out }
 import ./samples {
-  day, sample_adjustment, sample_audit, sample_charge, sample_contract, sample_shipment,
+  charge_at, day, heavy_charge, sample_adjustment, sample_audit, sample_charge, sample_contract,
+  sample_shipment, with_freight,
 }
 import ./shipments { Shipment }
-import ./units { Weight }
 
 test "the list has the disputed parcels, and none that's credited or held back" {
   expect csv.rows(render(sample_audit()), ',').map(cells => cells.join(",")) == [
@@ -63,25 +64,21 @@ fn asked_at(at_least: Money, lines: [Line]) -> List<Text> {
   rows_at(at_least, lines).map(row => "{row.cause} {row.difference} {row.disputed}")
 }
 
-// It's 3.30 too much for the weight, if its fuel is 1.50.
-fn heavy(fuel: Money) -> Line {
-  Line { ..sample_charge(), weight: 8, freight: 20, discount: -5, fuel }
-}
-
 test "a small difference beside a large one asks for nothing, and stays so that the rows add up" {
-  expect asked_at(0.01, [heavy(1.51)]) == ["weight 3.30 3.30", "fuel 0.01 0.01"]
-  expect asked_at(each(0.02, 3.30), [heavy(1.51)]) == ["weight 3.30 3.30", "fuel 0.01 0.00"]
-  expect asked_at(3.31, [heavy(1.51)]) == []
+  expect asked_at(0.01, [heavy_charge(fuel: 1.51)]) == ["weight 3.30 3.30", "fuel 0.01 0.01"]
+  expect asked_at(each(0.02, 3.30), [heavy_charge(fuel: 1.51)])
+    == ["weight 3.30 3.30", "fuel 0.01 0.00"]
+  expect asked_at(3.31, [heavy_charge(fuel: 1.51)]) == []
 }
 
 test "a credit or an undercharge that lowers what's asked for stays too" {
-  expect asked_at(1, [heavy(1.49)]) == ["weight 3.30 3.29", "fuel -0.01 0.00"]
-  expect asked_at(1, [heavy(1.50), sample_adjustment(credit: -1)])
+  expect asked_at(1, [heavy_charge(fuel: 1.49)]) == ["weight 3.30 3.29", "fuel -0.01 0.00"]
+  expect asked_at(1, [heavy_charge(), sample_adjustment(credit: -1)])
     == ["weight 3.30 2.30", "credit on 10-16 -1.00 0.00"]
 }
 
 test "differences that ask for nothing are left off if they cancel out" {
-  lines = [heavy(3.50), sample_adjustment(credit: -2)]
+  lines = [heavy_charge(fuel: 3.50), sample_adjustment(credit: -2)]
   expect asked_at(0, lines) == ["weight 3.30 3.30", "fuel 2.00 0.00", "credit on 10-16 -2.00 0.00"]
   expect asked_at(each(0.01, 3.30), lines) == ["weight 3.30 3.30"]
 }
@@ -112,19 +109,8 @@ test "the list asks for just the rows that were large enough without the amount,
   }
 }
 
-// The tests below send a drawn parcel's list to a carrier, which answers it.
-table Bracket | weight: Weight | prices: [Money; 3] {
-  lightest    | 1              | [9, 11, 13]
-  light       | 4              | [12, 16, 20]
-  medium      | 8              | [16, 20, 28]
-  heavy       | 15             | [24, 32, 44]
-}
-
-table Zone | code: Str {
-  near     | "2"
-  middle   | "5"
-  far      | "8"
-}
+// The tests below send a drawn parcel's list to the carrier, which answers it.
+type DrawnBracket = Bracket where it != :heaviest
 
 table FuelError | amount: Money {
   right         | 0
@@ -137,7 +123,7 @@ type Twist = plain | charged_twice | signature_left_off | partly_credited
 
 // The record has the lower of the two brackets and zones, and the charge has the higher.
 data Drawn {
-  brackets: (Bracket, Bracket),
+  brackets: (DrawnBracket, DrawnBracket),
   zones: (Zone, Zone),
   is_december: Bool,
   is_dear: Bool,
@@ -169,27 +155,24 @@ fn Drawn.sent(self) -> Str {
 }
 
 fn Drawn.charge(self, rated: Rated) -> Line {
-  freight = rated.bracket.prices[Int(rated.zone)] + if @is_dear { 1.20 } else { 0 }
-  discount = -min(freight.div(if @has_low_discount { 10 } else { 4 }, :half_up), freight - 8)
-  var surcharges = List<BilledSurcharge>(), fueled = freight + discount
+  var view = View {
+    bracket: rated.bracket,
+    zone: rated.zone,
+    markup: if @is_dear { 1.20 } else { 0 },
+    has_low_discount: @has_low_discount,
+    has_winter_fuel: @is_december,
+    fuel_error: @fuel_error.amount,
+  }
+
   if @has_address_fee {
-    surcharges.push(BilledSurcharge { name: "address", amount: 2.50 })
+    view.fees.push(BilledSurcharge { name: "address", amount: 2.50 })
   }
 
   if @is_residential {
-    surcharges.push(BilledSurcharge { name: "residential", amount: 4 })
-    fueled += 4
+    view.fees.push(BilledSurcharge { name: "residential", amount: 4 })
   }
 
-  Line {
-    ..sample_charge("12-04", @sent()),
-    weight: rated.bracket.weight,
-    zone: rated.zone.code,
-    freight,
-    discount,
-    surcharges,
-    fuel: fueled.div(if @is_december { 8 } else { 10 }, :half_up) + @fuel_error.amount,
-  }
+  view.charge("12-04", @sent())
 }
 
 // Lists the rows that ask for something, once the carrier has given those answers.
@@ -223,25 +206,6 @@ fn Drawn.refund(self, rows: [Row]) -> Line {
   }
 
   line
-}
-
-type Layout = one_line | two_lines | line_per_column
-
-fn laid_out(line: Line, layout: Layout) -> List<Line> {
-  blank = Line { ..line, freight: 0, discount: 0, surcharges: [], fuel: 0 }
-  match layout {
-    :one_line => [line]
-    :two_lines => [
-      Line { ..line, surcharges: [], fuel: 0 },
-      Line { ..line, freight: 0, discount: 0 },
-    ]
-    :line_per_column => [
-      Line { ..blank, freight: line.freight },
-      Line { ..blank, discount: line.discount },
-      Line { ..blank, surcharges: line.surcharges },
-      Line { ..blank, fuel: line.fuel },
-    ]
-  }
 }
 
 fn claims(rows: [Row]) -> List<(Text, Money)> {
@@ -279,26 +243,14 @@ test "a refund of any one row's amounts pays that row, and leaves the others as 
 
 // It's 4 lb to zone 5, billed as 15 lb in zone 8. That's 13.20 too much for the weight, and 9.90
 // for the zone.
-fn heavy_and_far() -> Line {
-  Line { ..sample_charge(), weight: 15, zone: "8", freight: 44, discount: -11, fuel: 3.30 }
-}
-
-fn freight_refund(freight: Money) -> Line {
-  discount = freight.div(4, :half_up)
-  Line {
-    ..sample_adjustment(),
-    freight: -freight,
-    discount,
-    fuel: (discount - freight).div(10, :half_up),
-  }
-}
+fn heavy_and_far() -> Line { charge_at(15, "8", 44) }
 
 fn later_fee(name: Str, amount: Money) -> Line {
   Line { ..sample_adjustment("10-23"), surcharges: [BilledSurcharge { name, amount }] }
 }
 
 test "a row that was paid stays paid, whatever is billed or credited later" {
-  paid = [heavy_and_far(), freight_refund(16)]
+  paid = [heavy_and_far(), with_freight(sample_adjustment(), -16)]
   expect asked_at(0, paid) == ["zone 9.90 9.90"]
   expect asked_at(0, paid + [later_fee("signature", 6)])
     == ["zone 9.90 9.90", "surcharge: signature 6.00 6.00"]
@@ -309,7 +261,7 @@ test "a row that was paid stays paid, whatever is billed or credited later" {
 test "of two rows with the same amounts, a refund pays the one that asked for all of them" {
   record = Shipment { ..sample_shipment(), weight: 8, zone: "2" }
   charge = Line { ..sample_charge(), weight: 15, freight: 32, discount: -8, fuel: 2.40 }
-  lines = [charge, sample_adjustment(credit: -1), freight_refund(8)]
+  lines = [charge, sample_adjustment(credit: -1), with_freight(sample_adjustment(), -8)]
   asked = List.filled_by(2, more => {
     rows = rows_for(audit.run(sample_contract(), [record], lines[..2 + more]).cases[0], 0)
     claims(rows.filter(row => row.disputed > 0))
@@ -322,8 +274,9 @@ test "a weight that the table bears out counts for more than a row that the refu
   // In zone 8, the weight costs just what the zone's row asks for.
   charge = Line { ..heavy_and_far(), weight: 8, freight: 28, discount: -7, fuel: 2.10 }
   expect asked_at(0, [charge]) == ["weight 3.30 3.30", "zone 6.60 6.60"]
-  expect asked_at(0, [charge, freight_refund(8)]) == ["weight 3.30 3.30"]
-  expect asked_at(0, [charge, Line { ..freight_refund(8), weight: 4 }]) == ["zone 3.30 3.30"]
+  expect asked_at(0, [charge, with_freight(sample_adjustment(), -8)]) == ["weight 3.30 3.30"]
+  expect asked_at(0, [charge, Line { ..with_freight(sample_adjustment(), -8), weight: 4 }])
+    == ["zone 3.30 3.30"]
 }
 
 type Form = one_sum | sum_per_row | in_columns(Layout) | columns_per_row
@@ -419,7 +372,7 @@ test "a refund isn't taken for a row that its total matches, if its columns are 
 
   // The table prices the weight at 24.00 in zone 8, which comes to 19.80.
   charge = Line { ..heavy_and_far(), surcharges: later_fee("address", 19.80).surcharges }
-  expect asked_at(0, [charge, freight_refund(24)])
+  expect asked_at(0, [charge, with_freight(sample_adjustment(), -24)])
     == ["zone 3.30 3.30", "surcharge: address 19.80 19.80"]
 }
 
@@ -427,14 +380,18 @@ test "nor is the first part of a refund, if the rest is on the same invoice" {
   // The freight and the discount of the weight's row come to 12.00.
   charge = Line { ..heavy_and_far(), freight: 58.55, discount: -14.64, fuel: 4.39 }
   expect asked_at(0, [charge]) == ["weight 13.20 13.20", "zone 9.90 9.90", "rate 12.00 12.00"]
-  expect asked_at(0, [charge] + laid_out(freight_refund(16), :two_lines))
+  expect asked_at(0, [charge] + laid_out(with_freight(sample_adjustment(), -16), :two_lines))
     == ["zone 9.90 9.90", "rate 12.00 12.00"]
 }
 
 test "nor is the last part of a duplicate's reversal" {
   // Once the freight is taken back, the doubled surcharge asks for as much as that part gives back.
   charge = Line { ..heavy_and_far(), surcharges: later_fee("signature", 3.30).surcharges }
-  reversal = Line { ..freight_refund(44), surcharges: later_fee("signature", -3.30).surcharges }
+  reversal = Line {
+    ..with_freight(sample_adjustment(), -44),
+    surcharges: later_fee("signature", -3.30).surcharges,
+  }
+
   expect asked_at(0, [charge, charge] + laid_out(reversal, :two_lines)) == asked_at(0, [charge])
 }
 
@@ -443,7 +400,11 @@ test "nor does any other part of that reversal, or of its charge, count by its t
   // to -3.85.
   fee: Money = each(7.70, 3.85)
   charge = Line { ..heavy_and_far(), surcharges: later_fee("signature", fee).surcharges }
-  reversal = Line { ..freight_refund(44), surcharges: later_fee("signature", -fee).surcharges }
+  reversal = Line {
+    ..with_freight(sample_adjustment(), -44),
+    surcharges: later_fee("signature", -fee).surcharges,
+  }
+
   lines = [charge, charge] + laid_out(reversal, :line_per_column)
   expect asked_at(0, lines) == asked_at(0, [charge])
 }

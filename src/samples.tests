@@ -1,17 +1,18 @@
 // What the tests of several modules share. Their contract is the one in example/.
 import time { Date }
 import ./audit { Audit }
-import ./bills { Line, Source }
+import ./bills { BilledSurcharge, Line, Source }
 import ./contract { Contract, Tables }
+import ./pricing { Price }
 import ./sheet { Sheet }
 import ./shipments { Shipment }
-import ./units { Money }
+import ./units { Money, Weight }
 
-const services: [u8] = embed "../example/contract/services.csv"
-const rates: [u8] = embed "../example/contract/rates.csv"
-const zones: [u8] = embed "../example/contract/zones.csv"
-const fuel: [u8] = embed "../example/contract/fuel.csv"
-const surcharges: [u8] = embed "../example/contract/surcharges.csv"
+const services_csv: [u8] = embed "../example/contract/services.csv"
+const rates_csv: [u8] = embed "../example/contract/rates.csv"
+const zones_csv: [u8] = embed "../example/contract/zones.csv"
+const fuel_csv: [u8] = embed "../example/contract/fuel.csv"
+const surcharges_csv: [u8] = embed "../example/contract/surcharges.csv"
 const records: [u8] = embed "../example/shipments.csv"
 const week41: [u8] = embed "../example/bills/week41.csv"
 const week47: [u8] = embed "../example/bills/week47.csv"
@@ -19,11 +20,11 @@ const week01: [u8] = embed "../example/bills/week01.csv"
 
 pub fn sample_tables() -> Tables {
   Tables {
-    services: Sheet { name: "services.csv", text: services.utf8_lossy() },
-    rates: Sheet { name: "rates.csv", text: rates.utf8_lossy() },
-    zones: Sheet { name: "zones.csv", text: zones.utf8_lossy() },
-    fuel: Sheet { name: "fuel.csv", text: fuel.utf8_lossy() },
-    surcharges: Sheet { name: "surcharges.csv", text: surcharges.utf8_lossy() },
+    services: Sheet { name: "services.csv", text: services_csv.utf8_lossy() },
+    rates: Sheet { name: "rates.csv", text: rates_csv.utf8_lossy() },
+    zones: Sheet { name: "zones.csv", text: zones_csv.utf8_lossy() },
+    fuel: Sheet { name: "fuel.csv", text: fuel_csv.utf8_lossy() },
+    surcharges: Sheet { name: "surcharges.csv", text: surcharges_csv.utf8_lossy() },
   }
 }
 
@@ -67,4 +68,29 @@ pub fn sample_charge(date: Str = "10-09", shipped: Str = "10-05") -> Line {
 pub fn sample_adjustment(date: Str = "10-16", credit: Money = 0) -> Line {
   source = Source { file: "bill.csv", line: 2, invoice: date }
   Line { source, date: day(date), kind: :adjustment, tracking: "A1", credit }
+}
+
+// The sample parcel has a discount of 25%, and fuel at 10%.
+pub fn flowing_from(freight: Money) -> Price {
+  discount = -freight.div(4, :half_up)
+  Price { freight, discount, fuel: (freight + discount).div(10, :half_up) }
+}
+
+pub fn with_freight(line: Line, freight: Money) -> Line {
+  price = flowing_from(freight)
+  Line { ..line, freight, discount: price.discount, fuel: price.fuel }
+}
+
+pub fn charge_at(weight: Weight, zone: Str, freight: Money) -> Line {
+  with_freight(Line { ..sample_charge(), weight, zone }, freight)
+}
+
+pub fn charge_with(name: Str, amount: Money, fuel: Money) -> Line {
+  Line { ..sample_charge(), surcharges: [BilledSurcharge { name, amount }], fuel }
+}
+
+// It's 3.30 too much for the weight, if its fuel is 1.50 and it has no `fees`.
+pub fn heavy_charge(fuel: Money = 1.50, fees: [(Str, Money)] = []) -> Line {
+  surcharges = fees.map(((name, amount)) => BilledSurcharge { name, amount })
+  Line { ..charge_at(8, "5", 20), surcharges, fuel }
 }

@@ -1,5 +1,5 @@
 import ./samples {
-  sample_adjustment, sample_audit, sample_charge, sample_contract, sample_shipment,
+  heavy_charge, sample_adjustment, sample_audit, sample_charge, sample_contract, sample_shipment,
 }
 import ./shipments { Shipment }
 
@@ -107,13 +107,8 @@ test "nothing is said of letting go if nothing was let go" {
   expect render(sample_audit(at_least: 0.68)) == render(sample_audit())
 }
 
-// It's 3.30 too much for the weight, and 0.01 for the fuel.
-fn heavy_and_rounded() -> Line {
-  Line { ..sample_charge(), weight: 8, freight: 20, discount: -5, fuel: 1.51 }
-}
-
 test "what's let go counts the small differences of a disputed parcel" {
-  expect summary_of([heavy_and_rounded()], at_least: 1) == """
+  expect summary_of([heavy_charge(fuel: 1.51)], at_least: 1) == """
               parcels  billed  over contract
     Disputed        1   16.51           3.31
     Total           1   16.51
@@ -125,8 +120,8 @@ test "what's let go counts the small differences of a disputed parcel" {
 
 test "it counts what's left after the credits, and nothing of a parcel that's held back" {
   credit = sample_adjustment(credit: -2.50)
-  expect summary_of([heavy_and_rounded(), credit], at_least: 1).contains("\n0.81 was let go")
+  expect summary_of([heavy_charge(fuel: 1.51), credit], at_least: 1).contains("\n0.81 was let go")
 
-  held = [heavy_and_rounded(), Line { ..credit, tracking: "", credit: -3.30 }]
+  held = [heavy_charge(fuel: 1.51), Line { ..credit, tracking: "", credit: -3.30 }]
   expect summary_of(held, at_least: 1) == summary_of(held)
 }

@@ -1,7 +1,11 @@
 import ./bills { BilledSurcharge }
+import ./carrier { Bracket, Layout, View, adjustment, laid_out }
 import ./refunds
 import ./reversals
-import ./samples { sample_adjustment, sample_charge, sample_contract, sample_shipment }
+import ./samples {
+  charge_at, charge_with, flowing_from, sample_adjustment, sample_charge, sample_contract,
+  sample_shipment, with_freight,
+}
 import ./shipments { Shipment }
 
 fn explained(lines: [Line], surcharges: List<Text> = []) -> List<(Cause, Values, Price)> {
@@ -9,25 +13,6 @@ fn explained(lines: [Line], surcharges: List<Text> = []) -> List<(Cause, Values,
   quote = pricing.quote(contract, Shipment { ..sample_shipment(), surcharges })
   explain(contract, quote, reversals.strike_out(lines).map(entry => entry.line))
     .map(difference => (difference.cause, difference.values, difference.effect))
-}
-
-// The sample parcel has a discount of 25%, and fuel at 10%.
-fn flowing_from(freight: Money) -> Price {
-  discount = -freight.div(4, :half_up)
-  Price { freight, discount, fuel: (freight + discount).div(10, :half_up) }
-}
-
-fn with_freight(line: Line, freight: Money) -> Line {
-  price = flowing_from(freight)
-  Line { ..line, freight, discount: price.discount, fuel: price.fuel }
-}
-
-fn charge_at(weight: Weight, zone: Str, freight: Money) -> Line {
-  with_freight(Line { ..sample_charge(), weight, zone }, freight)
-}
-
-fn charge_with(name: Str, amount: Money, fuel: Money) -> Line {
-  Line { ..sample_charge(), surcharges: [BilledSurcharge { name, amount }], fuel }
 }
 
 test "a right price has nothing to explain, whatever weight and zone are printed" {
@@ -123,7 +108,7 @@ test "a charge that's refunded as a lump sum and billed again is judged by the n
 }
 
 test "a charge that's reversed on two lines and billed again is judged by the new bill" {
-  reversal = laid_out(with_freight(sample_adjustment(), -32), is_split: true)
+  reversal = laid_out(with_freight(sample_adjustment(), -32), :two_lines)
   expect explained([charge_at(15, "5", 32)] + reversal + [charge_at(4, "8", 20)])
     == [(:zone, :zones("5", "8"), flowing_from(4))]
 }
@@ -248,7 +233,7 @@ test "a charge may have its fuel on a line of its own" {
   expect explained([fuel, Line { ..sample_charge(), fuel: 0 }]).is_empty()
 }
 
-// A carrier that gets any of its inputs wrong, and bills the change whenever it alters one.
+// The carrier gets any of its inputs wrong, and bills the change whenever it alters one.
 type Input = weight | zone | rate | discount | surcharge | fuel
 type Fate = right | billed | added_later | billed_and_refunded | added_and_refunded
 
@@ -261,49 +246,32 @@ table cause_of(input: Input) -> Cause {
   :fuel      => :fuel
 }
 
-fn bill_with(wrong: [Input]) -> Line {
-  (is_heavy, is_far) = (wrong.has(:weight), wrong.has(:zone))
-  listed: Money = match (is_heavy, is_far) {
-    (false, false) => 16
-    (false, true) => 20
-    (true, false) => 32
-    (true, true) => 44
-  }
-
-  freight: Money = if wrong.has(:rate) { listed + 2 } else { listed }
-  discount = -freight.div(if wrong.has(:discount) { 10 } else { 4 }, :half_up)
-  fee: Money = if wrong.has(:surcharge) { 4 } else { 0 }
-  Line {
-    ..sample_charge(),
-    weight: if is_heavy { 15 } else { 4 },
-    zone: if is_far { "8" } else { "5" },
-    freight,
-    discount,
-    surcharges: [BilledSurcharge { name: "residential", amount: fee }],
-    fuel: (freight + discount + fee).div(if wrong.has(:fuel) { 8 } else { 10 }, :half_up),
+fn view_with(wrong: [Input]) -> View {
+  View {
+    bracket: if wrong.has(:weight) { :heavy } else { :light },
+    zone: if wrong.has(:zone) { :far } else { :middle },
+    markup: if wrong.has(:rate) { 2 } else { 0 },
+    has_low_discount: wrong.has(:discount),
+    fees: if wrong.has(:surcharge) {
+      [BilledSurcharge { name: "residential", amount: 4 }]
+    } else {
+      []
+    },
+    has_winter_fuel: wrong.has(:fuel),
   }
 }
 
-fn adjustment(before: [Input], after: [Input]) -> Line {
-  now = bill_with(after)
-  change = now.amounts().minus(bill_with(before).amounts())
-  Line {
-    ..sample_adjustment(),
-    weight: now.weight,
-    zone: now.zone,
-    freight: change.freight,
-    discount: change.discount,
-    surcharges: [BilledSurcharge { name: "residential", amount: change.surcharges }],
-    fuel: change.fuel,
-  }
+fn change_of(before: [Input], after: [Input]) -> Line {
+  now = view_with(after).charge()
+  adjustment(view_with(before).charge(), now, label: now)
 }
 
 fn blamed_and_wrong(fates: [Fate]) -> (List<Cause>, List<Cause>) {
   var wrong = Input.all.filter(input => fates[Int(input)] is :billed | :billed_and_refunded)
-  var lines: List<Line> = [bill_with(wrong)]
+  var lines: List<Line> = [view_with(wrong).charge()]
   for input in Input.all {
     if fates[Int(input)] is :added_later | :added_and_refunded {
-      lines.push(adjustment(wrong, wrong + [input]))
+      lines.push(change_of(wrong, wrong + [input]))
       wrong.push(input)
     }
   }
@@ -311,8 +279,15 @@ fn blamed_and_wrong(fates: [Fate]) -> (List<Cause>, List<Cause>) {
   for input in Input.all {
     if fates[Int(input)] is :billed_and_refunded | :added_and_refunded {
       left = wrong.filter(other => other != input)
-      lines.push(adjustment(wrong, left))
+      lines.push(change_of(wrong, left))
       wrong = left
+    }
+  }
+
+  // Each line lists the surcharge, even where it's 0.00.
+  for edit line in lines {
+    if line.surcharges.is_empty() {
+      line.surcharges.push(BilledSurcharge { name: "residential", amount: 0 })
     }
   }
 
@@ -332,79 +307,55 @@ test "the inputs that are still wrong are blamed, and none that was refunded" {
   }
 }
 
-// A carrier that changes its mind about a parcel, and isn't careful how it writes that down.
-table Scale | weight: Weight | in_zone_5: Money | in_zone_8: Money {
-  light     | 4              | 16               | 20
-  medium    | 15             | 32               | 44
-  heavy     | 30             | 84               | 120
-}
-
-data View { scale: Scale, is_far: Bool, is_dear: Bool, has_fee: Bool }
+// The carrier changes its mind about a parcel, and isn't careful how it writes that down.
+type Scale = Bracket where it is :light | :heavy | :heaviest
+data Mistakes { scale: Scale, is_far: Bool, is_dear: Bool, has_fee: Bool }
+type ShortLayout = Layout where it != :line_per_column
 type Change = reweigh(Scale) | rezone | rerate | fee
 type Label = current | previous | original | blank
-data Step { change: Change, label: Label, is_split: Bool }
-data History { first: View, is_split: Bool, steps: [Step?; 5] }
+data Step { change: Change, label: Label, layout: ShortLayout }
+data History { first: Mistakes, layout: ShortLayout, steps: [Step?; 5] }
 
-fn View.listed(self) -> Money {
-  if @is_far { @scale.in_zone_8 } else { @scale.in_zone_5 }
-}
-
-fn View.charge(self) -> Line {
-  freight = if @is_dear { @listed() + 1.20 } else { @listed() }
-  var line = charge_at(@scale.weight, if @is_far { "8" } else { "5" }, freight)
-  if @has_fee {
-    line.surcharges.push(BilledSurcharge { name: "signature", amount: 6 })
+fn Mistakes.view(self) -> View {
+  View {
+    bracket: @scale,
+    zone: if @is_far { :far } else { :middle },
+    markup: if @is_dear { 1.20 } else { 0 },
+    fees: if @has_fee { [BilledSurcharge { name: "signature", amount: 6 }] } else { [] },
   }
-
-  line
 }
 
-fn View.mistakes(self) -> List<(Cause, Values)> {
+fn Mistakes.charge(self) -> Line { @view().charge() }
+
+fn Mistakes.causes(self) -> List<(Cause, Values)> {
   var causes = List<(Cause, Values)>()
+  listed = @view().list_price()
   if @scale != :light { causes.push((:weight, :weights(4, @scale.weight))) }
   if @is_far { causes.push((:zone, :zones("5", "8"))) }
-  if @is_dear { causes.push((:rate, :amounts(@listed(), @listed() + 1.20))) }
+  if @is_dear { causes.push((:rate, :amounts(listed, listed + 1.20))) }
   if @has_fee { causes.push((:surcharge("signature"), :amounts(0, 6))) }
   causes
 }
 
-// The adjustment that turns one charge into another.
-fn correction(from: Line, to: Line, label: Line) -> Line {
-  change = to.amounts().minus(from.amounts())
-  fee = BilledSurcharge { name: "signature", amount: change.surcharges }
-  Line {
-    ..sample_adjustment(),
-    weight: label.weight,
-    zone: label.zone,
-    freight: change.freight,
-    discount: change.discount,
-    surcharges: if fee.amount == 0 { [] } else { [fee] },
-    fuel: change.fuel,
-  }
-}
-
-fn laid_out(line: Line, is_split: Bool) -> List<Line> {
-  if not is_split { return [line] }
-  [Line { ..line, surcharges: [], fuel: 0 }, Line { ..line, freight: 0, discount: 0 }]
-}
-
 // Returns what the carrier believes in the end, and the lines that it billed on the way.
-fn play(history: History) -> (View, List<Line>) {
+fn play(history: History) -> (Mistakes, List<Line>) {
   first = history.first
-  var view = first, lines = laid_out(first.charge(), history.is_split)
+  var mistakes = first, lines = laid_out(first.charge(), history.layout)
   for step in history.steps.filter_map(step => step) {
-    before = view.charge()
+    before = mistakes.charge()
     match step.change {
-      :reweigh(scale) => view.scale = scale
-      :rezone => view.is_far = not view.is_far
-      :rerate => view.is_dear = not view.is_dear
-      :fee => view.has_fee = not view.has_fee
+      :reweigh(scale) => mistakes.scale = scale
+      :rezone => mistakes.is_far = not mistakes.is_far
+      :rerate => mistakes.is_dear = not mistakes.is_dear
+      :fee => mistakes.has_fee = not mistakes.has_fee
     }
 
     // Nobody could tell a new weight, or the reason for more freight, unless the line says.
-    after = view.charge()
+    after = mistakes.charge()
     is_news = after.freight > before.freight
-      or (after.weight != before.weight and view.scale != :light and view.scale != first.scale)
+      or (after.weight != before.weight
+        and mistakes.scale != :light
+        and mistakes.scale != first.scale)
     label = match if is_news { Label.current } else { step.label } {
       :current => after
       :previous => before
@@ -412,10 +363,10 @@ fn play(history: History) -> (View, List<Line>) {
       :blank => sample_adjustment()
     }
 
-    lines.append(laid_out(correction(before, after, label), step.is_split))
+    lines.append(laid_out(adjustment(before, after, label), step.layout))
   }
 
-  (view, lines)
+  (mistakes, lines)
 }
 
 // These are the list's, so a refund may have been taken as a payment and not traced.
@@ -428,8 +379,8 @@ fn causes_in(lines: [Line]) -> List<(Cause, Values)> {
 test "what's wrong in the end is blamed, however the carrier writes its corrections" (
   history: History,
 ) {
-  (view, lines) = play(history)
-  expect causes_in(lines) == view.mistakes()
+  (mistakes, lines) = play(history)
+  expect causes_in(lines) == mistakes.causes()
 }
 
 type Reversal = one_line | two_lines | lump_sum
@@ -441,44 +392,44 @@ test "nothing is blamed on a billing that was taken back, however it's reversed"
   is_rebilled_first: Bool,
   again: History,
 ) {
-  (old_view, old_lines) = play(undone)
-  label = if is_labeled { old_view.charge() } else { sample_adjustment() }
-  itemized = correction(old_view.charge(), sample_adjustment(), label)
+  (old_mistakes, old_lines) = play(undone)
+  label = if is_labeled { old_mistakes.charge() } else { sample_adjustment() }
+  itemized = adjustment(old_mistakes.charge(), sample_adjustment(), label)
   refunds: List<Line> = match reversal {
-    :one_line | :two_lines => laid_out(itemized, is_split: reversal == :two_lines)
+    :one_line | :two_lines =>
+      laid_out(itemized, if reversal == :two_lines { :two_lines } else { :one_line })
     :lump_sum => [sample_adjustment(credit: itemized.total())]
   }
 
   // On one invoice, the new charge is sorted before the reversal.
-  (view, lines) = play(again)
+  (mistakes, lines) = play(again)
   at = if is_rebilled_first { lines.count(line => line.kind == :charge) } else { 0 }
-  expect causes_in(old_lines + lines[..at] + refunds + lines[at..]) == view.mistakes()
+  expect causes_in(old_lines + lines[..at] + refunds + lines[at..]) == mistakes.causes()
 }
 
 test "nor is an adjustment that was taken back with it read as a refund of the new billing" {
-  again = View { scale: :light, is_far: true, is_dear: false, has_fee: true }
+  again = Mistakes { scale: :light, is_far: true, is_dear: false, has_fee: true }
   steps: [Step?; 5] = [
-    Step { change: :reweigh(:light), label: :original, is_split: false },
-    Step { change: :rezone, label: :previous, is_split: true },
-    Step { change: :reweigh(:medium), label: :previous, is_split: true },
+    Step { change: :reweigh(:light), label: :original, layout: :one_line },
+    Step { change: :rezone, label: :previous, layout: :two_lines },
+    Step { change: :reweigh(:heavy), label: :previous, layout: :two_lines },
     none,
     none,
   ]
 
-  first = View { ..again, scale: :heavy, has_fee: false }
-  (view, lines) = play(History { first, is_split: false, steps })
-  reversal = correction(view.charge(), sample_adjustment(), sample_adjustment())
-  expect causes_in(lines + [again.charge()] + laid_out(reversal, is_split: true))
-    == again.mistakes()
+  first = Mistakes { ..again, scale: :heaviest, has_fee: false }
+  (mistakes, lines) = play(History { first, layout: :one_line, steps })
+  reversal = adjustment(mistakes.charge(), sample_adjustment(), sample_adjustment())
+  expect causes_in(lines + [again.charge()] + laid_out(reversal, :two_lines)) == again.causes()
 }
 
 test "a duplicate stays in the blame when both charges are put right" (
-  view: View,
+  mistakes: Mistakes,
   is_labeled: Bool,
 ) {
   label = if is_labeled { sample_charge() } else { sample_adjustment() }
-  refund = correction(view.charge(), sample_charge(), label)
-  causes = causes_in([view.charge(), view.charge(), refund, refund])
+  refund = adjustment(mistakes.charge(), sample_charge(), label)
+  causes = causes_in([mistakes.charge(), mistakes.charge(), refund, refund])
   expect causes.has((:duplicate("10-09"), :neither))
 }
 
