@@ -8,11 +8,18 @@ import ./samples {
 }
 import ./shipments { Shipment }
 
-fn explained(lines: [Line], surcharges: List<Text> = []) -> List<(Cause, Values, Price)> {
+// The differences that the command finds in these lines, for a sample parcel with those
+// `surcharges`.
+pub fn explained(lines: [Line], surcharges: List<Text> = []) -> List<(Cause, Values, Price)> {
   contract = sample_contract()
   quote = pricing.quote(contract, Shipment { ..sample_shipment(), surcharges })
-  explain(contract, quote, reversals.strike_out(lines).map(entry => entry.line))
-    .map(difference => (difference.cause, difference.values, difference.effect))
+  found = refunds.findings_of(contract, quote, lines).map(finding => finding.difference)
+
+  // A payment could hide a slip in tracing, so in these examples that has to agree by itself.
+  traced = explain(contract, quote, reversals.strike_out(lines).map(entry => entry.line))
+  expect traced.size == found.size and traced.all(difference => found.has(difference))
+
+  found.map(difference => (difference.cause, difference.values, difference.effect))
 }
 
 test "a right price has nothing to explain, whatever weight and zone are printed" {
@@ -139,8 +146,8 @@ test "a refunded reweighing that cost as much as the charge doesn't hide a later
 test "a refund on each of two charges isn't a reversal, though they add up to one" {
   (heavy, refund) = (charge_at(15, "5", 32), with_freight(sample_adjustment(), -16))
   expect explained([heavy, heavy, refund, refund]) == [
-    (:rate, :amounts(16, 0), flowing_from(-16)),
     (:duplicate("10-09"), :neither, flowing_from(32)),
+    (:rate, :amounts(16, 0), flowing_from(-16)),
   ]
 }
 
