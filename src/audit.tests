@@ -1,121 +1,11 @@
 import time
 import ./bills { BilledSurcharge }
-import ./tracing { Cause }
 import ./samples {
-  day, heavy_charge, sample_adjustment, sample_charge, sample_contract, sample_shipment,
+  day, heavy_and_residential, sample_adjustment, sample_charge, sample_contract, sample_shipment,
 }
 
-fn verdict_on(lines: [Line], at_least: Money = 0) -> Verdict {
+pub fn verdict_on(lines: [Line], at_least: Money = 0) -> Verdict {
   run(sample_contract(), [sample_shipment()], lines, at_least).cases[0].verdict
-}
-
-// It's 3.30 too much for the weight, and 4.40 for the surcharge.
-fn overcharge() -> Line { heavy_charge(fuel: 1.90, fees: [("residential", 4)]) }
-
-// Lists each difference's cost, and how much of it is disputed.
-fn disputed_after(credit: Money) -> List<(Money, Money)> {
-  :disputed(comparison) =
-    verdict_on([overcharge(), sample_adjustment(credit: credit)]) else return []
-  comparison.findings.map(finding => (finding.difference.effect.total(), finding.disputed))
-}
-
-test "only what hasn't been credited is disputed" {
-  expect disputed_after(0) == [(3.30, 3.30), (4.40, 4.40)]
-  expect disputed_after(-1) == [(3.30, 3.30), (4.40, 3.40), (-1, 0)]
-  expect disputed_after(-7.69) == [(3.30, 0.01), (4.40, 0), (-7.69, 0)]
-  expect verdict_on([overcharge(), sample_adjustment(credit: -7.70)]) is :settled
-  expect verdict_on([overcharge(), sample_adjustment(credit: -7.71)]) is :undercharged(_)
-}
-
-test "a credit goes to the cause that it matches" {
-  expect disputed_after(-3.30) == [(4.40, 4.40), (3.30, 0), (-3.30, 0)]
-  expect disputed_after(-4.40) == [(3.30, 3.30), (4.40, 0), (-4.40, 0)]
-}
-
-test "a credit that covers all causes but one leaves that one in dispute" {
-  wrong_fuel_too = Line { ..overcharge(), fuel: 2.40 }
-  expect verdict_on([wrong_fuel_too, sample_adjustment(credit: -7.70)]) is :disputed(comparison)
-    and comparison.findings[0].difference.cause == :fuel
-    and comparison.findings.map(finding => finding.disputed) == [0.50, 0, 0, 0]
-}
-
-test "a cause that a credit matches counts as refunded, even if it matches what's left too" {
-  lines = [overcharge(), sample_adjustment(credit: -3.30), sample_adjustment(credit: -1.10)]
-  expect verdict_on(lines) is :disputed(comparison)
-    and comparison.findings[0].difference.cause == :surcharge("residential")
-    and comparison.findings[0].disputed == 3.30
-}
-
-// Lists the causes that are disputed after some lump sums, with what's asked for each.
-fn left_disputed(charge: Line, credits: [Money]) -> List<(Cause, Money)> {
-  lines = [charge] + credits.map(credit => sample_adjustment(credit: -credit))
-  :disputed(comparison) = verdict_on(lines) else return []
-  comparison.findings
-    .filter(finding => finding.disputed > 0)
-    .map(finding => (finding.difference.cause, finding.disputed))
-    .sorted_by(((cause, _)) => "{cause}")
-}
-
-test "a credit refunds only one of two causes that cost the same" {
-  charge = heavy_charge(fees: [("address", 4), ("remote", 4), ("gift", 1)])
-  expect left_disputed(charge, [3.30, 4]) == [(:surcharge("gift"), 1), (:surcharge("remote"), 4)]
-}
-
-test "a credit for two causes leaves the other two in dispute" {
-  charge = heavy_charge(fees: [("address", 18), ("remote", 4), ("gift", 1)])
-  expect left_disputed(charge, [21.30]) == [(:surcharge("gift"), 1), (:surcharge("remote"), 4)]
-}
-
-type Dollars = Int where 1 <= it <= 12
-type CreditNumber = Int where 0 <= it <= 3
-data UndueFee { dollars: Dollars, refunded_by: CreditNumber? }
-
-fn cost_of(fee: UndueFee) -> Money { Money.units(fee.dollars * 100) }
-
-// Credits that add up to the largest rows are for those rows, whatever the carrier meant. A later
-// credit for one of them then fits nothing.
-fn pay_largest_before_another(charge: Line, credits: [Money]) -> Bool {
-  for from in 0..credits.size {
-    asked = left_disputed(charge, credits[..from]).map(((_, disputed)) => disputed).sorted()
-    for to in from + 1..credits.size {
-      for count in 2..=asked.size {
-        if asked.last_items(count).sum() == credits[from..to].sum() { return true }
-      }
-    }
-  }
-
-  false
-}
-
-test "a credit that matches the two largest rows is for them, though three others add up to it too" {
-  charge = heavy_charge(fees: [("address", 9), ("remote", 8), ("gift", 7), ("sunday", 6.70)])
-  expect left_disputed(charge, [17])
-    == [(:surcharge("gift"), 7), (:surcharge("sunday"), 6.70), (:weight, 3.30)]
-}
-
-test "lump sums that refund whole causes leave whole causes in dispute" (drawn: [UndueFee?; 6]) {
-  fees = drawn.filter_map(fee => fee)
-  var charge = sample_charge()
-  for at, fee in fees {
-    charge.surcharges.push(BilledSurcharge { name: "{at}", amount: cost_of(fee) })
-  }
-
-  refunds = fees.filter(fee => fee.refunded_by is not none).group_by(fee => fee.refunded_by else 0)
-  credits = refunds.map((_, group) => group.sum(fee => cost_of(fee)))
-  asked = left_disputed(charge, credits)
-  owed = fees.filter(fee => fee.refunded_by is none).map(fee => cost_of(fee))
-  expect asked.sum(((_, disputed)) => disputed) == owed.sum()
-
-  is_one_each = refunds.all((_, group) => group.size == 1)
-  if not is_one_each and pay_largest_before_another(charge, credits) { return }
-  for (cause, disputed) in asked {
-    expect charge.surcharges.any(fee => cause == :surcharge(fee.name) and disputed == fee.amount)
-  }
-
-  // With a credit for each, the only doubt is between causes that cost the same.
-  if is_one_each {
-    expect asked.map(((_, disputed)) => disputed).sorted() == owed.sorted()
-  }
 }
 
 test "the lines that fit no shipment are listed by date" {
@@ -132,7 +22,7 @@ test "a parcel isn't judged without its charge and its price" {
   expect verdict_on([Line { ..sample_adjustment(), freight: 50 }]) is :charge_missing
 
   abroad = Shipment { ..sample_shipment(), postal_code: "K1A" }
-  expect run(sample_contract(), [abroad], [overcharge()]).cases[0].verdict
+  expect run(sample_contract(), [abroad], [heavy_and_residential()]).cases[0].verdict
     is :unpriced(:no_zone("K1A"))
 }
 
@@ -147,7 +37,11 @@ fn audit_reused(lines: [Line]) -> Audit {
 }
 
 test "an overcharge is held back if a credit under its reused number may be for it" {
-  lines = [overcharge(), sample_charge("11-20", "11-16"), sample_adjustment("11-27", -7.70)]
+  lines = [
+    heavy_and_residential(),
+    sample_charge("11-20", "11-16"),
+    sample_adjustment("11-27", -7.70),
+  ]
   cases = audit_reused(lines).cases
   expect cases[0].verdict is :held(_, :credit(credit)) and credit.invoice == "11-27"
   expect cases[1].verdict is :undercharged(_)
@@ -167,14 +61,15 @@ fn audit_reused_soon(lines: [Line]) -> Audit {
 
 test "an overcharge is held back if a credit's ship date fits it as well as a later parcel" {
   credit = Line { ..sample_adjustment("10-16", -7.70), shipped: day("10-08") }
-  cases = audit_reused_soon([overcharge(), sample_charge(shipped: "10-07"), credit]).cases
+  cases =
+    audit_reused_soon([heavy_and_residential(), sample_charge(shipped: "10-07"), credit]).cases
   expect cases[0].verdict is :held(_, :credit(source)) and source.invoice == "10-16"
 }
 
 test "giving that credit the day of either record settles it" {
   (shipped, is_disputed) = each(("10-05", false), ("10-07", true))
   credit = Line { ..sample_adjustment("10-16", -7.70), shipped: day(shipped) }
-  verdict = audit_reused_soon([overcharge(), credit]).cases[0].verdict
+  verdict = audit_reused_soon([heavy_and_residential(), credit]).cases[0].verdict
   expect if is_disputed { verdict is :disputed(_) } else { verdict is :settled }
 }
 
@@ -270,7 +165,7 @@ test "what one line has refunded isn't asked for again, though the line lost its
   refund.tracking = if label == :blank { "" } else { "AI" }
   refund.date = days_on(delay)
   refund.shipped = pickup.map(days => days_on(days))
-  expect verdict_on([overcharge(), refund]) is :held(found, :credit(credit))
+  expect verdict_on([heavy_and_residential(), refund]) is :held(found, :credit(credit))
     and found.disputed() == 7.70
     and credit == refund.source
 }
@@ -325,13 +220,15 @@ test "a credit in doubt is named before a later ship date" {
 }
 
 test "a parcel is too small unless one of its differences is large enough by itself" {
-  expect verdict_on([overcharge()], at_least: 4.40) == verdict_on([overcharge()])
-  expect verdict_on([overcharge()], at_least: each(4.41, 7.70, 10_000_000)) is :too_small(found)
+  expect verdict_on([heavy_and_residential()], at_least: 4.40)
+    == verdict_on([heavy_and_residential()])
+  expect verdict_on([heavy_and_residential()], at_least: each(4.41, 7.70, 10_000_000))
+      is :too_small(found)
     and found.disputed() == 7.70
 }
 
 test "a difference counts by what's left of it after the credits" {
-  lines = [overcharge(), sample_adjustment(credit: -1)]
+  lines = [heavy_and_residential(), sample_adjustment(credit: -1)]
   expect verdict_on(lines, at_least: 3.40) is :disputed(_)
   expect verdict_on(lines, at_least: 3.41) is :too_small(_)
 }
@@ -351,6 +248,6 @@ test "a parcel that's too small isn't held back, whatever the doubt" {
 
 test "a loose credit for a small difference still holds back a parcel that has a large one" {
   loose = Line { ..sample_adjustment(credit: -3.30), tracking: "" }
-  expect verdict_on([overcharge(), loose], at_least: 4) is :held(found, :credit(_))
+  expect verdict_on([heavy_and_residential(), loose], at_least: 4) is :held(found, :credit(_))
     and found.disputed() == 7.70
 }

@@ -10,7 +10,7 @@ import ./pricing { contract_cents }
 import ./tracing { Cause, Values }
 import ./units { Money, weight_text }
 
-data Row {
+pub data Row {
   tracking: Text,
   sent: Date,
   reference: Text,

@@ -94,3 +94,14 @@ pub fn heavy_charge(fuel: Money = 1.50, fees: [(Str, Money)] = []) -> Line {
   surcharges = fees.map(((name, amount)) => BilledSurcharge { name, amount })
   Line { ..charge_at(8, "5", 20), surcharges, fuel }
 }
+
+// It's 4 lb to zone 5, billed as 15 lb in zone 8. That's 13.20 too much for the weight, and 9.90
+// for the zone.
+pub fn heavy_and_far() -> Line { charge_at(15, "8", 44) }
+
+pub fn later_fee(name: Str, amount: Money) -> Line {
+  Line { ..sample_adjustment("10-23"), surcharges: [BilledSurcharge { name, amount }] }
+}
+
+// It's 3.30 too much for the weight, and 4.40 for the surcharge.
+pub fn heavy_and_residential() -> Line { heavy_charge(fuel: 1.90, fees: [("residential", 4)]) }
