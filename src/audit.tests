@@ -66,7 +66,7 @@ test "an overcharge is held back if a credit's ship date fits it as well as a la
   expect cases[0].verdict is :held(_, :credit(source)) and source.invoice == "10-16"
 }
 
-test "giving that credit the day of either record settles it" {
+test "a credit that fits two parcels is settled by giving it the day of either record" {
   (shipped, is_disputed) = each(("10-05", false), ("10-07", true))
   credit = Line { ..sample_adjustment("10-16", -7.70), shipped: day(shipped) }
   verdict = audit_reused_soon([heavy_and_residential(), credit]).cases[0].verdict
@@ -198,11 +198,11 @@ test "nothing is allowed over a later price that's lower" {
     is :disputed(_)
 }
 
-test "correcting the day sent settles it" {
+test "correcting the day sent settles a later pickup" {
   expect verdict_near_rise([picked_up("12-01", 1.50)], sent: "12-01") is :settled
 }
 
-test "any of a parcel's charges may give that date, but no adjustment" {
+test "any of a parcel's charges may give the later ship date, but no adjustment" {
   fuel = Line { ..sample_adjustment("12-11"), shipped: day("12-01"), fuel: 0.30 }
   expect verdict_near_rise([picked_up("11-30", 1.20), fuel]) is :disputed(_)
   expect verdict_near_rise([picked_up("11-30", 1.20), Line { ..fuel, kind: :charge }])

@@ -187,7 +187,7 @@ test "the longest prefix is chosen among the rows in force, each with its own le
   expect parse(tables).zone_of("14901", day(sent)) == zone
 }
 
-test "nor can the days of a service or a prefix overlap, or run backward" {
+test "the days of a service or a prefix can't overlap, or run backward" {
   expect problem_after((edit t) => {
     t.services.text = "{dated_services}\nGround,0,0,,,2027-01-01,"
   }) == "ground is listed twice, on days that overlap line 2's"
@@ -208,7 +208,7 @@ fn problem_in_surcharges(rows: [Str]) -> Text {
   problem_after((edit t) => { t.surcharges.text = "{dated_surcharges}\n{rows.join("\n")}" })
 }
 
-test "nor can a surcharge's" {
+test "a surcharge's days can't overlap, or run backward" {
   expect problem_in_surcharges(["peak,1,no,,,,,", "Peak,2,no,,,2026-12-01,2026-12-01,"])
     == "peak is listed twice, on days that overlap line 2's"
   expect problem_in_surcharges(["peak,1,no,,,2026-12-02,2026-12-01,"])

@@ -15,12 +15,12 @@ pub fn rows_at(at_least: Money, lines: [Line], record: Shipment = sample_shipmen
 }
 
 // Gives each row's cause, its difference and what it asks for.
-pub fn asked_at(at_least: Money, lines: [Line]) -> List<Text> {
+pub fn listed_at(at_least: Money, lines: [Line]) -> List<Text> {
   rows_at(at_least, lines).map(row => "{row.cause} {row.difference} {row.disputed}")
 }
 
 // Gives each row's cause and what it asks for, sorted by cause.
-pub fn claims(rows: [Row]) -> List<(Text, Money)> {
+pub fn disputes(rows: [Row]) -> List<(Text, Money)> {
   rows.map(row => (row.cause, row.disputed)).sorted()
 }
 
@@ -69,22 +69,22 @@ test "each cause is printed with its two values, and what it did to each part of
 }
 
 test "a small difference beside a large one asks for nothing, and stays so that the rows add up" {
-  expect asked_at(0.01, [heavy_charge(fuel: 1.51)]) == ["weight 3.30 3.30", "fuel 0.01 0.01"]
-  expect asked_at(each(0.02, 3.30), [heavy_charge(fuel: 1.51)])
+  expect listed_at(0.01, [heavy_charge(fuel: 1.51)]) == ["weight 3.30 3.30", "fuel 0.01 0.01"]
+  expect listed_at(each(0.02, 3.30), [heavy_charge(fuel: 1.51)])
     == ["weight 3.30 3.30", "fuel 0.01 0.00"]
-  expect asked_at(3.31, [heavy_charge(fuel: 1.51)]) == []
+  expect listed_at(3.31, [heavy_charge(fuel: 1.51)]) == []
 }
 
 test "a credit or an undercharge that lowers what's asked for stays too" {
-  expect asked_at(1, [heavy_charge(fuel: 1.49)]) == ["weight 3.30 3.29", "fuel -0.01 0.00"]
-  expect asked_at(1, [heavy_charge(), sample_adjustment(credit: -1)])
+  expect listed_at(1, [heavy_charge(fuel: 1.49)]) == ["weight 3.30 3.29", "fuel -0.01 0.00"]
+  expect listed_at(1, [heavy_charge(), sample_adjustment(credit: -1)])
     == ["weight 3.30 2.30", "credit on 10-16 -1.00 0.00"]
 }
 
 test "differences that ask for nothing are left off if they cancel out" {
   lines = [heavy_charge(fuel: 3.50), sample_adjustment(credit: -2)]
-  expect asked_at(0, lines) == ["weight 3.30 3.30", "fuel 2.00 0.00", "credit on 10-16 -2.00 0.00"]
-  expect asked_at(each(0.01, 3.30), lines) == ["weight 3.30 3.30"]
+  expect listed_at(0, lines) == ["weight 3.30 3.30", "fuel 2.00 0.00", "credit on 10-16 -2.00 0.00"]
+  expect listed_at(each(0.01, 3.30), lines) == ["weight 3.30 3.30"]
 }
 
 type Cents = Int where -4 <= it <= 6

@@ -129,7 +129,7 @@ test "a rate for other days prices nothing, and the reason says so" {
     == "the contract has no rate for weight 5.001 in zone 5"
 }
 
-test "nor does a service or a zone for other days" {
+test "a service or a zone for other days prices nothing, and the reason says so" {
   var tables = sample_tables()
   tables.zones.text = "prefix,zone,lengths,first_day\n6,5,5,2026-10-06"
   expect reason_under(tables, sample_shipment(sent: "10-06")) == "priced"

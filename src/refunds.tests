@@ -1,7 +1,7 @@
 // These tests send a drawn parcel's list to the carrier, which answers it.
 import ./bills { BilledSurcharge }
 import ./carrier { Bracket, Layout, View, Zone, laid_out }
-import ./dispute_list { Row, claims, rows_at }
+import ./dispute_list { Row, disputes, rows_at }
 import ./samples { sample_adjustment, sample_shipment }
 import ./shipments { Shipment }
 import ./units { Money }
@@ -72,7 +72,7 @@ fn Drawn.charge(self, rated: Rated) -> Line {
 }
 
 // Lists the rows that ask for something, once the carrier has given those answers.
-fn Drawn.asked(self, answers: [Line] = [], at_least: Money = 0) -> List<Row> {
+fn Drawn.disputed_rows(self, answers: [Line] = [], at_least: Money = 0) -> List<Row> {
   record = Shipment {
     ..sample_shipment(sent: @sent()),
     weight: @right().bracket.weight,
@@ -132,14 +132,15 @@ test "a refund of any one row's amounts pays that row, and leaves the others as 
   statement: Statement,
   layout: Layout,
 ) {
-  before = drawn.asked()
+  before = drawn.disputed_rows()
   for paid in before.filter(row => row.disputed == row.difference) {
-    after = drawn.asked(laid_out(drawn.stating(statement, paid, drawn.refund([paid])), layout))
+    after =
+      drawn.disputed_rows(laid_out(drawn.stating(statement, paid, drawn.refund([paid])), layout))
 
     // Nothing says which was paid of two rows that have the same amounts.
     twins = before.filter(row => drawn.refund([row]) == drawn.refund([paid]))
     readings = if statement == :what_it_pays { [copy paid] } else { twins }
-    expect readings.map(gone => claims(before.filter(row => row != gone))).has(claims(after))
+    expect readings.map(gone => disputes(before.filter(row => row != gone))).has(disputes(after))
   }
 }
 
@@ -148,16 +149,17 @@ test "once the carrier pays just what the list asked for, with any amount, the p
   form: Form,
   is_last_row_first: Bool,
 ) {
-  all = drawn.asked()
+  all = drawn.disputed_rows()
   for at_least in all.map(row => row.disputed) {
-    var asked = drawn.asked(at_least: at_least)
-    if is_last_row_first { asked.reverse() }
+    var rows = drawn.disputed_rows(at_least: at_least)
+    if is_last_row_first { rows.reverse() }
 
     // No columns add up to a row that a credit or an undercharge has cut by more than a cent.
-    is_whole = asked.all(row => row.difference - row.disputed <= 0.01)
-    payment = drawn.payment(asked, if is_whole or form is :sum_per_row { form } else { :one_sum })
-    expect claims(drawn.asked(payment, at_least)) == []
-    expect claims(drawn.asked(payment)) == claims(all.filter(row => row.disputed < at_least))
+    is_whole = rows.all(row => row.difference - row.disputed <= 0.01)
+    payment = drawn.payment(rows, if is_whole or form is :sum_per_row { form } else { :one_sum })
+    expect disputes(drawn.disputed_rows(payment, at_least)) == []
+    expect disputes(drawn.disputed_rows(payment))
+      == disputes(all.filter(row => row.disputed < at_least))
   }
 }
 
@@ -179,18 +181,20 @@ test "rows that are paid beside a duplicate's reversal stay paid, though that's 
     twist: :charged_twice,
   }
 
-  asked = drawn.asked(at_least: 3)
-  payment = drawn.payment(each(asked, asked.reversed()), :columns_per_row)
-  expect claims(drawn.asked(payment)) == claims(drawn.asked().filter(row => row.disputed < 3))
+  rows = drawn.disputed_rows(at_least: 3)
+  payment = drawn.payment(each(rows, rows.reversed()), :columns_per_row)
+  expect disputes(drawn.disputed_rows(payment))
+    == disputes(drawn.disputed_rows().filter(row => row.disputed < 3))
 }
 
 test "a parcel isn't disputed if the payment of what its list asked for has no number" (
   drawn: Drawn,
 ) {
-  for at_least in drawn.asked().map(row => row.disputed) {
-    payment = drawn.payment(drawn.asked(at_least: at_least), :one_sum)
+  for at_least in drawn.disputed_rows().map(row => row.disputed) {
+    payment = drawn.payment(drawn.disputed_rows(at_least: at_least), :one_sum)
     loose = payment.map(line => Line { ..line, tracking: "" })
-    expect claims(drawn.asked(loose, at_least)) == [] and claims(drawn.asked(loose)) == []
+    expect disputes(drawn.disputed_rows(loose, at_least)) == []
+      and disputes(drawn.disputed_rows(loose)) == []
   }
 }
 
@@ -211,8 +215,8 @@ test "a new weight or zone counts the same, whether its saving comes in columns 
         fuel: change.fuel,
       }
 
-      left = claims(drawn.asked([Line { ..stated, credit: change.total() }]))
-      expect left == claims(drawn.asked([in_columns]))
+      left = disputes(drawn.disputed_rows([Line { ..stated, credit: change.total() }]))
+      expect left == disputes(drawn.disputed_rows([in_columns]))
       expect left.all(((cause, _)) => {
         (cause != "weight" or bracket != right.bracket) and (cause != "zone" or zone != right.zone)
       })

@@ -118,7 +118,7 @@ test "what's let go counts the small differences of a disputed parcel" {
     """
 }
 
-test "it counts what's left after the credits, and nothing of a parcel that's held back" {
+test "what's let go counts what's left after the credits, and nothing of a parcel that's held back" {
   credit = sample_adjustment(credit: -2.50)
   expect summary_of([heavy_charge(fuel: 1.51), credit], at_least: 1).contains("\n0.81 was let go")
 

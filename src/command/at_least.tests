@@ -34,7 +34,7 @@ test "a cent of fuel is let go with --at-least 1, and not with 0" with scenarios
   })
 }
 
-test "a difference of just the amount stays" with scenarios {
+test "a difference of just the amount of --at-least stays" with scenarios {
   with_plain_contract(() => {
     ended = audit_rows(
       light_parcels(3),
@@ -125,7 +125,8 @@ test "a parcel that's large enough is still held back" with scenarios {
   })
 }
 
-test "the amount is written as in the files, and is from 0 to 10,000,000" with scenarios {
+test "the amount of --at-least is written as in the files, and is from 0 to 10,000,000"
+    with scenarios {
   with_tool(() => {
     for wrong in ["1.005", "-0.01", "10000000.01", "1,000", "$1", "1e2", "1E2", "one", ""] {
       ended = run_command("{all_bills} --at-least={wrong}")
