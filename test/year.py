@@ -3,16 +3,15 @@
 
 The prices here are worked out from README.md's words. An argument sets the number of parcels.
 """
-import csv
 import math
-import os
 import random
-import subprocess
 import sys
 from collections import defaultdict
 from datetime import date, timedelta
 from decimal import Decimal
 from fractions import Fraction
+
+from harness import BILL_HEADER, SHIPMENT_HEADER, audit, write
 
 PARCELS = int(sys.argv[1]) if len(sys.argv) > 1 else 100_000
 DAYS = 364
@@ -47,12 +46,6 @@ def price(day, pounds, zone, fees):
     fueled = net + sum(FEES[name][0] for name in fees if FEES[name][1])
     fuel = nearest(fueled * Fraction(WEEKLY_FUEL[day // 7]) / 100)
     return [freight, net - freight, fuel] + [FEES[name][0] * (name in fees) for name in FEES]
-
-
-def write(path, header, rows):
-    os.makedirs(os.path.dirname(path), exist_ok=True)
-    with open(path, "w", newline="") as file:
-        csv.writer(file).writerows([header.split(","), *rows])
 
 
 def on(day):
@@ -161,21 +154,18 @@ held = [(tracking, 40) for tracking, _ in held] + picked_up_dearer
 
 write_contract()
 rng.shuffle(records)
-write("./shipments.csv", "tracking,sent,service,postal_code,weight,length,width,height,surcharges", records)
+write("shipments.csv", SHIPMENT_HEADER, records)
 for week, lines in bills.items():
-    write(f"bills/{week}.csv",
-          "invoice,date,kind,tracking,shipped,weight,zone,freight,discount,surcharges,fuel,credit", lines)
+    write(f"bills/{week}.csv", BILL_HEADER, lines)
 
-command = [os.environ["PROGRAM"], "--contract", "contract", "--shipments", "shipments.csv"]
-command += [f"bills/{name}" for name in sorted(os.listdir("bills"))]
-run = subprocess.run(command, capture_output=True, encoding="utf-8-sig", timeout=120)
-assert run.returncode == 0, run.stderr
+bill_files = sorted(f"bills/{week}.csv" for week in bills)
+found = audit(*bill_files)
 
 
-def read_disputes(text):
+def read_disputes(listed):
     """Checks that the list adds up, and returns each parcel's cause and cents."""
     disputed, unexplained = {}, {}
-    for row in csv.DictReader(text.splitlines()):
+    for row in listed:
         key = (row["tracking"], row["sent"])
         parts = sum(Decimal(row[part]) for part in ["freight", "discount", "surcharges", "fuel", "credit"])
         assert parts == Decimal(row["difference"]), row
@@ -193,10 +183,10 @@ def read_summary(text):
     return [[line.replace(",", "").split() for line in part.splitlines()] for part in text.split("\n\n")]
 
 
-disputed = read_disputes(run.stdout)
+disputed = read_disputes(found.rows)
 assert disputed == owed, sorted(disputed.items() ^ owed.items())[:10]
 
-totals, *sections = read_summary(run.stderr)
+totals, *sections = read_summary(found.summary)
 all_billed = sum(Decimal(amount.split("=")[-1] or 0)
                  for lines in bills.values() for line in lines
                  for cell in line[7:] for amount in cell.split(";"))
@@ -219,16 +209,14 @@ print(f"{len(owed)} of {PARCELS} parcels are disputed, each for the right cause 
 
 # The same year with --at-least. A parcel has one cause in dispute, so it stays or is let go whole.
 AT_LEAST = 300
-run = subprocess.run(command + ["--at-least", dollars(AT_LEAST)],
-                     capture_output=True, encoding="utf-8-sig", timeout=120)
-assert run.returncode == 0, run.stderr
-large = {key: found for key, found in owed.items() if found[1] >= AT_LEAST}
-assert read_disputes(run.stdout) == large
+found = audit(*bill_files, "--at-least", dollars(AT_LEAST))
+large = {key: (cause, left) for key, (cause, left) in owed.items() if left >= AT_LEAST}
+assert read_disputes(found.rows) == large
 
 still_held = [tracking for tracking, cents in held if cents >= AT_LEAST]
 overcharges = [left for _, left in owed.values()] + [cents for _, cents in held] + [25] * ODD
 small = [cents for cents in overcharges if cents < AT_LEAST]
-new_totals, let_go, by_hand, *others = read_summary(run.stderr)
+new_totals, let_go, by_hand, *others = read_summary(found.summary)
 assert new_totals[-1] == totals[-1] and others == sections[1:]
 assert [row[2::2] for row in new_totals if row[0] == "Too"] == [[str(len(small)), dollars(sum(small))]]
 assert let_go[0][0] == dollars(sum(small)), let_go
