@@ -25,17 +25,17 @@ pub spec fn is_within_cost(finding: Finding) -> Bool {
 }
 
 // Shares the net overcharge among its causes, in order.
-pub fn settle(differences: [Difference]) -> List<Finding> {
-  claim difference_cents(result) == explained_cents(differences)
-  claim disputed_cents(result) == max(explained_cents(differences), 0)
+pub fn settle(take differences: List<Difference>) -> List<Finding> {
+  claim difference_cents(result) == explained_cents(old differences)
+  claim disputed_cents(result) == max(explained_cents(old differences), 0)
   claim every finding in result { is_within_cost(finding) }
 
   net = differences.sum(difference => difference.effect.total())
   var findings = List<Finding>(), left = max(net, 0)
-  for done, difference in differences {
-    invariant disputed_cents(findings) + left.units == max(explained_cents(differences), 0)
-    invariant 0 <= left.units <= max(explained_cents(differences), 0)
-    invariant left == 0 or disputed_cents(findings) >= explained_cents(differences[..done])
+  for done, difference in take differences {
+    invariant disputed_cents(findings) + left.units == max(explained_cents(old differences), 0)
+    invariant 0 <= left.units <= max(explained_cents(old differences), 0)
+    invariant left == 0 or disputed_cents(findings) >= explained_cents((old differences)[..done])
 
     disputed = min(left, max(difference.effect.total(), 0))
     left -= disputed

@@ -24,7 +24,7 @@ type Candidate {
   first_line_goes_on: Bool,
   line_count: Int = 0,
   amounts: Price = Price {},
-  named: Set<Cause> = Set(),  // The causes that its lines say they're for.
+  named: Set<Cause> = Set(),  // The causes of `findings` that its lines say they're for.
 }
 
 // The refunds that a parcel's latest line may end.
@@ -43,19 +43,13 @@ pub fn Candidates.after(entry: Entry, goes_on: Bool) -> Candidates {
 }
 
 // The line lengthens each candidate, and begins one if anything was disputed just `before` it.
-pub fn Candidates.add(
-  edit self,
-  line: Line,
-  goes_on: Bool,
-  named: [Cause],
-  take before: List<Finding>,
-) {
-  before.retain(finding => finding.disputed > 0)
-  begins_one = not before.is_empty()
+pub fn Candidates.add(edit self, line: Line, goes_on: Bool, named: [Cause], before: [Finding]) {
+  findings = before.filter(finding => finding.disputed > 0)
+  begins_one = not findings.is_empty()
   if begins_one {
     @longest_first.push(Candidate {
-      with_larger: with_larger(before),
-      findings: before,
+      with_larger: with_larger(findings),
+      findings,
       weight: line.weight,
       begins_midway: @next_begins_midway,
       first_line_goes_on: goes_on,
@@ -66,7 +60,11 @@ pub fn Candidates.add(
   for edit candidate in @longest_first {
     candidate.line_count += 1
     candidate.amounts = candidate.amounts.plus(amounts)
-    candidate.named.extend(named)
+    for cause in named {
+      if candidate.findings.any(finding => finding.difference.cause == cause) {
+        candidate.named.add(cause)
+      }
+    }
   }
 
   @last_line_goes_on = goes_on
