@@ -26,6 +26,11 @@ expect_exit 0 audit "$example"/bills/*.csv
 expect_text out '"weight","4","15","16.00","-4.00","0.00","1.20","0.00","13.20","13.20"'
 expect_text err 'Disputed                  3   58.65          18.75'
 
+# README.md's example prints just the summary that it shows.
+(cd "$example/.." && "$PROGRAM" --contract example/contract --shipments example/shipments.csv \
+  example/bills/*.csv) > out 2> err
+sed -n '/^```text$/,/^```$/p' "$example/../README.md" | grep -v '^```' | diff - err
+
 expect_exit 1 audit "$example/shipments.csv"
 expect_text err "line 1: there's no column named invoice"
 
