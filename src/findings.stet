@@ -74,7 +74,6 @@ pub fn with_larger(findings: [Finding]) -> List<Largest> {
   order.sort_by(at => (-findings[at].disputed.units, at))
   var sums = List.filled(findings.size, Largest {}), sum = Largest {}
   for rank, at in order {
-    invariant sums.size == findings.size
     invariant sum.disputed.units == order[..rank].sum(other => cents_of(findings, other))
     invariant every done in order[..rank] {
       sums[done].disputed.units == cents_with_larger(findings, done)
@@ -87,6 +86,5 @@ pub fn with_larger(findings: [Finding]) -> List<Largest> {
     sums[at] = sum
   }
 
-  prove every at in 0..findings.size { order.has(positions[at]) }
   sums
 }

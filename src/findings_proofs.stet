@@ -26,7 +26,6 @@ proof fn sums_by_rank(findings: [Finding], positions: [Int], order: [Int], rank:
 
   at = order[rank]
   prove 0 <= at < findings.size
-  prove order == order[..=rank] + order[rank + 1..]
   prove order[..=rank].sum(other => cents_of(findings, other))
     == order.sum(other => counted(findings, other, at))
   prove order.sum(other => counted(findings, other, at))

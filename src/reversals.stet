@@ -148,6 +148,8 @@ fn strike(edit entries: List<Entry>, positions: [Int], extent: Extent) {
 
   for done, at in positions {
     invariant every later in positions[done..] { identical(entries[later], (old entries)[later]) }
+
+    // Each entry loses just its own amount, since no position comes twice.
     invariant entered_cents(entries)
       == entered_cents(old entries) - cents_at(old entries, positions[..done], extent)
 
